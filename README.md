@@ -1,0 +1,3 @@
+# billcheck
+
+Reprices a subscriber's usage records against their plan and add-ons. SPEC.md has the brief.
