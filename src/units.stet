@@ -1,10 +1,10 @@
 // The services that a carrier meters, and amounts of them as people write and read them.
 
 // `priced_per` is the amount that a price in the tables is for.
-pub table Service | priced_per: Str {
-  call            | "min"
-  message         | "message"
-  data            | "MB"
+pub table Service | priced_per: Str | sample_amounts: Str {
+  call            | "minute"        | "30s or 100min"
+  message         | "message"       | "50"
+  data            | "MB"            | "10kB or 5GB"
 }
 
 // Seconds, messages or bytes. The spec has no limit. This one only leaves room in an Int to round

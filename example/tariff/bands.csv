@@ -1,0 +1,5 @@
+band,days,from,to
+peak,mon-fri,07:00,19:00
+offpeak,mon-fri,00:00,07:00
+offpeak,mon-fri,19:00,24:00
+offpeak,sat-sun,00:00,24:00
