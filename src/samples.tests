@@ -1,5 +1,7 @@
-// The example's tariff, for the other modules' tests.
+// The example's tariff and a month on it, for the other modules' tests.
+import time
 import ./problems { File }
+import ./records { Records }
 import ./tariff { Tariff }
 
 pub const tariff_files: [(Str, [u8])] = embed "../example/tariff/"
@@ -16,3 +18,10 @@ pub fn example_tariff() -> Tariff { Tariff.load(file => table_text(file)) }
 pub fn tariff_with(changed: File, rows: Str) -> Tariff {
   Tariff.load(file => if file == changed { table_text(file) + rows } else { table_text(file) })
 }
+
+// Reads these lines as a bill for March 2026. The first of them is line 2.
+pub fn march(lines: Str) -> Records {
+  Records.parse("bill,ann,2026-03-01,2026-03-31\n{lines}", example_tariff().settings.zone)
+}
+
+pub fn utc(text: Str) -> Moment { time.parse("{text}Z") else panic("that's a time") }

@@ -1,0 +1,198 @@
+// Reads a subscriber's file of typed lines.
+import csv
+import time
+import zone
+import ./money { Amount }
+import ./prefixes
+import ./problems { Problem }
+import ./units { Service, Units }
+
+// The days that a bill is for. `end` is the first moment after them.
+pub data Month { first_day: time.Date, last_day: time.Date, start: Moment, end: Moment }
+
+pub data PlanChange { line: Int, at: Moment, plan: Text }
+pub data Fee { line: Int, plan: Text, billed: Amount }
+pub data Purchase { line: Int, at: Moment, id: Text, addon: Text, billed: Amount }
+
+pub type PartNumber = Int where it >= 1
+
+// A call, a message, or one part of a data session. Only data has no number, and more than one
+// part.
+pub data Record {
+  line: Int,
+  service: Service,
+  at: Moment,
+  id: Text,
+  number: Text? = none,
+  part: PartNumber = 1,
+  used: Units,
+  billed: Amount,
+}
+
+// Each list is in the file's order.
+pub data Records {
+  subscriber: Text,
+  month: Month,
+  plan_changes: List<PlanChange> = [],
+  fees: List<Fee> = [],
+  purchases: List<Purchase> = [],
+  usage: List<Record> = [],
+}
+
+table Kind | columns: Str {
+  bill     | "SUBSCRIBER,FIRST_DAY,LAST_DAY"
+  plan     | "TIME,PLAN"
+  fee      | "PLAN,BILLED"
+  addon    | "TIME,ID,ADDON,BILLED"
+  call     | "TIME,ID,NUMBER,SECONDS,BILLED"
+  message  | "TIME,ID,NUMBER,COUNT,BILLED"
+  data     | "TIME,SESSION,PART,BYTES,BILLED"
+}
+
+// `cells` has one cell for each of the kind's columns, and none of them is blank.
+data Line { number: Int, kind: Kind, cells: List<Text> }
+
+pub fn Records.parse(text: Str, local: zone.Zone) -> Records {
+  lines = typed_lines(text)
+  header = lines.first_where(line => line.kind == :bill)
+    else fail problems.in_file(:records, "there's no line like bill,{Kind.bill.columns}")
+
+  var records = Records { subscriber: header.cells[0], month: header.month(local) }
+  for line in lines {
+    if line.number != header.number { records.add(line, local) }
+  }
+
+  records
+}
+
+fn Records.add(edit self, line: Line, local: zone.Zone) {
+  match line.kind {
+    :bill => fail line.problem("a file holds only one bill")
+    :plan => @plan_changes.push(PlanChange {
+      line: line.number,
+      at: line.time(local),
+      plan: line.cells[1],
+    })
+    :fee => @fees.push(Fee { line: line.number, plan: line.cells[0], billed: line.billed() })
+    :addon => @purchases.push(Purchase {
+      line: line.number,
+      at: line.time_in(@month, local),
+      id: line.cells[1],
+      addon: line.cells[2],
+      billed: line.billed(),
+    })
+    :call => @usage.push(Record { ..line.usage(:call, @month, local), number: line.dialed() })
+    :message => @usage.push(Record { ..line.usage(:message, @month, local), number: line.dialed() })
+    :data => @usage.push(Record { ..line.usage(:data, @month, local), part: line.part() })
+  }
+}
+
+fn typed_lines(text: Str) -> List<Line> {
+  var lines = List<Line>()
+  for index, line in text.lines() {
+    number = index + 1
+    if line.trim().starts_with("#") { continue }
+    var cells = cells_of(line, number)
+    if cells.is_empty() { continue }
+
+    name = cells.remove(0)
+    kind = Kind.from_name(name) else {
+      kinds = Kind.all.map(known => known.name).join(", ")
+      fail problems.in_records(number, "the type is \"{name}\", but has to be one of {kinds}")
+    }
+
+    if cells.size != kind.columns.split(',').count() or cells.has("") {
+      fail problems.in_records(number, "expected {name},{kind.columns}")
+    }
+
+    lines.push(Line { number, kind, cells })
+  }
+
+  lines
+}
+
+// A spreadsheet pads short lines with blank cells, so those at the end are dropped.
+fn cells_of(line: Str, number: Int) -> List<Text> {
+  var reader = csv.reader(line, ',')
+  has_row = reader.next() catch e { fail problems.in_records(number, "{e.kind.message()}") }
+  if not has_row { return [] }
+
+  var cells = reader.row.map(cell => Text(cell.trim()))
+  while cells.last() == "" { _ = cells.pop() }
+  cells
+}
+
+fn Line.problem(self, message: Str) -> Problem { problems.in_records(@number, message) }
+
+fn Line.misfit(self, index: Int, expected: Str) -> Problem {
+  column = @kind.columns.split(',').get(index) else panic("each cell has a column")
+  @problem("{column} is \"{@cells[index]}\", but has to be {expected}")
+}
+
+fn Line.month(self, local: zone.Zone) -> Month {
+  first_day = time.Date.parse(@cells[1]) else fail @misfit(1, "like 2026-03-01")
+  last_day = time.Date.parse(@cells[2]) else fail @misfit(2, "like 2026-03-31")
+
+  // Fees and allowances are monthly, so they'd be wrong for any other length.
+  if not (28 <= time.days_between(first_day, last_day) + 1 <= 31) {
+    fail @problem("a bill has to be for a month of 28 to 31 days")
+  }
+
+  day_after = last_day.plus_days(1) else fail @misfit(2, "before 9999-12-31")
+  Month {
+    first_day,
+    last_day,
+    start: local.start_of_day(first_day),
+    end: local.start_of_day(day_after),
+  }
+}
+
+// A time with no offset is on the carrier's clock.
+fn Line.time(self, local: zone.Zone) -> Moment {
+  text = @cells[0]
+  if time.parse(text) is some(moment) { return moment }
+
+  clock = parse_clock(text) else fail @misfit(0, "like 2026-03-02 09:15:00")
+  match local.to_moment(clock) {
+    :unique(moment) => moment
+    :ambiguous(_, _) =>
+      fail @problem("the clocks showed {text} twice, so add an offset like +01:00")
+    :skipped(_, _) => fail @problem("the clocks skipped {text}")
+  }
+}
+
+fn parse_clock(text: Str) -> zone.LocalTime? {
+  (day, time_of_day) = text.cut(if text.has('T') { 'T' } else { ' ' })
+  zone.LocalTime { date: try time.Date.parse(day), time: try time.TimeOfDay.parse(try time_of_day) }
+}
+
+fn Line.time_in(self, month: Month, local: zone.Zone) -> Moment {
+  at = @time(local)
+  if not (month.start <= at < month.end) {
+    fail @misfit(0, "in the bill's month, {month.first_day} to {month.last_day}")
+  }
+
+  at
+}
+
+fn Line.usage(self, service: Service, month: Month, local: zone.Zone) -> Record {
+  at = @time_in(month, local)
+  count = @cells[3].parse_digits(10) else fail @misfit(3, "a whole number")
+  used = Units.of(count) else fail @misfit(3, "at most 10^18")
+  Record { line: @number, service, at, id: @cells[1], used, billed: @billed() }
+}
+
+fn Line.dialed(self) -> Text {
+  if not prefixes.is_number(@cells[2]) { fail @misfit(2, "like +442079460000") }
+  @cells[2]
+}
+
+fn Line.part(self) -> PartNumber {
+  number = @cells[2].parse_digits(10) else fail @misfit(2, "a whole number")
+  PartNumber.of(number) else fail @misfit(2, "1 or more")
+}
+
+fn Line.billed(self) -> Amount {
+  last = @cells.size - 1
+  money.parse_amount(@cells[last]) else fail @misfit(last, "like 0.30")
+}

@@ -1,0 +1,72 @@
+import ./samples { march, utc }
+
+test "each type of line is read" {
+  records = march("""
+    plan,2026-01-15 12:00,basic
+    # A comment, with a "quote.
+    fee, basic, 9.30,,,
+
+    addon,2026-03-02T08:00:00,a1,day-pass,1.50
+    call,2026-03-02 09:15:00,c1,"+442079460000",125,0.30
+    message,2026-03-02 09:16:00,m1,+447700900001,2,0
+    data,2026-03-02 09:17:00,s1,3,1500,0.02
+    """)
+
+  expect records.subscriber == "ann"
+  expect records.plan_changes
+    == [PlanChange { line: 2, at: utc("2026-01-15 12:00:00"), plan: "basic" }]
+  expect records.fees == [Fee { line: 4, plan: "basic", billed: 9.30 }]
+  expect records.purchases == [
+    Purchase { line: 6, at: utc("2026-03-02 08:00:00"), id: "a1", addon: "day-pass", billed: 1.50 },
+  ]
+  expect records.usage.map(record => (record.service, record.number, record.part, record.used))
+    == [(:call, "+442079460000", 1, 125), (:message, "+447700900001", 1, 2), (:data, none, 3, 1500)]
+}
+
+fn time_of(text: Str) -> Moment { march("plan,{text},basic").plan_changes[0].at }
+
+test "a time is on the carrier's clock, unless it has an offset" {
+  expect time_of("2026-03-30 12:00:00") == utc("2026-03-30 11:00:00")
+  expect time_of("2026-03-30T12:00:00Z") == utc("2026-03-30 12:00:00")
+  expect time_of("2026-10-25 01:30:00+01:00") == utc("2026-10-25 00:30:00")
+}
+
+fn refusal(line: Str) -> Text {
+  _ = march(line) catch problem {
+    expect problem.line == 2
+    return problem.message
+  }
+
+  "accepted"
+}
+
+test "a time that isn't exactly one moment is refused" {
+  expect refusal("plan,2026-03-29 01:30:00,basic") == "the clocks skipped 2026-03-29 01:30:00"
+  expect refusal("plan,2026-10-25 01:30:00,basic").contains("twice")
+  expect refusal("addon,2026-03-14,a1,day-pass,1.50").starts_with("TIME is")
+}
+
+test "usage and purchases have to be in the month, by the carrier's clock" {
+  expect refusal("data,2026-03-01 00:00:00,s1,1,1,0") == "accepted"
+  expect refusal("data,2026-03-31 23:59:59,s1,1,1,0") == "accepted"
+  expect refusal("data,2026-03-31 23:00:00Z,s1,1,1,0").contains("in the bill's month")
+  expect refusal("addon,2026-02-28 23:59:59,a1,day-pass,0").contains("in the bill's month")
+}
+
+test "a malformed line is refused" {
+  expect refusal("fax,1").starts_with(`the type is "fax"`)
+  expect refusal(each("fee,basic", "fee,,1", "fee,basic,1,2")) == "expected fee,PLAN,BILLED"
+  expect refusal("fee,basic,-1") == `BILLED is "-1", but has to be like 0.30`
+  expect refusal("call,2026-03-02 09:15,c1,ann,1,0").starts_with("NUMBER is")
+  expect refusal("call,2026-03-02 09:15,c1,999,-1,0").starts_with("SECONDS is")
+  expect refusal("data,2026-03-02 09:15,s1,0,1,0").starts_with("PART is")
+  expect refusal("data,2026-03-02 09:15,s1,1,9000000000000000000,0").starts_with("BYTES is")
+  expect refusal(`fee,"basic,1`) != "accepted"
+}
+
+test "a file has one bill, which is for a month" {
+  expect refusal("bill,bob,2026-03-01,2026-03-31") == "a file holds only one bill"
+  expect Records.parse("", zone.Zone.new_utc()) fails Problem { line: none, .. }
+  days = each("2026-03-01,2026-03-27", "2026-03-01,2026-04-01", "9999-12-01,9999-12-31", "x,y")
+  expect Records.parse("bill,ann,{days}", zone.Zone.new_utc()) fails Problem { line: 1, .. }
+}
