@@ -29,6 +29,10 @@ pub data Record {
   billed: Amount,
 }
 
+pub fn Record.name(self) -> Text {
+  if @service == :data { "data session {@id} part {@part}" } else { "{@service.name} {@id}" }
+}
+
 // Each list is in the file's order.
 pub data Records {
   subscriber: Text,

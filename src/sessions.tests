@@ -1,0 +1,44 @@
+import ./problems { Problem }
+import ./samples { march }
+
+fn joined(lines: Str) -> List<Usage> { join(march(lines).usage) }
+
+test "parts are joined by their session, in any order" {
+  [first, second, call] = joined("""
+    data,2026-03-02 11:00,x,2,20,0.02
+    data,2026-03-02 10:30,y,1,5,0
+    call,2026-03-02 10:40,x,999,60,0
+    data,2026-03-02 10:00,x,1,10,0.03
+    """)
+    else panic("a call is apart from a session with the same id")
+
+  expect first.parts.map(record => record.line) == [5, 2]
+  expect (first.used, first.billed, first.missing_parts()) == (30, 0.05, 0)
+  expect (second.used, call.used) == (5, 60)
+}
+
+test "a repeated record is used once, though it was billed twice" {
+  line = "call,2026-03-02 10:40,c1,999,60,0.25"
+  call = joined("{line}\n{line}")[0]
+  expect (call.parts.size, call.repeats, call.used, call.billed) == (1, [3], 60, 0.50)
+}
+
+test "records that have one id and disagree are refused" {
+  other = each("10:41,c1,999,60", "10:40,c1,112,60", "10:40,c1,999,61")
+  expect joined("call,2026-03-02 10:40,c1,999,60,0\ncall,2026-03-02 {other},0") fails Problem {
+    line: 3,
+    message: "call c1 is also on line 2, with other details",
+    ..,
+  }
+}
+
+test "skipped part numbers are counted" {
+  expect joined("data,2026-03-02 10:00,x,2,1,0\ndata,2026-03-02 11:00,x,5,1,0")[0].missing_parts()
+    == 3
+}
+
+test "a session that's too large to add up is refused" {
+  expect joined(
+    "data,2026-03-02 10:00,x,1,1000000000000000000,0\ndata,2026-03-02 11:00,x,2,1,0"
+  ) fails Problem { line: 3, .. }
+}
