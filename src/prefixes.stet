@@ -10,13 +10,18 @@ const dialed = ascii_set("+*#0123456789")
 // Says whether the text can be a number or a prefix.
 pub fn is_number(text: Str) -> Bool { not text.is_empty() and text.skip(0, dialed) == text.size }
 
-pub fn longest_match(prefixes: Prefixes, number: [u8]) -> Match? {
-  claim if result is some(found) {
-    number.starts_with(found.prefix) and prefixes.get(found.prefix) == found.destination
-  }
+pub spec fn is_longest(prefixes: Prefixes, number: [u8], found: Match) -> Bool {
+  number.starts_with(found.prefix)
+    and prefixes.get(found.prefix) == found.destination
+    and every prefix, _ in prefixes {
+      if number.starts_with(prefix) { prefix.size <= found.prefix.size }
+    }
+}
 
-  claim every prefix, _ in prefixes {
-    if number.starts_with(prefix) { result is some(found) and found.prefix.size >= prefix.size }
+pub fn longest_match(prefixes: Prefixes, number: [u8]) -> Match? {
+  claim if result is some(found) { is_longest(prefixes, number, found) }
+  claim if result is none {
+    every prefix, _ in prefixes { not number.starts_with(prefix) }
   }
 
   for size in reverse 0..number.size + 1 {

@@ -6,8 +6,14 @@ import ./units { Units }
 
 // A whole call, message or session. Its parts are in order of time. `repeats` has the lines that
 // only repeat a part: what was billed for them counts, but their usage doesn't.
-pub data Usage { parts: List<Record>, repeats: List<Int>, used: Units, billed: Amount }
-  where parts.size > 0
+pub type Usage {
+  pub readonly parts: List<Record>,
+  pub readonly repeats: List<Int>,
+  pub readonly used: Units,
+  pub readonly billed: Amount,
+}
+  claim @parts.size > 0
+  claim @used == @parts.sum(record => record.used)
 
 pub fn Usage.first(self) -> read Record { @parts[0] }
 
@@ -27,9 +33,13 @@ pub fn join(records: [Record]) -> List<Usage> {
 }
 
 fn join_one(group: [Record]) -> Usage {
+  require group.size > 0
+
   var by_part = Map<Int, Record>(), repeats = List<Int>()
   var used: Units = 0, billed: Amount = 0
-  for record in group {
+  for i, record in group {
+    invariant i == 0 or by_part.size > 0
+
     billed = money.add(billed, record.billed)
     if by_part.get(record.part) is some(earlier) {
       check_repeat(record, earlier)

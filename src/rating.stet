@@ -1,0 +1,142 @@
+// Prices calls, messages and sessions against the subscriber's plans and allowances.
+import ./allowances { Balance, Demand, Split }
+import ./money { Amount, Portion, Price }
+import ./prefixes { Match }
+import ./problems
+import ./records { Record }
+import ./rounding { Rounding }
+import ./sessions { Usage }
+import ./subscription { Stint }
+import ./tariff { Rate, Settings, Tariff }
+
+// One record of a call or a session, with the plan and the price that were in force at its start.
+pub data Part { plan: Text, price: Price, split: Split }
+
+// A whole call, message or session. Data has no `matched` prefix.
+pub type Rated {
+  pub readonly usage: Usage,
+  pub readonly matched: Match?,
+  pub readonly rounding: Rounding,
+  pub readonly parts: List<Part>,
+}
+  // Over all its records, the billable units are what was used, rounded up once.
+  claim @rounding.gives(@usage.used, @parts.sum(part => part.split.demand.billable))
+  claim @parts.size == @usage.parts.size
+  claim every i, part in @parts { part.split.demand.record == @usage.parts[i] }
+
+pub fn Rated.billable(self) -> Int { @parts.sum(part => part.split.demand.billable) }
+
+pub fn Rated.cost(self, settings: Settings) -> Amount {
+  portions = @parts.map(part => Portion { units: part.split.charged, price: part.price })
+  per = @usage.first().service.units_per_price(settings.kilobyte)
+  money.cost(portions, per, settings.cent_rounding)
+}
+
+// Says that the number's longest prefix gave the destination, and that each part has the table's
+// price for that destination.
+spec fn Rated.is_priced_by(self, tariff: Tariff) -> Bool {
+  (if @usage.parts[0].number is some(number) {
+    @matched is some(found) and prefixes.is_longest(tariff.prefixes, number, found)
+  } else {
+    @matched is none
+  })
+    and every part in @parts {
+      demand = part.split.demand
+      demand.destination == @matched?.destination
+        and tariff.rate(part.plan, demand.record.service, demand.destination, demand.band)?.price
+          == part.price
+    }
+}
+
+// Returns one Rated for each Usage, and takes what's free from the balances.
+pub fn rate_all(
+  usages: [Usage],
+  stints: [Stint],
+  tariff: Tariff,
+  edit balances: List<Balance>,
+) -> List<Rated> {
+  claim if succeeds {
+    result.size == usages.size
+      and every i, one in result { one.usage == usages[i] and one.is_priced_by(tariff) }
+  }
+
+  var rated = List<Rated>()
+  for usage in usages { rated.push(rate_as_charged(usage, stints, tariff)) }
+  for (item, part) in parts_by_time(rated) {
+    invariant every i, one in rated { one.usage == usages[i] and one.is_priced_by(tariff) }
+
+    rated[item].cover_part(part, edit balances)
+  }
+
+  rated
+}
+
+// Sessions overlap, so allowances go to records in order of time, and not to one session at a time.
+fn parts_by_time(rated: [Rated]) -> List<(Int, Int)> {
+  var places = List<(Int, Int)>()
+  for item, one in rated {
+    for part in 0..one.parts.size { places.push((item, part)) }
+  }
+
+  places.sort_by(((item, part)) => {
+    record = rated[item].parts[part].split.demand.record
+    (record.at, record.line)
+  })
+
+  places
+}
+
+fn Rated.cover_part(edit self, index: Int, edit balances: List<Balance>) {
+  claim @usage == old @usage
+  claim every tariff: Tariff {
+    if (old self).is_priced_by(tariff) { @is_priced_by(tariff) }
+  }
+
+  @parts[index].split = allowances.cover(edit balances, @parts[index].split.demand)
+}
+
+// Finds the price of each part, before any allowance is used.
+fn rate_as_charged(usage: Usage, stints: [Stint], tariff: Tariff) -> Rated {
+  claim if succeeds { result.usage == usage and result.is_priced_by(tariff) }
+
+  matched = match_number(usage.first(), tariff)
+  destination = matched?.destination
+
+  // A session is rounded by the rule that it began under, even if its plan or band then changes.
+  rounding = terms_for(usage.first(), destination, stints, tariff).rate.rounding
+  billable = rounding.bill_parts(usage.parts.map(record => record.used))
+
+  var parts = List<Part>()
+  for i, record in usage.parts {
+    terms = terms_for(record, destination, stints, tariff)
+    demand = Demand { record, destination, band: terms.band, billable: billable[i] }
+    parts.push(Part { plan: terms.plan, price: terms.rate.price, split: Split.all_charged(demand) })
+  }
+
+  Rated { usage, matched, rounding, parts }
+}
+
+fn match_number(record: Record, tariff: Tariff) -> Match? {
+  number = try record.number
+  prefixes.longest_match(tariff.prefixes, number)
+    else fail problems.in_records(record.line, "no prefix in prefixes.csv matches {number}")
+}
+
+data Terms { plan: Text, band: Text, rate: Rate }
+
+fn terms_for(record: Record, destination: Text?, stints: [Stint], tariff: Tariff) -> Terms {
+  stint = stints.first_where(held => held.from <= record.at < held.until)
+    else fail problems.in_records(
+      record.line,
+      "{record.name()} is from before the first plan began",
+    )
+
+  plan = stint.plan.name
+  band = tariff.bands.at(tariff.settings.zone.to_local(record.at))
+  rate = tariff.rate(plan, record.service, destination, band) else {
+    wanted = "{plan},{record.service.name},{destination else ""},{band}"
+    fail problems.in_records(record.line, "rates.csv has no row for {wanted}")
+  }
+
+  Terms { plan, band, rate }
+}
