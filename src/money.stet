@@ -40,6 +40,14 @@ pub fn add(a: Amount, b: Amount) -> Amount {
   a + b
 }
 
+pub fn total(amounts: [Amount]) -> Amount {
+  claim if succeeds { result.units == amounts.sum(amount => amount.units) }
+
+  var sum: Amount = 0
+  for amount in amounts { sum = add(sum, amount) }
+  sum
+}
+
 // Some units, and the price that they're charged at.
 pub data Portion { units: Int, price: Price }
 

@@ -1,0 +1,49 @@
+import ./samples { example_tariff, march }
+
+fn repriced(lines: Str) -> Repricing { reprice(march(lines), example_tariff()) }
+
+fn amounts(items: [Item]) -> List<(Amount, Amount)> {
+  items.map(item => (item.repriced, item.billed))
+}
+
+test "fees come first, and then the rest in order of time" {
+  month = repriced("""
+    call,2026-03-09 09:00,c1,+33142685300,60,0.60
+    addon,2026-03-05 09:00,a1,day-pass,1.50
+    message,2026-03-01 00:00,m1,+33142685300,1,0.25
+    plan,2026-01-01 00:00,basic
+    fee,basic,9.30
+    """)
+
+  expect amounts(month.items) == [(9.30, 9.30), (0.25, 0.25), (1.50, 1.50), (0.60, 0.60)]
+  expect (month.repriced, month.billed, month.differences().size) == (11.65, 11.65, 0)
+}
+
+test "differences that cancel out are still found" {
+  month = repriced("""
+    plan,2026-01-01 00:00,basic
+    fee,basic,9.30
+    call,2026-03-09 09:00,c1,+33142685300,60,0.70
+    call,2026-03-09 10:00,c2,+33142685300,60,0.50
+    """)
+
+  expect month.billed == month.repriced
+  expect month.differences().map(item => item.difference()) == [0.10, -0.10]
+}
+
+test "each plan's fee is compared, even if it wasn't billed or the plan wasn't held" {
+  month = repriced("""
+    plan,2026-01-01 00:00,basic
+    plan,2026-03-11 00:00,plus
+    plan,2026-03-21 00:00,basic
+    fee,basic,3.00
+    fee,retired,5.00
+    fee,basic,3.30
+    """)
+
+  expect amounts(month.items) == [(6.30, 6.30), (5.00, 0.00), (0.00, 5.00)]
+}
+
+test "a total that's too large to hold is a failure" {
+  expect repriced("plan,2026-01-01 00:00,basic\nfee,a,9e16\nfee,b,9e16") fails money.TooLarge {}
+}
