@@ -1,0 +1,180 @@
+// Explains in words how each item was priced, and what became of each allowance.
+import ./allowances { Balance, Draw, Grant }
+import ./rating { Part, Rated }
+import ./records { Record }
+import ./repricing { PlanFee, Subject }
+import ./sessions { Usage }
+import ./subscription { Bought }
+import ./tariff { Settings }
+import ./money
+
+pub fn title(subject: Subject) -> Text {
+  match subject {
+    :fee(fee) => "monthly fee for {fee.plan}{fee_lines(fee)}"
+    :addon(bought) =>
+      "add-on {bought.purchase.id}, {bought.addon.name} ({show_lines([bought.purchase.line])})"
+    :usage(rated) => usage_title(rated.usage)
+  }
+}
+
+fn fee_lines(fee: PlanFee) -> Text {
+  if fee.lines.is_empty() { " (no line in the file)" } else { " ({show_lines(fee.lines)})" }
+}
+
+// A session may have hundreds of parts, so only the line that it starts on is named.
+fn usage_title(usage: Usage) -> Text {
+  first = usage.first()
+  place = if usage.parts.size == 1 {
+    "line {first.line}"
+  } else {
+    "{usage.parts.size} parts from line {first.line}"
+  }
+
+  name = if first.number is some(number) {
+    "{first.name()} to {number}"
+  } else {
+    "data session {first.id}"
+  }
+
+  "{name} ({place})"
+}
+
+// Returns the title, and below it the lines that lead to the item's price.
+pub fn explain(subject: Subject, settings: Settings) -> List<Text> {
+  (at, details) = match subject {
+    :fee(fee) => return [title(subject)] + indented(explain_fee(fee, settings))
+    :addon(bought) => (bought.purchase.at, explain_addon(bought, settings))
+    :usage(rated) => (rated.usage.first().at, explain_usage(rated, settings))
+  }
+
+  ["{show_time(at, settings)}  {title(subject)}"] + indented(details)
+}
+
+fn explain_fee(fee: PlanFee, settings: Settings) -> List<Text> {
+  if fee.stints.is_empty() { return ["this plan isn't part of the month"] }
+  fee.stints.map(stint => {
+    share = "{stint.days} of {stint.month_days} days at {stint.plan.monthly_fee} a month"
+    "from {show_time(stint.from, settings)}, {share}: {stint.fee(settings.cent_rounding)}"
+  })
+}
+
+fn explain_addon(bought: Bought, settings: Settings) -> List<Text> {
+  ["covers usage from then until {show_time(bought.until, settings)}"] + repeat_note(bought.repeats)
+}
+
+fn explain_usage(rated: Rated, settings: Settings) -> List<Text> {
+  var lines = List<Text>()
+  if rated.matched is some(found) {
+    lines.push("its longest prefix is {found.prefix.utf8_lossy()}: {found.destination}")
+  }
+
+  lines.append(repeat_note(rated.usage.repeats))
+  missing = rated.usage.missing_parts()
+  if missing > 0 {
+    lines.push("WARNING: the file skips {missing.with_noun("part", "parts")} of this session")
+  }
+
+  lines.push(explain_rounding(rated, settings))
+  for part in rated.parts {
+    lines.append(explain_part(part, rated.parts.size > 1, settings))
+  }
+
+  if rated.parts.size > 1 { lines.push(explain_sum(rated, settings)) }
+  lines
+}
+
+fn repeat_note(repeats: [Int]) -> List<Text> {
+  if repeats.is_empty() { [] } else { ["repeated on {show_lines(repeats)}, but counted once"] }
+}
+
+fn explain_rounding(rated: Rated, settings: Settings) -> Text {
+  record = rated.usage.first()
+  used = "used {show_units(record, rated.usage.used, settings)}"
+  billable = rated.billable()
+  if billable == rated.usage.used { return used }
+
+  reason = if billable == rated.rounding.minimum {
+    "the minimum"
+  } else {
+    "in steps of {show_units(record, rated.rounding.step, settings)}"
+  }
+
+  once = if rated.parts.size > 1 { " once" } else { "" }
+  "{used}, rounded up{once} to {show_units(record, billable, settings)} ({reason})"
+}
+
+fn explain_part(part: Part, is_one_of_many: Bool, settings: Settings) -> List<Text> {
+  demand = part.split.demand
+  record = demand.record
+  var lines = part.split.draws.map(draw => explain_draw(draw, record, settings))
+  if part.split.charged > 0 {
+    price = "{money.show_price(part.price)} a {record.service.priced_per}"
+    lines.push(
+      "{show_units(record, part.split.charged, settings)} charged at {price} ({part.plan}, {demand.band})"
+    )
+  }
+
+  if not is_one_of_many { return lines }
+
+  var heading = "part {record.part} at {show_time(record.at, settings)} (line {record.line}): "
+  heading.add(show_units(record, record.used, settings))
+  if demand.billable > record.used {
+    heading.add(" + {show_units(record, demand.billable - record.used, settings)} of rounding")
+  }
+
+  [heading] + indented(lines)
+}
+
+fn explain_draw(draw: Draw, record: Record, settings: Settings) -> Text {
+  free = "{show_units(record, draw.units, settings)} free from {grant_name(draw.grant)}"
+  left = draw.left else return free
+  if left == 0 {
+    "{free}, which RAN OUT here"
+  } else {
+    "{free}, leaving {show_units(record, left, settings)}"
+  }
+}
+
+fn explain_sum(rated: Rated, settings: Settings) -> Text {
+  record = rated.usage.first()
+  free =
+    show_units(record, rated.parts.sum(part => part.split.draws.sum(draw => draw.units)), settings)
+  charged = show_units(record, rated.parts.sum(part => part.split.charged), settings)
+  "in all, {free} free + {charged} charged = {show_units(record, rated.billable(), settings)}"
+}
+
+pub fn explain_balance(balance: Balance, settings: Settings) -> List<Text> {
+  grant = balance.grant
+  period = "from {show_time(grant.source.starts(), settings)} until {show_time(grant.source.ends(), settings)}"
+  (some(size), some(left)) =
+    (grant.size, balance.left) else return ["{grant_name(grant)}: unlimited, {period}"]
+
+  service = grant.allowance.service
+  outcome = if balance.ran_out is some(out) {
+    place = "{out.record.name()} (line {out.record.line}) of {show_time(out.record.at, settings)}"
+    "RAN OUT in {place}, after {show_units(out.record, out.after, settings)}"
+  } else {
+    "used {service.show(size - left, settings.kilobyte)}, leaving {service.show(left, settings.kilobyte)}"
+  }
+
+  ["{grant_name(grant)}: {service.show(size, settings.kilobyte)}, {period}"] + indented([outcome])
+}
+
+fn grant_name(grant: Grant) -> Text {
+  match grant.source {
+    :plan(stint) => "{stint.plan.name} {grant.allowance.name}"
+    :addon(bought) => "{bought.addon.name} {grant.allowance.name} ({bought.purchase.id})"
+  }
+}
+
+fn indented(lines: [Text]) -> List<Text> { lines.map(line => "    {line}") }
+
+fn show_lines(numbers: [Int]) -> Text {
+  "{if numbers.size == 1 { "line" } else { "lines" }} {numbers.map(number => "{number}").join(", ")}"
+}
+
+fn show_time(at: Moment, settings: Settings) -> Text { settings.zone.format("%F %T", at) }
+
+fn show_units(record: Record, amount: Int, settings: Settings) -> Text {
+  record.service.show(amount, settings.kilobyte)
+}

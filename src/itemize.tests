@@ -1,0 +1,67 @@
+import ./repricing { Repricing }
+import ./samples { example_tariff, march }
+
+// The first of these lines is line 3.
+fn on_basic(lines: Str) -> Repricing {
+  repricing.reprice(march("plan,2026-01-01 00:00,basic\n{lines}"), example_tariff())
+}
+
+fn last_item(lines: Str) -> Text {
+  items = on_basic(lines).items
+  explain(items[items.size - 1].subject, example_tariff().settings).join("\n")
+}
+
+test "a call shows its prefix, its rounding and where its allowance ran out" {
+  expect last_item("call,2026-03-02 09:00,c1,+447700900001,3790,0") == """
+    2026-03-02 09:00:00  call c1 to +447700900001 (line 3)
+        its longest prefix is +447: mobile
+        used 63 min 10 s, rounded up to 64 min (in steps of 1 min)
+        62 min free from basic minutes, which RAN OUT here
+        2 min charged at 0.25 a minute (basic, peak)
+    """
+}
+
+test "a session shows each part, and any that are repeated or missing" {
+  expect last_item("""
+    data,2026-03-02 09:00,s1,1,400000,0
+    data,2026-03-02 10:00,s1,3,300000,0
+    data,2026-03-02 10:00,s1,3,300000,0
+    """)
+    == """
+      2026-03-02 09:00:00  data session s1 (2 parts from line 3)
+          repeated on line 5, but counted once
+          WARNING: the file skips 1 part of this session
+          used 700 kB, rounded up once to 1 MB (in steps of 1 MB)
+          part 1 at 2026-03-02 09:00:00 (line 3): 400 kB
+              400 kB free from basic data, leaving 619,600 kB
+          part 3 at 2026-03-02 10:00:00 (line 4): 300 kB + 300 kB of rounding
+              600 kB free from basic data, leaving 619 MB
+          in all, 1 MB free + 0 B charged = 1 MB
+      """
+}
+
+test "a fee shows the days that it's for" {
+  expect last_item("plan,2026-03-21 12:00,plus") == """
+    monthly fee for plus (no line in the file)
+        from 2026-03-21 12:00:00, 11 of 31 days at 15.50 a month: 5.50
+    """
+  expect last_item("fee,old,1\nfee,old,2")
+    == "monthly fee for old (lines 3, 4)\n    this plan isn't part of the month"
+}
+
+test "an allowance shows what's left, or where it ran out" {
+  month = on_basic("""
+    message,2026-03-02 09:00,m1,+447700900001,33,0
+    call,2026-03-02 09:00,c1,+447700900001,1,0
+    addon,2026-03-05 09:00,a1,day-pass,0
+    """)
+
+  settings = example_tariff().settings
+  expect month.balances[..3].flat_map(balance => explain_balance(balance, settings)) == [
+    "day-pass data (a1): unlimited, from 2026-03-05 09:00:00 until 2026-03-06 09:00:00",
+    "basic minutes: 62 min, from 2026-03-01 00:00:00 until 2026-04-01 00:00:00",
+    "    used 1 min, leaving 61 min",
+    "basic texts: 31 messages, from 2026-03-01 00:00:00 until 2026-04-01 00:00:00",
+    "    RAN OUT in message m1 (line 3) of 2026-03-02 09:00:00, after 31 messages",
+  ]
+}
