@@ -1,0 +1,83 @@
+// Lays out the whole explanation: the verdict, the differences, the allowances and then every item.
+import printf
+import unicode
+import ./itemize
+import ./money { Money }
+import ./records { Records }
+import ./repricing { Item, Repricing }
+import ./tariff { Settings }
+
+pub fn bill_check(records: Records, month: Repricing, settings: Settings) -> Text {
+  differences = month.differences()
+  var sections: List<Text> = [heading(records, settings), bill_summary(month, differences.size)]
+  if not differences.is_empty() { sections.push(difference_table(differences)) }
+  sections.push(allowance_list(month, settings))
+  sections.push(item_list(month, settings))
+  sections.join("\n")
+}
+
+fn heading(records: Records, settings: Settings) -> Text {
+  days = "{records.month.first_day} to {records.month.last_day}"
+  paragraph(["Bill for {records.subscriber}, {days} (times are {settings.zone_name})"])
+}
+
+fn bill_summary(month: Repricing, differing: Int) -> Text {
+  excess = Money(month.billed) - month.repriced
+  verdict = if differing == 0 {
+    "Every item matches the bill."
+  } else {
+    total = if excess == 0 {
+      "The totals agree, but"
+    } else {
+      "In all, {mark(excess)} was billed, and"
+    }
+
+    "{total} {differing.with_noun("item differs", "items differ")}."
+  }
+
+  totals: List<List<Text>> = [["Billed", "{month.billed}"], ["Repriced", "{month.repriced}"]]
+  unicode.format_table(totals, [:left, :right]) + paragraph([verdict])
+}
+
+fn difference_table(differences: [Item]) -> Text {
+  var rows: List<List<Text>> = [["DIFFERENCES", "billed", "repriced"]]
+  for item in differences {
+    rows.push([
+      itemize.title(item.subject),
+      "{item.billed}",
+      "{item.repriced}",
+      mark(item.difference()),
+    ])
+  }
+
+  unicode.format_table(rows, [:left, :right, :right])
+}
+
+fn allowance_list(month: Repricing, settings: Settings) -> Text {
+  if month.balances.is_empty() { return paragraph(["ALLOWANCES", "none"]) }
+  in_order = month.balances.sorted_by(balance => balance.grant.source.starts())
+  "ALLOWANCES\n"
+    + paragraph(in_order.flat_map(balance => itemize.explain_balance(balance, settings)))
+}
+
+fn item_list(month: Repricing, settings: Settings) -> Text {
+  var text = "ITEMS\n"
+  for i, item in month.items {
+    if i > 0 { text.add("\n") }
+    text.add(paragraph(itemize.explain(item.subject, settings)))
+    text.add("    repriced {item.repriced}, billed {item.billed}")
+    if item.difference() != 0 { text.add("  <<< {mark(item.difference())}") }
+    text.add("\n")
+  }
+
+  text
+}
+
+fn mark(excess: Money) -> Text {
+  if excess > 0 { "{excess} too much" } else { "{-excess} too little" }
+}
+
+// Names and ids come from the input, so they mustn't be able to control a terminal.
+fn paragraph(lines: [Text]) -> Text {
+  lines.map(line => printf.replace_control_chars(line) + "\n").join("")
+}

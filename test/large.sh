@@ -1,0 +1,47 @@
+#!/bin/sh
+# Runs the built program, $PROGRAM, on far more than one subscriber uses in a month.
+set -eu
+
+mkdir tariff
+printf 'time_zone,kilobyte,cent_rounding\nUTC,1000,nearest\n' > tariff/settings.csv
+printf 'plan,monthly_fee\nbasic,10\n' > tariff/plans.csv
+printf 'addon,price,days\nboost,1,\n' > tariff/addons.csv
+printf 'band,days,from,to\nall,mon-sun,00:00,24:00\n' > tariff/bands.csv
+awk 'BEGIN {
+  print "prefix,destination\n+1,near"
+  for (i = 0; i < 100000; i++) printf "+1%05d,far\n", i
+}' > tariff/prefixes.csv
+cat > tariff/rates.csv <<END
+plan,service,destination,band,price,minimum,step
+basic,call,far,,0.10,1min,1min
+basic,data,,,0.01,,1MB
+END
+cat > tariff/allowances.csv <<END
+product,allowance,service,amount,destinations,bands
+basic,minutes,call,1000min,,
+boost,data,data,1MB,,
+END
+
+# There are 100,000 short calls, 100 add-ons, and one session of 100,000 parts, listed last to first.
+awk 'BEGIN {
+  print "bill,ann,2026-03-01,2026-03-31\nplan,2026-01-01 00:00,basic\nfee,basic,10"
+  for (i = 0; i < 100; i++) printf "addon,2026-03-01 00:00,a%d,boost,1\n", i
+  for (i = 100000; i > 0; i--) {
+    t = i * 20
+    at = sprintf("2026-03-%02d %02d:%02d:%02d", 1 + t / 86400, t % 86400 / 3600, t % 3600 / 60, t % 60)
+    printf "call,%s,c%d,+1%05d555,5,%s\n", at, i, i - 1, (i > 1000 ? "0.10" : "0")
+    printf "data,%s,s,%d,2001,%s\n", at, i, (i == 1 ? "1.01" : "0")
+  }
+}' > records.csv
+
+"$PROGRAM" records.csv --tariff tariff > out
+grep -qx 'Repriced  10011.01' out
+grep -q 'RAN OUT in call c1000 ' out
+grep -qx '    in all, 100 MB free + 101 MB charged = 201 MB' out
+
+# Output that can't be written isn't taken for a bill that matches or differs.
+if [ -w /dev/full ]; then
+  code=0
+  "$PROGRAM" records.csv --tariff tariff > /dev/full 2> err || code=$?
+  [ "$code" = 3 ]
+fi
