@@ -1,4 +1,4 @@
-// billcheck RECORDS --tariff FOLDER
+// billcheck RECORDS --tariff FOLDER [--plan NAME]
 import cli
 import io
 import system
@@ -10,13 +10,17 @@ import ./repricing
 import ./tariff { Tariff }
 
 // Reprices a subscriber's month, explains each item, and marks where the bill differs.
-// Exits with 0 if every item matches the bill, 1 if any differs, and 2 for bad input.
+// Exits with 0 if every item matches the bill or --plan is given, 1 if any differs, 2 for bad
+// input.
 data Options {
   records: cli.File,  // the subscriber's file of typed lines
   tariff: cli.File,   // the folder with the carrier's tables
+  plan: Text?,        // price the month under this plan instead
 }
 
-Options is cli.Cli { records as "RECORDS", tariff as "-t --tariff FOLDER" }
+Options is cli.Cli {
+  records as "RECORDS", tariff as "-t --tariff FOLDER", plan as "-p --plan NAME"
+}
 
 data Answer { text: Text, exit_code: u8 }
 
@@ -24,6 +28,12 @@ fn run(options: Options) -> Answer {
   tariff = Tariff.load(file => io.read_text("{options.tariff.path()}/{file.name}.csv"))
   records = Records.parse(io.read_text(options.records.path()), tariff.settings.zone)
   month = repricing.reprice(records, tariff)
+  if options.plan is some(plan) {
+    other = repricing.reprice_on_plan(records, tariff, plan)
+    text = report.plan_comparison(records, month, other, plan, tariff.settings)
+    return Answer { text, exit_code: 0 }
+  }
+
   Answer {
     text: report.bill_check(records, month, tariff.settings),
     exit_code: if month.differences().is_empty() { 0 } else { 1 },

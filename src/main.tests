@@ -53,3 +53,23 @@ test "bad input is named by its file and line, and nothing is printed" with scen
       == refusal("tariff/bands.csv: mon 00:00 is in no band")
   })
 }
+
+test "--plan prices the same month under another plan" with scenarios {
+  with_example(() => {
+    on_plus = run_command("march.csv -t tariff --plan plus")
+    expect on_plus.exit_code == 0
+    expect on_plus.stdout.contains("Billed    19.90\nRepriced  18.79\nOn plus   21.03\n")
+    expect on_plus.stdout.contains("On plus, the month would have cost 2.24 more.")
+    expect on_plus.stdout.contains("would cost 0.00, billed 0.75\n")
+    expect not on_plus.stdout.contains("RAN OUT") and not on_plus.stdout.contains("<<<")
+
+    on_basic = run_command("march.csv -t tariff --plan basic").stdout
+    expect on_basic.contains("On basic, the month would have cost 2.39 less.")
+    expect on_basic.contains("RAN OUT in call c5 (line 12) of 2026-03-24 20:30:00, after 15 min")
+
+    write_file("quiet.csv", quiet_month)
+    expect run_command("quiet.csv -t tariff -p basic").stdout.contains("would have cost the same.")
+    expect run_command("march.csv -t tariff -p max")
+      == refusal("tariff/plans.csv: there's no plan named max, only basic, plus")
+  })
+}

@@ -12,7 +12,25 @@ pub fn bill_check(records: Records, month: Repricing, settings: Settings) -> Tex
   var sections: List<Text> = [heading(records, settings), bill_summary(month, differences.size)]
   if not differences.is_empty() { sections.push(difference_table(differences)) }
   sections.push(allowance_list(month, settings))
-  sections.push(item_list(month, settings))
+  sections.push(item_list(month, settings, item => checked_price(item)))
+  sections.join("\n")
+}
+
+// `own` is the month on the plans that the subscriber had, and `other` is the month on `plan`.
+pub fn plan_comparison(
+  records: Records,
+  own: Repricing,
+  other: Repricing,
+  plan: Str,
+  settings: Settings,
+) -> Text {
+  sections: List<Text> = [
+    heading(records, settings),
+    plan_summary(own, other, plan),
+    allowance_list(other, settings),
+    item_list(other, settings, item => "would cost {item.repriced}, billed {item.billed}"),
+  ]
+
   sections.join("\n")
 }
 
@@ -39,6 +57,27 @@ fn bill_summary(month: Repricing, differing: Int) -> Text {
   unicode.format_table(totals, [:left, :right]) + paragraph([verdict])
 }
 
+// The plans are compared at their right prices, so that a mistake on the bill favors neither.
+fn plan_summary(own: Repricing, other: Repricing, plan: Str) -> Text {
+  saving = Money(own.repriced) - other.repriced
+  change = if saving == 0 {
+    "the same"
+  } else if saving > 0 {
+    "{saving} less"
+  } else {
+    "{-saving} more"
+  }
+
+  totals: List<List<Text>> = [
+    ["Billed", "{own.billed}"],
+    ["Repriced", "{own.repriced}"],
+    ["On {plan}", "{other.repriced}"],
+  ]
+
+  unicode.format_table(totals, [:left, :right])
+    + paragraph(["On {plan}, the month would have cost {change}. The rest of this is for {plan}."])
+}
+
 fn difference_table(differences: [Item]) -> Text {
   var rows: List<List<Text>> = [["DIFFERENCES", "billed", "repriced"]]
   for item in differences {
@@ -60,17 +99,17 @@ fn allowance_list(month: Repricing, settings: Settings) -> Text {
     + paragraph(in_order.flat_map(balance => itemize.explain_balance(balance, settings)))
 }
 
-fn item_list(month: Repricing, settings: Settings) -> Text {
-  var text = "ITEMS\n"
-  for i, item in month.items {
-    if i > 0 { text.add("\n") }
-    text.add(paragraph(itemize.explain(item.subject, settings)))
-    text.add("    repriced {item.repriced}, billed {item.billed}")
-    if item.difference() != 0 { text.add("  <<< {mark(item.difference())}") }
-    text.add("\n")
-  }
+fn item_list(month: Repricing, settings: Settings, price_line: fn(Item) -> Text) -> Text {
+  entries = month.items.map(item => {
+    paragraph(itemize.explain(item.subject, settings) + ["    {price_line(item)}"])
+  })
 
-  text
+  "ITEMS\n" + entries.join("\n")
+}
+
+fn checked_price(item: Item) -> Text {
+  amounts = "repriced {item.repriced}, billed {item.billed}"
+  if item.difference() == 0 { amounts } else { "{amounts}  <<< {mark(item.difference())}" }
 }
 
 fn mark(excess: Money) -> Text {

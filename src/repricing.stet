@@ -1,8 +1,9 @@
 // Reprices a whole month, and sets each item beside what was billed for it.
 import ./allowances { Balance }
 import ./money { Amount, CentRounding, Money }
+import ./problems
 import ./rating { Rated }
-import ./records { Fee, Records }
+import ./records { Fee, PlanChange, Records }
 import ./subscription { Bought, Stint }
 import ./tariff { Tariff }
 import ./sessions
@@ -59,6 +60,19 @@ pub fn reprice(records: Records, tariff: Tariff) -> Repricing {
 
   items.sort_by(item => item.subject.order(records.month.start))
   with_totals(items, balances)
+}
+
+// Reprices the month as if the subscriber had only ever had this plan, and bought the same add-ons.
+pub fn reprice_on_plan(records: Records, tariff: Tariff, plan: Str) -> Repricing {
+  if not tariff.plans.has(plan) {
+    fail problems.in_file(
+      :plans,
+      "there's no plan named {plan}, only {tariff.plans.keys().join(", ")}",
+    )
+  }
+
+  plan_changes = records.plan_changes.map(change => PlanChange { ..change, plan })
+  reprice(Records { ..records, plan_changes }, tariff)
 }
 
 fn Subject.order(self, month_start: Moment) -> (Moment, Int) {

@@ -47,3 +47,15 @@ test "each plan's fee is compared, even if it wasn't billed or the plan wasn't h
 test "a total that's too large to hold is a failure" {
   expect repriced("plan,2026-01-01 00:00,basic\nfee,a,9e16\nfee,b,9e16") fails money.TooLarge {}
 }
+
+test "under another plan, the month starts at the same time and keeps its add-ons" {
+  records = march("""
+    plan,2026-03-11 00:00,basic
+    plan,2026-03-21 00:00,plus
+    addon,2026-03-12 09:00,a1,day-pass,1.50
+    call,2026-03-13 09:00,c1,+33142685300,40,0.60
+    """)
+
+  expect amounts(reprice_on_plan(records, example_tariff(), "plus").items)
+    == [(10.50, 0.00), (1.50, 1.50), (0.20, 0.60)]
+}
