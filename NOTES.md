@@ -25,3 +25,26 @@ differences marked on a bill that follows its own rules.
 7. Every difference from what was billed is marked, and the differences add up to the total one.
 
 ## Other rules
+- Allowances go to records in order of time, and to records with the same time in the file's order.
+- Of the allowances that cover a record, an unlimited one is used first, and then the one that ends
+  soonest. Ties go to a plan's own, then to the earlier purchase, and then by allowances.csv's order.
+- Usage takes from an allowance after it's rounded up, and even if its price is 0. What an allowance
+  doesn't cover is charged pro rata, with no second minimum.
+- A session is rounded by the rate that it began under, and the extra goes to its last part that used
+  anything. A call or a session that used nothing is billed nothing, whatever the minimum.
+- The charge for a call, a message or a whole session is rounded to a cent once.
+- An add-on covers a record that begins at the very time that it was bought. Its days are 24 hours
+  each, it outlasts a plan change, and it ends with the month at the latest.
+- Rates change at the time of a plan change, but that day's fee and allowances are the new plan's. A
+  share of an allowance is rounded up, and a share of a fee as other charges are. Coming back to a plan
+  starts a new share. A line that names the plan already held changes nothing.
+- A plan with no fee line counts as billed 0.00, and a fee for a plan that wasn't held is repriced to 0.00.
+- Lines with the same type and id, and for data the same part, are one record that was billed more than
+  once. If their other details disagree, the file is refused.
+- A session that skips part numbers is priced from the parts that are there, with a warning in its item.
+- Numbers are matched as they're written, so `+44…`, `0044…` and `0…` each need their own prefixes.
+- Nothing is printed if any record has no plan, prefix or rate, even one that an allowance would cover.
+- A local time that the clocks skipped or showed twice is refused, unless it has an offset.
+- `--plan` applies from when the subscriber first had any plan that month, and keeps the add-ons that
+  they bought. It's compared with the repriced total, and not with the billed one.
+- A record, a session or an amount in a table may have at most 10^18 units.
