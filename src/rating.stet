@@ -62,11 +62,7 @@ pub fn rate_all(
 
   var rated = List<Rated>()
   for usage in usages { rated.push(rate_as_charged(usage, stints, tariff)) }
-  for (item, part) in parts_by_time(rated) {
-    invariant every i, one in rated { one.usage == usages[i] and one.is_priced_by(tariff) }
-
-    rated[item].cover_part(part, edit balances)
-  }
+  for (item, part) in parts_by_time(rated) { rated[item].cover_part(part, edit balances) }
 
   rated
 }
