@@ -41,7 +41,8 @@ differences marked on a bill that follows its own rules.
 - A plan with no fee line counts as billed 0.00, and a fee for a plan that wasn't held is repriced to 0.00.
 - Lines with the same type and id, and for data the same part, are one record that was billed more than
   once. If their other details disagree, the file is refused.
-- A session that skips part numbers is priced from the parts that are there, with a warning in its item.
+- A session that skips part numbers is priced from the parts that are there, with a warning below
+  the totals and in its item.
 - Numbers are matched as they're written, so `+44…`, `0044…` and `0…` each need their own prefixes.
 - Nothing is printed if any record has no plan, prefix or rate, even one that an allowance would cover.
 - A local time that the clocks skipped or showed twice is refused, unless it has an offset.

@@ -9,7 +9,10 @@ import ./tariff { Settings }
 
 pub fn bill_check(records: Records, month: Repricing, settings: Settings) -> Text {
   differences = month.differences()
-  var sections: List<Text> = [heading(records, settings), bill_summary(month, differences.size)]
+  var sections: List<Text> = [
+    heading(records, settings),
+    bill_summary(month, differences.size) + gap_warnings(month),
+  ]
   if not differences.is_empty() { sections.push(difference_table(differences)) }
   sections.push(allowance_list(month, settings))
   sections.push(item_list(month, settings, item => checked_price(item)))
@@ -26,7 +29,7 @@ pub fn plan_comparison(
 ) -> Text {
   sections: List<Text> = [
     heading(records, settings),
-    plan_summary(own, other, plan),
+    plan_summary(own, other, plan) + gap_warnings(other),
     allowance_list(other, settings),
     item_list(other, settings, item => "would cost {item.repriced}, billed {item.billed}"),
   ]
@@ -76,6 +79,17 @@ fn plan_summary(own: Repricing, other: Repricing, plan: Str) -> Text {
 
   unicode.format_table(totals, [:left, :right])
     + paragraph(["On {plan}, the month would have cost {change}. The rest of this is for {plan}."])
+}
+
+// A missing part would also have used up allowances, so it puts the whole verdict in doubt.
+fn gap_warnings(month: Repricing) -> Text {
+  gaps =
+    month.items.filter(item => item.subject is :usage(rated) and rated.usage.missing_parts() > 0)
+  paragraph(
+    gaps.map(
+      item => "WARNING: {itemize.title(item.subject)} has parts missing, so the prices here may be too low."
+    )
+  )
 }
 
 fn difference_table(differences: [Item]) -> Text {

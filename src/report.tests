@@ -23,3 +23,9 @@ test "each difference is marked, even if the totals agree" {
 test "an id can't control the terminal" {
   expect not report_on("message,2026-03-02 09:00,\u{1b}[2J,+331,1,0").contains("\u{1b}")
 }
+
+test "a session with parts missing is named beside the verdict" {
+  warning =
+    "WARNING: data session s1 (line 4) has parts missing, so the prices here may be too low."
+  expect report_on("data,2026-03-02 09:00,s1,2,1,0").contains("matches the bill.\n{warning}\n")
+}
