@@ -108,10 +108,9 @@ fn explain_part(part: Part, is_one_of_many: Bool, settings: Settings) -> List<Te
   record = demand.record
   var lines = part.split.draws.map(draw => explain_draw(draw, record, settings))
   if part.split.charged > 0 {
+    charged = show_units(record, part.split.charged, settings)
     price = "{money.show_price(part.price)} a {record.service.priced_per}"
-    lines.push(
-      "{show_units(record, part.split.charged, settings)} charged at {price} ({part.plan}, {demand.band})"
-    )
+    lines.push("{charged} charged at {price} ({part.plan}, {demand.band})")
   }
 
   if not is_one_of_many { return lines }
@@ -145,7 +144,8 @@ fn explain_sum(rated: Rated, settings: Settings) -> Text {
 
 pub fn explain_balance(balance: Balance, settings: Settings) -> List<Text> {
   grant = balance.grant
-  period = "from {show_time(grant.source.starts(), settings)} until {show_time(grant.source.ends(), settings)}"
+  starts = show_time(grant.source.starts(), settings)
+  period = "from {starts} until {show_time(grant.source.ends(), settings)}"
   (some(size), some(left)) =
     (grant.size, balance.left) else return ["{grant_name(grant)}: unlimited, {period}"]
 
@@ -154,7 +154,8 @@ pub fn explain_balance(balance: Balance, settings: Settings) -> List<Text> {
     place = "{out.record.name()} (line {out.record.line}) of {show_time(out.record.at, settings)}"
     "RAN OUT in {place}, after {show_units(out.record, out.after, settings)}"
   } else {
-    "used {service.show(size - left, settings.kilobyte)}, leaving {service.show(left, settings.kilobyte)}"
+    used = service.show(size - left, settings.kilobyte)
+    "used {used}, leaving {service.show(left, settings.kilobyte)}"
   }
 
   ["{grant_name(grant)}: {service.show(size, settings.kilobyte)}, {period}"] + indented([outcome])
@@ -170,7 +171,8 @@ fn grant_name(grant: Grant) -> Text {
 fn indented(lines: [Text]) -> List<Text> { lines.map(line => "    {line}") }
 
 fn show_lines(numbers: [Int]) -> Text {
-  "{if numbers.size == 1 { "line" } else { "lines" }} {numbers.map(number => "{number}").join(", ")}"
+  noun = if numbers.size == 1 { "line" } else { "lines" }
+  "{noun} {numbers.map(number => "{number}").join(", ")}"
 }
 
 fn show_time(at: Moment, settings: Settings) -> Text { settings.zone.format("%F %T", at) }

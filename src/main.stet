@@ -10,8 +10,7 @@ import ./repricing
 import ./tariff { Tariff }
 
 // Reprices a subscriber's month, explains each item, and marks where the bill differs.
-// Exits with 0 if every item matches the bill or --plan is given, 1 if any differs, 2 for bad
-// input.
+// Exits with 1 if any item differs (but not with --plan), and with 2 for bad input.
 data Options {
   records: cli.File,  // the subscriber's file of typed lines
   tariff: cli.File,   // the folder with the carrier's tables
