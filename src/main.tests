@@ -73,3 +73,13 @@ test "--plan prices the same month under another plan" with scenarios {
       == refusal("tariff/plans.csv: there's no plan named max, only basic, plus")
   })
 }
+
+test "--plan also warns beside its verdict that a session has parts missing" with scenarios {
+  with_example(() => {
+    write_file("gap.csv", quiet_month + "data,2026-03-02 09:00,s1,2,1,0\n")
+    warning =
+      "WARNING: data session s1 (line 4) has parts missing, so the prices here may be too low."
+    expect run_command("gap.csv -t tariff -p plus").stdout.contains("is for plus.\n{warning}\n")
+    expect not run_command("march.csv -t tariff -p plus").stdout.contains("WARNING")
+  })
+}

@@ -1,4 +1,4 @@
-import ./samples { example_tariff, march }
+import ./samples { example_tariff, march, tariff_set_to }
 
 fn repriced(lines: Str) -> Repricing { reprice(march(lines), example_tariff()) }
 
@@ -42,6 +42,42 @@ test "each plan's fee is compared, even if it wasn't billed or the plan wasn't h
     """)
 
   expect amounts(month.items) == [(6.30, 6.30), (5.00, 0.00), (0.00, 5.00)]
+}
+
+fn prices(records: Records, tariff: Tariff) -> List<Amount> {
+  reprice(records, tariff).items.map(item => item.repriced)
+}
+
+test "a MB is as large as the tariff's kilobyte makes it" {
+  // This is 720 MB of 1024 kB, or nearly 755 MB of 1000 kB. The first 620 MB are free.
+  records = march("plan,2026-01-01 00:00,basic\ndata,2026-03-02 09:00,s1,1,754974720,0")
+  expect prices(records, tariff_set_to(1024, :nearest)) == [9.30, 2.00]
+  expect prices(records, tariff_set_to(1000, :nearest)) == [9.30, 2.70]
+}
+
+test "a charge is rounded to a cent as the tariff says" {
+  // The call comes to 0.475, and the session to 0.001.
+  records = march("""
+    plan,2026-01-01 00:00,plus
+    call,2026-03-02 09:00,c1,+33142685300,95,0
+    data,2026-03-02 10:00,s1,1,3100000001,0
+    """)
+
+  expect prices(records, tariff_set_to(1000, :nearest)) == [15.50, 0.48, 0.00]
+  expect prices(records, tariff_set_to(1000, :up)) == [15.50, 0.48, 0.01]
+  expect prices(records, tariff_set_to(1000, :down)) == [15.50, 0.47, 0.00]
+}
+
+test "a share of a fee is rounded to a cent as the tariff says" {
+  // 13 of 28 days on basic come to 4.3179, and 15 on plus to 8.3036.
+  records = Records.parse(
+    "bill,ann,2026-02-01,2026-02-28\nplan,2026-01-01 00:00,basic\nplan,2026-02-14 12:00,plus",
+    example_tariff().settings.zone,
+  )
+
+  expect prices(records, tariff_set_to(1000, :nearest)) == [4.32, 8.30]
+  expect prices(records, tariff_set_to(1000, :up)) == [4.32, 8.31]
+  expect prices(records, tariff_set_to(1000, :down)) == [4.31, 8.30]
 }
 
 test "a total that's too large to hold is a failure" {

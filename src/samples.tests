@@ -1,8 +1,10 @@
 // The example's tariff and a month on it, for the other modules' tests.
 import time
+import ./money { CentRounding }
 import ./problems { File }
 import ./records { Records }
 import ./tariff { Tariff }
+import ./units { Kilobyte }
 
 pub const tariff_files: [(Str, [u8])] = embed "../example/tariff/"
 
@@ -17,6 +19,12 @@ pub fn example_tariff() -> Tariff { Tariff.load(file => table_text(file)) }
 // Returns the example's tariff, with more rows at the end of one table.
 pub fn tariff_with(changed: File, rows: Str) -> Tariff {
   Tariff.load(file => if file == changed { table_text(file) + rows } else { table_text(file) })
+}
+
+// Returns the example's tariff, with other settings.
+pub fn tariff_set_to(kilobyte: Kilobyte, rounding: CentRounding) -> Tariff {
+  settings = "time_zone,kilobyte,cent_rounding\nEurope/London,{kilobyte},{rounding.name}"
+  Tariff.load(file => if file == :settings { settings } else { table_text(file) })
 }
 
 // Reads these lines as a bill for March 2026. The first of them is line 2.
