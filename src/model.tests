@@ -1,13 +1,15 @@
 // Compares the repricing with a slow model, which hands out allowances one unit at a time. The
 // model has the tariff below written into it, and calls none of the program's code.
+import ./money { CentRounding }
 import ./problems { File }
 import ./records { Records }
 import ./repricing
 import ./tariff { Tariff }
+import ./units { Kilobyte }
 
 table tiny_tariff(file: File) -> Str {
-  :settings   => "time_zone,kilobyte,cent_rounding\nUTC,1000,nearest"
-  :plans      => "plan,monthly_fee\nsmall,3.10\nlarge,6.20"
+  :settings   => "time_zone,kilobyte,cent_rounding\n"
+  :plans      => "plan,monthly_fee\nsmall,3\nlarge,7"
   :addons     => "addon,price,days\nboost,2,\npass,1,1"
   :prefixes   => "prefix,destination\n12,far\n1,near\n123,near"
   :bands      => "band,days,from,to\nday,mon-sun,08:00,20:00\nnight,mon-sun,20:00,08:00"
@@ -21,18 +23,24 @@ const rates = """
   small,call,near,,0.60,10s,4s
   small,call,near,night,0.30,10s,4s
   small,call,far,,1.20,10s,4s
+  small,message,near,,0.115,,
+  small,message,far,,0.201,2,
   small,data,,,3000,,10B
   large,call,near,,0.06,,
   large,call,far,,0.90,,
+  large,message,near,,0.05,,
+  large,message,far,,0.10,,
   large,data,,,1000,,7B
   """
 
 const allowances = """
   product,allowance,service,amount,destinations,bands
   small,talk,call,40s,near,
+  small,texts,message,20,near,day
   small,data,data,50B,,
   large,talk,call,62s,,
   large,nights,call,unlimited,near,night
+  large,texts,message,45,,
   large,data,data,31B,,
   boost,data,data,25B,,
   pass,data,data,15B,,
@@ -57,11 +65,23 @@ table Number | digits: Str | is_near: Bool {
   long       | "1239"      | true
 }
 
+type Plan = small | large
 type Session = x | y
 type AddOn = boost | pass
 type Few = Int where 0 <= it <= 40
-type Action = call(Number, Few) | part(Session, Few) | buy(AddOn) | switch_plan
-data Event { when: When, action: Action }
+
+type Action =
+  | call(Number, Few)
+  | message(Number, Few)
+  | part(Session, Few)
+  | buy(AddOn)
+  | switch_plan
+  | fee(Plan)
+
+// `billed` is in cents. With `billed_again`, the line is repeated at the end of the file.
+data Event { when: When, action: Action, billed: Few, billed_again: Few? }
+
+data Case { events: List<Event>, kilobyte: Kilobyte, rounding: CentRounding }
 
 const month_hours = 31 * 24
 
@@ -69,58 +89,102 @@ const month_hours = 31 * 24
 const first_line = 3
 
 // The month starts on the small plan, and each of these times switches to the other one.
-fn switches(events: [Event]) -> List<When> {
-  When.all.filter(when => events.has(Event { when, action: :switch_plan }))
+fn Case.switches(self) -> List<When> {
+  When.all.filter(when => @events.any(event => event.when == when and event.action == :switch_plan))
 }
 
-fn is_small(events: [Event], when: When) -> Bool {
-  switches(events).count(switch => switch.hours() <= when.hours()) % 2 == 0
+fn Case.plan_at(self, when: When) -> Plan {
+  if @switches().count(switch => switch.hours() <= when.hours()) % 2 == 0 { :small } else { :large }
 }
 
 fn id_of(index: Int, action: Action) -> Text {
-  if action is :part(session, _) { session.name } else { "e{index}" }
+  match action {
+    :part(session, _) => session.name
+    :fee(plan) => plan.name
+    else => "e{index}"
+  }
 }
 
-fn file_for(events: [Event]) -> Text {
+fn Case.file(self, file: File) -> Text {
+  match file {
+    :settings => "{tiny_tariff(file)}UTC,{@kilobyte},{@rounding.name}"
+    :records => @records()
+    else => tiny_tariff(file)
+  }
+}
+
+fn Case.records(self) -> Text {
   var text = "bill,ann,2026-03-01,2026-03-31\nplan,2026-01-01 00:00,small\n"
-  for i, event in events {
-    stamp = event.when.stamp()
-    id = id_of(i, event.action)
-    text.add(match event.action {
-      :call(number, seconds) => "call,{stamp},{id},{number.digits},{seconds},0\n"
-      :part(_, bytes) => "data,{stamp},{id},{i + 1},{bytes},0\n"
-      :buy(addon) => "addon,{stamp},{id},{addon.name},0\n"
-      :switch_plan =>
-        "plan,{stamp},{if is_small(events, event.when) { "small" } else { "large" }}\n"
-    })
+  for i, event in @events { text.add(@line(i, event.when.stamp(), event.billed)) }
+  for i, event in @events {
+    if event.billed_again is some(cents) { text.add(@line(i, event.when.stamp(), cents)) }
   }
 
   text
 }
 
-type Kind = near_calls | any_calls | bytes
+fn Case.line(self, index: Int, stamp: Str, cents: Int) -> Text {
+  event = @events[index]
+  id = id_of(index, event.action)
+  billed = show_cents(cents)
+  match event.action {
+    :call(number, seconds) => "call,{stamp},{id},{number.digits},{seconds},{billed}\n"
+    :message(number, count) => "message,{stamp},{id},{number.digits},{count},{billed}\n"
+    :part(_, bytes) => "data,{stamp},{id},{index + 1},{bytes},{billed}\n"
+    :buy(addon) => "addon,{stamp},{id},{addon.name},{billed}\n"
+    :switch_plan => "plan,{stamp},{@plan_at(event.when).name}\n"
+    :fee(plan) => "fee,{plan.name},{billed}\n"
+  }
+}
+
+fn show_cents(cents: Int) -> Text { "{cents / 100}.{(cents % 100).zero_pad(2)}" }
+
+// An unbroken time on one plan, in hours from the start of the month.
+data Spell { plan: Plan, from: Int, until: Int, days: Int }
+
+fn Case.spells(self) -> List<Spell> {
+  var spells = List<Spell>(), from = 0, plan = Plan.small
+  for until in @switches().map(when => when.hours()) + [month_hours] {
+    if from < until {
+      spells.push(Spell { plan, from, until, days: until / 24 - from / 24 })
+    }
+
+    from = until
+    plan = if plan == :small { :large } else { :small }
+  }
+
+  spells
+}
+
+type Kind = near_calls | any_calls | near_day_messages | any_messages | bytes
 data Pot { kind: Kind, from: Int, until: Int, left: Int }
 
 // Returns the limited allowances. The plans' come first, and then the add-ons' as they were bought.
-fn pots_for(events: [Event]) -> List<Pot> {
-  var pots = List<Pot>(), from = 0, small = true
-  for until in switches(events).map(when => when.hours()) + [month_hours] {
-    days = until / 24 - from / 24
-    kind: Kind = if small { :near_calls } else { :any_calls }
-    (seconds, bytes) = if small { (40, 50) } else { (62, 31) }
-    pots.push(Pot { kind, from, until, left: (seconds * days + 30) / 31 })
-    pots.push(Pot { kind: :bytes, from, until, left: (bytes * days + 30) / 31 })
-    from = until
-    small = not small
+fn Case.pots(self) -> List<Pot> {
+  var pots = List<Pot>()
+  for spell in @spells() {
+    sizes: List<(Kind, Int)> = match spell.plan {
+      :small => [(:near_calls, 40), (:near_day_messages, 20), (:bytes, 50)]
+      :large => [(:any_calls, 62), (:any_messages, 45), (:bytes, 31)]
+    }
+
+    for (kind, size) in sizes {
+      pots.push(Pot {
+        kind,
+        from: spell.from,
+        until: spell.until,
+        left: (size * spell.days + 30) / 31,
+      })
+    }
   }
 
-  for i in in_time_order(events) {
-    at = events[i].when.hours()
-    if events[i].action == :buy(:boost) {
+  for i in @in_time_order() {
+    at = @events[i].when.hours()
+    if @events[i].action == :buy(:boost) {
       pots.push(Pot { kind: :bytes, from: at, until: month_hours, left: 25 })
     }
 
-    if events[i].action == :buy(:pass) {
+    if @events[i].action == :buy(:pass) {
       pots.push(Pot { kind: :bytes, from: at, until: at + 24, left: 15 })
     }
   }
@@ -128,28 +192,34 @@ fn pots_for(events: [Event]) -> List<Pot> {
   pots
 }
 
-fn in_time_order(events: [Event]) -> List<Int> {
-  List.filled_by(events.size, i => i).sorted_by(i => events[i].when.hours())
+fn Case.in_time_order(self) -> List<Int> {
+  List.filled_by(@events.size, i => i).sorted_by(i => @events[i].when.hours())
 }
 
-fn billable(events: [Event], index: Int) -> Int {
-  match events[index].action {
+fn Case.billable(self, index: Int) -> Int {
+  is_small = @plan_at(@events[index].when) == :small
+  match @events[index].action {
     :call(_, seconds) => {
-      if seconds == 0 or not is_small(events, events[index].when) { return seconds }
+      if seconds == 0 or not is_small { return seconds }
       var rounded = 10
       while rounded < seconds { rounded += 4 }
       rounded
     }
+    :message(number, count) => if count == 1 and is_small and not number.is_near {
+      2
+    } else {
+      count
+    }
     :part(session, bytes) => {
       parts =
-        in_time_order(events).filter(i => events[i].action is :part(other, _) and other == session)
-      if parts.last_where(i => used(events[i]) > 0) != index { return bytes }
-      step = if is_small(events, events[parts[0]].when) { 10 } else { 7 }
+        @in_time_order().filter(i => @events[i].action is :part(other, _) and other == session)
+      if parts.last_where(i => used(@events[i]) > 0) != index { return bytes }
+      step = if @plan_at(@events[parts[0]].when) == :small { 10 } else { 7 }
       var extra = 0
-      while (parts.sum(i => used(events[i])) + extra) % step != 0 { extra += 1 }
+      while (parts.sum(i => used(@events[i])) + extra) % step != 0 { extra += 1 }
       bytes + extra
     }
-    :buy(_) | :switch_plan => 0
+    :buy(_) | :switch_plan | :fee(_) => 0
   }
 }
 
@@ -157,85 +227,129 @@ fn used(event: Event) -> Int {
   if event.action is :part(_, bytes) { bytes } else { 0 }
 }
 
-// The price of one second or byte, in tenths of a cent.
-fn unit_price(action: Action, small: Bool, night: Bool) -> Int {
-  :call(number, _) = action else return if small { 3 } else { 1 }
-  if not number.is_near {
-    return if small { 20 } else { 15 }
-  }
-
-  if not small { 1 } else if night { 5 } else { 10 }
+// The price of a minute, a message or a MB, in tenths of a cent.
+table price(action: Action, plan: Plan, is_night: Bool) -> Int {
+  :call(:middle, _)    | :small | _     => 1200
+  :call(_, _)          | :small | true  => 300
+  :call(_, _)          | :small | false => 600
+  :call(:middle, _)    | :large | _     => 900
+  :call(_, _)          | :large | _     => 60
+  :message(:middle, _) | :small | _     => 201
+  :message(_, _)       | :small | _     => 115
+  :message(:middle, _) | :large | _     => 100
+  :message(_, _)       | :large | _     => 50
+  _                    | :small | _     => 3_000_000
+  _                    | :large | _     => 1_000_000
 }
 
-fn Pot.suits(self, event: Event) -> Bool {
-  fits = match event.action {
+fn Case.units_per_price(self, action: Action) -> Int {
+  match action {
+    :call(_, _) => 60
+    :part(_, _) => @kilobyte * @kilobyte
+    else => 1
+  }
+}
+
+fn Case.divide(self, amount: Int, divisor: Int) -> Int {
+  rest = amount % divisor
+  goes_up = match @rounding {
+    :nearest => 2 * rest >= divisor
+    :up => rest > 0
+    :down => false
+  }
+
+  amount / divisor + if goes_up { 1 } else { 0 }
+}
+
+fn Pot.suits(self, action: Action, hours: Int, is_night: Bool) -> Bool {
+  fits = match action {
     :call(number, _) => @kind == :any_calls or (@kind == :near_calls and number.is_near)
+    :message(number, _) =>
+      @kind == :any_messages or (@kind == :near_day_messages and number.is_near and not is_night)
     else => @kind == :bytes
   }
 
-  fits and @left > 0 and @from <= event.when.hours() < @until
+  fits and @left > 0 and @from <= hours < @until
 }
 
-// `items` has the free units, charged units and cents of each call and session. `ran_out` has the
-// line, and the unit of that line, at which each allowance ran out.
+// One item's units, and its cents.
+data Priced { free: Int = 0, charged: Int = 0, repriced: Int = 0, billed: Int = 0 }
+
+// `items` are by their id, or for a fee by its plan. `ran_out` has the line, and the unit of that
+// line, at which each allowance ran out.
 data Outcome {
-  items: Map<Text, (Int, Int, Int)> = Map(),
+  items: Map<Text, Priced> = Map(),
   ran_out: List<(Int, Int)> = [],
-  cents: Int = 0,
+  repriced: Int = 0,
+  billed: Int = 0,
 }
 
-fn model(events: [Event]) -> Outcome {
-  var pots = pots_for(events), outcome = Outcome {}
-  for i in in_time_order(events) {
-    event = events[i]
-    if event.action is :buy(_) | :switch_plan { continue }
-    small = is_small(events, event.when)
-    night = event.when.hour < 8
-    edit item = outcome.items.get_or_insert(id_of(i, event.action), (0, 0, 0))
-    for unit in 1..=billable(events, i) {
-      suitable = List.filled_by(pots.size, p => p).filter(p => pots[p].suits(event))
-      if not small and night and event.action is :call(number, _) and number.is_near {
-        item.0 += 1
+fn model(case: Case) -> Outcome {
+  var pots = case.pots(), outcome = Outcome {}, exact = Map<Text, Int>()
+  for i in case.in_time_order() {
+    event = case.events[i]
+    if event.action == :switch_plan { continue }
+    id = id_of(i, event.action)
+    plan = case.plan_at(event.when)
+    is_night = not (8 <= event.when.hour < 20)
+    edit item = outcome.items.get_or_insert(id, Priced {})
+    edit owed = exact.get_or_insert(id, 0)
+    for unit in 1..=case.billable(i) {
+      suitable = List
+        .filled_by(pots.size, p => p)
+        .filter(p => pots[p].suits(event.action, event.when.hours(), is_night))
+      if plan == :large and is_night and event.action is :call(number, _) and number.is_near {
+        item.free += 1
       } else if suitable.min_by(p => (pots[p].until, p)) is some(p) {
-        item.0 += 1
+        item.free += 1
         pots[p].left -= 1
         if pots[p].left == 0 { outcome.ran_out.push((first_line + i, unit)) }
       } else {
-        item.1 += 1
-        item.2 += unit_price(event.action, small, night)
+        item.charged += 1
+        owed += price(event.action, plan, is_night)
       }
+    }
+
+    item.billed += event.billed + (event.billed_again else 0)
+    item.repriced = match event.action {
+      :buy(:boost) => 200
+      :buy(:pass) => 100
+      else => case.divide(owed, 10 * case.units_per_price(event.action))
     }
   }
 
-  for _, edit item in outcome.items {
-    item.2 = (item.2 + 5) / 10
-    outcome.cents += item.2
+  for spell in case.spells() {
+    fee = if spell.plan == :small { 300 } else { 700 }
+    outcome.items.get_or_insert(spell.plan.name, Priced {}).repriced += case.divide(
+      fee * spell.days,
+      31,
+    )
   }
 
-  outcome.cents += fixed_cents(events)
+  outcome.repriced = outcome.items.values().sum(item => item.repriced)
+  outcome.billed = outcome.items.values().sum(item => item.billed)
   outcome.ran_out.sort()
   outcome
 }
 
-fn fixed_cents(events: [Event]) -> Int {
-  var cents = 200 * events.count(event => event.action == :buy(:boost))
-  cents += 100 * events.count(event => event.action == :buy(:pass))
-  for day in 1..=31 {
-    cents += if switches(events).count(when => when.day <= day) % 2 == 0 { 10 } else { 20 }
-  }
-
-  cents
-}
-
-fn actual(events: [Event]) -> Outcome {
-  tariff = Tariff.load(file => Text(tiny_tariff(file)))
-  month = repricing.reprice(Records.parse(file_for(events), tariff.settings.zone), tariff)
-  var outcome = Outcome { cents: month.repriced.units }
+fn actual(case: Case) -> Outcome {
+  tariff = Tariff.load(file => case.file(file))
+  month = repricing.reprice(Records.parse(case.records(), tariff.settings.zone), tariff)
+  var outcome = Outcome { repriced: month.repriced.units, billed: month.billed.units }
   for item in month.items {
-    :usage(rated) = item.subject else continue
-    free = rated.parts.sum(part => part.split.draws.sum(draw => draw.units))
-    charged = rated.parts.sum(part => part.split.charged)
-    outcome.items[rated.usage.first().id] = (free, charged, item.repriced.units)
+    var priced = Priced { repriced: item.repriced.units, billed: item.billed.units }
+    id = match item.subject {
+      :fee(fee) => fee.plan
+      :addon(bought) => bought.purchase.id
+      :usage(rated) => {
+        priced.free = rated.parts.sum(part => part.split.draws.sum(draw => draw.units))
+        priced.charged = rated.parts.sum(part => part.split.charged)
+        rated.usage.first().id
+      }
+    }
+
+    expect not outcome.items.has(id)
+    outcome.items[id] = priced
   }
 
   outcome.ran_out = month.balances
@@ -244,6 +358,4 @@ fn actual(events: [Event]) -> Outcome {
   outcome
 }
 
-test "a month is priced as the model prices it" (events: List<Event>) {
-  expect actual(events) == model(events)
-}
+test "a month is priced as the model prices it" (case: Case) { expect actual(case) == model(case) }
