@@ -46,18 +46,42 @@ const allowances = """
   pass,data,data,15B,,
   """
 
-// There are few times, so that events often fall at the same one.
-table When | day: Int | hour: Int {
-  a        | 1        | 0
-  b        | 10       | 6
-  c        | 10       | 12
-  d        | 11       | 6
-  e        | 11       | 12
-  f        | 21       | 12
+// Each month has 31 days. `before` and `after` are the clocks' offsets in hours, around their
+// change early on the 29th.
+table Calendar | zone: Str       | month: Str | before: Int | after: Int {
+  steady       | "UTC"           | "2026-03"  | 0           | 0
+  spring       | "Europe/London" | "2026-03"  | 0           | 1
+  autumn       | "Europe/London" | "2028-10"  | 1           | 0
 }
 
-fn When.hours(self) -> Int { (@day - 1) * 24 + @hour }
-fn When.stamp(self) -> Text { "2026-03-{@day.zero_pad(2)} {@hour.zero_pad(2)}:00:00" }
+// There are few times, so that events often fall at the same one. Each is a day and an hour, and
+// `late` is for the months in which the clocks change.
+table When | early: (Int, Int) | late: (Int, Int) {
+  a        | (1, 0)            | (1, 0)
+  b        | (10, 6)           | (28, 8)
+  c        | (10, 12)          | (29, 7)
+  d        | (11, 6)           | (29, 8)
+  e        | (11, 12)          | (30, 0)
+  f        | (21, 12)          | (31, 23)
+}
+
+// A time on the carrier's clock. `elapsed` is the hours that have really passed since the month
+// began.
+data Time { day: Int, hour: Int, offset: Int, elapsed: Int }
+
+fn Calendar.at(self, day: Int, hour: Int) -> Time {
+  offset = if (day, hour) > (29, 2) { @after } else { @before }
+  Time { day, hour, offset, elapsed: (day - 1) * 24 + hour - offset + @before }
+}
+
+fn Calendar.time(self, when: When) -> Time {
+  (day, hour) = if self == :steady { when.early } else { when.late }
+  @at(day, hour)
+}
+
+fn Calendar.stamp(self, when: When) -> Text {
+  "{@month}-{@time(when).day.zero_pad(2)} {@time(when).hour.zero_pad(2)}:00:00"
+}
 
 table Number | digits: Str | is_near: Bool {
   short      | "19"        | true
@@ -78,24 +102,38 @@ type Action =
   | switch_plan
   | fee(Plan)
 
-// `billed` is in cents. With `billed_again`, the line is repeated at the end of the file.
+// `billed` is in cents. With `billed_again`, the line is repeated at the end of the file, where its
+// time has an offset.
 data Event { when: When, action: Action, billed: Few, billed_again: Few? }
 
-data Case { events: List<Event>, kilobyte: Kilobyte, rounding: CentRounding }
-
-const month_hours = 31 * 24
+// `other_plan` is what's given to --plan.
+data Case {
+  events: List<Event>,
+  kilobyte: Kilobyte,
+  rounding: CentRounding,
+  calendar: Calendar,
+  other_plan: Plan?,
+}
 
 // The event at index 0 is on this line of the file.
 const first_line = 3
 
+fn Case.time_of(self, index: Int) -> Time { @calendar.time(@events[index].when) }
+
+fn Case.month_end(self) -> Time { @calendar.at(32, 0) }
+
 // The month starts on the small plan, and each of these times switches to the other one.
-fn Case.switches(self) -> List<When> {
-  When.all.filter(when => @events.any(event => event.when == when and event.action == :switch_plan))
+fn Case.switches(self) -> List<Time> {
+  When.all
+    .filter(when => @events.any(event => event.when == when and event.action == :switch_plan))
+    .map(when => @calendar.time(when))
 }
 
-fn Case.plan_at(self, when: When) -> Plan {
-  if @switches().count(switch => switch.hours() <= when.hours()) % 2 == 0 { :small } else { :large }
+fn Case.held_at(self, time: Time) -> Plan {
+  if @switches().count(switch => switch.elapsed <= time.elapsed) % 2 == 0 { :small } else { :large }
 }
+
+fn Case.plan_for(self, index: Int) -> Plan { @other_plan else @held_at(@time_of(index)) }
 
 fn id_of(index: Int, action: Action) -> Text {
   match action {
@@ -107,17 +145,22 @@ fn id_of(index: Int, action: Action) -> Text {
 
 fn Case.file(self, file: File) -> Text {
   match file {
-    :settings => "{tiny_tariff(file)}UTC,{@kilobyte},{@rounding.name}"
+    :settings => "{tiny_tariff(file)}{@calendar.zone},{@kilobyte},{@rounding.name}"
     :records => @records()
     else => tiny_tariff(file)
   }
 }
 
 fn Case.records(self) -> Text {
-  var text = "bill,ann,2026-03-01,2026-03-31\nplan,2026-01-01 00:00,small\n"
-  for i, event in @events { text.add(@line(i, event.when.stamp(), event.billed)) }
+  month = @calendar.month
+  var text = "bill,ann,{month}-01,{month}-31\nplan,2026-01-01 00:00,small\n"
   for i, event in @events {
-    if event.billed_again is some(cents) { text.add(@line(i, event.when.stamp(), cents)) }
+    text.add(@line(i, @calendar.stamp(event.when), event.billed))
+  }
+
+  for i, event in @events {
+    cents = event.billed_again else continue
+    text.add(@line(i, "{@calendar.stamp(event.when)}+0{@time_of(i).offset}:00", cents))
   }
 
   text
@@ -132,7 +175,7 @@ fn Case.line(self, index: Int, stamp: Str, cents: Int) -> Text {
     :message(number, count) => "message,{stamp},{id},{number.digits},{count},{billed}\n"
     :part(_, bytes) => "data,{stamp},{id},{index + 1},{bytes},{billed}\n"
     :buy(addon) => "addon,{stamp},{id},{addon.name},{billed}\n"
-    :switch_plan => "plan,{stamp},{@plan_at(event.when).name}\n"
+    :switch_plan => "plan,{stamp},{@held_at(@time_of(index)).name}\n"
     :fee(plan) => "fee,{plan.name},{billed}\n"
   }
 }
@@ -143,14 +186,20 @@ fn show_cents(cents: Int) -> Text { "{cents / 100}.{(cents % 100).zero_pad(2)}" 
 data Spell { plan: Plan, from: Int, until: Int, days: Int }
 
 fn Case.spells(self) -> List<Spell> {
-  var spells = List<Spell>(), from = 0, plan = Plan.small
-  for until in @switches().map(when => when.hours()) + [month_hours] {
-    if from < until {
-      spells.push(Spell { plan, from, until, days: until / 24 - from / 24 })
+  var spells = List<Spell>(), from = @calendar.at(1, 0)
+  switches = if @other_plan is none { @switches() } else { [] }
+  for until in switches + [@month_end()] {
+    plan = @other_plan else @held_at(from)
+    if from != until {
+      spells.push(Spell {
+        plan,
+        from: from.elapsed,
+        until: until.elapsed,
+        days: until.day - from.day,
+      })
     }
 
     from = until
-    plan = if plan == :small { :large } else { :small }
   }
 
   spells
@@ -178,14 +227,15 @@ fn Case.pots(self) -> List<Pot> {
     }
   }
 
+  end = @month_end().elapsed
   for i in @in_time_order() {
-    at = @events[i].when.hours()
+    at = @time_of(i).elapsed
     if @events[i].action == :buy(:boost) {
-      pots.push(Pot { kind: :bytes, from: at, until: month_hours, left: 25 })
+      pots.push(Pot { kind: :bytes, from: at, until: end, left: 25 })
     }
 
     if @events[i].action == :buy(:pass) {
-      pots.push(Pot { kind: :bytes, from: at, until: at + 24, left: 15 })
+      pots.push(Pot { kind: :bytes, from: at, until: min(at + 24, end), left: 15 })
     }
   }
 
@@ -193,11 +243,11 @@ fn Case.pots(self) -> List<Pot> {
 }
 
 fn Case.in_time_order(self) -> List<Int> {
-  List.filled_by(@events.size, i => i).sorted_by(i => @events[i].when.hours())
+  List.filled_by(@events.size, i => i).sorted_by(i => @time_of(i).elapsed)
 }
 
 fn Case.billable(self, index: Int) -> Int {
-  is_small = @plan_at(@events[index].when) == :small
+  is_small = @plan_for(index) == :small
   match @events[index].action {
     :call(_, seconds) => {
       if seconds == 0 or not is_small { return seconds }
@@ -214,7 +264,7 @@ fn Case.billable(self, index: Int) -> Int {
       parts =
         @in_time_order().filter(i => @events[i].action is :part(other, _) and other == session)
       if parts.last_where(i => used(@events[i]) > 0) != index { return bytes }
-      step = if @plan_at(@events[parts[0]].when) == :small { 10 } else { 7 }
+      step = if @plan_for(parts[0]) == :small { 10 } else { 7 }
       var extra = 0
       while (parts.sum(i => used(@events[i])) + extra) % step != 0 { extra += 1 }
       bytes + extra
@@ -290,14 +340,15 @@ fn model(case: Case) -> Outcome {
     event = case.events[i]
     if event.action == :switch_plan { continue }
     id = id_of(i, event.action)
-    plan = case.plan_at(event.when)
-    is_night = not (8 <= event.when.hour < 20)
+    plan = case.plan_for(i)
+    time = case.time_of(i)
+    is_night = not (8 <= time.hour < 20)
     edit item = outcome.items.get_or_insert(id, Priced {})
     edit owed = exact.get_or_insert(id, 0)
     for unit in 1..=case.billable(i) {
       suitable = List
         .filled_by(pots.size, p => p)
-        .filter(p => pots[p].suits(event.action, event.when.hours(), is_night))
+        .filter(p => pots[p].suits(event.action, time.elapsed, is_night))
       if plan == :large and is_night and event.action is :call(number, _) and number.is_near {
         item.free += 1
       } else if suitable.min_by(p => (pots[p].until, p)) is some(p) {
@@ -334,7 +385,12 @@ fn model(case: Case) -> Outcome {
 
 fn actual(case: Case) -> Outcome {
   tariff = Tariff.load(file => case.file(file))
-  month = repricing.reprice(Records.parse(case.records(), tariff.settings.zone), tariff)
+  records = Records.parse(case.records(), tariff.settings.zone)
+  month = match case.other_plan {
+    some(plan) => repricing.reprice_on_plan(records, tariff, plan.name)
+    none => repricing.reprice(records, tariff)
+  }
+
   var outcome = Outcome { repriced: month.repriced.units, billed: month.billed.units }
   for item in month.items {
     var priced = Priced { repriced: item.repriced.units, billed: item.billed.units }
