@@ -1,6 +1,8 @@
 // These tests run the real main on a simulated machine that has the example's files.
 import server/scenarios { CommandResult, run_command, write_file }
+import ./model { Case, Outcome, Priced, show_cents }
 import ./samples { table_text }
+import ./units { Service }
 
 const march_records: [u8] = embed "../example/march.csv"
 const march_report: [u8] = embed "../example/march.out"
@@ -82,4 +84,104 @@ test "--plan also warns beside its verdict that a session has parts missing" wit
     expect run_command("gap.csv -t tariff -p plus").stdout.contains("is for plus.\n{warning}\n")
     expect not run_command("march.csv -t tariff -p plus").stdout.contains("WARNING")
   })
+}
+
+test "a generated month is printed as the model prices it" (case: Case) with scenarios {
+  scenarios.run(main, autostart: false, () => {
+    for file in File.all { write_file("{file.name}.csv", case.file(file)) }
+    option = if case.other_plan is some(plan) { " --plan {plan.name}" } else { "" }
+    printed = run_command("records.csv --tariff .{option}")
+    (top, some(items)) = printed.stdout.cut_text("\nITEMS\n") else panic("the items come last")
+
+    expected = model.model(case)
+    own = model.model(Case { ..case, other_plan: none })
+    expect has_row(top, "Billed {show_cents(own.billed)}")
+    expect has_row(top, "Repriced {show_cents(own.repriced)}")
+    if case.other_plan is some(plan) {
+      expect has_row(top, "On {plan.name} {show_cents(expected.repriced)}")
+      expect printed.exit_code == 0
+    } else {
+      check_differences(top, printed.exit_code, expected)
+    }
+
+    check_running_out(top, expected)
+    check_items(items, expected, case.other_plan is none)
+  })
+}
+
+// The spaces that line up a table's columns don't count.
+fn squeezed(line: Str) -> Text { line.words().list().join(" ") }
+
+fn has_row(text: Str, row: Str) -> Bool { text.lines().any(line => squeezed(line) == row) }
+
+fn id_in(title: Str, expected: Outcome) -> Text {
+  title.replace(",", "").words().first_where(word => expected.items.has(word)) else "unknown"
+}
+
+fn service_in(title: Str) -> Service {
+  title.words().filter_map(word => Service.from_name(word)).first() else panic("it's usage")
+}
+
+fn expected_mark(item: Priced) -> Text {
+  direction = if item.billed > item.repriced { "much" } else { "little" }
+  "{show_cents((item.billed - item.repriced).abs())} too {direction}"
+}
+
+fn check_differences(top: Str, exit_code: Int, expected: Outcome) {
+  var wanted = List<(Text, Text)>()
+  for id, item in expected.items {
+    if item.billed == item.repriced { continue }
+    wanted.push((id, "{show_cents(item.billed)} {show_cents(item.repriced)} {expected_mark(item)}"))
+  }
+
+  rows = top.lines().filter(line => line.ends_with(" too much") or line.ends_with(" too little"))
+  expect rows.map(row => (id_in(row, expected), squeezed(row.cut_last(')').1 else ""))).sorted()
+    == wanted.sorted()
+  expect exit_code == if wanted.is_empty() { 0 } else { 1 }
+  expect has_row(top, "Every item matches the bill.") == wanted.is_empty()
+  if expected.billed != expected.repriced {
+    total = Priced { repriced: expected.repriced, billed: expected.billed }
+    expect top.contains("In all, {expected_mark(total)} was billed, and {wanted.size} item")
+  }
+}
+
+fn check_running_out(top: Str, expected: Outcome) {
+  var rows = top.lines().filter(line => line.contains("RAN OUT"))
+  for (line, after) in expected.ran_out {
+    at = rows.find_where(row => {
+      row.contains("(line {line})") and row.ends_with(", after {service_in(row).show(after, 1000)}")
+    })
+
+    rows.remove(at else panic("no allowance ran out on line {line}, after {after}"))
+  }
+
+  expect rows.is_empty()
+}
+
+fn check_items(text: Str, expected: Outcome, has_marks: Bool) {
+  entries = text.split_text("\n\n").map(entry => entry.lines().map(line => Text(line.trim())))
+  expect entries.map(lines => id_in(lines[0], expected)).sorted() == expected.items.keys().sorted()
+  for lines in entries {
+    item = expected.items[id_in(lines[0], expected)]
+    amounts = "{show_cents(item.repriced)}, billed {show_cents(item.billed)}"
+    mark = if item.billed == item.repriced { "" } else { "  <<< {expected_mark(item)}" }
+    expect lines.last()
+      == if has_marks { "repriced {amounts}{mark}" } else { "would cost {amounts}" }
+
+    shares = lines.filter(line => line.contains(" free from ") or line.contains(" charged at "))
+    expect shares.map(line => Text(line.cut_text(" at ").0))
+      == item.shares.map(share => describe_share(share, service_in(lines[0])))
+  }
+}
+
+fn describe_share(share: model.Share, service: Service) -> Text {
+  units = service.show(share.units, 1000)
+  allowance = share.allowance else return "{units} charged"
+  rest = match share.left {
+    none => ""
+    some(0) => ", which RAN OUT here"
+    some(left) => ", leaving {service.show(left, 1000)}"
+  }
+
+  "{units} free from {allowance}{rest}"
 }

@@ -1,5 +1,6 @@
 // Compares the repricing with a slow model, which hands out allowances one unit at a time. The
 // model has the tariff below written into it, and calls none of the program's code.
+import ./allowances { Split }
 import ./money { CentRounding }
 import ./problems { File }
 import ./records { Records }
@@ -13,12 +14,12 @@ table tiny_tariff(file: File) -> Str {
   :addons     => "addon,price,days\nboost,2,\npass,1,1"
   :prefixes   => "prefix,destination\n12,far\n1,near\n123,near"
   :bands      => "band,days,from,to\nday,mon-sun,08:00,20:00\nnight,mon-sun,20:00,08:00"
-  :rates      => rates
-  :allowances => allowances
+  :rates      => rate_rows
+  :allowances => allowance_rows
   :records    => ""
 }
 
-const rates = """
+const rate_rows = """
   plan,service,destination,band,price,minimum,step
   small,call,near,,0.60,10s,4s
   small,call,near,night,0.30,10s,4s
@@ -33,7 +34,7 @@ const rates = """
   large,data,,,1000,,7B
   """
 
-const allowances = """
+const allowance_rows = """
   product,allowance,service,amount,destinations,bands
   small,talk,call,40s,near,
   small,texts,message,20,near,day
@@ -48,21 +49,21 @@ const allowances = """
 
 // Each month has 31 days. `before` and `after` are the clocks' offsets in hours, around their
 // change early on the 29th.
-table Calendar | zone: Str       | month: Str | before: Int | after: Int {
-  steady       | "UTC"           | "2026-03"  | 0           | 0
-  spring       | "Europe/London" | "2026-03"  | 0           | 1
-  autumn       | "Europe/London" | "2028-10"  | 1           | 0
+pub table Calendar | zone: Str       | month: Str | before: Int | after: Int {
+  steady           | "UTC"           | "2026-03"  | 0           | 0
+  spring           | "Europe/London" | "2026-03"  | 0           | 1
+  autumn           | "Europe/London" | "2028-10"  | 1           | 0
 }
 
 // There are few times, so that events often fall at the same one. Each is a day and an hour, and
 // `late` is for the months in which the clocks change.
-table When | early: (Int, Int) | late: (Int, Int) {
-  a        | (1, 0)            | (1, 0)
-  b        | (10, 6)           | (28, 8)
-  c        | (10, 12)          | (29, 7)
-  d        | (11, 6)           | (29, 8)
-  e        | (11, 12)          | (30, 0)
-  f        | (21, 12)          | (31, 23)
+pub table When | early: (Int, Int) | late: (Int, Int) {
+  a            | (1, 0)            | (1, 0)
+  b            | (10, 6)           | (28, 8)
+  c            | (10, 12)          | (29, 7)
+  d            | (11, 6)           | (29, 8)
+  e            | (11, 12)          | (30, 0)
+  f            | (21, 12)          | (31, 23)
 }
 
 // A time on the carrier's clock. `elapsed` is the hours that have really passed since the month
@@ -83,18 +84,18 @@ fn Calendar.stamp(self, when: When) -> Text {
   "{@month}-{@time(when).day.zero_pad(2)} {@time(when).hour.zero_pad(2)}:00:00"
 }
 
-table Number | digits: Str | is_near: Bool {
-  short      | "19"        | true
-  middle     | "129"       | false
-  long       | "1239"      | true
+pub table Number | digits: Str | is_near: Bool {
+  short          | "19"        | true
+  middle         | "129"       | false
+  long           | "1239"      | true
 }
 
-type Plan = small | large
-type Session = x | y
-type AddOn = boost | pass
-type Few = Int where 0 <= it <= 40
+pub type Plan = small | large
+pub type Session = x | y
+pub type AddOn = boost | pass
+pub type Few = Int where 0 <= it <= 40
 
-type Action =
+pub type Action =
   | call(Number, Few)
   | message(Number, Few)
   | part(Session, Few)
@@ -104,10 +105,10 @@ type Action =
 
 // `billed` is in cents. With `billed_again`, the line is repeated at the end of the file, where its
 // time has an offset.
-data Event { when: When, action: Action, billed: Few, billed_again: Few? }
+pub data Event { when: When, action: Action, billed: Few, billed_again: Few? }
 
 // `other_plan` is what's given to --plan.
-data Case {
+pub data Case {
   events: List<Event>,
   kilobyte: Kilobyte,
   rounding: CentRounding,
@@ -143,7 +144,7 @@ fn id_of(index: Int, action: Action) -> Text {
   }
 }
 
-fn Case.file(self, file: File) -> Text {
+pub fn Case.file(self, file: File) -> Text {
   match file {
     :settings => "{tiny_tariff(file)}{@calendar.zone},{@kilobyte},{@rounding.name}"
     :records => @records()
@@ -180,7 +181,7 @@ fn Case.line(self, index: Int, stamp: Str, cents: Int) -> Text {
   }
 }
 
-fn show_cents(cents: Int) -> Text { "{cents / 100}.{(cents % 100).zero_pad(2)}" }
+pub fn show_cents(cents: Int) -> Text { "{cents / 100}.{(cents % 100).zero_pad(2)}" }
 
 // An unbroken time on one plan, in hours from the start of the month.
 data Spell { plan: Plan, from: Int, until: Int, days: Int }
@@ -206,19 +207,20 @@ fn Case.spells(self) -> List<Spell> {
 }
 
 type Kind = near_calls | any_calls | near_day_messages | any_messages | bytes
-data Pot { kind: Kind, from: Int, until: Int, left: Int }
+data Pot { name: Text, kind: Kind, from: Int, until: Int, left: Int }
 
 // Returns the limited allowances. The plans' come first, and then the add-ons' as they were bought.
 fn Case.pots(self) -> List<Pot> {
   var pots = List<Pot>()
   for spell in @spells() {
-    sizes: List<(Kind, Int)> = match spell.plan {
-      :small => [(:near_calls, 40), (:near_day_messages, 20), (:bytes, 50)]
-      :large => [(:any_calls, 62), (:any_messages, 45), (:bytes, 31)]
+    sizes: List<(Text, Kind, Int)> = match spell.plan {
+      :small => [("talk", :near_calls, 40), ("texts", :near_day_messages, 20), ("data", :bytes, 50)]
+      :large => [("talk", :any_calls, 62), ("texts", :any_messages, 45), ("data", :bytes, 31)]
     }
 
-    for (kind, size) in sizes {
+    for (name, kind, size) in sizes {
       pots.push(Pot {
+        name: "{spell.plan.name} {name}",
         kind,
         from: spell.from,
         until: spell.until,
@@ -231,11 +233,17 @@ fn Case.pots(self) -> List<Pot> {
   for i in @in_time_order() {
     at = @time_of(i).elapsed
     if @events[i].action == :buy(:boost) {
-      pots.push(Pot { kind: :bytes, from: at, until: end, left: 25 })
+      pots.push(Pot { name: "boost data (e{i})", kind: :bytes, from: at, until: end, left: 25 })
     }
 
     if @events[i].action == :buy(:pass) {
-      pots.push(Pot { kind: :bytes, from: at, until: min(at + 24, end), left: 15 })
+      pots.push(Pot {
+        name: "pass data (e{i})",
+        kind: :bytes,
+        from: at,
+        until: min(at + 24, end),
+        left: 15,
+      })
     }
   }
 
@@ -322,24 +330,37 @@ fn Pot.suits(self, action: Action, hours: Int, is_night: Bool) -> Bool {
   fits and @left > 0 and @from <= hours < @until
 }
 
+// Units of the record on `line`. They're free from `allowance`, which then has `left`, or with no
+// allowance they're charged.
+pub data Share { line: Int, allowance: Text? = none, units: Int = 1, left: Int? = none }
+
 // One item's units, and its cents.
-data Priced { free: Int = 0, charged: Int = 0, repriced: Int = 0, billed: Int = 0 }
+pub data Priced { shares: List<Share> = [], repriced: Int = 0, billed: Int = 0 }
+
+fn Priced.add_unit(edit self, take unit: Share) {
+  if @shares.last() is some(last) and (last.line, last.allowance) == (unit.line, unit.allowance) {
+    @shares[@shares.size - 1] = Share { ..unit, units: last.units + 1 }
+  } else {
+    @shares.push(unit)
+  }
+}
 
 // `items` are by their id, or for a fee by its plan. `ran_out` has the line, and the unit of that
 // line, at which each allowance ran out.
-data Outcome {
+pub data Outcome {
   items: Map<Text, Priced> = Map(),
   ran_out: List<(Int, Int)> = [],
   repriced: Int = 0,
   billed: Int = 0,
 }
 
-fn model(case: Case) -> Outcome {
+pub fn model(case: Case) -> Outcome {
   var pots = case.pots(), outcome = Outcome {}, exact = Map<Text, Int>()
   for i in case.in_time_order() {
     event = case.events[i]
     if event.action == :switch_plan { continue }
     id = id_of(i, event.action)
+    line = first_line + i
     plan = case.plan_for(i)
     time = case.time_of(i)
     is_night = not (8 <= time.hour < 20)
@@ -350,13 +371,13 @@ fn model(case: Case) -> Outcome {
         .filled_by(pots.size, p => p)
         .filter(p => pots[p].suits(event.action, time.elapsed, is_night))
       if plan == :large and is_night and event.action is :call(number, _) and number.is_near {
-        item.free += 1
+        item.add_unit(Share { line, allowance: "large nights" })
       } else if suitable.min_by(p => (pots[p].until, p)) is some(p) {
-        item.free += 1
         pots[p].left -= 1
-        if pots[p].left == 0 { outcome.ran_out.push((first_line + i, unit)) }
+        item.add_unit(Share { line, allowance: pots[p].name, left: pots[p].left })
+        if pots[p].left == 0 { outcome.ran_out.push((line, unit)) }
       } else {
-        item.charged += 1
+        item.add_unit(Share { line })
         owed += price(event.action, plan, is_night)
       }
     }
@@ -383,6 +404,22 @@ fn model(case: Case) -> Outcome {
   outcome
 }
 
+fn shares_in(split: Split) -> List<Share> {
+  line = split.demand.record.line
+  var shares = split.draws.map(draw => {
+    name = draw.grant.allowance.name
+    allowance = match draw.grant.source {
+      :plan(stint) => "{stint.plan.name} {name}"
+      :addon(bought) => "{bought.addon.name} {name} ({bought.purchase.id})"
+    }
+
+    Share { line, allowance, units: draw.units, left: draw.left }
+  })
+
+  if split.charged > 0 { shares.push(Share { line, units: split.charged }) }
+  shares
+}
+
 fn actual(case: Case) -> Outcome {
   tariff = Tariff.load(file => case.file(file))
   records = Records.parse(case.records(), tariff.settings.zone)
@@ -398,8 +435,7 @@ fn actual(case: Case) -> Outcome {
       :fee(fee) => fee.plan
       :addon(bought) => bought.purchase.id
       :usage(rated) => {
-        priced.free = rated.parts.sum(part => part.split.draws.sum(draw => draw.units))
-        priced.charged = rated.parts.sum(part => part.split.charged)
+        priced.shares = rated.parts.flat_map(part => shares_in(part.split))
         rated.usage.first().id
       }
     }
