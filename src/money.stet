@@ -1,4 +1,5 @@
 // Exact amounts of money, in whatever currency the tables use.
+import ./rounding { Billable }
 
 pub type Money = Decimal(2)
 pub type Amount = Money where it >= 0
@@ -14,6 +15,16 @@ pub table CentRounding | mode: Round {
   nearest              | :half_up
   up                   | :up
   down                 | :down
+}
+
+// Says that `cents` is the fraction `exact / divisor` of a cent, rounded this way.
+pub spec fn CentRounding.gives(self, exact: Int, divisor: Int, cents: Int) -> Bool {
+  excess = cents * divisor - exact
+  match self {
+    :nearest => -divisor < 2 * excess <= divisor
+    :up => 0 <= excess < divisor
+    :down => -divisor < excess <= 0
+  }
 }
 
 // The failure for a charge or a total that Money can't hold.
@@ -49,12 +60,19 @@ pub fn total(amounts: [Amount]) -> Amount {
 }
 
 // Some units, and the price that they're charged at.
-pub data Portion { units: Int, price: Price }
+pub data Portion { units: Billable, price: Price }
 
 // Returns the cost of all the portions, where each price is for `per` units. They're added up
 // exactly and rounded once, so that many small portions can't each gain or lose a cent.
 pub fn cost(portions: [Portion], per: Int, rounding: CentRounding) -> Amount {
   require per >= 1
+  claim if succeeds {
+    rounding.gives(
+      portions.sum(portion => portion.units * portion.price.units),
+      per * 10_000,
+      result.units,
+    )
+  }
 
   var exact: i128 = 0
   for portion in portions {

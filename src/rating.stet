@@ -27,9 +27,24 @@ pub type Rated {
 pub fn Rated.billable(self) -> Int { @parts.sum(part => part.split.demand.billable) }
 
 pub fn Rated.cost(self, settings: Settings) -> Amount {
+  claim if succeeds { @costs(result, settings) }
+
   portions = @parts.map(part => Portion { units: part.split.charged, price: part.price })
   per = @usage.first().service.units_per_price(settings.kilobyte)
   money.cost(portions, per, settings.cent_rounding)
+}
+
+// Says that the amount is the charged units at their prices, rounded once as the tariff says. A
+// price is in millionths, and is for a minute, a message or a MB.
+pub spec fn Rated.costs(self, amount: Amount, settings: Settings) -> Bool {
+  per = match @usage.parts[0].service {
+    :call => 60
+    :message => 1
+    :data => settings.kilobyte * settings.kilobyte
+  }
+
+  exact = @parts.sum(part => part.split.charged * part.price.units)
+  settings.cent_rounding.gives(exact, per * 10_000, amount.units)
 }
 
 // Says that the number's longest prefix gave the destination, and that each part has the table's

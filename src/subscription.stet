@@ -21,11 +21,15 @@ pub data Bought {
 }
 
 pub fn Stint.fee(self, rounding: CentRounding) -> Amount {
+  claim rounding.gives(@plan.monthly_fee.units * @days, @month_days, result.units)
+
   @plan.monthly_fee.mul_div(@days, @month_days, rounding.mode) else never
 }
 
 // A fraction of a unit goes to the subscriber.
 pub fn Stint.share_of(self, size: Units) -> Units {
+  claim 0 <= result * @month_days - size * @days < @month_days
+
   size.mul_div(@days, @month_days, :up) else never
 }
 
