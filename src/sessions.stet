@@ -14,6 +14,10 @@ pub type Usage {
 }
   claim @parts.size > 0
   claim @used == @parts.sum(record => record.used)
+  // No part is counted twice, and none is from another session.
+  claim @parts.all_distinct(record => record.part)
+  claim every part in @parts { is_same_session(part, @parts[0]) }
+  claim every i in 1..@parts.size { @parts[i - 1].at <= @parts[i].at }
 
 pub fn Usage.first(self) -> read Record { @parts[0] }
 
@@ -23,12 +27,24 @@ pub fn Usage.missing_parts(self) -> Int {
   highest - @parts.size
 }
 
-spec fn is_same_session(a: Record, b: Record) -> Bool { a.service == b.service and a.id == b.id }
+pub spec fn is_same_session(a: Record, b: Record) -> Bool {
+  a.service == b.service and a.id == b.id
+}
 
-spec fn Usage.includes(self, record: Record) -> Bool {
-  any part in @parts {
-    is_same_session(part, record) and part.part == record.part and part.used == record.used
-  }
+// Says that the two are one record, whatever line each is on and whatever each was billed.
+spec fn is_same_part(a: Record, b: Record) -> Bool {
+  is_same_session(a, b) and (a.part, a.at, a.number, a.used) == (b.part, b.at, b.number, b.used)
+}
+
+pub spec fn Usage.includes(self, record: Record) -> Bool {
+  any part in @parts { is_same_part(part, record) }
+}
+
+// Says that each part is one of the records, and that `billed` adds up all of the session's lines.
+pub spec fn Usage.comes_from(self, records: [Record]) -> Bool {
+  lines = records.filter(record => is_same_session(record, @parts[0]))
+  (every part in @parts { records.has(part) })
+    and @billed.units == lines.sum(record => record.billed.units)
 }
 
 pub fn join(records: [Record]) -> List<Usage> {
@@ -46,9 +62,32 @@ pub fn join(records: [Record]) -> List<Usage> {
     }
   }
 
+  claim if succeeds {
+    every usage in result { usage.comes_from(records) }
+  }
+
+  claim if succeeds {
+    result.sum(usage => usage.billed.units) == records.sum(record => record.billed.units)
+  }
+
+  groups = records.group_by(record => (record.service, record.id))
+  proof sum_by_groups(
+    records,
+    record => (record.service, record.id),
+    groups,
+    record => record.billed.units,
+  )
+
   var joined = List<Usage>()
-  for _, group in records.group_by(record => (record.service, record.id)) {
-    joined.push(join_one(group))
+  for _, group in groups {
+    invariant every usage in joined { usage.comes_from(records) }
+    invariant joined.sum(usage => usage.billed.units)
+        + _rest.entry_list().sum(entry => entry.value.sum(record => record.billed.units))
+      == records.sum(record => record.billed.units)
+
+    usage = join_one(group)
+    prove identical(group, records.filter(record => is_same_session(record, usage.parts[0])))
+    joined.push(usage)
   }
 
   joined
@@ -56,15 +95,18 @@ pub fn join(records: [Record]) -> List<Usage> {
 
 fn join_one(group: [Record]) -> Usage {
   require group.size > 0
+  proved require every record in group { is_same_session(record, group[0]) }
+  claim if succeeds {
+    result.billed.units == group.sum(record => record.billed.units)
+  }
+
   claim if succeeds {
     every part in result.parts { group.has(part) }
   }
 
   // No part is lost.
   claim if succeeds {
-    every record in group {
-      any part in result.parts { part.part == record.part and part.used == record.used }
-    }
+    every record in group { result.includes(record) }
   }
 
   var by_part = Map<Int, Record>(), repeats = List<Int>()
@@ -72,7 +114,9 @@ fn join_one(group: [Record]) -> Usage {
   for i, record in group {
     invariant i == 0 or by_part.size > 0
     invariant every number, part in by_part { part.part == number and group.has(part) }
-    invariant every done in group[..i] { by_part.get(done.part)?.used == done.used }
+    invariant every done in group[..i] {
+      by_part.get(done.part) is some(part) and is_same_part(part, done)
+    }
 
     billed = money.add(billed, record.billed)
     if by_part.get(record.part) is some(earlier) {
