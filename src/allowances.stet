@@ -69,9 +69,78 @@ pub fn Split.all_charged(take demand: Demand) -> Split {
   Split { charged: demand.billable, demand, draws: [] }
 }
 
+// The month's allowances, and for proofs, each record that has been put to them, in that order.
+pub type Ledger {
+  pub readonly balances: List<Balance>,
+  pub readonly history: ProofOnly<List<Split>> = proof_only([]),
+}
+  // An allowance has its size left, less all that it has given.
+  claim every i, balance in @balances { balance.grant.leaves(given(i, @history), balance.left) }
+  claim every turn, split in @history { split.is_in_turn(@balances, @history[..turn + 1]) }
+  // An allowance has run out only where a draw emptied it.
+  claim every i, balance in @balances {
+    if balance.ran_out is not none {
+      any split in @history {
+        any draw in split.draws { draw.balance == i and draw.left == 0 }
+      }
+    }
+  }
+
+pub fn Ledger.new(stints: [Stint], addons: [Bought]) -> Ledger {
+  claim result.history.is_empty()
+
+  Ledger { balances: opening_balances(stints, addons) }
+}
+
+pub fn Ledger.cover(edit self, demand: Demand) -> Split {
+  claim result.demand == demand and @history == old @history + [result]
+  claim @grants() == (old self).grants()
+
+  split = cover(edit @balances, demand)
+  @history = proof_only(@history + [split])
+  split
+}
+
+pub spec fn Ledger.grants(self) -> [Frozen<Grant>] { @balances.map(balance => balance.grant) }
+
+// Returns the units that these records took from the allowance at this position.
+pub spec fn given(balance: Int, splits: [Split]) -> Int {
+  splits.sum(split => drawn_from(balance, split.draws))
+}
+
+pub spec fn Grant.leaves(self, units: Int, left: Units?) -> Bool {
+  if @size is some(size) { left is some(rest) and rest == size - units } else { left is none }
+}
+
+// Says that a record drew on just what the earlier ones had left. `so_far` has those, and then it.
+spec fn Split.is_in_turn(self, balances: [Balance], so_far: [Split]) -> Bool {
+  (every nth, draw in @draws {
+    draw.balance < balances.size
+      and draw.grant == balances[draw.balance].grant
+      and draw.grant.leaves(given(draw.balance, so_far), draw.left)
+      and (draw.left != 0 or balances[draw.balance].ran_out_in(@demand.record, @draws[..nth + 1]))
+  })
+    and every i, balance in balances {
+      if balance.grant.covers(@demand) and @goes_past(i) {
+        balance.grant.leaves(given(i, so_far), 0)
+      }
+    }
+}
+
+// Says that some units were charged, or came from an allowance that's used after this one.
+spec fn Split.goes_past(self, balance: Int) -> Bool {
+  @charged > 0 or any draw in @draws { draw.balance > balance }
+}
+
+spec fn Balance.ran_out_in(self, record: Record, draws: [Draw]) -> Bool {
+  @ran_out is some(out) and out.record == record and out.after == draws.sum(draw => draw.units)
+}
+
 // Returns the month's allowances, in the order that they're used. An unlimited one costs nothing to
 // use, so it goes first. Then comes the one that ends soonest, and of those, a plan's own.
-pub fn opening_balances(stints: [Stint], addons: [Bought]) -> List<Balance> {
+fn opening_balances(stints: [Stint], addons: [Bought]) -> List<Balance> {
+  claim every balance in result { balance.left == balance.grant.size }
+
   var grants = List<Grant>()
   for stint in stints {
     for allowance in stint.plan.allowances {
@@ -94,24 +163,38 @@ pub fn opening_balances(stints: [Stint], addons: [Bought]) -> List<Balance> {
 }
 
 // Takes as much of the demand as it can from the allowances, in order, and charges the rest.
-pub fn cover(edit balances: List<Balance>, demand: Demand) -> Split {
+fn cover(edit balances: List<Balance>, demand: Demand) -> Split {
   claim result.demand == demand
   claim balances.size == (old balances).size
   claim every i in 0..balances.size {
     balances[i].follows((old balances)[i], drawn_from(i, result.draws), demand.record)
   }
 
-  claim every draw in result.draws {
-    draw.balance < balances.size and draw.grant == balances[draw.balance].grant
+  claim every nth, draw in result.draws {
+    draw.balance < balances.size
+      and draw.grant == balances[draw.balance].grant
+      and draw.left == balances[draw.balance].left
+      and (old balances)[draw.balance].left != 0
+      and (draw.left != 0
+        or balances[draw.balance].ran_out_in(demand.record, result.draws[..nth + 1]))
   }
 
-  // Nobody is charged while an allowance that covers the usage has something left.
-  claim every balance in balances {
-    if result.charged > 0 and balance.grant.covers(demand) { balance.left == 0 }
+  // Nobody is charged, and no later allowance is used, while one that covers the usage has
+  // something left.
+  claim every i, balance in balances {
+    if result.goes_past(i) and balance.grant.covers(demand) { balance.left == 0 }
   }
 
   var draws = List<Draw>(), wanted = demand.billable
   for i in 0..balances.size {
+    invariant every draw in draws { draw.balance < i }
+    invariant every j in 0..i {
+      if (wanted > 0 or any draw in draws { draw.balance > j })
+          and balances[j].grant.covers(demand) {
+        balances[j].left == 0
+      }
+    }
+
     edit balance = balances[i]
     if wanted == 0 or balance.left == 0 or not balance.grant.covers(demand) { continue }
     units = balance.give(wanted, demand)

@@ -57,7 +57,7 @@ test "an allowance shows what's left, or where it ran out" {
     """)
 
   settings = example_tariff().settings
-  expect month.balances[..3].flat_map(balance => explain_balance(balance, settings)) == [
+  expect month.ledger.balances[..3].flat_map(balance => explain_balance(balance, settings)) == [
     "day-pass data (a1): unlimited, from 2026-03-05 09:00:00 until 2026-03-06 09:00:00",
     "basic minutes: 62 min, from 2026-03-01 00:00:00 until 2026-04-01 00:00:00",
     "    used 1 min, leaving 61 min",

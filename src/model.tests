@@ -444,7 +444,7 @@ fn actual(case: Case) -> Outcome {
     outcome.items[id] = priced
   }
 
-  outcome.ran_out = month.balances
+  outcome.ran_out = month.ledger.balances
     .filter_map(balance => balance.ran_out.map(out => (out.record.line, out.after)))
     .sorted()
   outcome

@@ -1,5 +1,5 @@
 // Prices calls, messages and sessions against the subscriber's plans and allowances.
-import ./allowances { Balance, Demand, Split }
+import ./allowances { Demand, Ledger, Split }
 import ./money { Amount, Portion, Price }
 import ./prefixes { Match }
 import ./problems
@@ -63,12 +63,12 @@ spec fn Rated.is_priced_by(self, tariff: Tariff) -> Bool {
     }
 }
 
-// Returns one Rated for each Usage, and takes what's free from the balances.
+// Returns one Rated for each Usage, and takes what's free from the ledger.
 pub fn rate_all(
   usages: [Usage],
   stints: [Stint],
   tariff: Tariff,
-  edit balances: List<Balance>,
+  edit ledger: Ledger,
 ) -> List<Rated> {
   claim if succeeds {
     result.size == usages.size
@@ -77,7 +77,7 @@ pub fn rate_all(
 
   var rated = List<Rated>()
   for usage in usages { rated.push(rate_as_charged(usage, stints, tariff)) }
-  for (item, part) in parts_by_time(rated) { rated[item].cover_part(part, edit balances) }
+  for (item, part) in parts_by_time(rated) { rated[item].cover_part(part, edit ledger) }
 
   rated
 }
@@ -97,13 +97,13 @@ fn parts_by_time(rated: [Rated]) -> List<(Int, Int)> {
   places
 }
 
-fn Rated.cover_part(edit self, index: Int, edit balances: List<Balance>) {
+fn Rated.cover_part(edit self, index: Int, edit ledger: Ledger) {
   claim @usage == old @usage
   claim every tariff: Tariff {
     if (old self).is_priced_by(tariff) { @is_priced_by(tariff) }
   }
 
-  @parts[index].split = allowances.cover(edit balances, @parts[index].split.demand)
+  @parts[index].split = ledger.cover(@parts[index].split.demand)
 }
 
 // Finds the price of each part, before any allowance is used.

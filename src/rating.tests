@@ -6,8 +6,8 @@ fn rated_on_basic(lines: Str) -> List<Rated> {
   records = march("plan,2026-01-01 00:00,basic\n{lines}")
   tariff = example_tariff()
   stints = subscription.stints(records.plan_changes, records.month, tariff)
-  var balances = allowances.opening_balances(stints, subscription.addons(records, tariff))
-  rate_all(sessions.join(records.usage), stints, tariff, edit balances)
+  var ledger = Ledger(stints, subscription.addons(records, tariff))
+  rate_all(sessions.join(records.usage), stints, tariff, edit ledger)
 }
 
 fn costs(lines: Str) -> List<Amount> {

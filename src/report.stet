@@ -107,8 +107,8 @@ fn difference_table(differences: [Item]) -> Text {
 }
 
 fn allowance_list(month: Repricing, settings: Settings) -> Text {
-  if month.balances.is_empty() { return paragraph(["ALLOWANCES", "none"]) }
-  in_order = month.balances.sorted_by(balance => balance.grant.source.starts())
+  if month.ledger.balances.is_empty() { return paragraph(["ALLOWANCES", "none"]) }
+  in_order = month.ledger.balances.sorted_by(balance => balance.grant.source.starts())
   "ALLOWANCES\n"
     + paragraph(in_order.flat_map(balance => itemize.explain_balance(balance, settings)))
 }

@@ -1,5 +1,5 @@
 // Reprices a whole month, and sets each item beside what was billed for it.
-import ./allowances { Balance }
+import ./allowances { Ledger }
 import ./money { Amount, CentRounding, Money }
 import ./problems
 import ./rating { Rated }
@@ -21,7 +21,7 @@ pub fn Item.difference(self) -> Money { Money(@billed) - @repriced }
 // The fees come first in `items`, and then the rest in order of time.
 pub type Repricing {
   pub readonly items: List<Item>,
-  pub readonly balances: List<Balance>,
+  pub readonly ledger: Ledger,
   pub readonly repriced: Amount,
   pub readonly billed: Amount,
 }
@@ -38,8 +38,8 @@ pub fn Repricing.differences(self) -> List<Item> {
 pub fn reprice(records: Records, tariff: Tariff) -> Repricing {
   stints = subscription.stints(records.plan_changes, records.month, tariff)
   addons = subscription.addons(records, tariff)
-  var balances = allowances.opening_balances(stints, addons)
-  rated = rating.rate_all(sessions.join(records.usage), stints, tariff, edit balances)
+  var ledger = Ledger(stints, addons)
+  rated = rating.rate_all(sessions.join(records.usage), stints, tariff, edit ledger)
 
   var items = fee_items(stints, records.fees, tariff.settings.cent_rounding)
   for bought in addons {
@@ -59,7 +59,7 @@ pub fn reprice(records: Records, tariff: Tariff) -> Repricing {
   }
 
   items.sort_by(item => item.subject.order(records.month.start))
-  with_totals(items, balances)
+  with_totals(items, ledger)
 }
 
 // Reprices the month as if the subscriber had only ever had this plan, and bought the same add-ons.
@@ -99,8 +99,8 @@ fn fee_items(stints: [Stint], fees: [Fee], rounding: CentRounding) -> List<Item>
   items
 }
 
-fn with_totals(take items: List<Item>, take balances: List<Balance>) -> Repricing {
+fn with_totals(take items: List<Item>, take ledger: Ledger) -> Repricing {
   repriced = money.total(items.map(item => item.repriced))
   billed = money.total(items.map(item => item.billed))
-  Repricing { items, balances, repriced, billed }
+  Repricing { items, ledger, repriced, billed }
 }
