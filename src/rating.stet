@@ -1,4 +1,6 @@
 // Prices calls, messages and sessions against the subscriber's plans and allowances.
+part proofs/rating
+
 import ./allowances { Demand, Ledger, Split }
 import ./money { Amount, Portion, Price }
 import ./prefixes { Match }
@@ -63,6 +65,15 @@ spec fn Rated.is_priced_by(self, tariff: Tariff) -> Bool {
     }
 }
 
+pub spec fn Rated.splits(self) -> [Split] { @parts.map(part => part.split) }
+
+// Records with the same time are in the file's order.
+pub spec fn is_in_time_order(records: [Record]) -> Bool {
+  every i in 1..records.size {
+    (records[i - 1].at, records[i - 1].line) <= (records[i].at, records[i].line)
+  }
+}
+
 // Returns one Rated for each Usage, and takes what's free from the ledger.
 pub fn rate_all(
   usages: [Usage],
@@ -70,23 +81,67 @@ pub fn rate_all(
   tariff: Tariff,
   edit ledger: Ledger,
 ) -> List<Rated> {
+  proved require ledger.history.is_empty()
   claim if succeeds {
     result.size == usages.size
       and every i, one in result { one.usage == usages[i] and one.is_priced_by(tariff) }
   }
 
+  // Each record is put to the allowances once, and in order of time.
+  claim if succeeds {
+    is_permutation(ledger.history, result.flat_map(one => one.splits()))
+  }
+
+  claim if succeeds {
+    is_in_time_order(ledger.history.map(split => split.demand.record))
+  }
+
+  claim ledger.grants() == (old ledger).grants()
+
   var rated = List<Rated>()
   for usage in usages { rated.push(rate_as_charged(usage, stints, tariff)) }
-  for (item, part) in parts_by_time(rated) { rated[item].cover_part(part, edit ledger) }
+  spec uncovered = rated
+  places = parts_by_time(rated)
+  for turn, (item, part) in places {
+    invariant rated.size == uncovered.size
+      and every i, one in rated { one.usage == uncovered[i].usage and one.is_priced_by(tariff) }
+    invariant ledger.grants() == (old ledger).grants()
+    invariant ledger.history.size == turn and every done in 0..turn {
+      identical(ledger.history[done], split_at(rated, places[done]))
+    }
+
+    rated[item].cover_part(part, edit ledger)
+  }
+
+  prove identical(ledger.history, places.map(place => split_at(rated, place)))
+  prove identical(sizes_of(rated), sizes_of(uncovered))
+  proof places_have_every_split(rated, places)
+  prove every turn, place in places {
+    ledger.history[turn].demand.record == split_at(uncovered, place).demand.record
+  }
 
   rated
 }
 
 // Sessions overlap, so allowances go to records in order of time, and not to one session at a time.
 fn parts_by_time(rated: [Rated]) -> List<(Int, Int)> {
+  claim is_permutation(result, all_places(sizes_of(rated), rated.size))
+  claim result.all_distinct(place => place)
+  claim every (item, part) in result {
+    0 <= item < rated.size and 0 <= part < rated[item].parts.size
+  }
+
+  claim is_in_time_order(result.map(place => split_at(rated, place).demand.record))
+
   var places = List<(Int, Int)>()
   for item, one in rated {
-    for part in 0..one.parts.size { places.push((item, part)) }
+    invariant identical(places, all_places(sizes_of(rated), item))
+
+    for part in 0..one.parts.size {
+      invariant identical(places, all_places(sizes_of(rated), item) + places_in(item, part))
+
+      places.push((item, part))
+    }
   }
 
   places.sort_by(((item, part)) => {
@@ -99,6 +154,9 @@ fn parts_by_time(rated: [Rated]) -> List<(Int, Int)> {
 
 fn Rated.cover_part(edit self, index: Int, edit ledger: Ledger) {
   claim @usage == old @usage
+  claim ledger.history == old ledger.history + [@parts[index].split]
+  claim ledger.grants() == (old ledger).grants()
+  claim every i, part in @parts { i == index or identical(part, (old @parts)[i]) }
   claim every tariff: Tariff {
     if (old self).is_priced_by(tariff) { @is_priced_by(tariff) }
   }
