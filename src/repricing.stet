@@ -5,8 +5,9 @@ import ./problems
 import ./rating { Rated }
 import ./records { Fee, PlanChange, Records }
 import ./subscription { Bought, Stint }
-import ./tariff { Tariff }
+import ./tariff { Settings, Tariff }
 import ./sessions
+import ./units { Service }
 
 // The times spent on one plan, and the lines that billed for it. Either may be empty.
 pub data PlanFee { plan: Text, stints: List<Stint>, lines: List<Int> }
@@ -35,29 +36,81 @@ pub fn Repricing.differences(self) -> List<Item> {
   @items.filter(item => item.difference() != 0)
 }
 
+// What the lines of one item have in common.
+spec type Topic = fee(Text) | addon(Text) | usage(Service, Text)
+
+spec fn Item.topic(self) -> Topic {
+  match @subject {
+    :fee(fee) => :fee(fee.plan)
+    :addon(bought) => :addon(bought.purchase.id)
+    :usage(rated) => :usage(rated.usage.parts[0].service, rated.usage.parts[0].id)
+  }
+}
+
+// Says that the item is made of the file's lines, and was billed what they add up to.
+spec fn Item.comes_from(self, records: Records) -> Bool {
+  match @subject {
+    :fee(fee) => @billed.units
+      == records.fees.filter(line => line.plan == fee.plan).sum(line => line.billed.units)
+    :addon(bought) => bought.comes_from(records.purchases) and @billed == bought.billed
+    :usage(rated) => rated.usage.comes_from(records.usage) and @billed == rated.usage.billed
+  }
+}
+
+spec fn has_every_line(items: [Item], records: Records) -> Bool {
+  (every line in records.fees {
+    any item in items { item.subject is :fee(fee) and fee.plan == line.plan }
+  })
+    and (every line in records.purchases {
+      any item in items { item.subject is :addon(bought) and bought.includes(line) }
+    })
+    and every line in records.usage {
+      any item in items { item.subject is :usage(rated) and rated.usage.includes(line) }
+    }
+}
+
+spec fn billed_cents(records: Records) -> Int {
+  records.fees.sum(line => line.billed.units)
+    + records.purchases.sum(line => line.billed.units)
+    + records.usage.sum(line => line.billed.units)
+}
+
 pub fn reprice(records: Records, tariff: Tariff) -> Repricing {
+  // Each billed line is in one item, and the billed total is the sum of them all.
+  claim if succeeds { has_every_line(result.items, records) }
+  claim if succeeds { result.items.all_distinct(item => item.topic()) }
+  claim if succeeds {
+    every item in result.items { item.comes_from(records) }
+  }
+
+  claim if succeeds { result.billed.units == billed_cents(records) }
+
   stints = subscription.stints(records.plan_changes, records.month, tariff)
   addons = subscription.addons(records, tariff)
   var ledger = Ledger(stints, addons)
-  rated = rating.rate_all(sessions.join(records.usage), stints, tariff, edit ledger)
+  usages = sessions.join(records.usage)
+  rated = rating.rate_all(usages, stints, tariff, edit ledger)
 
-  var items = fee_items(stints, records.fees, tariff.settings.cent_rounding)
-  for bought in addons {
-    items.push(Item {
-      subject: :addon(bought),
-      repriced: bought.addon.price,
-      billed: bought.billed,
-    })
+  fees = fee_items(stints, records.fees, tariff.settings.cent_rounding)
+  purchases = addon_items(addons)
+  usage = usage_items(rated, tariff.settings)
+  prove every i, bought in addons { purchases[i].subject is :addon(other) and other == bought }
+  prove usage.sum(item => item.billed.units) == usages.sum(one => one.billed.units)
+  prove purchases.all_distinct(item => item.topic())
+  prove usage.all_distinct(item => item.topic())
+  prove every line in records.purchases {
+    any item in purchases { item.subject is :addon(bought) and bought.includes(line) }
   }
 
-  for one in take rated {
-    items.push(Item {
-      repriced: one.cost(tariff.settings),
-      billed: one.usage.billed,
-      subject: :usage(one),
-    })
+  prove every line in records.usage {
+    any item in usage { item.subject is :usage(one) and one.usage.includes(line) }
   }
 
+  var items = fees + purchases + usage
+  prove has_every_line(items, records)
+  prove items.all_distinct(item => item.topic())
+  prove every item in items { item.comes_from(records) }
+  prove items.sum(item => item.billed.units) == billed_cents(records)
   items.sort_by(item => item.subject.order(records.month.start))
   with_totals(items, ledger)
 }
@@ -85,14 +138,65 @@ fn Subject.order(self, month_start: Moment) -> (Moment, Int) {
 
 // Returns an item for each plan that was held or billed.
 fn fee_items(stints: [Stint], fees: [Fee], rounding: CentRounding) -> List<Item> {
+  claim if succeeds { result.all_distinct(item => item.topic()) }
+  claim if succeeds {
+    every item in result {
+      item.subject is :fee(fee)
+        and item.billed.units
+          == fees.filter(line => line.plan == fee.plan).sum(line => line.billed.units)
+    }
+  }
+
+  claim if succeeds {
+    every line in fees {
+      any item in result { item.subject is :fee(fee) and fee.plan == line.plan }
+    }
+  }
+
+  claim if succeeds {
+    result.sum(item => item.billed.units) == fees.sum(line => line.billed.units)
+  }
+
   var items = List<Item>()
-  for plan in Set.of(stints.map(stint => stint.plan.name) + fees.map(fee => fee.plan)) {
+  plans = Set.of(stints.map(stint => stint.plan.name) + fees.map(fee => fee.plan))
+  prove every line in fees { plans.has(line.plan) }
+  for plan in plans {
+    invariant items.sum(item => item.billed.units)
+      == fees.sum(line => if _rest.has(line.plan) { 0 } else { line.billed.units })
+
     held = stints.filter(stint => stint.plan.name == plan)
     lines = fees.filter(fee => fee.plan == plan)
     items.push(Item {
       subject: :fee(PlanFee { plan, stints: held, lines: lines.map(fee => fee.line) }),
       repriced: money.total(held.map(stint => stint.fee(rounding))),
       billed: money.total(lines.map(fee => fee.billed)),
+    })
+  }
+
+  items
+}
+
+fn addon_items(addons: [Bought]) -> List<Item> {
+  addons.map(bought => Item {
+    subject: :addon(bought),
+    repriced: bought.addon.price,
+    billed: bought.billed,
+  })
+}
+
+fn usage_items(take rated: List<Rated>, settings: Settings) -> List<Item> {
+  claim if succeeds {
+    result.size == rated.size and every i, item in result {
+      item.subject is :usage(one) and identical(one, rated[i]) and item.billed == one.usage.billed
+    }
+  }
+
+  var items = List<Item>()
+  for one in take rated {
+    items.push(Item {
+      repriced: one.cost(settings),
+      billed: one.usage.billed,
+      subject: :usage(one),
     })
   }
 

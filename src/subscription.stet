@@ -81,10 +81,51 @@ fn day_ends(month: Month, local: zone.Zone) -> List<Moment> {
   starts[1..] + [month.end]
 }
 
+// Says that the purchase is one of these, and that `billed` adds up all the lines with its id.
+pub spec fn Bought.comes_from(self, purchases: [Purchase]) -> Bool {
+  purchases.has(@purchase)
+    and @billed.units
+      == purchases.sum(line => if line.id == @purchase.id { line.billed.units } else { 0 })
+}
+
+pub spec fn Bought.includes(self, line: Purchase) -> Bool {
+  (line.id, line.at, line.addon) == (@purchase.id, @purchase.at, @purchase.addon)
+}
+
 // Returns each add-on that was bought, once.
 pub fn addons(records: Records, tariff: Tariff) -> List<Bought> {
+  claim if succeeds { result.all_distinct(bought => bought.purchase.id) }
+  claim if succeeds {
+    every bought in result {
+      bought.comes_from(records.purchases)
+        and tariff.addons.get(bought.purchase.addon) == bought.addon
+    }
+  }
+
+  claim if succeeds {
+    every line in records.purchases {
+      any bought in result { bought.includes(line) }
+    }
+  }
+
+  claim if succeeds {
+    result.sum(bought => bought.billed.units) == records.purchases.sum(line => line.billed.units)
+  }
+
   var by_id = Map<Text, Bought>()
-  for purchase in records.purchases {
+  for i, purchase in records.purchases {
+    spec done = records.purchases[..i]
+
+    invariant every id, bought in by_id {
+      bought.purchase.id == id
+        and bought.comes_from(done)
+        and tariff.addons.get(bought.purchase.addon) == bought.addon
+    }
+
+    invariant every line in done { by_id.get(line.id) is some(bought) and bought.includes(line) }
+    invariant by_id.values().sum(bought => bought.billed.units)
+      == done.sum(line => line.billed.units)
+
     if edit by_id.get(purchase.id) is some(bought) {
       bought.add_repeat(purchase)
     } else {
