@@ -50,19 +50,28 @@ pub spec fn Rated.costs(self, amount: Amount, settings: Settings) -> Bool {
 }
 
 // Says that the number's longest prefix gave the destination, and that each part has the table's
-// price for that destination.
-spec fn Rated.is_priced_by(self, tariff: Tariff) -> Bool {
+// price for that destination. The first part's row also gives the minimum and the step.
+pub spec fn Rated.is_priced_by(self, stints: [Stint], tariff: Tariff) -> Bool {
   (if @usage.parts[0].number is some(number) {
     @matched is some(found) and prefixes.is_longest(tariff.prefixes, number, found)
   } else {
     @matched is none
   })
-    and every part in @parts {
+    and every i, part in @parts {
       demand = part.split.demand
+      rate = tariff.rate(part.plan, demand.record.service, demand.destination, demand.band)
       demand.destination == @matched?.destination
-        and tariff.rate(part.plan, demand.record.service, demand.destination, demand.band)?.price
-          == part.price
+        and part.is_as_of_its_start(stints, tariff)
+        and rate?.price == part.price
+        and (i > 0 or rate?.rounding == @rounding)
     }
+}
+
+// Says that the part has the plan that was held when it began, and the band of that local time.
+spec fn Part.is_as_of_its_start(self, stints: [Stint], tariff: Tariff) -> Bool {
+  at = @split.demand.record.at
+  @split.demand.band == tariff.bands.at(tariff.settings.zone.to_local(at))
+    and any stint in stints { stint.from <= at < stint.until and stint.plan.name == @plan }
 }
 
 pub spec fn Rated.splits(self) -> [Split] { @parts.map(part => part.split) }
@@ -84,7 +93,7 @@ pub fn rate_all(
   proved require ledger.history.is_empty()
   claim if succeeds {
     result.size == usages.size
-      and every i, one in result { one.usage == usages[i] and one.is_priced_by(tariff) }
+      and every i, one in result { one.usage == usages[i] and one.is_priced_by(stints, tariff) }
   }
 
   // Each record is put to the allowances once, and in order of time.
@@ -103,8 +112,10 @@ pub fn rate_all(
   spec uncovered = rated
   places = parts_by_time(rated)
   for turn, (item, part) in places {
-    invariant rated.size == uncovered.size
-      and every i, one in rated { one.usage == uncovered[i].usage and one.is_priced_by(tariff) }
+    invariant rated.size == uncovered.size and every i, one in rated {
+      one.usage == uncovered[i].usage and one.is_priced_by(stints, tariff)
+    }
+
     invariant ledger.grants() == (old ledger).grants()
     invariant ledger.history.size == turn and every done in 0..turn {
       identical(ledger.history[done], split_at(rated, places[done]))
@@ -158,7 +169,9 @@ fn Rated.cover_part(edit self, index: Int, edit ledger: Ledger) {
   claim ledger.grants() == (old ledger).grants()
   claim every i, part in @parts { i == index or identical(part, (old @parts)[i]) }
   claim every tariff: Tariff {
-    if (old self).is_priced_by(tariff) { @is_priced_by(tariff) }
+    every stints: List<Stint> {
+      if (old self).is_priced_by(stints, tariff) { @is_priced_by(stints, tariff) }
+    }
   }
 
   @parts[index].split = ledger.cover(@parts[index].split.demand)
@@ -166,7 +179,9 @@ fn Rated.cover_part(edit self, index: Int, edit ledger: Ledger) {
 
 // Finds the price of each part, before any allowance is used.
 fn rate_as_charged(usage: Usage, stints: [Stint], tariff: Tariff) -> Rated {
-  claim if succeeds { result.usage == usage and result.is_priced_by(tariff) }
+  claim if succeeds {
+    result.usage == usage and result.is_priced_by(stints, tariff)
+  }
 
   matched = match_number(usage.first(), tariff)
   destination = matched?.destination

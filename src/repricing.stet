@@ -57,10 +57,26 @@ spec fn Item.comes_from(self, records: Records) -> Bool {
   }
 }
 
+// Says that the item costs what the tariff asks of someone who held these plans.
+spec fn Item.is_priced_by(self, stints: [Stint], tariff: Tariff) -> Bool {
+  match @subject {
+    :fee(fee) => fee.costs(@repriced, stints, tariff.settings.cent_rounding)
+    :addon(bought) => tariff.addons.get(bought.purchase.addon)?.price == @repriced
+    :usage(rated) => rated.is_priced_by(stints, tariff) and rated.costs(@repriced, tariff.settings)
+  }
+}
+
+spec fn PlanFee.costs(self, amount: Amount, stints: [Stint], rounding: CentRounding) -> Bool {
+  @stints == stints.filter(stint => stint.plan.name == @plan)
+    and amount.units == @stints.sum(stint => stint.fee(rounding).units)
+}
+
+spec fn has_fee_for(items: [Item], plan: Str) -> Bool {
+  any item in items { item.subject is :fee(fee) and fee.plan == plan }
+}
+
 spec fn has_every_line(items: [Item], records: Records) -> Bool {
-  (every line in records.fees {
-    any item in items { item.subject is :fee(fee) and fee.plan == line.plan }
-  })
+  (every line in records.fees { has_fee_for(items, line.plan) })
     and (every line in records.purchases {
       any item in items { item.subject is :addon(bought) and bought.includes(line) }
     })
@@ -84,6 +100,13 @@ pub fn reprice(records: Records, tariff: Tariff) -> Repricing {
   }
 
   claim if succeeds { result.billed.units == billed_cents(records) }
+
+  // Each item has the tariff's price, and each plan that was held has its fee.
+  claim if succeeds
+      and subscription.stints(records.plan_changes, records.month, tariff) returns held {
+    (every item in result.items { item.is_priced_by(held, tariff) })
+      and every stint in held { has_fee_for(result.items, stint.plan.name) }
+  }
 
   stints = subscription.stints(records.plan_changes, records.month, tariff)
   addons = subscription.addons(records, tariff)
@@ -111,6 +134,8 @@ pub fn reprice(records: Records, tariff: Tariff) -> Repricing {
   prove items.all_distinct(item => item.topic())
   prove every item in items { item.comes_from(records) }
   prove items.sum(item => item.billed.units) == billed_cents(records)
+  prove every item in items { item.is_priced_by(stints, tariff) }
+  prove every stint in stints { has_fee_for(items, stint.plan.name) }
   items.sort_by(item => item.subject.order(records.month.start))
   with_totals(items, ledger)
 }
@@ -148,9 +173,13 @@ fn fee_items(stints: [Stint], fees: [Fee], rounding: CentRounding) -> List<Item>
   }
 
   claim if succeeds {
-    every line in fees {
-      any item in result { item.subject is :fee(fee) and fee.plan == line.plan }
-    }
+    every line in fees { has_fee_for(result, line.plan) }
+  }
+
+  claim if succeeds {
+    (every item in result {
+      item.subject is :fee(fee) and fee.costs(item.repriced, stints, rounding)
+    }) and every stint in stints { has_fee_for(result, stint.plan.name) }
   }
 
   claim if succeeds {
@@ -187,7 +216,10 @@ fn addon_items(addons: [Bought]) -> List<Item> {
 fn usage_items(take rated: List<Rated>, settings: Settings) -> List<Item> {
   claim if succeeds {
     result.size == rated.size and every i, item in result {
-      item.subject is :usage(one) and identical(one, rated[i]) and item.billed == one.usage.billed
+      item.subject is :usage(one)
+        and identical(one, rated[i])
+        and item.billed == one.usage.billed
+        and one.costs(item.repriced, settings)
     }
   }
 
