@@ -87,7 +87,7 @@ pub type Ledger {
   }
 
 pub fn Ledger.new(stints: [Stint], addons: [Bought]) -> Ledger {
-  claim result.history.is_empty()
+  claim result.history.is_empty() and are_granted(result.grants(), stints, addons)
 
   Ledger { balances: opening_balances(stints, addons) }
 }
@@ -101,7 +101,31 @@ pub fn Ledger.cover(edit self, demand: Demand) -> Split {
   split
 }
 
-pub spec fn Ledger.grants(self) -> [Frozen<Grant>] { @balances.map(balance => balance.grant) }
+pub spec fn Ledger.grants(self) -> [Grant] { @balances.map(balance => balance.grant.value) }
+
+// Says that the grants are just the add-ons' allowances, and each plan's share of its own.
+pub spec fn are_granted(grants: [Grant], stints: [Stint], addons: [Bought]) -> Bool {
+  is_permutation(
+    grants,
+    stints.flat_map(stint => plan_grants(stint)) + addons.flat_map(bought => addon_grants(bought)),
+  )
+}
+
+spec fn plan_grants(stint: Stint) -> [Grant] {
+  stint.plan.allowances.map(allowance => Grant {
+    source: :plan(stint),
+    allowance,
+    size: allowance.size.map(whole => stint.share_of(whole)),
+  })
+}
+
+spec fn addon_grants(bought: Bought) -> [Grant] {
+  bought.addon.allowances.map(allowance => Grant {
+    source: :addon(bought),
+    allowance,
+    size: allowance.size,
+  })
+}
 
 // Returns the units that these records took from the allowance at this position.
 pub spec fn given(balance: Int, splits: [Split]) -> Int {
@@ -140,17 +164,29 @@ spec fn Balance.ran_out_in(self, record: Record, draws: [Draw]) -> Bool {
 // use, so it goes first. Then comes the one that ends soonest, and of those, a plan's own.
 fn opening_balances(stints: [Stint], addons: [Bought]) -> List<Balance> {
   claim every balance in result { balance.left == balance.grant.size }
+  claim are_granted(result.map(balance => balance.grant.value), stints, addons)
 
   var grants = List<Grant>()
-  for stint in stints {
-    for allowance in stint.plan.allowances {
+  for i, stint in stints {
+    invariant identical(grants, stints[..i].flat_map(done => plan_grants(done)))
+
+    spec before = grants
+    for j, allowance in stint.plan.allowances {
+      invariant identical(grants, before + plan_grants(stint)[..j])
+
       size = allowance.size.map(whole => stint.share_of(whole))
       grants.push(Grant { source: :plan(stint), allowance, size })
     }
   }
 
-  for bought in addons {
-    for allowance in bought.addon.allowances {
+  spec from_plans = grants
+  for i, bought in addons {
+    invariant identical(grants, from_plans + addons[..i].flat_map(done => addon_grants(done)))
+
+    spec before = grants
+    for j, allowance in bought.addon.allowances {
+      invariant identical(grants, before + addon_grants(bought)[..j])
+
       grants.push(Grant { source: :addon(bought), allowance, size: allowance.size })
     }
   }
@@ -159,7 +195,9 @@ fn opening_balances(stints: [Stint], addons: [Bought]) -> List<Balance> {
     (grant.size is not none, grant.source.ends(), grant.source is :addon(_), grant.source.starts())
   })
 
-  grants.map(grant => Balance { grant: Frozen.of(grant), left: grant.size })
+  balances = grants.map(grant => Balance { grant: Frozen.of(grant), left: grant.size })
+  prove identical(balances.map(balance => balance.grant.value), grants)
+  balances
 }
 
 // Takes as much of the demand as it can from the allowances, in order, and charges the rest.

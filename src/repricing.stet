@@ -1,5 +1,7 @@
 // Reprices a whole month, and sets each item beside what was billed for it.
-import ./allowances { Ledger }
+part proofs/repricing
+
+import ./allowances { Ledger, Split }
 import ./money { Amount, CentRounding, Money }
 import ./problems
 import ./rating { Rated }
@@ -28,6 +30,17 @@ pub type Repricing {
 }
   claim @repriced.units == @items.sum(item => item.repriced.units)
   claim @billed.units == @items.sum(item => item.billed.units)
+  // The items' records are just those that were put to the allowances, once each and in order.
+  claim is_permutation(@ledger.history, @items.flat_map(item => item.splits()))
+  claim rating.is_in_time_order(@ledger.history.map(split => split.demand.record))
+  // What the items show as free from an allowance, and what it has left, add up to its size.
+  claim every i, balance in @ledger.balances {
+    balance.grant.leaves(@items.sum(item => allowances.given(i, item.splits())), balance.left)
+  }
+
+spec fn Item.splits(self) -> [Split] {
+  if @subject is :usage(rated) { rated.splits() } else { [] }
+}
 
 pub fn Repricing.differences(self) -> List<Item> {
   claim every item in @items { result.has(item) == (item.billed != item.repriced) }
@@ -108,6 +121,13 @@ pub fn reprice(records: Records, tariff: Tariff) -> Repricing {
       and every stint in held { has_fee_for(result.items, stint.plan.name) }
   }
 
+  // The allowances are just those of the plans that were held and the add-ons that were bought.
+  claim if succeeds
+      and subscription.stints(records.plan_changes, records.month, tariff) returns held
+      and subscription.addons(records, tariff) returns bought {
+    allowances.are_granted(result.ledger.grants(), held, bought)
+  }
+
   stints = subscription.stints(records.plan_changes, records.month, tariff)
   addons = subscription.addons(records, tariff)
   var ledger = Ledger(stints, addons)
@@ -116,6 +136,7 @@ pub fn reprice(records: Records, tariff: Tariff) -> Repricing {
 
   fees = fee_items(stints, records.fees, tariff.settings.cent_rounding)
   purchases = addon_items(addons)
+  spec all_rated = rated
   usage = usage_items(rated, tariff.settings)
   prove every i, bought in addons { purchases[i].subject is :addon(other) and other == bought }
   prove usage.sum(item => item.billed.units) == usages.sum(one => one.billed.units)
@@ -129,6 +150,15 @@ pub fn reprice(records: Records, tariff: Tariff) -> Repricing {
     any item in usage { item.subject is :usage(one) and one.usage.includes(line) }
   }
 
+  prove fees.flat_map(item => item.splits()).is_empty()
+  prove purchases.flat_map(item => item.splits()).is_empty()
+  prove identical(
+    usage.flat_map(item => item.splits()),
+    all_rated.flat_map(one => one.splits()),
+  ) by {
+    flat_map_same(usage, item => item.splits(), all_rated, one => one.splits())
+  }
+
   var items = fees + purchases + usage
   prove has_every_line(items, records)
   prove items.all_distinct(item => item.topic())
@@ -136,7 +166,10 @@ pub fn reprice(records: Records, tariff: Tariff) -> Repricing {
   prove items.sum(item => item.billed.units) == billed_cents(records)
   prove every item in items { item.is_priced_by(stints, tariff) }
   prove every stint in stints { has_fee_for(items, stint.plan.name) }
+  prove identical(items.flat_map(item => item.splits()), all_rated.flat_map(one => one.splits()))
+  spec unsorted = items
   items.sort_by(item => item.subject.order(records.month.start))
+  proof reordering_keeps_splits(items, unsorted)
   with_totals(items, ledger)
 }
 
@@ -236,6 +269,18 @@ fn usage_items(take rated: List<Rated>, settings: Settings) -> List<Item> {
 }
 
 fn with_totals(take items: List<Item>, take ledger: Ledger) -> Repricing {
+  proved require is_permutation(ledger.history, items.flat_map(item => item.splits()))
+  proved require rating.is_in_time_order(ledger.history.map(split => split.demand.record))
+  claim if succeeds {
+    identical(result.items, items) and identical(result.ledger, ledger)
+  }
+
+  prove every i in 0..ledger.balances.size {
+    allowances.given(i, ledger.history) == items.sum(item => allowances.given(i, item.splits()))
+  } by {
+    given_by_items(ledger.history, items, i)
+  }
+
   repriced = money.total(items.map(item => item.repriced))
   billed = money.total(items.map(item => item.billed))
   Repricing { items, ledger, repriced, billed }

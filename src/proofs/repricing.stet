@@ -1,0 +1,34 @@
+// Why sorting the items keeps them in step with the ledger.
+part of repricing
+
+proof fn count_by_items(items: [Item], split: Split) {
+  claim items.flat_map(item => item.splits()).count_of(split)
+    == items.sum(item => item.splits().count_of(split))
+}
+
+proof fn reordering_keeps_splits(a: [Item], b: [Item]) {
+  require is_permutation(a, b)
+  claim is_permutation(a.flat_map(item => item.splits()), b.flat_map(item => item.splits()))
+
+  prove every split in a.flat_map(item => item.splits()) + b.flat_map(item => item.splits()) {
+    a.flat_map(item => item.splits()).count_of(split)
+      == b.flat_map(item => item.splits()).count_of(split)
+  } by {
+    count_by_items(a, split)
+    count_by_items(b, split)
+    permutation_sum(a, b, item => item.splits().count_of(split))
+  }
+}
+
+proof fn sum_by_items(items: [Item], balance: Int) {
+  claim allowances.given(balance, items.flat_map(item => item.splits()))
+    == items.sum(item => allowances.given(balance, item.splits()))
+}
+
+proof fn given_by_items(history: [Split], items: [Item], balance: Int) {
+  require is_permutation(history, items.flat_map(item => item.splits()))
+  claim allowances.given(balance, history)
+    == items.sum(item => allowances.given(balance, item.splits()))
+
+  sum_by_items(items, balance)
+}
