@@ -175,6 +175,14 @@ pub fn reprice(records: Records, tariff: Tariff) -> Repricing {
 
 // Reprices the month as if the subscriber had only ever had this plan, and bought the same add-ons.
 pub fn reprice_on_plan(records: Records, tariff: Tariff, plan: Str) -> Repricing {
+  // Another plan changes no line, and nothing that was billed.
+  claim if succeeds {
+    has_every_line(result.items, records)
+      and result.items.all_distinct(item => item.topic())
+      and (every item in result.items { item.comes_from(records) })
+      and result.billed.units == billed_cents(records)
+  }
+
   if not tariff.plans.has(plan) {
     fail problems.in_file(
       :plans,
