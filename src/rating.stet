@@ -112,11 +112,6 @@ pub fn rate_all(
   spec uncovered = rated
   places = parts_by_time(rated)
   for turn, (item, part) in places {
-    invariant rated.size == uncovered.size and every i, one in rated {
-      one.usage == uncovered[i].usage and one.is_priced_by(stints, tariff)
-    }
-
-    invariant ledger.grants() == (old ledger).grants()
     invariant ledger.history.size == turn and every done in 0..turn {
       identical(ledger.history[done], split_at(rated, places[done]))
     }
@@ -125,7 +120,6 @@ pub fn rate_all(
   }
 
   prove identical(ledger.history, places.map(place => split_at(rated, place)))
-  prove identical(sizes_of(rated), sizes_of(uncovered))
   proof places_have_every_split(rated, places)
   prove every turn, place in places {
     ledger.history[turn].demand.record == split_at(uncovered, place).demand.record

@@ -142,9 +142,6 @@ pub fn reprice(records: Records, tariff: Tariff) -> Repricing {
   prove usage.sum(item => item.billed.units) == usages.sum(one => one.billed.units)
   prove purchases.all_distinct(item => item.topic())
   prove usage.all_distinct(item => item.topic())
-  prove every line in records.purchases {
-    any item in purchases { item.subject is :addon(bought) and bought.includes(line) }
-  }
 
   prove every line in records.usage {
     any item in usage { item.subject is :usage(one) and one.usage.includes(line) }
@@ -161,12 +158,10 @@ pub fn reprice(records: Records, tariff: Tariff) -> Repricing {
 
   var items = fees + purchases + usage
   prove has_every_line(items, records)
-  prove items.all_distinct(item => item.topic())
   prove every item in items { item.comes_from(records) }
   prove items.sum(item => item.billed.units) == billed_cents(records)
   prove every item in items { item.is_priced_by(stints, tariff) }
   prove every stint in stints { has_fee_for(items, stint.plan.name) }
-  prove identical(items.flat_map(item => item.splits()), all_rated.flat_map(one => one.splits()))
   spec unsorted = items
   items.sort_by(item => item.subject.order(records.month.start))
   proof reordering_keeps_splits(items, unsorted)

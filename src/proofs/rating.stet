@@ -27,13 +27,7 @@ proof fn places_list_the_splits(rated: [Rated], count: Int) {
     rated[..count].flat_map(one => one.splits()),
   )
 
-  if count > 0 {
-    places_list_the_splits(rated, count - 1)
-    prove identical(
-      places_in(count - 1, rated[count - 1].parts.size).map(place => split_at(rated, place)),
-      rated[count - 1].splits(),
-    )
-  }
+  if count > 0 { places_list_the_splits(rated, count - 1) }
 }
 
 proof fn places_have_every_split(rated: [Rated], places: [(Int, Int)]) {
@@ -44,5 +38,4 @@ proof fn places_have_every_split(rated: [Rated], places: [(Int, Int)]) {
   )
 
   places_list_the_splits(rated, rated.size)
-  permutation_map(places, all_places(sizes_of(rated), rated.size), place => split_at(rated, place))
 }

@@ -10,6 +10,7 @@ proof fn reordering_keeps_splits(a: [Item], b: [Item]) {
   require is_permutation(a, b)
   claim is_permutation(a.flat_map(item => item.splits()), b.flat_map(item => item.splits()))
 
+  // Each count is a sum over the items, and a sum doesn't depend on their order.
   prove every split in a.flat_map(item => item.splits()) + b.flat_map(item => item.splits()) {
     a.flat_map(item => item.splits()).count_of(split)
       == b.flat_map(item => item.splits()).count_of(split)
