@@ -138,29 +138,17 @@ pub fn reprice(records: Records, tariff: Tariff) -> Repricing {
   purchases = addon_items(addons)
   spec all_rated = rated
   usage = usage_items(rated, tariff.settings)
-  prove every i, bought in addons { purchases[i].subject is :addon(other) and other == bought }
-  prove usage.sum(item => item.billed.units) == usages.sum(one => one.billed.units)
-  prove purchases.all_distinct(item => item.topic())
-  prove usage.all_distinct(item => item.topic())
-
-  prove every line in records.usage {
-    any item in usage { item.subject is :usage(one) and one.usage.includes(line) }
-  }
-
+  proof addon_items_match(purchases, addons, records)
+  proof usage_items_match(usage, all_rated, usages, records)
   prove fees.flat_map(item => item.splits()).is_empty()
-  prove purchases.flat_map(item => item.splits()).is_empty()
-  prove identical(
-    usage.flat_map(item => item.splits()),
-    all_rated.flat_map(one => one.splits()),
-  ) by {
-    flat_map_same(usage, item => item.splits(), all_rated, one => one.splits())
-  }
 
   var items = fees + purchases + usage
   prove has_every_line(items, records)
-  prove every item in items { item.comes_from(records) }
-  prove items.sum(item => item.billed.units) == billed_cents(records)
-  prove every item in items { item.is_priced_by(stints, tariff) }
+    and items.sum(item => item.billed.units) == billed_cents(records)
+  prove every item in items {
+    item.comes_from(records) and item.is_priced_by(stints, tariff)
+  }
+
   prove every stint in stints { has_fee_for(items, stint.plan.name) }
   spec unsorted = items
   items.sort_by(item => item.subject.order(records.month.start))

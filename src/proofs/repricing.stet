@@ -1,5 +1,57 @@
-// Why sorting the items keeps them in step with the ledger.
+// Why what's known of the add-ons and the sessions carries over to their items, in any order.
 part of repricing
+
+proof fn addon_items_match(items: [Item], addons: [Bought], records: Records) {
+  require items.size == addons.size
+  require every i, bought in addons {
+    items[i].subject is :addon(other) and identical(other, bought)
+  }
+
+  claim if addons.all_distinct(bought => bought.purchase.id) {
+    items.all_distinct(item => item.topic())
+  }
+
+  claim every line in records.purchases {
+    if any bought in addons { bought.includes(line) } {
+      any item in items { item.subject is :addon(bought) and bought.includes(line) }
+    }
+  }
+
+  claim items.flat_map(item => item.splits()).is_empty()
+}
+
+proof fn usage_items_match(
+  items: [Item],
+  rated: [Rated],
+  usages: [sessions.Usage],
+  records: Records,
+) {
+  require items.size == rated.size, rated.size == usages.size
+  require every i, item in items {
+    item.subject is :usage(one)
+      and identical(one, rated[i])
+      and one.usage == usages[i]
+      and item.billed == usages[i].billed
+  }
+
+  require every i in 0..usages.size {
+    every j in 0..i {
+      not sessions.is_same_session(usages[i].parts[0], usages[j].parts[0])
+    }
+  }
+
+  claim items.all_distinct(item => item.topic())
+  claim items.sum(item => item.billed.units) == usages.sum(usage => usage.billed.units)
+  claim every line in records.usage {
+    if any usage in usages { usage.includes(line) } {
+      any item in items { item.subject is :usage(one) and one.usage.includes(line) }
+    }
+  }
+
+  claim identical(items.flat_map(item => item.splits()), rated.flat_map(one => one.splits()))
+
+  flat_map_same(items, item => item.splits(), rated, one => one.splits())
+}
 
 proof fn count_by_items(items: [Item], split: Split) {
   claim items.flat_map(item => item.splits()).count_of(split)
@@ -16,8 +68,6 @@ proof fn reordering_keeps_splits(a: [Item], b: [Item]) {
       == b.flat_map(item => item.splits()).count_of(split)
   } by {
     count_by_items(a, split)
-    count_by_items(b, split)
-    permutation_sum(a, b, item => item.splits().count_of(split))
   }
 }
 
