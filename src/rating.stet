@@ -25,6 +25,11 @@ pub type Rated {
   claim @rounding.gives(@usage.used, @parts.sum(part => part.split.demand.billable))
   claim @parts.size == @usage.parts.size
   claim every i, part in @parts { part.split.demand.record == @usage.parts[i] }
+  // No usage moves to another part, where an add-on that was bought in between could cover it.
+  claim every part in @parts {
+    demand = part.split.demand
+    demand.billable >= demand.record.used and (demand.record.used > 0 or demand.billable == 0)
+  }
 
 pub fn Rated.billable(self) -> Int { @parts.sum(part => part.split.demand.billable) }
 
