@@ -49,6 +49,15 @@ test "a fee shows the days that it's for" {
     == "monthly fee for old (lines 3, 4)\n    this plan isn't part of the month"
 }
 
+test "an add-on shows when it ends, and any line that repeats it" {
+  line = "addon,2026-03-05 09:00,a1,day-pass,1.50"
+  expect last_item("{line}\n{line}") == """
+    2026-03-05 09:00:00  add-on a1, day-pass (line 3)
+        covers usage from then until 2026-03-06 09:00:00
+        repeated on line 4, but counted once
+    """
+}
+
 test "an allowance shows what's left, or where it ran out" {
   month = on_basic("""
     message,2026-03-02 09:00,m1,+447700900001,33,0

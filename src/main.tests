@@ -37,6 +37,14 @@ test "a bill that's right gives exit code 0" with scenarios {
   })
 }
 
+test "differences that cancel out still give exit code 1" with scenarios {
+  with_example(() => {
+    lines = "message,2026-03-02 09:00,a,+331,1,0.26\nmessage,2026-03-02 09:00,b,+331,1,0.24\n"
+    write_file("even.csv", quiet_month + lines)
+    expect run_command("even.csv -t tariff").exit_code == 1
+  })
+}
+
 test "bad input is named by its file and line, and nothing is printed" with scenarios {
   with_example(() => {
     write_file("bad.csv", quiet_month + "call,2026-03-02 09:00,c1,999,60,0\n")

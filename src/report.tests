@@ -1,4 +1,4 @@
-import ./samples { example_tariff, march }
+import ./samples { example_tariff, march, tariff_set_to, tariff_with }
 
 fn report_on(lines: Str) -> Text {
   records = march("plan,2026-01-01 00:00,basic\nfee,basic,9.30\n{lines}")
@@ -28,4 +28,43 @@ test "a session with parts missing is named beside the verdict" {
   warning =
     "WARNING: data session s1 (line 4) has parts missing, so the prices here may be too low."
   expect report_on("data,2026-03-02 09:00,s1,2,1,0").contains("matches the bill.\n{warning}\n")
+}
+
+test "each session with parts missing is warned of, however many it lacks" {
+  text = report_on("data,2026-03-02 09:00,s1,4,1,0\ndata,2026-03-02 10:00,s2,2,1,0")
+  expect text.count("has parts missing") == 2
+  expect text.contains("WARNING: the file skips 3 parts of this session")
+}
+
+test "amounts of data are shown by the tariff's kilobyte" {
+  tariff = tariff_set_to(1024, :nearest)
+  records = march("plan,2026-01-01 00:00,basic\ndata,2026-03-02 09:00:07,s1,1,2048,0")
+  text = bill_check(records, repricing.reprice(records, tariff), tariff.settings)
+  expect text.contains("""
+    basic data: 620 MB, from 2026-03-01 00:00:00 until 2026-04-01 00:00:00
+        used 1 MB, leaving 619 MB
+    """)
+  expect text.contains("""
+    2026-03-02 09:00:07  data session s1 (line 3)
+        used 2 kB, rounded up to 1 MB (in steps of 1 MB)
+        1 MB free from basic data, leaving 619 MB
+    """)
+}
+
+test "a share of a fee is shown as it's rounded" {
+  // 13 of 28 days come to 4.3179.
+  tariff = tariff_set_to(1000, :down)
+  records = Records.parse(
+    "bill,ann,2026-02-01,2026-02-28\nplan,2026-02-16 12:00,basic",
+    tariff.settings.zone,
+  )
+  expect bill_check(records, repricing.reprice(records, tariff), tariff.settings)
+    .contains("13 of 28 days at 9.30 a month: 4.31\n    repriced 4.31,")
+}
+
+test "a plan with no allowances says so" {
+  tariff = tariff_with(:plans, "bare,1")
+  records = march("plan,2026-01-01 00:00,bare")
+  expect bill_check(records, repricing.reprice(records, tariff), tariff.settings)
+    .contains("ALLOWANCES\nnone\n")
 }

@@ -20,5 +20,6 @@ test "amounts are shown exactly" {
   expect [0, 1500, 1_500_000, 2_000_000, 3_000_000_000].map(n => Service.data.show(n, 1000))
     == ["0 B", "1,500 B", "1,500 kB", "2 MB", "3 GB"]
   expect Service.data.show(2048, 1024) == "2 kB"
+  expect Service.data.show(1000 * 1024 * 1024, 1024) == "1,000 MB"
   expect Service.message.show(1, 1000) == "1 message"
 }
