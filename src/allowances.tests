@@ -70,6 +70,23 @@ test "one record can use up a plan's allowance and then an add-on's" {
   expect balances.filter_map(balance => balance.ran_out?.after) == [620 * megabyte, 1120 * megabyte]
 }
 
+test "of two add-ons that were bought together, the one on the earlier line goes first" {
+  var balances = balances_on(
+    "basic",
+    """
+      addon,2026-03-01 00:00:00,z,data-boost,4
+      addon,2026-03-01 00:00:00,a,data-boost,4
+      """,
+  )
+
+  draws = cover(edit balances, demand(:data, "02 09:00:00", 1121 * megabyte)).draws
+  expect draws.filter_map(draw => if draw.grant.source is :addon(bought) {
+    bought.purchase.line
+  } else {
+    none
+  }) == [3, 4]
+}
+
 test "what's left of a plan's allowance ends with the plan" {
   var balances = balances_on("plus", "plan,2026-03-31 12:00,basic")
   expect outcome(cover(edit balances, demand(:message, "31 12:00:00", 3, "mobile")))

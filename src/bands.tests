@@ -15,6 +15,12 @@ test "a band has its first minute, and not the one that it ends at" {
   expect bands.has("day") and not bands.has("peak")
 }
 
+test "a band may start in the middle of an hour" {
+  bands = parse_rows("day,mon-sun,07:30,19:15\nnight,mon-sun,19:15,07:30")
+  expect ["07:29:59", "07:30:00", "19:14:59", "19:15:00"].map(clock => band_at(bands, 2, clock))
+    == ["night", "day", "day", "night"]
+}
+
 test "a range of days may pass Sunday" {
   bands = parse_rows("long,fri-mon,00:00,24:00\nmid,tue-wed,00:00,24:00\nthu,thu,00:00,00:00")
   expect List.filled_by(7, i => band_at(bands, 2 + i, "12:00"))

@@ -19,6 +19,24 @@ test "fees come first, and then the rest in order of time" {
   expect (month.repriced, month.billed, month.differences().size) == (11.65, 11.65, 0)
 }
 
+test "items with the same time are in the file's order" {
+  month = repriced("""
+    plan,2026-01-01 00:00,basic
+    data,2026-03-09 10:00,s1,2,1,0
+    call,2026-03-09 09:00,c1,+33142685300,60,0.01
+    addon,2026-03-09 09:00,a1,day-pass,0.02
+    data,2026-03-09 09:00,s1,1,1,0.03
+    """)
+
+  expect month.items.map(item => item.billed) == [0.00, 0.01, 0.02, 0.03]
+}
+
+test "usage from before the first plan is refused, and not priced by that plan" {
+  expect repriced(
+    "plan,2026-03-10 12:00,basic\ndata,2026-03-10 11:59:59,s1,1,1,0"
+  ) fails problems.Problem { line: 3, .. }
+}
+
 test "differences that cancel out are still found" {
   month = repriced("""
     plan,2026-01-01 00:00,basic

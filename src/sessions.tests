@@ -17,6 +17,16 @@ test "parts are joined by their session, in any order" {
   expect (second.used, call.used) == (5, 60)
 }
 
+test "parts are in order of time, and those with the same time are by their number" {
+  expect joined("""
+    data,2026-03-02 11:00,x,1,1,0
+    data,2026-03-02 10:00,x,3,1,0
+    data,2026-03-02 10:00,x,2,1,0
+    """)[0].parts
+      .map(record => record.part)
+    == [2, 3, 1]
+}
+
 test "a repeated record is used once, though it was billed twice" {
   line = "call,2026-03-02 10:40,c1,999,60,0.25"
   call = joined("{line}\n{line}")[0]

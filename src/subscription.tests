@@ -70,6 +70,11 @@ test "an add-on lasts for its days, but not past the month" {
     == [utc("2026-03-03 08:00:00"), month_end, month_end, month_end]
 }
 
+test "an add-on's days are 24 hours each, even if the clocks change" {
+  bought = addons(march("addon,2026-03-23 08:00,a1,week,1"), tariff_with(:addons, "week,1,7"))
+  expect bought[0].until == utc("2026-03-30 08:00:00")
+}
+
 test "a repeated purchase is one add-on, and has to agree with the first" {
   tariff = example_tariff()
   line = "addon,2026-03-02 08:00,a1,day-pass,1.50"

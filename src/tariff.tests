@@ -11,6 +11,11 @@ test "plans and add-ons come with their allowances" {
   expect tariff.addons["data-boost"].days is none
 }
 
+test "an allowance may list several bands" {
+  tariff = tariff_with(:allowances, "basic,extra,data,1MB,,peak offpeak")
+  expect tariff.plans["basic"].allowances.last()?.bands == ["peak", "offpeak"]
+}
+
 test "a band's own rate comes before the rate for any band" {
   tariff = tariff_with(:rates, "basic,call,mobile,offpeak,0.125,,")
   expect tariff.rate("basic", :call, "mobile", "offpeak")
@@ -34,6 +39,7 @@ test "nothing may be defined twice" {
   expect refusal(:settings, "UTC,1000,up") == "there has to be exactly one row below the header"
   expect refusal(:prefixes, "+447,premium") == "+447 is listed twice"
   expect refusal(:addons, "plus,1,") == "there's already a plan or an add-on named plus"
+  expect refusal(:addons, "day-pass,1,") == "there's already a plan or an add-on named day-pass"
   expect refusal(:rates, "plus,data,,,1,,") == "an earlier row already sets this rate"
   expect refusal(:allowances, "plus,data,data,1GB,,") == "plus already has an allowance named data"
 }
