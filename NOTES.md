@@ -27,7 +27,8 @@ differences marked on a bill that follows its own rules.
 ## Other rules
 - Allowances go to records in order of time, and to records with the same time in the file's order.
 - Of the allowances that cover a record, an unlimited one is used first, and then the one that ends
-  soonest. Ties go to a plan's own, then to the earlier purchase, and then by allowances.csv's order.
+  soonest. Ties go to a plan's own, then to the earlier purchase, by its time and then its line, and
+  then by allowances.csv's order.
 - Usage takes from an allowance after it's rounded up, and even if its price is 0. What an allowance
   doesn't cover is charged pro rata, with no second minimum.
 - A session is rounded by the rate that it began under, and the extra goes to its last part that used

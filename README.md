@@ -58,22 +58,55 @@ Amounts are whole numbers of `s`, `min` or `h` for calls and of `B`, `kB`, `MB` 
 `100min`. A number of messages has no unit. [NOTES.md](NOTES.md) has the finer rules of pricing.
 
 ## What's proved
-These hold for any records that the command accepts, as it has read them:
-- Every record's usage ends up in its own session, and no session is treated as two.
-- A session's billable usage is its total rounded up once, and by no more than its minimum and step
-  require. Choosing which rate's minimum and step apply is only tested.
-- A call or a message gets the destination of its longest matching prefix, and that destination's
-  price. Finding the plan and the band, and looking the price up by those, are only tested.
-- An add-on never covers a record that began before it was bought.
-- Each record's free and charged units add up to its billable usage exactly.
-- When a record is put to the allowances, each goes down by just what it gave and never below zero,
-  and the record is charged only if every one that covers it is empty. An allowance names that record
-  as where it ran out just when the record took the last of it. That each record is put to them once
-  and in order of time, and which allowances cover it, are only tested.
-- An item is among the differences just when its two amounts differ, and those differences add up to
-  the difference between the totals. That every billed line is in an item is only tested.
+These hold for any records and tables that the command accepts, as it has read them. They're about the
+month that it works out, with or without `--plan`, and stop before that's turned into text.
 
-Also only tested are reading the files, sharing out fees and allowances by days, turning units into
-money, `--plan`, and the report's text. The tests compare generated months with a model that hands out
-allowances one unit at a time, and run the built command on 200,000 records and 100,000 prefixes.
-Totals that are too large to hold are checked for as it runs, and refused.
+**The bill**
+- Every line that bills something is in exactly one item. An item's billed amount is the sum of its
+  lines, repeats included, and the billed total is the sum of every such line.
+- An item is among the differences just when its two amounts differ, and those differences add up to
+  the difference between the totals.
+
+**Usage**
+- Every record's usage is in its own session, a repeated part is counted once, and a session has no
+  part that isn't in the file. No session is treated as two.
+- A session's billable usage is its total rounded up once, by no more than the minimum and step of the
+  rate that it began under require. Each part is billed for at least what it used, and an empty one
+  for nothing. That the extra goes to the last part is only tested.
+- Each record's free and charged units add up to its billable usage exactly.
+
+**Prices**
+- A call or a message gets the destination of its longest matching prefix. Each record gets the price
+  for its destination, and for the plan and the band at its start. Working out when each plan was
+  held, finding a time's band, and looking up the row of rates.csv are only tested.
+- A call, a message or a session costs its charged units at their prices, rounded to a cent once, by
+  the tariff's kilobyte and cent_rounding. An add-on costs its price in the table.
+- Each plan that was held costs its share of its fee by days, rounded by cent_rounding. Counting the
+  days is only tested.
+
+**Allowances**
+- The month's allowances are just those of the add-ons that were bought, and each plan's share of its
+  own by days, rounded up.
+- An add-on never covers a record that began before it was bought.
+- Each record is put to the allowances once, in order of time, and in the file's order if times tie.
+- Over the month, an allowance gives just its size less what it has left, which is never below zero.
+  What a record leaves of it is its size less what that record and the earlier ones took.
+- A record is charged only if every allowance that covers it is empty by then, and it uses one only if
+  those that come before it and cover it are. Which allowances cover a record, when an add-on ends, and
+  which allowance comes first are only tested.
+- An allowance has run out just when a record took the last of it. It names that record, and how many
+  of the record's units were free by then.
+
+## What's only tested
+Besides what's named above, these are only tested: reading the files, that good input is accepted and
+bad input refused, that `--plan` puts the month on that plan, spotting a session's missing parts, the
+order of the items, the report's text and the exit code.
+
+The tests compare generated months with a model that hands out allowances one unit at a time, both as
+they're worked out and as the command prints them. Those months have calls, messages, sessions, add-ons,
+plan changes, fees, billed amounts and repeated lines, under either kilobyte and each cent_rounding,
+across both clock changes, and with or without `--plan`. A script runs the built command on 200,000
+records and 100,000 prefixes.
+
+Charges and totals that are too large to hold are checked for as it runs, and refused. It isn't proved
+that the command never panics.
