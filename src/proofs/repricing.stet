@@ -49,8 +49,6 @@ proof fn usage_items_match(
   }
 
   claim identical(items.flat_map(item => item.splits()), rated.flat_map(one => one.splits()))
-
-  flat_map_same(items, item => item.splits(), rated, one => one.splits())
 }
 
 proof fn count_by_items(items: [Item], split: Split) {
