@@ -59,7 +59,8 @@ Amounts are whole numbers of `s`, `min` or `h` for calls and of `B`, `kB`, `MB` 
 
 ## What's proved
 These hold for any records and tables that the command accepts, as it has read them. They're about the
-month that it works out, with or without `--plan`, and stop before that's turned into text.
+month that it works out, and stop before that's turned into text. They hold for `--plan` too, whose
+month is proved to be the one that the file would give if each plan line named that plan.
 
 **The bill**
 - Every line that bills something is in exactly one item. An item's billed amount is the sum of its
@@ -99,8 +100,8 @@ month that it works out, with or without `--plan`, and stop before that's turned
 
 ## What's only tested
 Besides what's named above, these are only tested: reading the files, that good input is accepted and
-bad input refused, that `--plan` puts the month on that plan, spotting a session's missing parts, the
-order of the items, the report's text and the exit code.
+bad input refused, spotting a session's missing parts, the order of the items, the report's text and
+the exit code.
 
 The tests compare generated months with a model that hands out allowances one unit at a time, both as
 they're worked out and as the command prints them. Those months have calls, messages, sessions, add-ons,

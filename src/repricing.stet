@@ -158,6 +158,14 @@ pub fn reprice(records: Records, tariff: Tariff) -> Repricing {
 
 // Reprices the month as if the subscriber had only ever had this plan, and bought the same add-ons.
 pub fn reprice_on_plan(records: Records, tariff: Tariff, plan: Str) -> Repricing {
+  // It's the month that the file would give if each plan line named this plan.
+  spec renamed =
+    records.plan_changes.map(change => PlanChange { line: change.line, at: change.at, plan })
+  claim if succeeds
+      and reprice(Records { ..records, plan_changes: renamed }, tariff) returns month {
+    identical(result, month)
+  }
+
   // Another plan changes no line, and nothing that was billed.
   claim if succeeds {
     has_every_line(result.items, records)
