@@ -57,6 +57,15 @@ test "sessions that overlap share an allowance in order of time" {
     == [[0, 280_000_000], [0]]
 }
 
+test "a session's parts with the same time use an allowance in the order of their numbers" {
+  session = rated_on_basic("""
+    data,2026-03-10 11:00,s1,2,400000000,0
+    data,2026-03-10 11:00,s1,1,400000000,0
+    """)[0]
+
+  expect charged_units(session) == [0, 180_000_000]
+}
+
 test "a session that spans a plan change is rounded by the old plan, and priced by both" {
   session = rated_on_basic("""
     data,2026-03-31 11:00,s1,1,610000000,0
