@@ -95,10 +95,13 @@ pub type Session = x | y
 pub type AddOn = boost | pass
 pub type Few = Int where 0 <= it <= 40
 
+// A session's parts are numbered by their rank and then their line, so they come in any order.
+pub type Rank = Int where 0 <= it <= 2
+
 pub type Action =
   | call(Number, Few)
   | message(Number, Few)
-  | part(Session, Few)
+  | part(Session, Few, Rank)
   | buy(AddOn)
   | switch_plan
   | fee(Plan)
@@ -138,7 +141,7 @@ fn Case.plan_for(self, index: Int) -> Plan { @other_plan else @held_at(@time_of(
 
 fn id_of(index: Int, action: Action) -> Text {
   match action {
-    :part(session, _) => session.name
+    :part(session, _, _) => session.name
     :fee(plan) => plan.name
     else => "e{index}"
   }
@@ -174,7 +177,8 @@ fn Case.line(self, index: Int, stamp: Str, cents: Int) -> Text {
   match event.action {
     :call(number, seconds) => "call,{stamp},{id},{number.digits},{seconds},{billed}\n"
     :message(number, count) => "message,{stamp},{id},{number.digits},{count},{billed}\n"
-    :part(_, bytes) => "data,{stamp},{id},{index + 1},{bytes},{billed}\n"
+    :part(_, bytes, rank) =>
+      "data,{stamp},{id},{rank * @events.size + index + 1},{bytes},{billed}\n"
     :buy(addon) => "addon,{stamp},{id},{addon.name},{billed}\n"
     :switch_plan => "plan,{stamp},{@held_at(@time_of(index)).name}\n"
     :fee(plan) => "fee,{plan.name},{billed}\n"
@@ -250,8 +254,23 @@ fn Case.pots(self) -> List<Pot> {
   pots
 }
 
+// Each step takes the earliest event that isn't waiting for another part of its session.
 fn Case.in_time_order(self) -> List<Int> {
-  List.filled_by(@events.size, i => i).sorted_by(i => @time_of(i).elapsed)
+  var waiting = List.filled_by(@events.size, i => i).sorted_by(i => @time_of(i).elapsed)
+  var done = List<Int>()
+  while waiting.find_where(i => not waiting.any(other => @waits_for(i, other))) is some(at) {
+    done.push(waiting.remove(at))
+  }
+
+  done
+}
+
+fn Case.waits_for(self, index: Int, other: Int) -> Bool {
+  @events[index].when == @events[other].when
+    and @events[index].action is :part(session, _, rank)
+    and @events[other].action is :part(other_session, _, other_rank)
+    and session == other_session
+    and (other_rank, other) < (rank, index)
 }
 
 fn Case.billable(self, index: Int) -> Int {
@@ -268,9 +287,9 @@ fn Case.billable(self, index: Int) -> Int {
     } else {
       count
     }
-    :part(session, bytes) => {
+    :part(session, bytes, _) => {
       parts =
-        @in_time_order().filter(i => @events[i].action is :part(other, _) and other == session)
+        @in_time_order().filter(i => @events[i].action is :part(other, _, _) and other == session)
       if parts.last_where(i => used(@events[i]) > 0) != index { return bytes }
       step = if @plan_for(parts[0]) == :small { 10 } else { 7 }
       var extra = 0
@@ -282,7 +301,7 @@ fn Case.billable(self, index: Int) -> Int {
 }
 
 fn used(event: Event) -> Int {
-  if event.action is :part(_, bytes) { bytes } else { 0 }
+  if event.action is :part(_, bytes, _) { bytes } else { 0 }
 }
 
 // The price of a minute, a message or a MB, in tenths of a cent.
@@ -303,7 +322,7 @@ table price(action: Action, plan: Plan, is_night: Bool) -> Int {
 fn Case.units_per_price(self, action: Action) -> Int {
   match action {
     :call(_, _) => 60
-    :part(_, _) => @kilobyte * @kilobyte
+    :part(_, _, _) => @kilobyte * @kilobyte
     else => 1
   }
 }

@@ -81,10 +81,22 @@ spec fn Part.is_as_of_its_start(self, stints: [Stint], tariff: Tariff) -> Bool {
 
 pub spec fn Rated.splits(self) -> [Split] { @parts.map(part => part.split) }
 
-// Records with the same time are in the file's order.
+// Of records with the same time, a session's parts are in their own order. Otherwise a record comes
+// after one that's further down the file only if it had to wait for an earlier part.
 pub spec fn is_in_time_order(records: [Record]) -> Bool {
-  every i in 1..records.size {
-    (records[i - 1].at, records[i - 1].line) <= (records[i].at, records[i].line)
+  every j, later in records {
+    every earlier in records[..j] { may_follow(later, earlier, records) }
+  }
+}
+
+spec fn may_follow(later: Record, earlier: Record, records: [Record]) -> Bool {
+  if earlier.at != later.at { return earlier.at < later.at }
+  if sessions.is_same_session(earlier, later) { return earlier.part <= later.part }
+  any awaited in records {
+    sessions.is_same_session(awaited, later)
+      and awaited.at == later.at
+      and awaited.part <= later.part
+      and earlier.line <= awaited.line
   }
 }
 
