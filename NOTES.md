@@ -25,7 +25,8 @@ differences marked on a bill that follows its own rules.
 7. Every difference from what was billed is marked, and the differences add up to the total one.
 
 ## Other rules
-- Allowances go to records in order of time, and to records with the same time in the file's order.
+- Allowances go to records in order of time, and to records with the same time in the file's order,
+  except that a part of a session waits for those with lower numbers.
 - Of the allowances that cover a record, an unlimited one is used first, and then the one that ends
   soonest. Ties go to a plan's own, then to the earlier purchase, by its time and then its line, and
   then by allowances.csv's order.

@@ -89,7 +89,8 @@ month is proved to be the one that the file would give if each plan line named t
 - The month's allowances are just those of the add-ons that were bought, and each plan's share of its
   own by days, rounded up.
 - An add-on never covers a record that began before it was bought.
-- Each record is put to the allowances once, in order of time, and in the file's order if times tie.
+- Each record is put to the allowances once, in order of time. If times tie, a session's parts go by
+  their numbers, and a record is behind a later line only if it waits for an earlier part.
 - Over the month, an allowance gives just its size less what it has left, which is never below zero.
   What a record leaves of it is its size less what that record and the earlier ones took.
 - A record is charged only if every allowance that covers it is empty by then, and it uses one only if

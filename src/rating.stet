@@ -92,11 +92,16 @@ pub spec fn is_in_time_order(records: [Record]) -> Bool {
 spec fn may_follow(later: Record, earlier: Record, records: [Record]) -> Bool {
   if earlier.at != later.at { return earlier.at < later.at }
   if sessions.is_same_session(earlier, later) { return earlier.part <= later.part }
+  waits_until(later, earlier.line, records)
+}
+
+// Says that the record, or an earlier part of its session with its time, is at or past this line.
+spec fn waits_until(record: Record, line: Int, records: [Record]) -> Bool {
   any awaited in records {
-    sessions.is_same_session(awaited, later)
-      and awaited.at == later.at
-      and awaited.part <= later.part
-      and earlier.line <= awaited.line
+    sessions.is_same_session(awaited, record)
+      and awaited.at == record.at
+      and awaited.part <= record.part
+      and line <= awaited.line
   }
 }
 
@@ -107,7 +112,7 @@ pub fn rate_all(
   tariff: Tariff,
   edit ledger: Ledger,
 ) -> List<Rated> {
-  proved require ledger.history.is_empty()
+  proved require ledger.history.is_empty() and sessions.are_distinct(usages)
   claim if succeeds {
     result.size == usages.size
       and every i, one in result { one.usage == usages[i] and one.is_priced_by(stints, tariff) }
@@ -147,6 +152,7 @@ pub fn rate_all(
 
 // Sessions overlap, so allowances go to records in order of time, and not to one session at a time.
 fn parts_by_time(rated: [Rated]) -> List<(Int, Int)> {
+  proved require sessions.are_distinct(rated.map(one => one.usage))
   claim is_permutation(result, all_places(sizes_of(rated), rated.size))
   claim result.all_distinct(place => place)
   claim every (item, part) in result {
@@ -166,10 +172,16 @@ fn parts_by_time(rated: [Rated]) -> List<(Int, Int)> {
     }
   }
 
+  turns = rated.map(one => one.usage.turns())
   places.sort_by(((item, part)) => {
-    record = rated[item].parts[part].split.demand.record
-    (record.at, record.line)
+    record = rated[item].usage.parts[part]
+    (record.at, turns[item][part], record.part)
   })
+
+  spec records = places.map(place => split_at(rated, place).demand.record)
+  prove every i, place in places { waits_until(records[i], turns[place.0][place.1], records) } by {
+    turn_is_awaited(rated, places, turns[place.0], place)
+  }
 
   places
 }

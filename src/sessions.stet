@@ -4,8 +4,8 @@ import ./problems
 import ./records { Record }
 import ./units { Units }
 
-// A whole call, message or session. Its parts are in order of time. `repeats` has the lines that
-// only repeat a part: what was billed for them counts, but their usage doesn't.
+// A whole call, message or session. Its parts are in order of time, and then of number. `repeats`
+// has the lines that only repeat a part: what was billed for them counts, but their usage doesn't.
 pub type Usage {
   pub readonly parts: List<Record>,
   pub readonly repeats: List<Int>,
@@ -17,7 +17,9 @@ pub type Usage {
   // No part is counted twice, and none is from another session.
   claim @parts.all_distinct(record => record.part)
   claim every part in @parts { is_same_session(part, @parts[0]) }
-  claim every i in 1..@parts.size { @parts[i - 1].at <= @parts[i].at }
+  claim every j, later in @parts {
+    every earlier in @parts[..j] { (earlier.at, earlier.part) <= (later.at, later.part) }
+  }
 
 pub fn Usage.first(self) -> read Record { @parts[0] }
 
@@ -25,6 +27,36 @@ pub fn Usage.first(self) -> read Record { @parts[0] }
 pub fn Usage.missing_parts(self) -> Int {
   highest = @parts.map(record => record.part).max() else panic("there's at least one part")
   highest - @parts.size
+}
+
+// Returns the line at which each part takes its turn among the records with its time. That's its
+// own, unless it has to wait for an earlier part that's further down the file.
+pub fn Usage.turns(self) -> List<Int> {
+  claim result.size == @parts.size and @has_turns(result)
+
+  var turns = List<Int>()
+  for i, part in @parts {
+    invariant turns.size == i and @has_turns(turns)
+
+    is_tied = i > 0 and @parts[i - 1].at == part.at
+    turns.push(if is_tied { max(turns[i - 1], part.line) } else { part.line })
+  }
+
+  turns
+}
+
+pub spec fn Usage.has_turns(self, turns: [Int]) -> Bool {
+  turns.size <= @parts.size and every j, turn in turns {
+    @parts[j].line <= turn
+      and (every i in 0..j { @parts[i].at != @parts[j].at or turns[i] <= turn })
+      and any i in 0..j + 1 { @parts[i].at == @parts[j].at and @parts[i].line == turn }
+  }
+}
+
+pub spec fn are_distinct(usages: [Usage]) -> Bool {
+  every i in 0..usages.size {
+    every j in 0..i { not is_same_session(usages[i].parts[0], usages[j].parts[0]) }
+  }
 }
 
 pub spec fn is_same_session(a: Record, b: Record) -> Bool {
@@ -49,11 +81,7 @@ pub spec fn Usage.comes_from(self, records: [Record]) -> Bool {
 
 pub fn join(records: [Record]) -> List<Usage> {
   // No session comes out as two, which would each be rounded up.
-  claim if succeeds {
-    every i in 0..result.size {
-      every j in 0..i { not is_same_session(result[i].parts[0], result[j].parts[0]) }
-    }
-  }
+  claim if succeeds { are_distinct(result) }
 
   // Every record's usage is in its own session.
   claim if succeeds {

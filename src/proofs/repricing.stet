@@ -34,11 +34,7 @@ proof fn usage_items_match(
       and item.billed == usages[i].billed
   }
 
-  require every i in 0..usages.size {
-    every j in 0..i {
-      not sessions.is_same_session(usages[i].parts[0], usages[j].parts[0])
-    }
-  }
+  require sessions.are_distinct(usages)
 
   claim items.all_distinct(item => item.topic())
   claim items.sum(item => item.billed.units) == usages.sum(usage => usage.billed.units)
