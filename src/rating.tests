@@ -47,6 +47,15 @@ test "an add-on that's bought during a session covers only the later parts" {
   expect charged_units(session) == [10_000_001, 0]
 }
 
+test "an add-on doesn't cover a record that began a microsecond before it was bought" {
+  session = rated_on_basic("""
+    data,2026-03-10 11:00:00.000001{each("", "Z")},s1,1,630000000,0
+    addon,2026-03-10 11:00:00.000002{each("", "Z")},a1,day-pass,1.50
+    """)[0]
+
+  expect charged_units(session) == [10_000_000]
+}
+
 test "sessions that overlap share an allowance in order of time" {
   expect rated_on_basic("""
     data,2026-03-10 11:00,long,1,300000000,0
