@@ -40,6 +40,20 @@ fn refusal(line: Str) -> Text {
   "accepted"
 }
 
+type Digit = Int where 0 <= it <= 9
+
+test "a time is read exactly, or else refused" (digits: [Digit; 12]) {
+  fraction = digits[..each(1..=12)].map(digit => "{digit}").join("") + each("", "0000000")
+  text = "2026-07-01{each(" ", "T")}12:00:00.{fraction}{each("", "+01:00")}"
+  picoseconds = fraction.pad_end(12, '0')[..12].parse_digits(10) else panic("they're digits")
+  if picoseconds % 1_000_000 == 0 {
+    expect time_of(text) == utc("2026-07-01 11:00:00") + 1us * (picoseconds / 1_000_000)
+  } else {
+    expect refusal("plan,{text},basic")
+      == `TIME is "` + text + `", but has to be no finer than a microsecond`
+  }
+}
+
 test "a time that isn't exactly one moment is refused" {
   expect refusal("plan,2026-03-29 01:30:00,basic") == "the clocks skipped 2026-03-29 01:30:00"
   expect refusal("plan,2026-10-25 01:30:00,basic").contains("twice")
