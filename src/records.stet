@@ -7,6 +7,8 @@ import ./prefixes
 import ./problems { Problem }
 import ./units { Service, Units }
 
+const digits = ascii_set("0123456789")
+
 // The days that a bill is for. `end` is the first moment after them.
 pub data Month { first_day: time.Date, last_day: time.Date, start: Moment, end: Moment }
 
@@ -154,15 +156,24 @@ fn Line.month(self, local: zone.Zone) -> Month {
 // A time with no offset is on the carrier's clock.
 fn Line.time(self, local: zone.Zone) -> Moment {
   text = @cells[0]
+  micros = microseconds_in(text) else fail @misfit(0, "no finer than a microsecond")
   if time.parse(text) is some(moment) { return moment }
 
   clock = parse_clock(text) else fail @misfit(0, "like 2026-03-02 09:15:00")
   match local.to_moment(clock) {
-    :unique(moment) => moment
+    :unique(moment) => moment + 1us * (micros % 1000)  // A LocalTime has only milliseconds.
     :ambiguous(_, _) =>
       fail @problem("the clocks showed {text} twice, so add an offset like +01:00")
     :skipped(_, _) => fail @problem("the clocks skipped {text}")
   }
+}
+
+// Returns a time's fraction of a second, or none if it's finer than a Moment can hold. The parsers
+// would drop the rest, which could move a purchase to before the usage that it followed.
+fn microseconds_in(text: Str) -> Int? {
+  rest = text.cut('.').1 else return 0
+  fraction = rest[..rest.skip(0, digits)].trim_end_chars("0")
+  if fraction.size > 6 { none } else { fraction.pad_end(6, '0').parse_digits(10) }
 }
 
 fn parse_clock(text: Str) -> zone.LocalTime? {
