@@ -60,6 +60,11 @@ test "a time that isn't exactly one moment is refused" {
   expect refusal("addon,2026-03-14,a1,day-pass,1.50").starts_with("TIME is")
 }
 
+test "a time that the clocks showed twice is accepted once it has the offset that was asked for" {
+  expect refusal("plan,2026-10-25 01:30,basic").ends_with("add an offset like +01:00")
+  expect time_of("2026-10-25 01:30+01:00") == utc("2026-10-25 00:30:00")
+}
+
 test "usage and purchases have to be in the month, by the carrier's clock" {
   expect refusal("data,2026-03-01 00:00:00,s1,1,1,0") == "accepted"
   expect refusal("data,2026-03-31 23:59:59,s1,1,1,0") == "accepted"
