@@ -40,6 +40,15 @@ fn refusal(line: Str) -> Text {
   "accepted"
 }
 
+type MinuteOfDay = Int where 0 <= it < 24 * 60
+
+test "each way to write a time may have an offset" (minute: MinuteOfDay) {
+  clock = "{(minute / 60).zero_pad(2)}:{(minute % 60).zero_pad(2)}{each("", ":59", ":59.5")}"
+  text = "2026-07-01{each(" ", "T")}{clock}"
+  (offset, later) = each(("+01:00", 0h), ("Z", 1h), ("-03:30", 270m))
+  expect time_of(text + offset) == time_of(text) + later
+}
+
 type Digit = Int where 0 <= it <= 9
 
 test "a time is read exactly, or else refused" (digits: [Digit; 12]) {
