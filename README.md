@@ -39,8 +39,8 @@ Each line starts with its type, and lines may be in any order. One that starts w
 | `data,TIME,SESSION,PART,BYTES,BILLED` | One part of a session, numbered from 1, with that part's own bytes. |
 
 TIME is when the record began. It's on the carrier's clock, as in `2026-03-02 09:15:00`, or has an
-offset, as in `2026-03-02T09:15:00+01:00`. Its seconds have at most six decimal places, and BILLED
-has at most two.
+offset, as in `2026-03-02T09:15:00+01:00`. Its seconds may be left out, or have up to six decimal
+places. BILLED has at most two.
 
 ## The tariff
 This is a folder of seven CSV files with header rows, like [example/tariff](example/tariff).

@@ -157,7 +157,7 @@ fn Line.month(self, local: zone.Zone) -> Month {
 fn Line.time(self, local: zone.Zone) -> Moment {
   text = @cells[0]
   micros = microseconds_in(text) else fail @misfit(0, "no finer than a microsecond")
-  if time.parse(text) is some(moment) { return moment }
+  if time.parse(with_seconds(text)) is some(moment) { return moment }
 
   clock = parse_clock(text) else fail @misfit(0, "like 2026-03-02 09:15:00")
   match local.to_moment(clock) {
@@ -174,6 +174,12 @@ fn microseconds_in(text: Str) -> Int? {
   rest = text.cut('.').1 else return 0
   fraction = rest[..rest.skip(0, digits)].trim_end_chars("0")
   if fraction.size > 6 { none } else { fraction.pad_end(6, '0').parse_digits(10) }
+}
+
+// A time may go straight from its minutes to its offset, but `time.parse` needs the seconds.
+fn with_seconds(text: Str) -> Text {
+  end = "2026-03-02 09:15".size
+  if text.get(end) is some('+' | '-' | 'Z') { "{text[..end]}:00{text[end..]}" } else { text }
 }
 
 fn parse_clock(text: Str) -> zone.LocalTime? {
