@@ -62,6 +62,21 @@ test "a share of a fee is shown as it's rounded" {
     .contains("13 of 28 days at 9.30 a month: 4.31\n    repriced 4.31,")
 }
 
+test "a session from before an add-on isn't shown as after it when the clocks go back" {
+  tariff = example_tariff()
+  lines = """
+    bill,ann,2026-10-01,2026-10-31
+    plan,2026-01-01 00:00,basic
+    data,2026-10-25 01:30:00+01:00,s1,1,700000000,0
+    addon,2026-10-25 01:10:00+00:00,a1,day-pass,1.50
+    """
+
+  records = Records.parse(lines, tariff.settings.zone)
+  text = bill_check(records, repricing.reprice(records, tariff), tariff.settings)
+  expect text.contains("\n2026-10-25 01:30:00+01:00  data session s1")
+  expect text.contains("unlimited, from 2026-10-25 01:10:00+00:00 until 2026-10-26 01:10:00\n")
+}
+
 test "a plan with no allowances says so" {
   tariff = tariff_with(:plans, "bare,1")
   records = march("plan,2026-01-01 00:00,bare")
