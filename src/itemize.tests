@@ -1,5 +1,5 @@
 import ./repricing { Repricing }
-import ./samples { example_tariff, march }
+import ./samples { example_tariff, march, utc }
 
 // The first of these lines is line 3.
 fn on_basic(lines: Str) -> Repricing {
@@ -73,4 +73,15 @@ test "an allowance shows what's left, or where it ran out" {
     "basic texts: 31 messages, from 2026-03-01 00:00:00 until 2026-04-01 00:00:00",
     "    RAN OUT in message m1 (line 3) of 2026-03-02 09:00:00, after 31 messages",
   ]
+}
+
+type Micros = Int where 0 <= it < 1_000_000
+type Minutes = Int where -120 <= it <= 120
+
+// So no two moments are shown alike.
+test "a time that's shown reads back as the same moment" (minutes: Minutes, micros: Micros) {
+  clock_change = utc(each("2026-03-29 01:00:00", "2026-10-25 01:00:00"))
+  at = clock_change + 1m * minutes + 1us * each(0, micros)
+  shown = show_time(at, example_tariff().settings)
+  expect march("plan,{shown},basic").plan_changes[0].at == at
 }
