@@ -47,7 +47,8 @@ differences marked on a bill that follows its own rules.
   the totals and in its item.
 - Numbers are matched as they're written, so `+44…`, `0044…` and `0…` each need their own prefixes.
 - Nothing is printed if any record has no plan, prefix or rate, even one that an allowance would cover.
-- A local time that the clocks skipped or showed twice is refused, unless it has an offset.
+- A local time that the clocks skipped or showed twice is refused, unless it has an offset. The report
+  gives the offset of one that they showed twice.
 - `--plan` applies from when the subscriber first had any plan that month, and keeps the add-ons that
   they bought. It's compared with the repriced total, and not with the billed one.
 - A record, a session or an amount in a table may have at most 10^18 units.

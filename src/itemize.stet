@@ -175,7 +175,12 @@ fn show_lines(numbers: [Int]) -> Text {
   "{noun} {numbers.map(number => "{number}").join(", ")}"
 }
 
-fn show_time(at: Moment, settings: Settings) -> Text { settings.zone.format("%F %T", at) }
+// A time that the clocks showed twice has its offset, or it could seem to be out of order.
+fn show_time(at: Moment, settings: Settings) -> Text {
+  local = settings.zone
+  is_repeated = local.to_moment(local.to_local(at)) is :ambiguous(_, _)
+  local.format(if is_repeated { "%F %T%.f%:z" } else { "%F %T%.f" }, at)
+}
 
 fn show_units(record: Record, amount: Int, settings: Settings) -> Text {
   record.service.show(amount, settings.kilobyte)
