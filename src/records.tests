@@ -92,6 +92,10 @@ test "a malformed line is refused" {
   expect refusal(`fee,"basic,1`) != "accepted"
 }
 
+test "a comment that ends with a lone CR doesn't hide the next line" {
+  expect refusal("# calls\rcall,2026-03-02 09:15,c1,999,60,5.00") != "accepted"
+}
+
 test "a file has one bill, which is for a month" {
   expect refusal("bill,bob,2026-03-01,2026-03-31") == "a file holds only one bill"
   expect Records.parse("", zone.Zone.new_utc()) fails Problem { line: none, .. }
