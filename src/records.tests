@@ -96,6 +96,29 @@ test "a comment that ends with a lone CR doesn't hide the next line" {
   expect refusal("# calls\rcall,2026-03-02 09:15,c1,999,60,5.00") != "accepted"
 }
 
+table Ending | characters: Str {
+  lf         | "\n"
+  crlf       | "\r\n"
+  cr         | "\r"
+}
+
+table Sample | content: Str {
+  blank      | ""
+  padding    | " ,,"
+  comment    | "# a \"note"
+  fee        | "fee,basic,1"
+}
+
+test "however lines end, each is read or the file is refused" (lines: List<(Sample, Ending)>) {
+  text = lines.map(((line, ending)) => "{line.content}{ending.characters}").join("")
+  records = march(text) catch _ {
+    expect lines.any(((_, ending)) => ending == :cr)
+    return
+  }
+
+  expect records.fees.size == lines.count(((line, _)) => line == :fee)
+}
+
 test "a file has one bill, which is for a month" {
   expect refusal("bill,bob,2026-03-01,2026-03-31") == "a file holds only one bill"
   expect Records.parse("", zone.Zone.new_utc()) fails Problem { line: none, .. }
