@@ -27,6 +27,7 @@ input, whose file and line it names, and 3 if it couldn't write its output.
 
 ## The records
 Each line starts with its type, and lines may be in any order. One that starts with `#` is a comment.
+Lines end with LF or CR LF.
 
 | Line | Meaning |
 |-|-|

@@ -97,7 +97,14 @@ fn typed_lines(text: Str) -> List<Line> {
   var lines = List<Line>()
   for index, line in text.lines() {
     number = index + 1
-    if line.trim().starts_with("#") { continue }
+    content = line.trim()
+
+    // An editor shows a lone CR as the end of a line, so a comment mustn't run on past one.
+    if content.has('\r') {
+      fail problems.in_records(number, "a CR isn't followed by an LF")
+    }
+
+    if content.starts_with("#") { continue }
     var cells = cells_of(line, number)
     if cells.is_empty() { continue }
 
