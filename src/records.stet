@@ -55,8 +55,12 @@ table Kind | columns: Str {
   data     | "TIME,SESSION,PART,BYTES,BILLED"
 }
 
+// The spec has no limit. This one is far above any real id or number, and keeps a damaged one from
+// costing time for each of its prefixes, and space on each line of the report that names it.
+type Cell = Text where it.size <= 1000
+
 // `cells` has one cell for each of the kind's columns, and none of them is blank.
-data Line { number: Int, kind: Kind, cells: List<Text> }
+data Line { number: Int, kind: Kind, cells: List<Cell> }
 
 pub fn Records.parse(text: Str, local: zone.Zone) -> Records {
   lines = typed_lines(text)
@@ -125,12 +129,12 @@ fn typed_lines(text: Str) -> List<Line> {
 }
 
 // A spreadsheet pads short lines with blank cells, so those at the end are dropped.
-fn cells_of(line: Str, number: Int) -> List<Text> {
+fn cells_of(line: Str, number: Int) -> List<Cell> {
   var reader = csv.reader(line, ',')
   has_row = reader.next() catch e { fail problems.in_records(number, "{e.kind.message()}") }
   if not has_row { return [] }
 
-  var cells = reader.row.map(cell => Text(cell.trim()))
+  var cells = reader.row.map(cell => Cell(cell.trim()))
   while cells.last() == "" { _ = cells.pop() }
   cells
 }
