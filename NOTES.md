@@ -52,3 +52,4 @@ differences marked on a bill that follows its own rules.
 - `--plan` applies from when the subscriber first had any plan that month, and keeps the add-ons that
   they bought. It's compared with the repriced total, and not with the billed one.
 - A record, a session or an amount in a table may have at most 10^18 units.
+- A cell of the records, such as an id or a number, may have at most 1,000 bytes.

@@ -134,7 +134,10 @@ fn cells_of(line: Str, number: Int) -> List<Cell> {
   has_row = reader.next() catch e { fail problems.in_records(number, "{e.kind.message()}") }
   if not has_row { return [] }
 
-  var cells = reader.row.map(cell => Cell(cell.trim()))
+  var cells = reader.row.map(cell => {
+    Cell.of(cell.trim()) else fail problems.in_records(number, "a cell has over 1,000 bytes")
+  })
+
   while cells.last() == "" { _ = cells.pop() }
   cells
 }

@@ -92,6 +92,12 @@ test "a malformed line is refused" {
   expect refusal(`fee,"basic,1`) != "accepted"
 }
 
+test "a cell may have 1,000 bytes, and a comment more" {
+  expect refusal("fee, {"x".repeat(1000)} ,1") == "accepted"
+  expect refusal("fee,{"x".repeat(1001)},1") == "a cell has over 1,000 bytes"
+  expect refusal("#{"x".repeat(1001)}") == "accepted"
+}
+
 test "a comment that ends with a lone CR doesn't hide the next line" {
   expect refusal("# calls\rcall,2026-03-02 09:15,c1,999,60,5.00") != "accepted"
 }
