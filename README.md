@@ -80,12 +80,12 @@ month is proved to be the one that the file would give if each plan line named t
 
 **Prices**
 - A call or a message gets the destination of its longest matching prefix. Each record gets the price
-  for its destination, and for the plan and the band at its start. Working out when each plan was
-  held, finding a time's band, and looking up the row of rates.csv are only tested.
+  for its destination, and for the plan and the band at its start. That plan is the one on the latest
+  plan line by then. Finding a time's band and looking up the row of rates.csv are only tested.
 - A call, a message or a session costs its charged units at their prices, rounded to a cent once, by
   the tariff's kilobyte and cent_rounding. An add-on costs its price in the table.
-- Each plan that was held costs its share of its fee by days, rounded by cent_rounding. Counting the
-  days is only tested.
+- Each plan that was held costs its share of its fee by days, rounded by cent_rounding. The plans'
+  days add up to no more than the month's. Beyond that, counting the days is only tested.
 
 **Allowances**
 - The month's allowances are just those of the add-ons that were bought, and each plan's share of its

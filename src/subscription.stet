@@ -33,9 +33,38 @@ pub fn Stint.share_of(self, size: Units) -> Units {
   size.mul_div(@days, @month_days, :up) else never
 }
 
+// Says that the change is the latest one at this time.
+spec fn is_in_force(change: PlanChange, at: Moment, changes: [PlanChange]) -> Bool {
+  change.at <= at and every other in changes { not (change.at < other.at <= at) }
+}
+
 // Returns the stints in order. They run without a gap from the first plan's start to the month's
 // end.
 pub fn stints(changes: [PlanChange], month: Month, tariff: Tariff) -> List<Stint> {
+  // At each moment of a stint, the latest plan line names its plan.
+  claim if succeeds {
+    every stint in result {
+      every change in changes {
+        every at: Moment {
+          if stint.from <= at < stint.until and is_in_force(change, at, changes) {
+            tariff.plans.get(change.plan) == stint.plan
+          }
+        }
+      }
+    }
+  }
+
+  claim if succeeds {
+    result.last()?.until == month.end
+      and (every i in 1..result.size { result[i - 1].until == result[i].from })
+      and every change in changes { result[0].from <= max(change.at, month.start) }
+  }
+
+  // Nobody pays for more days than the month has.
+  claim if succeeds {
+    every stint in result { result.sum(each => each.days) <= stint.month_days }
+  }
+
   ends = day_ends(month, tariff.settings.zone)
   effective = effective_changes(changes, month)
   if effective.is_empty() {
@@ -44,6 +73,16 @@ pub fn stints(changes: [PlanChange], month: Month, tariff: Tariff) -> List<Stint
 
   var found = List<Stint>()
   for i, change in effective {
+    invariant found.size == i and every j, stint in found {
+      tariff.plans.get(effective[j].plan) == stint.plan
+        and stint.from == max(effective[j].at, month.start)
+        and stint.until == (effective.get(j + 1)?.at else month.end)
+        and stint.month_days == ends.size
+    }
+
+    invariant i == 0
+      or found.sum(stint => stint.days) <= ends.count(end => end <= found[i - 1].until)
+
     plan = tariff.plans.get(change.plan)
       else fail problems.in_records(change.line, "there's no plan named {change.plan} in plans.csv")
     from = max(change.at, month.start)
@@ -57,11 +96,37 @@ pub fn stints(changes: [PlanChange], month: Month, tariff: Tariff) -> List<Stint
   found
 }
 
+spec fn are_effective(effective: [PlanChange], changes: [PlanChange], month: Month) -> Bool {
+  (every change in changes {
+    effective.size > 0 and effective[0].at <= max(change.at, month.start)
+  })
+    and every i, start in effective {
+      changes.has(start)
+        and (i == 0 or max(effective[i - 1].at, month.start) < start.at)
+        and every change in changes {
+          if start.at <= change.at
+              and (i + 1 == effective.size or change.at < effective[i + 1].at) {
+            change.plan == start.plan
+          }
+        }
+    }
+}
+
 // Returns the change that the month starts under, and each later one that's to a different plan.
 fn effective_changes(changes: [PlanChange], month: Month) -> List<PlanChange> {
+  claim if succeeds {
+    are_effective(result, changes.filter(change => change.at < month.end), month)
+  }
+
   ordered = changes.filter(change => change.at < month.end).sorted_by(change => change.at)
   var effective = List<PlanChange>()
   for i, change in ordered {
+    invariant are_effective(effective, ordered[..i], month)
+    invariant i == 0 or effective.last()?.plan == ordered[i - 1].plan
+    invariant every earlier in ordered[..i] {
+      earlier.at < ordered[i - 1].at or earlier.plan == ordered[i - 1].plan
+    }
+
     if i > 0 and ordered[i - 1].at == change.at and ordered[i - 1].plan != change.plan {
       fail problems.in_records(
         change.line,
