@@ -90,14 +90,16 @@ month is proved to be the one that the file would give if each plan line named t
 **Allowances**
 - The month's allowances are just those of the add-ons that were bought, and each plan's share of its
   own by days, rounded up.
-- An add-on never covers a record that began before it was bought.
+- An add-on never covers a record that began before it was bought. It ends after its days, or with the
+  month, and covers none that began later. A plan's allowance covers only those from while it was held.
 - Each record is put to the allowances once, in order of time. If times tie, a session's parts go by
   their numbers, and a record is behind a later line only if it waits for an earlier part.
 - Over the month, an allowance gives just its size less what it has left, which is never below zero.
   What a record leaves of it is its size less what that record and the earlier ones took.
 - A record is charged only if every allowance that covers it is empty by then, and it uses one only if
-  those that come before it and cover it are. Which allowances cover a record, when an add-on ends, and
-  which allowance comes first are only tested.
+  those that come before it and cover it are. Unlimited ones come first, and then those that end soonest.
+  How ties are broken is only tested. So is that an allowance covers just its own service, destinations
+  and bands, and all of those while it lasts.
 - An allowance has run out just when a record took the last of it. It names that record, and how many
   of the record's units were free by then.
 

@@ -65,6 +65,14 @@ pub type Split {
     if draw.grant.source is :addon(bought) { bought.purchase.at <= @demand.record.at }
   }
 
+  // Nothing is free from a plan that wasn't held at the time, or from an add-on that had ended.
+  claim every draw in @draws {
+    match draw.grant.source {
+      :plan(stint) => stint.from <= @demand.record.at < stint.until
+      :addon(bought) => @demand.record.at < bought.until
+    }
+  }
+
 pub fn Split.all_charged(take demand: Demand) -> Split {
   Split { charged: demand.billable, demand, draws: [] }
 }
@@ -77,6 +85,8 @@ pub type Ledger {
   // An allowance has its size left, less all that it has given.
   claim every i, balance in @balances { balance.grant.leaves(given(i, @history), balance.left) }
   claim every turn, split in @history { split.is_in_turn(@balances, @history[..turn + 1]) }
+  // An unlimited allowance is used first. Of the others, none is used before one that ends sooner.
+  claim are_in_order_of_use(@grants())
   // An allowance has run out only where a draw emptied it.
   claim every i, balance in @balances {
     if balance.ran_out is not none {
@@ -109,6 +119,15 @@ pub spec fn are_granted(grants: [Grant], stints: [Stint], addons: [Bought]) -> B
     grants,
     stints.flat_map(stint => plan_grants(stint)) + addons.flat_map(bought => addon_grants(bought)),
   )
+}
+
+spec fn are_in_order_of_use(grants: [Grant]) -> Bool {
+  every j, later in grants {
+    every earlier in grants[..j] {
+      earlier.size is none
+        or (later.size is not none and earlier.source.ends() <= later.source.ends())
+    }
+  }
 }
 
 spec fn plan_grants(stint: Stint) -> [Grant] {
@@ -165,6 +184,7 @@ spec fn Balance.ran_out_in(self, record: Record, draws: [Draw]) -> Bool {
 fn opening_balances(stints: [Stint], addons: [Bought]) -> List<Balance> {
   claim every balance in result { balance.left == balance.grant.size }
   claim are_granted(result.map(balance => balance.grant.value), stints, addons)
+  claim are_in_order_of_use(result.map(balance => balance.grant.value))
 
   var grants = List<Grant>()
   for i, stint in stints {

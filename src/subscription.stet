@@ -157,6 +157,17 @@ pub spec fn Bought.includes(self, line: Purchase) -> Bool {
   (line.id, line.at, line.addon) == (@purchase.id, @purchase.at, @purchase.addon)
 }
 
+// Says that it lasts for just its days, unless the month ends first.
+spec fn Bought.lasts_its_days(self, month: Month) -> Bool {
+  if @addon.days is some(days) {
+    lasted = @until.micros() - @purchase.at.micros()
+    full = days * 24h.micros()
+    @until <= month.end and lasted <= full and (lasted == full or @until == month.end)
+  } else {
+    @until == month.end
+  }
+}
+
 // Returns each add-on that was bought, once.
 pub fn addons(records: Records, tariff: Tariff) -> List<Bought> {
   claim if succeeds { result.all_distinct(bought => bought.purchase.id) }
@@ -165,6 +176,10 @@ pub fn addons(records: Records, tariff: Tariff) -> List<Bought> {
       bought.comes_from(records.purchases)
         and tariff.addons.get(bought.purchase.addon) == bought.addon
     }
+  }
+
+  claim if succeeds {
+    every bought in result { bought.lasts_its_days(records.month) }
   }
 
   claim if succeeds {
@@ -184,6 +199,7 @@ pub fn addons(records: Records, tariff: Tariff) -> List<Bought> {
     invariant every id, bought in by_id {
       bought.purchase.id == id
         and bought.comes_from(done)
+        and bought.lasts_its_days(records.month)
         and tariff.addons.get(bought.purchase.addon) == bought.addon
     }
 
