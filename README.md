@@ -75,7 +75,7 @@ month is proved to be the one that the file would give if each plan line named t
   part that isn't in the file. No session is treated as two.
 - A session's billable usage is its total rounded up once, by no more than the minimum and step of the
   rate that it began under require. Each part is billed for at least what it used, and an empty one
-  for nothing. That the extra goes to the last part is only tested.
+  for nothing. The extra goes to the last part that used anything.
 - Each record's free and charged units add up to its billable usage exactly.
 
 **Prices**

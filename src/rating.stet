@@ -31,6 +31,13 @@ pub type Rated {
     demand.billable >= demand.record.used and (demand.record.used > 0 or demand.billable == 0)
   }
 
+  // The rounding goes to the last part that used anything.
+  claim every j, later in @usage.parts {
+    every i in 0..j {
+      later.used == 0 or @parts[i].split.demand.billable == @usage.parts[i].used
+    }
+  }
+
 pub fn Rated.billable(self) -> Int { @parts.sum(part => part.split.demand.billable) }
 
 pub fn Rated.cost(self, settings: Settings) -> Amount {

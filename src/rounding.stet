@@ -32,6 +32,9 @@ pub fn Rounding.bill_parts(self, parts: [Units]) -> List<Billable> {
   claim result.size == parts.size
   claim @gives(parts.sum(), result.sum())
   claim every i in 0..parts.size { result[i] >= parts[i] and (parts[i] > 0 or result[i] == 0) }
+  claim every j in 0..parts.size {
+    every i in 0..j { parts[j] == 0 or result[i] == parts[i] }
+  }
 
   used: Units = parts.sum()
   var billable: List<Billable> = parts.map(part => part)
