@@ -1,4 +1,4 @@
-import ./samples { example_tariff, march, utc }
+import ./samples { example_tariff, march, tariff_with, utc }
 import ./units { Service }
 
 const megabyte = 1_000_000
@@ -52,6 +52,14 @@ test "an allowance covers only its own destinations and bands, and an unlimited 
   expect outcome(cover(edit balances, demand(:call, "03 09:00:00", 60, "landline", "peak")))
     == "plus minutes 60, charged 0"
   expect outcome(cover(edit balances, demand(:call, "03 09:05:00", 60, "france"))) == "charged 60"
+}
+
+test "an allowance covers each band that it lists" {
+  tariff = tariff_with(:allowances, "basic,abroad,call,1min,france,peak offpeak")
+  records = march("plan,2026-01-01 00:00,basic")
+  var ledger = Ledger(subscription.stints(records.plan_changes, records.month, tariff), [])
+  call = demand(:call, "02 09:00:00", 60, "france", each("peak", "offpeak"))
+  expect outcome(ledger.cover(call)) == "basic abroad 60, charged 0"
 }
 
 test "an add-on covers usage from the second that it's bought until it ends" {

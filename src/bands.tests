@@ -27,6 +27,12 @@ test "a range of days may pass Sunday" {
     == ["long", "mid", "mid", "thu", "long", "long", "long"]
 }
 
+test "a row that passes midnight runs into the next day, even from Sunday" {
+  bands = parse_rows("day,mon-sun,07:00,19:00\nweek,mon-thu,19:00,07:00\nend,fri-sun,19:00,07:00")
+  expect List.filled_by(7, i => band_at(bands, 2 + i, "03:00"))
+    == ["end", "week", "week", "week", "week", "end", "end"]
+}
+
 test "a gap or an overlap is refused" {
   expect parse_rows("all,mon-sat,00:00,24:00") fails Problem {
     line: none,
