@@ -13,6 +13,17 @@ differences marked on a bill that follows its own rules.
   left of the add-on, or how the session was rounded then. Usage or a purchase that's dated outside
   the month is refused.
 - **Are taxes, discounts and credits checked?** No. Prices in the tables are taken as final.
+- **Who pays for a session's rounding if an add-on is bought during it?** The add-on covers it, if a
+  later part used anything. With 1 B before and 1 B after, in steps of 1 MB, just 1 B is charged. The
+  alternative is to charge the rounding as the first part is.
+- **What covers the hours before a plan change, on its day?** The old plan, though the day is counted
+  for the new one. After a change at noon on the 1st, the old plan's share is nothing, so that morning's
+  calls are charged. The alternative is to start the new plan's allowances at midnight.
+- **Should a session with parts missing fail the check?** It's priced from the parts that are there,
+  with a warning below the totals and in its item, and the exit code can still be 0. A missing last
+  part can't be seen at all, since no line says that a session has ended.
+- **Is a bill for 1 to 28 March a whole month?** Yes: any 28 to 31 days get the full fee and
+  allowances. The alternative is to refuse a bill that doesn't end the day before the same date.
 
 ## Rules that must always hold
 1. A session that's split across records is rounded up only once.
@@ -37,14 +48,14 @@ differences marked on a bill that follows its own rules.
 - The charge for a call, a message or a whole session is rounded to a cent once.
 - An add-on covers a record that begins at the very time that it was bought. Its days are 24 hours
   each, it outlasts a plan change, and it ends with the month at the latest.
-- Rates change at the time of a plan change, but that day's fee and allowances are the new plan's. A
-  share of an allowance is rounded up, and a share of a fee as other charges are. Coming back to a plan
-  starts a new share. A line that names the plan already held changes nothing.
+- Rates and allowances change at the time of a plan change, but that day counts toward the new plan's
+  shares. A share of an allowance is rounded up, and a share of a fee as other charges are. Coming back
+  to a plan starts a new share. A line that names the plan already held changes nothing.
 - A plan with no fee line counts as billed 0.00, and a fee for a plan that wasn't held is repriced to 0.00.
 - Lines with the same type and id, and for data the same part, are one record that was billed more than
   once. If their other details disagree, the file is refused.
-- A session that skips part numbers is priced from the parts that are there, with a warning below
-  the totals and in its item.
+- A session is compared with the bill as a whole, and not part by part. Its parts go by their times,
+  even if their numbers disagree.
 - Numbers are matched as they're written, so `+44…`, `0044…` and `0…` each need their own prefixes.
 - Nothing is printed if any record has no plan, prefix or rate, even one that an allowance would cover.
 - A local time that the clocks skipped or showed twice is refused, unless it has an offset. The report

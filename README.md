@@ -23,7 +23,8 @@ The second prices the same month under another plan. The first prints
         repriced 0.71, billed 0.74  <<< 0.03 too much
 
 It exits with 0 if every item matches the bill or `--plan` is given, 1 if any item differs, 2 for bad
-input, whose file and line it names, and 3 if it couldn't write its output.
+input, whose file and line it names, and 3 if it couldn't write its output. A closed pipe, as after
+`| head`, ends it quietly with 141.
 
 ## The records
 Each line starts with its type, and lines may be in any order. One that starts with `#` is a comment.
@@ -44,7 +45,9 @@ offset, as in `2026-03-02T09:15:00+01:00`. Its seconds may be left out, or have 
 places. BILLED has at most two.
 
 ## The tariff
-This is a folder of seven CSV files with header rows, like [example/tariff](example/tariff).
+This is a folder of seven CSV files with header rows, like [example/tariff](example/tariff). None may be
+a link that leads out of the folder. The time zones' rules are built in, so build the command again with
+a newer Stet if the carrier's country changes them.
 
 | File | Columns | Notes |
 |-|-|-|
@@ -109,10 +112,11 @@ bad input refused, spotting a session's missing parts, the order of the items, t
 the exit code.
 
 The tests compare generated months with a model that hands out allowances one unit at a time, both as
-they're worked out and as the command prints them. Those months have calls, messages, sessions, add-ons,
-plan changes, fees, billed amounts and repeated lines, under either kilobyte and each cent_rounding,
-across both clock changes, and with or without `--plan`. A script runs the built command on 200,000
-records and 100,000 prefixes.
+they're worked out and as the command prints them. Those months have calls, messages, sessions with
+parts in any order, add-ons, plan changes, fees, billed amounts and repeated lines, under either kilobyte
+and each cent_rounding, across both clock changes, and with or without `--plan`. Scripts run the built
+command on 200,000 records and 100,000 prefixes, and on cells of 500,000 bytes. It's made for a month
+with few plan lines, fee lines and allowances: thousands of any of those can take seconds or a gigabyte.
 
 Charges and totals that are too large to hold are checked for as it runs, and refused. It isn't proved
 that the command never panics.
