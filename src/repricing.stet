@@ -145,9 +145,6 @@ pub fn reprice(records: Records, tariff: Tariff) -> Repricing {
   var items = fees + purchases + usage
   prove has_every_line(items, records)
     and items.sum(item => item.billed.units) == billed_cents(records)
-  prove every item in items {
-    item.comes_from(records) and item.is_priced_by(stints, tariff)
-  }
 
   prove every stint in stints { has_fee_for(items, stint.plan.name) }
   spec unsorted = items

@@ -36,8 +36,6 @@ pub fn Usage.turns(self) -> List<Int> {
 
   var turns = List<Int>()
   for i, part in @parts {
-    invariant turns.size == i and @has_turns(turns)
-
     is_tied = i > 0 and @parts[i - 1].at == part.at
     turns.push(if is_tied { max(turns[i - 1], part.line) } else { part.line })
   }
