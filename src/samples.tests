@@ -1,5 +1,6 @@
 // The example's tariff and a month on it, for the other modules' tests.
 import time
+import tzdata
 import ./money { CentRounding }
 import ./problems { File }
 import ./records { Records }
@@ -29,7 +30,8 @@ pub fn tariff_set_to(kilobyte: Kilobyte, rounding: CentRounding) -> Tariff {
 
 // Reads these lines as a bill for March 2026. The first of them is line 2.
 pub fn march(lines: Str) -> Records {
-  Records.parse("bill,ann,2026-03-01,2026-03-31\n{lines}", example_tariff().settings.zone)
+  london = tzdata.load("Europe/London") else panic("that's the example's zone")
+  Records.parse("bill,ann,2026-03-01,2026-03-31\n{lines}", london)
 }
 
 pub fn utc(text: Str) -> Moment { time.parse("{text}Z") else panic("that's a time") }
