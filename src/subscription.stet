@@ -54,6 +54,7 @@ pub fn stints(changes: [PlanChange], month: Month, tariff: Tariff) -> List<Stint
     }
   }
 
+  // No moment since the first plan line is left out.
   claim if succeeds {
     result.last()?.until == month.end
       and (every i in 1..result.size { result[i - 1].until == result[i].from })
@@ -96,6 +97,8 @@ pub fn stints(changes: [PlanChange], month: Month, tariff: Tariff) -> List<Stint
   found
 }
 
+// Says that these are some of the changes, in order, and that each change from one of them until
+// the next names the same plan as it does.
 spec fn are_effective(effective: [PlanChange], changes: [PlanChange], month: Month) -> Bool {
   (every change in changes {
     effective.size > 0 and effective[0].at <= max(change.at, month.start)
