@@ -62,6 +62,15 @@ a newer Stet if the carrier's country changes them.
 Amounts are whole numbers of `s`, `min` or `h` for calls and of `B`, `kB`, `MB` or `GB` for data, as in
 `100min`. A number of messages has no unit. [NOTES.md](NOTES.md) has the finer rules of pricing.
 
+## Plan changes
+Each unbroken time on a plan gets a share of the plan's fee and allowances by days, and the day of a
+change counts for the new plan. However short the time, it gets at least one day's share of each
+allowance, rounded up. Carriers differ on this, so check it against yours.
+
+Say that a plan has 62 min a month, and is left at noon on 1 March. It counts 0 of 31 days and costs
+0.00, but has 2 min for calls that begin that morning. What's left is lost at the change, and the new
+plan still has all 31 days. If it's left at noon on the 2nd, it counts one day, and has the same 2 min.
+
 ## What's proved
 These hold for any records and tables that the command accepts, as it has read them. They're about the
 month that it works out, and stop before that's turned into text. They hold for `--plan` too, whose
@@ -92,7 +101,7 @@ month is proved to be the one that the file would give if each plan line named t
 
 **Allowances**
 - The month's allowances are just those of the add-ons that were bought, and each plan's share of its
-  own by days, rounded up.
+  own by days, rounded up. A time on a plan that counts no days gets one day's share.
 - An add-on never covers a record that began before it was bought. It ends after its days, or with the
   month, and covers none that began later. A plan's allowance covers only those from while it was held.
 - Each record is put to the allowances once, in order of time. If times tie, a session's parts go by

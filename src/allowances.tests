@@ -100,3 +100,25 @@ test "what's left of a plan's allowance ends with the plan" {
   expect outcome(cover(edit balances, demand(:message, "31 12:00:00", 3, "mobile")))
     == "basic texts 1, charged 2"
 }
+
+test "each short time on a plan has a day's share of its own" {
+  var balances = balances_on(
+    "basic",
+    """
+      plan,2026-03-01 09:00,plus
+      plan,2026-03-01 10:00,basic
+      plan,2026-03-01 11:00,plus
+      """,
+  )
+
+  expect outcome(cover(edit balances, demand(:call, "01 08:00:00", 60, "mobile")))
+    == "basic minutes 60, charged 0"
+  expect outcome(cover(edit balances, demand(:call, "01 10:00:00", 300, "mobile")))
+    == "basic minutes 120, charged 180"
+}
+
+test "an unlimited allowance stays so for a short time on its plan" {
+  var balances = balances_on("plus", "plan,2026-03-01 12:00,basic")
+  expect outcome(cover(edit balances, demand(:call, "01 01:00:00", 36_000, "landline", "offpeak")))
+    == "plus evenings 36000, charged 0"
+}

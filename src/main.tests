@@ -7,6 +7,10 @@ import ./units { Service }
 const march_records: [u8] = embed "../example/march.csv"
 const march_report: [u8] = embed "../example/march.out"
 
+// Each case is a month, NAME.csv, and its whole report on this small tariff, NAME.out.
+const case_files: [(Str, [u8])] = embed "../test/cases/"
+const case_tariff: [(Str, [u8])] = embed "../test/tariff/"
+
 const quiet_month = "bill,ann,2026-03-01,2026-03-31\nplan,2026-01-01 00:00,basic\nfee,basic,9.30\n"
 
 fn with_example(scene: fn()) {
@@ -17,6 +21,20 @@ fn with_example(scene: fn()) {
 
     scene()
   })
+}
+
+fn check_case(name: Str, exit_code: Int, options: Str = "") {
+  scenarios.run(main, autostart: false, () => {
+    for (file, bytes) in case_tariff { write_file("tariff/{file}", bytes) }
+    write_file("month.csv", case_file("{name}.csv"))
+    expect run_command("month.csv --tariff tariff {options}")
+      == CommandResult { exit_code, stdout: case_file("{name}.out") }
+  })
+}
+
+fn case_file(name: Str) -> Text {
+  (_, bytes) = case_files.first_where(((file, _)) => file == name) else panic("there's no {name}")
+  bytes.utf8_lossy()
 }
 
 fn refusal(message: Str) -> CommandResult {
@@ -43,6 +61,18 @@ test "differences that cancel out still give exit code 1" with scenarios {
     write_file("even.csv", quiet_month + lines)
     expect run_command("even.csv -t tariff").exit_code == 1
   })
+}
+
+test "a plan that's held for under a day has one day's allowances, and no fee" with scenarios {
+  check_case(each("first_morning", "joined_and_left"), exit_code: 0)
+}
+
+test "a short time's share can run out, and what's left is lost at the change" with scenarios {
+  check_case("lost_at_change", exit_code: 0)
+}
+
+test "a plan that counts one day still has one day's allowances, and not two" with scenarios {
+  check_case("second_morning", exit_code: 0)
 }
 
 test "bad input is named by its file and line, and nothing is printed" with scenarios {

@@ -228,7 +228,7 @@ fn Case.pots(self) -> List<Pot> {
         kind,
         from: spell.from,
         until: spell.until,
-        left: (size * spell.days + 30) / 31,
+        left: (size * (if spell.days == 0 { 1 } else { spell.days }) + 30) / 31,
       })
     }
   }

@@ -7,7 +7,7 @@ import ./tariff { AddOn, Plan, Tariff }
 import ./units { Units }
 
 // An unbroken time on one plan. It gets `days` out of `month_days` of the plan's fee and
-// allowances.
+// allowances, but never less than one day's allowances.
 pub data Stint { plan: Plan, from: Moment, until: Moment, days: Int, month_days: Int }
   where 0 <= days <= month_days and month_days >= 1
 
@@ -28,9 +28,10 @@ pub fn Stint.fee(self, rounding: CentRounding) -> Amount {
 
 // A fraction of a unit goes to the subscriber.
 pub fn Stint.share_of(self, size: Units) -> Units {
-  claim 0 <= result * @month_days - size * @days < @month_days
+  claim if @days >= 1 { 0 <= result * @month_days - size * @days < @month_days }
+  claim if @days == 0 { 0 <= result * @month_days - size < @month_days }
 
-  size.mul_div(@days, @month_days, :up) else never
+  size.mul_div(max(@days, 1), @month_days, :up) else never
 }
 
 // Says that the change is the latest one at this time.

@@ -43,6 +43,13 @@ test "a fee and an allowance are shared out by days" {
   expect [0, 31, 100].map(size => stint.share_of(size)) == [0, 11, 36]
 }
 
+test "a time on a plan that counts no days has no fee, and one day's allowances" {
+  until = each("00:00:00.000001", "23:59:59.999999")
+  stint = stints_of("plan,2026-01-01 00:00,basic\nplan,2026-03-01 {until},plus")[0]
+  expect (stint.days, stint.fee(:up)) == (0, 0.00)
+  expect [0, 1, 31, 32].map(size => stint.share_of(size)) == [0, 1, 1, 2]
+}
+
 test "the plan has to be known" {
   expect stints_of(each("", "plan,2026-04-01 00:00,basic")) fails Problem { line: none, .. }
   expect stints_of("plan,2026-03-01 00:00,max") fails Problem { line: 2, .. }

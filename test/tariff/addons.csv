@@ -1,0 +1,2 @@
+addon,price,days
+data-boost,4.00,

@@ -1,0 +1,2 @@
+prefix,destination
++44,landline

@@ -1,0 +1,5 @@
+plan,service,destination,band,price,minimum,step
+basic,call,landline,,0.05,1min,1min
+basic,data,,,0.02,,1MB
+plus,call,landline,,0.10,30s,1s
+plus,data,,,0.01,,100kB
