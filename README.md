@@ -22,9 +22,13 @@ The second prices the same month under another plan. The first prints
         in all, 140,700 kB free + 35,300 kB charged = 176 MB
         repriced 0.71, billed 0.74  <<< 0.03 too much
 
-It exits with 0 if every item matches the bill or `--plan` is given, 1 if any item differs, 2 for bad
-input, whose file and line it names, and 3 if it couldn't write its output. A closed pipe, as after
-`| head`, ends it quietly with 141.
+It exits with 0 if the bill is confirmed or `--plan` is given, 1 if any item differs or any session has
+parts missing, 2 for bad input, whose file and line it names, and 3 if it couldn't write its output. A
+closed pipe, as after `| head`, ends it quietly with 141.
+
+A session has parts missing if it skips a number, including 1. Those parts may have used up an
+allowance, so the bill can't be confirmed even if no item differs. A missing last part can't be seen,
+since no line says that a session has ended, and nor can a session that's missing altogether.
 
 ## The records
 Each line starts with its type, and lines may be in any order. One that starts with `#` is a comment.

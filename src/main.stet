@@ -10,7 +10,8 @@ import ./repricing
 import ./tariff { Tariff }
 
 // Reprices a subscriber's month, explains each item, and marks where the bill differs.
-// Exits with 1 if any item differs (but not with --plan), and with 2 for bad input.
+// Exits with 1 if any item differs or a session has parts missing (but not with --plan),
+// and with 2 for bad input.
 data Options {
   records: cli.File,  // the subscriber's file of typed lines
   tariff: cli.File,   // the folder with the carrier's tables
@@ -35,7 +36,7 @@ fn run(options: Options) -> Answer {
 
   Answer {
     text: report.bill_check(records, month, tariff.settings),
-    exit_code: if month.differences().is_empty() { 0 } else { 1 },
+    exit_code: if month.verdict() == :confirmed { 0 } else { 1 },
   }
 }
 

@@ -75,6 +75,25 @@ test "a plan that counts one day still has one day's allowances, and not two" wi
   check_case("second_morning", exit_code: 0)
 }
 
+test "a bill with parts missing isn't confirmed, and gives exit code 1" with scenarios {
+  check_case(each("middle_parts_missing", "first_part_missing"), exit_code: 1)
+}
+
+test "a difference is reported as usual when parts are missing too" with scenarios {
+  check_case("parts_missing_and_differs", exit_code: 1)
+}
+
+test "--plan gives exit code 0 even if parts are missing" with scenarios {
+  check_case("parts_missing_on_plan", exit_code: 0, options: "--plan plus")
+}
+
+test "--help says what exit code 1 means" with scenarios {
+  with_example(() => {
+    expect run_command("--help").stdout
+      .contains("Exits with 1 if any item differs or a session has parts missing")
+  })
+}
+
 test "bad input is named by its file and line, and nothing is printed" with scenarios {
   with_example(() => {
     write_file("bad.csv", quiet_month + "call,2026-03-02 09:00,c1,999,60,0\n")

@@ -44,16 +44,18 @@ fn heading(records: Records, settings: Settings) -> Text {
 
 fn bill_summary(month: Repricing, differing: Int) -> Text {
   excess = Money(month.billed) - month.repriced
-  verdict = if differing == 0 {
-    "Every item matches the bill."
-  } else {
-    total = if excess == 0 {
-      "The totals agree, but"
-    } else {
-      "In all, {mark(excess)} was billed, and"
-    }
+  verdict = match month.verdict() {
+    :confirmed => "Every item matches the bill."
+    :parts_missing => "No item differs, but parts are missing, so the bill can't be confirmed."
+    :differs => {
+      total = if excess == 0 {
+        "The totals agree, but"
+      } else {
+        "In all, {mark(excess)} was billed, and"
+      }
 
-    "{total} {differing.with_noun("item differs", "items differ")}."
+      "{total} {differing.with_noun("item differs", "items differ")}."
+    }
   }
 
   totals: List<List<Text>> = [["Billed", "{month.billed}"], ["Repriced", "{month.repriced}"]]
@@ -83,8 +85,7 @@ fn plan_summary(own: Repricing, other: Repricing, plan: Str) -> Text {
 
 // A missing part would also have used up allowances, so it puts the whole verdict in doubt.
 fn gap_warnings(month: Repricing) -> Text {
-  gaps =
-    month.items.filter(item => item.subject is :usage(rated) and rated.usage.missing_parts() > 0)
+  gaps = month.items.filter(item => item.has_parts_missing())
   paragraph(
     gaps.map(
       item => "WARNING: {itemize.title(item.subject)} has parts missing, so the prices here may be too low."

@@ -27,7 +27,8 @@ test "an id can't control the terminal" {
 test "a session with parts missing is named beside the verdict" {
   warning =
     "WARNING: data session s1 (line 4) has parts missing, so the prices here may be too low."
-  expect report_on("data,2026-03-02 09:00,s1,2,1,0").contains("matches the bill.\n{warning}\n")
+  verdict = "No item differs, but parts are missing, so the bill can't be confirmed."
+  expect report_on("data,2026-03-02 09:00,s1,2,1,0").contains("\n{verdict}\n{warning}\n")
 }
 
 test "each session with parts missing is warned of, however many it lacks" {

@@ -21,6 +21,10 @@ pub data Item { subject: Subject, repriced: Amount, billed: Amount }
 // This is above zero if too much was billed.
 pub fn Item.difference(self) -> Money { Money(@billed) - @repriced }
 
+pub fn Item.has_parts_missing(self) -> Bool {
+  @subject is :usage(rated) and rated.usage.missing_parts() > 0
+}
+
 // The fees come first in `items`, and then the rest in order of time.
 pub type Repricing {
   pub readonly items: List<Item>,
@@ -47,6 +51,14 @@ pub fn Repricing.differences(self) -> List<Item> {
   claim result.sum(item => item.difference().units) == @billed.units - @repriced.units
 
   @items.filter(item => item.difference() != 0)
+}
+
+pub type Verdict = confirmed | parts_missing | differs
+
+// A missing part may have used up an allowance, so without it no price is certain.
+pub fn Repricing.verdict(self) -> Verdict {
+  if @items.any(item => item.difference() != 0) { return :differs }
+  if @items.any(item => item.has_parts_missing()) { :parts_missing } else { :confirmed }
 }
 
 // What the lines of one item have in common.

@@ -49,6 +49,23 @@ test "differences that cancel out are still found" {
   expect month.differences().map(item => item.difference()) == [0.10, -0.10]
 }
 
+const right_fee = "plan,2026-01-01 00:00,basic\nfee,basic,9.30\n"
+
+fn session(id: Str, parts: [Int]) -> Text {
+  parts.map(part => "data,2026-03-02 09:00,{id},{part},1,0\n").join("")
+}
+
+test "whole sessions are confirmed, with their parts in any order or repeated" {
+  lines = right_fee + session("a", [1]) + session("b", [3, 1, 2, 1])
+  expect repriced(lines).verdict() == :confirmed
+}
+
+test "neither a repeated part nor another session's fills a gap" {
+  parts = each<List<Int>>([2], [2, 2], [1, 1, 3], [1, 3, 3], [9223372036854775807])
+  lines = right_fee + session("whole", [1, 2, 3]) + session("gap", parts)
+  expect repriced(lines).verdict() == :parts_missing
+}
+
 test "each plan's fee is compared, even if it wasn't billed or the plan wasn't held" {
   month = repriced("""
     plan,2026-01-01 00:00,basic

@@ -1,0 +1,24 @@
+Bill for ann, 2026-03-01 to 2026-03-31 (times are Europe/London)
+
+Billed    9.30
+Repriced  9.30
+No item differs, but parts are missing, so the bill can't be confirmed.
+WARNING: data session s1 (line 4) has parts missing, so the prices here may be too low.
+
+ALLOWANCES
+basic minutes: 62 min, from 2026-03-01 00:00:00 until 2026-04-01 00:00:00
+    used 0 s, leaving 62 min
+basic data: 620 MB, from 2026-03-01 00:00:00 until 2026-04-01 00:00:00
+    used 3 MB, leaving 617 MB
+
+ITEMS
+monthly fee for basic (line 3)
+    from 2026-03-01 00:00:00, 31 of 31 days at 9.30 a month: 9.30
+    repriced 9.30, billed 9.30
+
+2026-03-03 09:00:00  data session s1 (line 4)
+    repeated on line 5, but counted once
+    WARNING: the file skips 1 part of this session
+    used 3 MB
+    3 MB free from basic data, leaving 617 MB
+    repriced 0.00, billed 0.00
