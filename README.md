@@ -127,9 +127,12 @@ the exit code.
 The tests compare generated months with a model that hands out allowances one unit at a time, both as
 they're worked out and as the command prints them. Those months have calls, messages, sessions with
 parts in any order, add-ons, plan changes, fees, billed amounts and repeated lines, under either kilobyte
-and each cent_rounding, across both clock changes, and with or without `--plan`. Scripts run the built
-command on 200,000 records and 100,000 prefixes, and on cells of 500,000 bytes. It's made for a month
-with few plan lines, fee lines and allowances: thousands of any of those can take seconds or a gigabyte.
+and each cent_rounding, across both clock changes, and with or without `--plan`. They're also run with
+every amount billed right, with and without parts missing, to check the verdict and the exit code.
+
+Scripts run the built command on 200,000 records and 100,000 prefixes, and on cells of 500,000 bytes.
+It's made for a month with few plan lines, fee lines and allowances: thousands of any of those can take
+seconds or a gigabyte.
 
 Charges and totals that are too large to hold are checked for as it runs, and refused. It isn't proved
 that the command never panics.

@@ -158,11 +158,27 @@ test "a generated month is printed as the model prices it" (case: Case) with sce
       expect has_row(top, "On {plan.name} {show_cents(expected.repriced)}")
       expect printed.exit_code == 0
     } else {
-      check_differences(top, printed.exit_code, expected)
+      check_differences(top, printed.exit_code, expected, case.skips_a_part())
     }
 
     check_running_out(top, expected)
     check_items(items, expected, case.other_plan is none)
+  })
+}
+
+test "a month that's billed right is confirmed unless a part is skipped" (drawn: Case)
+    with scenarios {
+  case = Case { ..drawn, other_plan: none }
+  scenarios.run(main, autostart: false, () => {
+    for file in File.all { write_file("{file.name}.csv", case.file(file)) }
+    write_file("right.csv", case.rightly_billed())
+    printed = run_command("right.csv --tariff .")
+    check_verdict(
+      printed.stdout,
+      printed.exit_code,
+      differs: false,
+      skips_a_part: case.skips_a_part(),
+    )
   })
 }
 
@@ -184,7 +200,7 @@ fn expected_mark(item: Priced) -> Text {
   "{show_cents((item.billed - item.repriced).abs())} too {direction}"
 }
 
-fn check_differences(top: Str, exit_code: Int, expected: Outcome) {
+fn check_differences(top: Str, exit_code: Int, expected: Outcome, skips_a_part: Bool) {
   var wanted = List<(Text, Text)>()
   for id, item in expected.items {
     if item.billed == item.repriced { continue }
@@ -194,12 +210,21 @@ fn check_differences(top: Str, exit_code: Int, expected: Outcome) {
   rows = top.lines().filter(line => line.ends_with(" too much") or line.ends_with(" too little"))
   expect rows.map(row => (id_in(row, expected), squeezed(row.cut_last(')').1 else ""))).sorted()
     == wanted.sorted()
-  expect exit_code == if wanted.is_empty() { 0 } else { 1 }
-  expect has_row(top, "Every item matches the bill.") == wanted.is_empty()
+  check_verdict(top, exit_code, differs: not wanted.is_empty(), skips_a_part: skips_a_part)
   if expected.billed != expected.repriced {
     total = Priced { repriced: expected.repriced, billed: expected.billed }
     expect top.contains("In all, {expected_mark(total)} was billed, and {wanted.size} item")
   }
+}
+
+fn check_verdict(report: Str, exit_code: Int, differs: Bool, skips_a_part: Bool) {
+  is_confirmed = not differs and not skips_a_part
+  expect exit_code == if is_confirmed { 0 } else { 1 }
+  expect has_row(report, "Every item matches the bill.") == is_confirmed
+  expect has_row(report, "No item differs, but parts are missing, so the bill can't be confirmed.")
+    == (skips_a_part and not differs)
+  expect report.contains("DIFFERENCES") == differs
+  expect report.contains("WARNING") == skips_a_part
 }
 
 fn check_running_out(top: Str, expected: Outcome) {

@@ -98,6 +98,10 @@ pub type Few = Int where 0 <= it <= 40
 // A session's parts are numbered by their rank and then their line, so they come in any order.
 pub type Rank = Int where 0 <= it <= 2
 
+// Each session's numbers are spread far apart, or else count up from 1, perhaps leaving one out.
+pub type Numbering = spread | counted | skipping(Skipped)
+pub type Skipped = Int where 1 <= it <= 4
+
 pub type Action =
   | call(Number, Few)
   | message(Number, Few)
@@ -117,6 +121,7 @@ pub data Case {
   rounding: CentRounding,
   calendar: Calendar,
   other_plan: Plan?,
+  numbering: Numbering,
 }
 
 // The event at index 0 is on this line of the file.
@@ -155,9 +160,12 @@ pub fn Case.file(self, file: File) -> Text {
   }
 }
 
+fn Case.opening_lines(self) -> Text {
+  "bill,ann,{@calendar.month}-01,{@calendar.month}-31\nplan,2026-01-01 00:00,small\n"
+}
+
 fn Case.records(self) -> Text {
-  month = @calendar.month
-  var text = "bill,ann,{month}-01,{month}-31\nplan,2026-01-01 00:00,small\n"
+  var text = @opening_lines()
   for i, event in @events {
     text.add(@line(i, @calendar.stamp(event.when), event.billed))
   }
@@ -170,6 +178,45 @@ fn Case.records(self) -> Text {
   text
 }
 
+// Returns the same lines, with each item billed at the model's price. Generated amounts hardly ever
+// come to that.
+pub fn Case.rightly_billed(self) -> Text {
+  var text = @opening_lines(), unbilled = model(self).items
+  for i, event in @events {
+    cents = unbilled.swap_remove(id_of(i, event.action))?.repriced else 0
+    text.add(@line(i, @calendar.stamp(event.when), cents))
+    if event.billed_again is not none { text.add(@line(i, @calendar.stamp(event.when), 0)) }
+  }
+
+  for plan, fee in unbilled { text.add("fee,{plan},{show_cents(fee.repriced)}\n") }
+  text
+}
+
+// Returns the indexes of the session's parts, in the order of their numbers.
+fn Case.parts_of(self, session: Session) -> List<Int> {
+  List
+    .filled_by(@events.size, i => i)
+    .filter(i => @events[i].action is :part(other, _, _) and other == session)
+    .sorted_by(i => if @events[i].action is :part(_, _, rank) { rank } else { 0 })
+}
+
+fn Case.part_number(self, index: Int) -> Int {
+  :part(session, _, rank) = @events[index].action else panic("only a part has a number")
+  nth = 1 + (@parts_of(session).find(index) else panic("it's in its own session"))
+  match @numbering {
+    :spread => rank * @events.size + index + 1
+    :counted => nth
+    :skipping(skipped) => if nth < skipped { nth } else { nth + 1 }
+  }
+}
+
+pub fn Case.skips_a_part(self) -> Bool {
+  Session.all.any(session => {
+    numbers = @parts_of(session).map(i => @part_number(i))
+    numbers.any(number => number > 1 and not numbers.has(number - 1))
+  })
+}
+
 fn Case.line(self, index: Int, stamp: Str, cents: Int) -> Text {
   event = @events[index]
   id = id_of(index, event.action)
@@ -177,8 +224,7 @@ fn Case.line(self, index: Int, stamp: Str, cents: Int) -> Text {
   match event.action {
     :call(number, seconds) => "call,{stamp},{id},{number.digits},{seconds},{billed}\n"
     :message(number, count) => "message,{stamp},{id},{number.digits},{count},{billed}\n"
-    :part(_, bytes, rank) =>
-      "data,{stamp},{id},{rank * @events.size + index + 1},{bytes},{billed}\n"
+    :part(_, bytes, _) => "data,{stamp},{id},{@part_number(index)},{bytes},{billed}\n"
     :buy(addon) => "addon,{stamp},{id},{addon.name},{billed}\n"
     :switch_plan => "plan,{stamp},{@held_at(@time_of(index)).name}\n"
     :fee(plan) => "fee,{plan.name},{billed}\n"
