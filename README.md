@@ -85,6 +85,8 @@ month is proved to be the one that the file would give if each plan line named t
   lines, repeats included, and the billed total is the sum of every such line.
 - An item is among the differences just when its two amounts differ, and those differences add up to
   the difference between the totals.
+- Without `--plan`, the exit code that's chosen is 0 if no item differs and no session in the file skips
+  a part, and otherwise 1. Printing the verdict and exiting with that code are only tested.
 
 **Usage**
 - Every record's usage is in its own session, a repeated part is counted once, and a session has no
@@ -105,7 +107,7 @@ month is proved to be the one that the file would give if each plan line named t
 
 **Allowances**
 - The month's allowances are just those of the add-ons that were bought, and each plan's share of its
-  own by days, rounded up. A time on a plan that counts no days gets one day's share.
+  own by days, rounded up. A time on a plan that counts no days gets one day's share, so none has less.
 - An add-on never covers a record that began before it was bought. It ends after its days, or with the
   month, and covers none that began later. A plan's allowance covers only those from while it was held.
 - Each record is put to the allowances once, in order of time. If times tie, a session's parts go by
@@ -121,8 +123,8 @@ month is proved to be the one that the file would give if each plan line named t
 
 ## What's only tested
 Besides what's named above, these are only tested: reading the files, that good input is accepted and
-bad input refused, spotting a session's missing parts, the order of the items, the report's text and
-the exit code.
+bad input refused, the number of missing parts in a warning, the order of the items, the report's text
+and the other exit codes.
 
 The tests compare generated months with a model that hands out allowances one unit at a time, both as
 they're worked out and as the command prints them. Those months have calls, messages, sessions with

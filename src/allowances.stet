@@ -99,6 +99,13 @@ pub type Ledger {
 pub fn Ledger.new(stints: [Stint], addons: [Bought]) -> Ledger {
   claim result.history.is_empty() and are_granted(result.grants(), stints, addons)
 
+  // However short a time on a plan is, it has at least a day's worth of each allowance.
+  claim every stint in stints {
+    every allowance in stint.plan.allowances {
+      any grant in result.grants() { grant.has_a_day_of(allowance, stint) }
+    }
+  }
+
   Ledger { balances: opening_balances(stints, addons) }
 }
 
@@ -119,6 +126,16 @@ pub spec fn are_granted(grants: [Grant], stints: [Stint], addons: [Bought]) -> B
     grants,
     stints.flat_map(stint => plan_grants(stint)) + addons.flat_map(bought => addon_grants(bought)),
   )
+}
+
+spec fn Grant.has_a_day_of(self, allowance: Allowance, stint: Stint) -> Bool {
+  @source == :plan(stint)
+    and @allowance == allowance
+    and if allowance.size is some(whole) {
+      @size is some(share) and share * stint.month_days >= whole and share <= whole
+    } else {
+      @size is none
+    }
 }
 
 spec fn are_in_order_of_use(grants: [Grant]) -> Bool {

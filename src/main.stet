@@ -7,6 +7,7 @@ import ./problems { File, Problem }
 import ./records { Records }
 import ./report
 import ./repricing
+import ./sessions
 import ./tariff { Tariff }
 
 // Reprices a subscriber's month, explains each item, and marks where the bill differs.
@@ -27,13 +28,21 @@ data Answer { text: Text, exit_code: u8 }
 fn run(options: Options) -> Answer {
   tariff = Tariff.load(file => io.read_text("{options.tariff.path()}/{file.name}.csv"))
   records = Records.parse(io.read_text(options.records.path()), tariff.settings.zone)
-  month = repricing.reprice(records, tariff)
-  if options.plan is some(plan) {
-    other = repricing.reprice_on_plan(records, tariff, plan)
-    text = report.plan_comparison(records, month, other, plan, tariff.settings)
-    return Answer { text, exit_code: 0 }
+  plan = options.plan else return check_bill(records, tariff)
+
+  own = repricing.reprice(records, tariff)
+  other = repricing.reprice_on_plan(records, tariff, plan)
+  Answer { text: report.plan_comparison(records, own, other, plan, tariff.settings), exit_code: 0 }
+}
+
+fn check_bill(records: Records, tariff: Tariff) -> Answer {
+  // The exit code is 0 just when no item differs and the file skips no part of any session.
+  claim if succeeds and repricing.reprice(records, tariff) returns priced {
+    is_right = every item in priced.items { item.billed == item.repriced }
+    result.exit_code == if is_right and not sessions.skips_a_part(records.usage) { 0 } else { 1 }
   }
 
+  month = repricing.reprice(records, tariff)
   Answer {
     text: report.bill_check(records, month, tariff.settings),
     exit_code: if month.verdict() == :confirmed { 0 } else { 1 },

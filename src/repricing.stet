@@ -57,8 +57,16 @@ pub type Verdict = confirmed | parts_missing | differs
 
 // A missing part may have used up an allowance, so without it no price is certain.
 pub fn Repricing.verdict(self) -> Verdict {
+  claim (result == :differs) == any item in @items { item.billed != item.repriced }
+  claim (result == :confirmed)
+    == every item in @items { item.billed == item.repriced and not item.skips_a_part() }
+
   if @items.any(item => item.difference() != 0) { return :differs }
   if @items.any(item => item.has_parts_missing()) { :parts_missing } else { :confirmed }
+}
+
+spec fn Item.skips_a_part(self) -> Bool {
+  @subject is :usage(rated) and sessions.skips_a_part(rated.usage.parts)
 }
 
 // What the lines of one item have in common.
@@ -126,6 +134,11 @@ pub fn reprice(records: Records, tariff: Tariff) -> Repricing {
 
   claim if succeeds { result.billed.units == billed_cents(records) }
 
+  // An item has parts missing just when the file skips a part.
+  claim if succeeds {
+    (any item in result.items { item.skips_a_part() }) == sessions.skips_a_part(records.usage)
+  }
+
   // Each item has the tariff's price, and each plan that was held has its fee.
   claim if succeeds
       and subscription.stints(records.plan_changes, records.month, tariff) returns held {
@@ -162,6 +175,7 @@ pub fn reprice(records: Records, tariff: Tariff) -> Repricing {
   spec unsorted = items
   items.sort_by(item => item.subject.order(records.month.start))
   proof reordering_keeps_splits(items, unsorted)
+  proof gaps_are_the_files(items, records)
   with_totals(items, ledger)
 }
 

@@ -1,4 +1,6 @@
 // Joins the records that belong to one call, message or data session.
+part proofs/sessions
+
 import ./money { Amount }
 import ./problems
 import ./records { Record }
@@ -25,8 +27,29 @@ pub fn Usage.first(self) -> read Record { @parts[0] }
 
 // Returns how many part numbers are skipped. A missing last part can't be seen.
 pub fn Usage.missing_parts(self) -> Int {
+  claim (result > 0) == skips_a_part(@parts)
+
   highest = @parts.map(record => record.part).max() else panic("there's at least one part")
+  proof pigeonhole_in_range(@parts, record => record.part, 1, highest + 1)
+  prove if not skips_a_part(@parts) { highest <= @parts.size } by {
+    prove every number in 1..highest + 1 { has_part(@parts, @parts[0], number) }
+    count_parts(@parts, @parts[0], highest)
+  }
+
   highest - @parts.size
+}
+
+pub spec fn skips_a_part(records: [Record]) -> Bool {
+  any record in records { follows_a_gap(record, records) }
+}
+
+// Says that some earlier part of the record's session isn't among the records.
+pub spec fn follows_a_gap(record: Record, records: [Record]) -> Bool {
+  any number in 1..record.part { not has_part(records, record, number) }
+}
+
+spec fn has_part(records: [Record], session: Record, number: Int) -> Bool {
+  any other in records { is_same_session(other, session) and other.part == number }
 }
 
 // Returns the line at which each part takes its turn among the records with its time. That's its
@@ -75,6 +98,12 @@ pub spec fn Usage.comes_from(self, records: [Record]) -> Bool {
   lines = records.filter(record => is_same_session(record, @parts[0]))
   (every part in @parts { records.has(part) })
     and @billed.units == lines.sum(record => record.billed.units)
+}
+
+pub spec fn Usage.has_all_its_lines(self, records: [Record]) -> Bool {
+  every line in records {
+    if is_same_session(line, @parts[0]) { @includes(line) }
+  }
 }
 
 pub fn join(records: [Record]) -> List<Usage> {
