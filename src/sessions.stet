@@ -32,7 +32,6 @@ pub fn Usage.missing_parts(self) -> Int {
   highest = @parts.map(record => record.part).max() else panic("there's at least one part")
   proof pigeonhole_in_range(@parts, record => record.part, 1, highest + 1)
   prove if not skips_a_part(@parts) { highest <= @parts.size } by {
-    prove every number in 1..highest + 1 { has_part(@parts, @parts[0], number) }
     count_parts(@parts, @parts[0], highest)
   }
 

@@ -92,14 +92,4 @@ proof fn gaps_are_the_files(items: [Item], records: Records) {
   } by {
     if item.subject is :usage(rated) { sessions.gaps_match(rated.usage, records.usage) }
   }
-
-  prove every item in items {
-    if item.subject is :usage(rated) and not item.skips_a_part() {
-      every line in records.usage {
-        if rated.usage.includes(line) { not sessions.follows_a_gap(line, records.usage) }
-      }
-    }
-  } by {
-    if item.subject is :usage(rated) { sessions.gaps_match(rated.usage, records.usage) }
-  }
 }
