@@ -12,6 +12,8 @@ const digits = ascii_set("0123456789")
 // The days that a bill is for. `end` is the first moment after them.
 pub data Month { first_day: time.Date, last_day: time.Date, start: Moment, end: Moment }
 
+pub fn Month.has_day(self, day: time.Date) -> Bool { @first_day <= day <= @last_day }
+
 pub data PlanChange { line: Int, at: Moment, plan: Text }
 pub data Fee { line: Int, plan: Text, billed: Amount }
 pub data Purchase { line: Int, at: Moment, id: Text, addon: Text, billed: Amount }
@@ -45,14 +47,16 @@ pub data Records {
   usage: List<Record> = [],
 }
 
-table Kind | columns: Str {
-  bill     | "SUBSCRIBER,FIRST_DAY,LAST_DAY"
-  plan     | "TIME,PLAN"
-  fee      | "PLAN,BILLED"
-  addon    | "TIME,ID,ADDON,BILLED"
-  call     | "TIME,ID,NUMBER,SECONDS,BILLED"
-  message  | "TIME,ID,NUMBER,COUNT,BILLED"
-  data     | "TIME,SESSION,PART,BYTES,BILLED"
+// A line starts with its kind's `word`. A fee has two forms, which differ in their number of cells.
+table Kind  | word: Str | columns: Str {
+  bill      | "bill"    | "SUBSCRIBER,FIRST_DAY,LAST_DAY"
+  plan      | "plan"    | "TIME,PLAN"
+  fee       | "fee"     | "PLAN,BILLED"
+  dated_fee | "fee"     | "DAY,PLAN,BILLED"
+  addon     | "addon"   | "TIME,ID,ADDON,BILLED"
+  call      | "call"    | "TIME,ID,NUMBER,SECONDS,BILLED"
+  message   | "message" | "TIME,ID,NUMBER,COUNT,BILLED"
+  data      | "data"    | "TIME,SESSION,PART,BYTES,BILLED"
 }
 
 // The spec has no limit. This one is far above any real id or number, and keeps a damaged one from
@@ -84,6 +88,14 @@ fn Records.add(edit self, line: Line, local: zone.Zone) {
       plan: line.cells[1],
     })
     :fee => @fees.push(Fee { line: line.number, plan: line.cells[0], billed: line.billed() })
+    :dated_fee => {
+      day = time.Date.parse(line.cells[0]) else fail line.misfit(0, "like 2026-03-01")
+      if not @month.has_day(day) {
+        fail line.misfit(0, "in the bill's month, {@month.first_day} to {@month.last_day}")
+      }
+
+      @fees.push(Fee { line: line.number, plan: line.cells[1], billed: line.billed() })
+    }
     :addon => @purchases.push(Purchase {
       line: line.number,
       at: line.time_in(@month, local),
@@ -112,20 +124,25 @@ fn typed_lines(text: Str) -> List<Line> {
     var cells = cells_of(line, number)
     if cells.is_empty() { continue }
 
-    name = cells.remove(0)
-    kind = Kind.from_name(name) else {
-      kinds = Kind.all.map(known => known.name).join(", ")
-      fail problems.in_records(number, "the type is \"{name}\", but has to be one of {kinds}")
-    }
-
-    if cells.size != kind.columns.split(',').count() or cells.has("") {
-      fail problems.in_records(number, "expected {name},{kind.columns}")
-    }
-
+    word = cells.remove(0)
+    kind = Kind.all.first_where(known => known.word == word and known.fits(cells))
+      else fail problems.in_records(number, describe_forms(word))
     lines.push(Line { number, kind, cells })
   }
 
   lines
+}
+
+fn Kind.fits(self, cells: [Cell]) -> Bool {
+  cells.size == @columns.split(',').count() and not cells.has("")
+}
+
+fn describe_forms(word: Str) -> Text {
+  forms = Kind.all.filter(kind => kind.word == word).map(kind => "{word},{kind.columns}")
+  if not forms.is_empty() { return "expected {forms.join(" or ")}" }
+
+  words = Set.of(Kind.all.map(kind => Text(kind.word))).keys().join(", ")
+  "the type is \"{word}\", but has to be one of {words}"
 }
 
 // A spreadsheet pads short lines with blank cells, so those at the end are dropped.

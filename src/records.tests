@@ -81,9 +81,20 @@ test "usage and purchases have to be in the month, by the carrier's clock" {
   expect refusal("addon,2026-02-28 23:59:59,a1,day-pass,0").contains("in the bill's month")
 }
 
+test "a fee may name any day of its month" {
+  expect march("fee,2026-03-{each("01", "15", "31")},basic,9.30").fees
+    == march("fee,basic,9.30").fees
+  expect refusal("fee,{each("2026-02-28", "2026-04-01")},basic,9.30")
+    .contains("in the bill's month")
+  expect refusal("fee,2026-03-01,basic,x") == `BILLED is "x", but has to be like 0.30`
+}
+
 test "a malformed line is refused" {
-  expect refusal("fax,1").starts_with(`the type is "fax"`)
-  expect refusal(each("fee,basic", "fee,,1", "fee,basic,1,2")) == "expected fee,PLAN,BILLED"
+  expect refusal("fax,1")
+    == `the type is "fax", but has to be one of bill, plan, fee, addon, call, message, data`
+  expect refusal(each("fee,basic", "fee,,1", "fee,,basic,1", "fee,2026-03-01,basic,1,2"))
+    == "expected fee,PLAN,BILLED or fee,DAY,PLAN,BILLED"
+  expect refusal("fee,basic,1,2") == `DAY is "basic", but has to be like 2026-03-01`
   expect refusal("fee,basic,-1") == `BILLED is "-1", but has to be like 0.30`
   expect refusal("call,2026-03-02 09:15,c1,ann,1,0").starts_with("NUMBER is")
   expect refusal("call,2026-03-02 09:15,c1,999,-1,0").starts_with("SECONDS is")
