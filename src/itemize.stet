@@ -1,9 +1,9 @@
 // Explains in words how each item was priced, and what became of each allowance.
 import ./allowances { Balance, Draw, Grant }
+import ./pieces { Piece }
 import ./rating { Part, Rated }
 import ./records { Record }
 import ./repricing { PlanFee, Subject }
-import ./sessions { Usage }
 import ./subscription { Bought }
 import ./tariff { Settings }
 import ./money
@@ -13,7 +13,7 @@ pub fn title(subject: Subject) -> Text {
     :fee(fee) => "monthly fee for {fee.plan}{fee_lines(fee)}"
     :addon(bought) =>
       "add-on {bought.purchase.id}, {bought.addon.name} ({show_lines([bought.purchase.line])})"
-    :usage(rated) => usage_title(rated.usage)
+    :usage(piece) => usage_title(piece)
   }
 }
 
@@ -22,12 +22,12 @@ fn fee_lines(fee: PlanFee) -> Text {
 }
 
 // A session may have hundreds of parts, so only the line that it starts on is named.
-fn usage_title(usage: Usage) -> Text {
-  first = usage.first()
-  place = if usage.parts.size == 1 {
+fn usage_title(piece: Piece) -> Text {
+  first = piece.first()
+  place = if piece.parts().size == 1 {
     "line {first.line}"
   } else {
-    "{usage.parts.size} parts from line {first.line}"
+    "{piece.parts().size} parts from line {first.line}"
   }
 
   name = if first.number is some(number) {
@@ -44,7 +44,7 @@ pub fn explain(subject: Subject, settings: Settings) -> List<Text> {
   (at, details) = match subject {
     :fee(fee) => return [title(subject)] + indented(explain_fee(fee, settings))
     :addon(bought) => (bought.purchase.at, explain_addon(bought, settings))
-    :usage(rated) => (rated.usage.first().at, explain_usage(rated, settings))
+    :usage(piece) => (piece.first().at, explain_usage(piece, settings))
   }
 
   ["{show_time(at, settings)}  {title(subject)}"] + indented(details)
@@ -62,24 +62,41 @@ fn explain_addon(bought: Bought, settings: Settings) -> List<Text> {
   ["covers usage from then until {show_time(bought.until, settings)}"] + repeat_note(bought.repeats)
 }
 
-fn explain_usage(rated: Rated, settings: Settings) -> List<Text> {
+fn explain_usage(piece: Piece, settings: Settings) -> List<Text> {
+  rated = piece.whole
   var lines = List<Text>()
   if rated.matched is some(found) {
     lines.push("its longest prefix is {found.prefix.utf8_lossy()}: {found.destination}")
   }
 
-  lines.append(repeat_note(rated.usage.repeats))
+  repeats = rated.usage.repeats.filter(record => piece.month.has(record.at))
+  lines.append(repeat_note(repeats.map(record => record.line)))
   missing = rated.usage.missing_parts()
   if missing > 0 {
     lines.push("WARNING: the file skips {missing.with_noun("part", "parts")} of this session")
   }
 
   lines.push(explain_rounding(rated, settings))
-  for part in rated.parts {
+  parts = piece.parts()
+  is_whole = parts.size == rated.parts.size
+  if not is_whole {
+    lines.push("this month has {parts.size} of its {rated.parts.size} parts")
+  }
+
+  for part in parts {
     lines.append(explain_part(part, rated.parts.size > 1, settings))
   }
 
-  if rated.parts.size > 1 { lines.push(explain_sum(rated, settings)) }
+  if rated.parts.size > 1 {
+    lines.push(
+      "{if is_whole { "in all" } else { "in this month" }}, {explain_sum(piece, settings)}"
+    )
+  }
+
+  if piece.has_earlier_parts() {
+    lines.push("so far it costs {piece.so_far}, less {piece.earlier} in earlier months")
+  }
+
   lines
 }
 
@@ -134,12 +151,13 @@ fn explain_draw(draw: Draw, record: Record, settings: Settings) -> Text {
   }
 }
 
-fn explain_sum(rated: Rated, settings: Settings) -> Text {
-  record = rated.usage.first()
-  free =
-    show_units(record, rated.parts.sum(part => part.split.draws.sum(draw => draw.units)), settings)
-  charged = show_units(record, rated.parts.sum(part => part.split.charged), settings)
-  "in all, {free} free + {charged} charged = {show_units(record, rated.billable(), settings)}"
+fn explain_sum(piece: Piece, settings: Settings) -> Text {
+  record = piece.first()
+  parts = piece.parts()
+  free = show_units(record, parts.sum(part => part.split.draws.sum(draw => draw.units)), settings)
+  charged = show_units(record, parts.sum(part => part.split.charged), settings)
+  billable = show_units(record, parts.sum(part => part.split.demand.billable), settings)
+  "{free} free + {charged} charged = {billable}"
 }
 
 pub fn explain_balance(balance: Balance, settings: Settings) -> List<Text> {

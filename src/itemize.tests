@@ -1,5 +1,5 @@
 import ./repricing { Repricing }
-import ./samples { example_tariff, march, utc }
+import ./samples { days_of_march, example_tariff, march, utc }
 
 // The first of these lines is line 3.
 fn on_basic(lines: Str) -> Repricing {
@@ -37,6 +37,40 @@ test "a session shows each part, and any that are repeated or missing" {
           part 3 at 2026-03-02 10:00:00 (line 4): 300 kB + 300 kB of rounding
               600 kB free from basic data, leaving 619 MB
           in all, 1 MB free + 0 B charged = 1 MB
+      """
+}
+
+test "a month shows its own parts and repeats of a session, and the gaps in the whole" {
+  :usage(piece) = on_basic("""
+    data,2026-03-10 23:00,s1,1,621250000,0
+    data,2026-03-11 00:00,s1,3,1100000,0
+    data,2026-03-11 00:00,s1,3,1100000,0
+    """).items[1].subject
+    else panic("it follows the fee")
+
+  settings = example_tariff().settings
+  expect explain(:usage(Piece(piece.whole, days_of_march(1, 10), settings)), settings).join("\n")
+    == """
+      2026-03-10 23:00:00  data session s1 (line 3)
+          WARNING: the file skips 1 part of this session
+          used 622,350 kB, rounded up once to 623 MB (in steps of 1 MB)
+          this month has 1 of its 2 parts
+          part 1 at 2026-03-10 23:00:00 (line 3): 621,250 kB
+              620 MB free from basic data, which RAN OUT here
+              1,250 kB charged at 0.02 a MB (basic, offpeak)
+          in this month, 620 MB free + 1,250 kB charged = 621,250 kB
+      """
+  expect explain(:usage(Piece(piece.whole, days_of_march(11, 20), settings)), settings).join("\n")
+    == """
+      2026-03-11 00:00:00  data session s1 (line 4)
+          repeated on line 5, but counted once
+          WARNING: the file skips 1 part of this session
+          used 622,350 kB, rounded up once to 623 MB (in steps of 1 MB)
+          this month has 1 of its 2 parts
+          part 3 at 2026-03-11 00:00:00 (line 4): 1,100 kB + 650 kB of rounding
+              1,750 kB charged at 0.02 a MB (basic, offpeak)
+          in this month, 0 B free + 1,750 kB charged = 1,750 kB
+          so far it costs 0.06, less 0.03 in earlier months
       """
 }
 

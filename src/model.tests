@@ -499,9 +499,9 @@ fn actual(case: Case) -> Outcome {
     id = match item.subject {
       :fee(fee) => fee.plan
       :addon(bought) => bought.purchase.id
-      :usage(rated) => {
-        priced.shares = rated.parts.flat_map(part => shares_in(part.split))
-        rated.usage.first().id
+      :usage(piece) => {
+        priced.shares = piece.parts().flat_map(part => shares_in(part.split))
+        piece.first().id
       }
     }
 

@@ -5,7 +5,7 @@ import ./allowances { Demand, Ledger, Split }
 import ./money { Amount, Portion, Price }
 import ./prefixes { Match }
 import ./problems
-import ./records { Record }
+import ./records { Month, Record }
 import ./rounding { Rounding }
 import ./sessions { Usage }
 import ./subscription { Stint }
@@ -40,25 +40,48 @@ pub type Rated {
 
 pub fn Rated.billable(self) -> Int { @parts.sum(part => part.split.demand.billable) }
 
-pub fn Rated.cost(self, settings: Settings) -> Amount {
-  claim if succeeds { @costs(result, settings) }
+pub fn Rated.has_part_in(self, month: Month) -> Bool {
+  @usage.parts.any(record => month.has(record.at))
+}
 
-  portions = @parts.map(part => Portion { units: part.split.charged, price: part.price })
+// Returns the charge for the parts that began before this time.
+pub fn Rated.cost_before(self, at: Moment, settings: Settings) -> Amount {
+  claim if succeeds { @costs_before(at, result.units, settings) }
+
+  portions = @parts.filter_map(part => if part.split.demand.record.at < at {
+    Portion { units: part.split.charged, price: part.price }
+  } else {
+    none
+  })
+
   per = @usage.first().service.units_per_price(settings.kilobyte)
   money.cost(portions, per, settings.cent_rounding)
 }
 
-// Says that the amount is the charged units at their prices, rounded once as the tariff says. A
-// price is in millionths, and is for a minute, a message or a MB.
-pub spec fn Rated.costs(self, amount: Amount, settings: Settings) -> Bool {
+// Says that `cents` is all the charged units at their prices, rounded once as the tariff says.
+pub spec fn Rated.costs(self, cents: Int, settings: Settings) -> Bool {
+  @rounds_to(@parts.sum(part => part.charge()), cents, settings)
+}
+
+pub spec fn Rated.costs_before(self, at: Moment, cents: Int, settings: Settings) -> Bool {
+  @rounds_to(@charge_before(at), cents, settings)
+}
+
+pub spec fn Rated.charge_before(self, at: Moment) -> Int {
+  @parts.sum(part => if part.split.demand.record.at < at { part.charge() } else { 0 })
+}
+
+spec fn Part.charge(self) -> Int { @split.charged * @price.units }
+
+// A price is in millionths, and is for a minute, a message or a MB.
+spec fn Rated.rounds_to(self, exact: Int, cents: Int, settings: Settings) -> Bool {
   per = match @usage.parts[0].service {
     :call => 60
     :message => 1
     :data => settings.kilobyte * settings.kilobyte
   }
 
-  exact = @parts.sum(part => part.split.charged * part.price.units)
-  settings.cent_rounding.gives(exact, per * 10_000, amount.units)
+  settings.cent_rounding.gives(exact, per * 10_000, cents)
 }
 
 // Says that the number's longest prefix gave the destination, and that each part has the table's
@@ -87,6 +110,10 @@ spec fn Part.is_as_of_its_start(self, stints: [Stint], tariff: Tariff) -> Bool {
 }
 
 pub spec fn Rated.splits(self) -> [Split] { @parts.map(part => part.split) }
+
+pub spec fn Rated.splits_in(self, month: Month) -> [Split] {
+  @splits().filter(split => month.has(split.demand.record.at))
+}
 
 // Of records with the same time, a session's parts are in their own order. Otherwise a record comes
 // after one that's further down the file only if it had to wait for an earlier part.

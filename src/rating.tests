@@ -10,10 +10,11 @@ fn rated_on_basic(lines: Str) -> List<Rated> {
   rate_all(sessions.join(records.usage), stints, tariff, edit ledger)
 }
 
-fn costs(lines: Str) -> List<Amount> {
-  settings = example_tariff().settings
-  rated_on_basic(lines).map(rated => rated.cost(settings))
+fn cost(rated: Rated) -> Amount {
+  rated.cost_before(march("").month.end, example_tariff().settings)
 }
+
+fn costs(lines: Str) -> List<Amount> { rated_on_basic(lines).map(rated => cost(rated)) }
 
 fn charged_units(rated: Rated) -> List<Int> { rated.parts.map(part => part.split.charged) }
 
@@ -83,7 +84,7 @@ test "a session that spans a plan change is rounded by the old plan, and priced 
     """)[0]
 
   expect charged_units(session) == [10_000_000, 11_000_000]
-  expect session.cost(example_tariff().settings) == 0.31
+  expect cost(session) == 0.31
 }
 
 test "usage that the tables can't price is refused" {

@@ -12,6 +12,8 @@ const digits = ascii_set("0123456789")
 // The days that a bill is for. `end` is the first moment after them.
 pub data Month { first_day: time.Date, last_day: time.Date, start: Moment, end: Moment }
 
+pub fn Month.has(self, at: Moment) -> Bool { @start <= at < @end }
+
 pub fn Month.has_day(self, day: time.Date) -> Bool { @first_day <= day <= @last_day }
 
 pub data PlanChange { line: Int, at: Moment, plan: Text }
@@ -220,7 +222,7 @@ fn parse_clock(text: Str) -> zone.LocalTime? {
 
 fn Line.time_in(self, month: Month, local: zone.Zone) -> Moment {
   at = @time(local)
-  if not (month.start <= at < month.end) {
+  if not month.has(at) {
     fail @misfit(0, "in the bill's month, {month.first_day} to {month.last_day}")
   }
 

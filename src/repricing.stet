@@ -3,9 +3,10 @@ part proofs/repricing
 
 import ./allowances { Ledger, Split }
 import ./money { Amount, CentRounding, Money }
+import ./pieces { Piece }
 import ./problems
 import ./rating { Rated }
-import ./records { Fee, PlanChange, Records }
+import ./records { Fee, Month, PlanChange, Records }
 import ./subscription { Bought, Stint }
 import ./tariff { Settings, Tariff }
 import ./sessions
@@ -14,7 +15,7 @@ import ./units { Service }
 // The times spent on one plan, and the lines that billed for it. Either may be empty.
 pub data PlanFee { plan: Text, stints: List<Stint>, lines: List<Int> }
 
-pub type Subject = fee(PlanFee) | addon(Bought) | usage(Rated)
+pub type Subject = fee(PlanFee) | addon(Bought) | usage(Piece)
 
 pub data Item { subject: Subject, repriced: Amount, billed: Amount }
 
@@ -22,7 +23,7 @@ pub data Item { subject: Subject, repriced: Amount, billed: Amount }
 pub fn Item.difference(self) -> Money { Money(@billed) - @repriced }
 
 pub fn Item.has_parts_missing(self) -> Bool {
-  @subject is :usage(rated) and rated.usage.missing_parts() > 0
+  @subject is :usage(piece) and piece.whole.usage.missing_parts() > 0
 }
 
 // The fees come first in `items`, and then the rest in order of time.
@@ -43,7 +44,7 @@ pub type Repricing {
   }
 
 spec fn Item.splits(self) -> [Split] {
-  if @subject is :usage(rated) { rated.splits() } else { [] }
+  if @subject is :usage(piece) { piece.splits() } else { [] }
 }
 
 pub fn Repricing.differences(self) -> List<Item> {
@@ -66,7 +67,7 @@ pub fn Repricing.verdict(self) -> Verdict {
 }
 
 spec fn Item.skips_a_part(self) -> Bool {
-  @subject is :usage(rated) and sessions.skips_a_part(rated.usage.parts)
+  @subject is :usage(piece) and sessions.skips_a_part(piece.whole.usage.parts)
 }
 
 // What the lines of one item have in common.
@@ -76,7 +77,7 @@ spec fn Item.topic(self) -> Topic {
   match @subject {
     :fee(fee) => :fee(fee.plan)
     :addon(bought) => :addon(bought.purchase.id)
-    :usage(rated) => :usage(rated.usage.parts[0].service, rated.usage.parts[0].id)
+    :usage(piece) => :usage(piece.whole.usage.parts[0].service, piece.whole.usage.parts[0].id)
   }
 }
 
@@ -86,7 +87,8 @@ spec fn Item.comes_from(self, records: Records) -> Bool {
     :fee(fee) => @billed.units
       == records.fees.filter(line => line.plan == fee.plan).sum(line => line.billed.units)
     :addon(bought) => bought.comes_from(records.purchases) and @billed == bought.billed
-    :usage(rated) => rated.usage.comes_from(records.usage) and @billed == rated.usage.billed
+    :usage(piece) => piece.whole.usage.comes_from(records.usage)
+      and @billed.units == sessions.cents_in(piece.month, piece.whole.usage.lines())
   }
 }
 
@@ -95,7 +97,8 @@ spec fn Item.is_priced_by(self, stints: [Stint], tariff: Tariff) -> Bool {
   match @subject {
     :fee(fee) => fee.costs(@repriced, stints, tariff.settings.cent_rounding)
     :addon(bought) => tariff.addons.get(bought.purchase.addon)?.price == @repriced
-    :usage(rated) => rated.is_priced_by(stints, tariff) and rated.costs(@repriced, tariff.settings)
+    :usage(piece) =>
+      piece.whole.is_priced_by(stints, tariff) and piece.costs(@repriced, tariff.settings)
   }
 }
 
@@ -114,7 +117,9 @@ spec fn has_every_line(items: [Item], records: Records) -> Bool {
       any item in items { item.subject is :addon(bought) and bought.includes(line) }
     })
     and every line in records.usage {
-      any item in items { item.subject is :usage(rated) and rated.usage.includes(line) }
+      any item in items {
+        item.subject is :usage(piece) and piece.whole.usage.includes(line)
+      }
     }
 }
 
@@ -161,10 +166,13 @@ pub fn reprice(records: Records, tariff: Tariff) -> Repricing {
 
   fees = fee_items(stints, records.fees, tariff.settings.cent_rounding)
   purchases = addon_items(addons)
-  spec all_rated = rated
-  usage = usage_items(rated, tariff.settings)
+  var pieces = List<Piece>()
+  for one in take rated {
+    pieces.push(Piece(Frozen.of(one), records.month, tariff.settings))
+  }
+
+  usage = usage_items(pieces)
   proof addon_items_match(purchases, addons, records)
-  proof usage_items_match(usage, all_rated, usages, records)
   prove fees.flat_map(item => item.splits()).is_empty()
 
   var items = fees + purchases + usage
@@ -212,7 +220,7 @@ fn Subject.order(self, month_start: Moment) -> (Moment, Int) {
   match self {
     :fee(_) => (month_start, 0)
     :addon(bought) => (bought.purchase.at, bought.purchase.line)
-    :usage(rated) => (rated.usage.first().at, rated.usage.first().line)
+    :usage(piece) => (piece.first().at, piece.first().line)
   }
 }
 
@@ -268,26 +276,12 @@ fn addon_items(addons: [Bought]) -> List<Item> {
   })
 }
 
-fn usage_items(take rated: List<Rated>, settings: Settings) -> List<Item> {
-  claim if succeeds {
-    result.size == rated.size and every i, item in result {
-      item.subject is :usage(one)
-        and identical(one, rated[i])
-        and item.billed == one.usage.billed
-        and one.costs(item.repriced, settings)
-    }
-  }
-
-  var items = List<Item>()
-  for one in take rated {
-    items.push(Item {
-      repriced: one.cost(settings),
-      billed: one.usage.billed,
-      subject: :usage(one),
-    })
-  }
-
-  items
+fn usage_items(pieces: [Piece]) -> List<Item> {
+  pieces.map(piece => Item {
+    subject: :usage(piece),
+    repriced: piece.price(),
+    billed: piece.whole.usage.billed_in(piece.month),
+  })
 }
 
 fn with_totals(take items: List<Item>, take ledger: Ledger) -> Repricing {

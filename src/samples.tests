@@ -3,7 +3,7 @@ import time
 import tzdata
 import ./money { CentRounding }
 import ./problems { File }
-import ./records { Records }
+import ./records { Month, Records }
 import ./tariff { Tariff }
 import ./units { Kilobyte }
 
@@ -32,6 +32,13 @@ pub fn tariff_set_to(kilobyte: Kilobyte, rounding: CentRounding) -> Tariff {
 pub fn march(lines: Str) -> Records {
   london = tzdata.load("Europe/London") else panic("that's the example's zone")
   Records.parse("bill,ann,2026-03-01,2026-03-31\n{lines}", london)
+}
+
+// Returns some days from before the clocks change, as if they were a month.
+pub fn days_of_march(first: Int, last: Int) -> Month {
+  first_day = time.Date.of(2026, 3, first) else panic("that's a day")
+  last_day = time.Date.of(2026, 3, last) else panic("that's a day")
+  Month { first_day, last_day, start: first_day.start_of_day(), end: last_day.start_of_day() + 24h }
 }
 
 pub fn utc(text: Str) -> Moment { time.parse("{text}Z") else panic("that's a time") }

@@ -3,16 +3,15 @@ part proofs/sessions
 
 import ./money { Amount }
 import ./problems
-import ./records { Record }
+import ./records { Month, Record }
 import ./units { Units }
 
 // A whole call, message or session. Its parts are in order of time, and then of number. `repeats`
 // has the lines that only repeat a part: what was billed for them counts, but their usage doesn't.
 pub type Usage {
   pub readonly parts: List<Record>,
-  pub readonly repeats: List<Int>,
+  pub readonly repeats: List<Record>,
   pub readonly used: Units,
-  pub readonly billed: Amount,
 }
   claim @parts.size > 0
   claim @used == @parts.sum(record => record.used)
@@ -24,6 +23,22 @@ pub type Usage {
   }
 
 pub fn Usage.first(self) -> read Record { @parts[0] }
+
+pub fn Usage.billed_in(self, month: Month) -> Amount {
+  claim if succeeds { result.units == cents_in(month, @lines()) }
+
+  money.add(billed_in(month, @parts), billed_in(month, @repeats))
+}
+
+fn billed_in(month: Month, records: [Record]) -> Amount {
+  money.total(records.filter_map(record => if month.has(record.at) { record.billed } else { none }))
+}
+
+pub spec fn cents_in(month: Month, records: [Record]) -> Int {
+  records.sum(record => if month.has(record.at) { record.billed.units } else { 0 })
+}
+
+pub spec fn Usage.lines(self) -> [Record] { @parts + @repeats }
 
 // Returns how many part numbers are skipped. A missing last part can't be seen.
 pub fn Usage.missing_parts(self) -> Int {
@@ -92,11 +107,10 @@ pub spec fn Usage.includes(self, record: Record) -> Bool {
   any part in @parts { is_same_part(part, record) }
 }
 
-// Says that each part is one of the records, and that `billed` adds up all of the session's lines.
+// Says that the parts and the repeats are just the session's lines among these records.
 pub spec fn Usage.comes_from(self, records: [Record]) -> Bool {
-  lines = records.filter(record => is_same_session(record, @parts[0]))
   (every part in @parts { records.has(part) })
-    and @billed.units == lines.sum(record => record.billed.units)
+    and is_permutation(@lines(), records.filter(record => is_same_session(record, @parts[0])))
 }
 
 pub spec fn Usage.has_all_its_lines(self, records: [Record]) -> Bool {
@@ -120,24 +134,15 @@ pub fn join(records: [Record]) -> List<Usage> {
     every usage in result { usage.comes_from(records) }
   }
 
+  // Each line is a part or a repeat of just one session.
   claim if succeeds {
-    result.sum(usage => usage.billed.units) == records.sum(record => record.billed.units)
+    is_permutation(result.flat_map(usage => usage.lines()), records)
   }
 
   groups = records.group_by(record => (record.service, record.id))
-  proof sum_by_groups(
-    records,
-    record => (record.service, record.id),
-    groups,
-    record => record.billed.units,
-  )
-
   var joined = List<Usage>()
   for _, group in groups {
     invariant every usage in joined { usage.comes_from(records) }
-    invariant joined.sum(usage => usage.billed.units)
-        + _rest.entry_list().sum(entry => entry.value.sum(record => record.billed.units))
-      == records.sum(record => record.billed.units)
 
     usage = join_one(group)
     prove identical(group, records.filter(record => is_same_session(record, usage.parts[0])))
@@ -150,9 +155,7 @@ pub fn join(records: [Record]) -> List<Usage> {
 fn join_one(group: [Record]) -> Usage {
   require group.size > 0
   proved require every record in group { is_same_session(record, group[0]) }
-  claim if succeeds {
-    result.billed.units == group.sum(record => record.billed.units)
-  }
+  claim if succeeds { is_permutation(result.lines(), group) }
 
   claim if succeeds {
     every part in result.parts { group.has(part) }
@@ -163,8 +166,8 @@ fn join_one(group: [Record]) -> Usage {
     every record in group { result.includes(record) }
   }
 
-  var by_part = Map<Int, Record>(), repeats = List<Int>()
-  var used: Units = 0, billed: Amount = 0
+  var by_part = Map<Int, Record>(), repeats = List<Record>()
+  var used: Units = 0
   for i, record in group {
     invariant i == 0 or by_part.size > 0
     invariant every number, part in by_part { part.part == number and group.has(part) }
@@ -172,10 +175,9 @@ fn join_one(group: [Record]) -> Usage {
       by_part.get(done.part) is some(part) and is_same_part(part, done)
     }
 
-    billed = money.add(billed, record.billed)
     if by_part.get(record.part) is some(earlier) {
       check_repeat(record, earlier)
-      repeats.push(record.line)
+      repeats.push(record)
     } else {
       by_part[record.part] = record
       used = Units.of(used + record.used)
@@ -185,7 +187,7 @@ fn join_one(group: [Record]) -> Usage {
 
   parts = by_part.values().sorted_by(record => (record.at, record.part))
   prove every _, part in by_part { parts.has(part) }
-  Usage { parts, repeats, used, billed }
+  Usage { parts, repeats, used }
 }
 
 // There's no telling which of two records is right, if they have one id and disagree.

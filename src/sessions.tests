@@ -1,6 +1,8 @@
 import ./problems { Problem }
 import ./samples { march }
 
+fn billed(usage: Usage) -> Amount { usage.billed_in(march("").month) }
+
 fn joined(lines: Str) -> List<Usage> { join(march(lines).usage) }
 
 test "parts are joined by their session, in any order" {
@@ -13,7 +15,7 @@ test "parts are joined by their session, in any order" {
     else panic("a call is apart from a session with the same id")
 
   expect first.parts.map(record => record.line) == [5, 2]
-  expect (first.used, first.billed, first.missing_parts()) == (30, 0.05, 0)
+  expect (first.used, billed(first), first.missing_parts()) == (30, 0.05, 0)
   expect (second.used, call.used) == (5, 60)
 }
 
@@ -30,7 +32,8 @@ test "parts are in order of time, and those with the same time are by their numb
 test "a repeated record is used once, though it was billed twice" {
   line = "call,2026-03-02 10:40,c1,999,60,0.25"
   call = joined("{line}\n{line}")[0]
-  expect (call.parts.size, call.repeats, call.used, call.billed) == (1, [3], 60, 0.50)
+  expect (call.parts.size, call.repeats.map(record => record.line), call.used, billed(call))
+    == (1, [3], 60, 0.50)
 }
 
 test "records that have one id and disagree are refused" {

@@ -20,33 +20,6 @@ proof fn addon_items_match(items: [Item], addons: [Bought], records: Records) {
   claim items.flat_map(item => item.splits()).is_empty()
 }
 
-proof fn usage_items_match(
-  items: [Item],
-  rated: [Rated],
-  usages: [sessions.Usage],
-  records: Records,
-) {
-  require items.size == rated.size, rated.size == usages.size
-  require every i, item in items {
-    item.subject is :usage(one)
-      and identical(one, rated[i])
-      and one.usage == usages[i]
-      and item.billed == usages[i].billed
-  }
-
-  require sessions.are_distinct(usages)
-
-  claim items.all_distinct(item => item.topic())
-  claim items.sum(item => item.billed.units) == usages.sum(usage => usage.billed.units)
-  claim every line in records.usage {
-    if any usage in usages { usage.includes(line) } {
-      any item in items { item.subject is :usage(one) and one.usage.includes(line) }
-    }
-  }
-
-  claim identical(items.flat_map(item => item.splits()), rated.flat_map(one => one.splits()))
-}
-
 proof fn count_by_items(items: [Item], split: Split) {
   claim items.flat_map(item => item.splits()).count_of(split)
     == items.sum(item => item.splits().count_of(split))
@@ -84,12 +57,12 @@ proof fn gaps_are_the_files(items: [Item], records: Records) {
   claim (any item in items { item.skips_a_part() }) == sessions.skips_a_part(records.usage)
 
   prove every item in items {
-    if item.subject is :usage(rated) { rated.usage.has_all_its_lines(records.usage) }
+    if item.subject is :usage(piece) { piece.whole.usage.has_all_its_lines(records.usage) }
   }
 
   prove every item in items {
     if item.skips_a_part() { sessions.skips_a_part(records.usage) }
   } by {
-    if item.subject is :usage(rated) { sessions.gaps_match(rated.usage, records.usage) }
+    if item.subject is :usage(piece) { sessions.gaps_match(piece.whole.usage, records.usage) }
   }
 }
