@@ -6,7 +6,7 @@ const megabyte = 1_000_000
 fn balances_on(plan: Str, lines: Str = "") -> List<Balance> {
   records = march("plan,2026-01-01 00:00,{plan}\n{lines}")
   tariff = example_tariff()
-  stints = subscription.stints(records.plan_changes, records.month, tariff)
+  stints = subscription.stints(records.plan_changes, records.calendar.last(), tariff)
   opening_balances(stints, subscription.addons(records, tariff))
 }
 
@@ -57,7 +57,8 @@ test "an allowance covers only its own destinations and bands, and an unlimited 
 test "an allowance covers each band that it lists" {
   tariff = tariff_with(:allowances, "basic,abroad,call,1min,france,peak offpeak")
   records = march("plan,2026-01-01 00:00,basic")
-  var ledger = Ledger(subscription.stints(records.plan_changes, records.month, tariff), [])
+  var ledger =
+    Ledger(subscription.stints(records.plan_changes, records.calendar.last(), tariff), [])
   call = demand(:call, "02 09:00:00", 60, "france", each("peak", "offpeak"))
   expect outcome(ledger.cover(call)) == "basic abroad 60, charged 0"
 }

@@ -1,9 +1,9 @@
 import ./repricing { Repricing }
-import ./samples { days_of_march, example_tariff, march, utc }
+import ./samples { example_tariff, march, spring, utc }
 
 // The first of these lines is line 3.
 fn on_basic(lines: Str) -> Repricing {
-  repricing.reprice(march("plan,2026-01-01 00:00,basic\n{lines}"), example_tariff())
+  repricing.reprice(march("plan,2026-01-01 00:00,basic\n{lines}"), example_tariff())[0]
 }
 
 fn last_item(lines: Str) -> Text {
@@ -41,37 +41,36 @@ test "a session shows each part, and any that are repeated or missing" {
 }
 
 test "a month shows its own parts and repeats of a session, and the gaps in the whole" {
-  :usage(piece) = on_basic("""
-    data,2026-03-10 23:00,s1,1,621250000,0
-    data,2026-03-11 00:00,s1,3,1100000,0
-    data,2026-03-11 00:00,s1,3,1100000,0
-    """).items[1].subject
-    else panic("it follows the fee")
+  records = spring("""
+    plan,2026-01-01 00:00,basic
+    data,2026-02-28 23:00,s1,1,621250000,0
+    data,2026-03-01 00:00,s1,3,1100000,0
+    data,2026-03-01 00:00,s1,3,1100000,0
+    """)
 
-  settings = example_tariff().settings
-  expect explain(:usage(Piece(piece.whole, days_of_march(1, 10), settings)), settings).join("\n")
-    == """
-      2026-03-10 23:00:00  data session s1 (line 3)
-          WARNING: the file skips 1 part of this session
-          used 622,350 kB, rounded up once to 623 MB (in steps of 1 MB)
-          this month has 1 of its 2 parts
-          part 1 at 2026-03-10 23:00:00 (line 3): 621,250 kB
-              620 MB free from basic data, which RAN OUT here
-              1,250 kB charged at 0.02 a MB (basic, offpeak)
-          in this month, 620 MB free + 1,250 kB charged = 621,250 kB
-      """
-  expect explain(:usage(Piece(piece.whole, days_of_march(11, 20), settings)), settings).join("\n")
-    == """
-      2026-03-11 00:00:00  data session s1 (line 4)
-          repeated on line 5, but counted once
-          WARNING: the file skips 1 part of this session
-          used 622,350 kB, rounded up once to 623 MB (in steps of 1 MB)
-          this month has 1 of its 2 parts
-          part 3 at 2026-03-11 00:00:00 (line 4): 1,100 kB + 650 kB of rounding
-              1,750 kB charged at 0.02 a MB (basic, offpeak)
-          in this month, 0 B free + 1,750 kB charged = 1,750 kB
-          so far it costs 0.06, less 0.03 in earlier months
-      """
+  tariff = example_tariff()
+  months = repricing.reprice(records, tariff)
+  expect explain(months[0].items[1].subject, tariff.settings).join("\n") == """
+    2026-02-28 23:00:00  data session s1 (line 5)
+        WARNING: the file skips 1 part of this session
+        used 622,350 kB, rounded up once to 623 MB (in steps of 1 MB)
+        this month has 1 of its 2 parts
+        part 1 at 2026-02-28 23:00:00 (line 5): 621,250 kB
+            620 MB free from basic data, which RAN OUT here
+            1,250 kB charged at 0.02 a MB (basic, offpeak)
+        in this month, 620 MB free + 1,250 kB charged = 621,250 kB
+    """
+  expect explain(months[1].items[1].subject, tariff.settings).join("\n") == """
+    2026-03-01 00:00:00  data session s1 (line 6)
+        repeated on line 7, but counted once
+        WARNING: the file skips 1 part of this session
+        used 622,350 kB, rounded up once to 623 MB (in steps of 1 MB)
+        this month has 1 of its 2 parts
+        part 3 at 2026-03-01 00:00:00 (line 6): 1,100 kB + 650 kB of rounding
+            1,750 kB free from basic data, leaving 618,250 kB
+        in this month, 1,750 kB free + 0 B charged = 1,750 kB
+        so far it costs 0.03, less 0.03 in earlier months
+    """
 }
 
 test "a fee shows the days that it's for" {

@@ -10,42 +10,50 @@ import ./repricing
 import ./sessions
 import ./tariff { Tariff }
 
-// Reprices a subscriber's month, explains each item, and marks where the bill differs.
+// Reprices a subscriber's months, explains each item, and marks where the bill differs.
 // Exits with 1 if any item differs or a session has parts missing (but not with --plan),
 // and with 2 for bad input.
 data Options {
   records: cli.File,  // the subscriber's file of typed lines
   tariff: cli.File,   // the folder with the carrier's tables
-  plan: Text?,        // price the month under this plan instead
+  plan: Text?,        // price each month under this plan instead
 }
 
 Options is cli.Cli {
   records as "RECORDS", tariff as "-t --tariff FOLDER", plan as "-p --plan NAME"
 }
 
-data Answer { text: Text, exit_code: u8 }
+// There's a report for each month.
+data Answer { reports: List<Text>, exit_code: u8 }
 
 fn run(options: Options) -> Answer {
   tariff = Tariff.load(file => io.read_text("{options.tariff.path()}/{file.name}.csv"))
   records = Records.parse(io.read_text(options.records.path()), tariff.settings.zone)
-  plan = options.plan else return check_bill(records, tariff)
+  plan = options.plan else return check_bills(records, tariff)
 
   own = repricing.reprice(records, tariff)
   other = repricing.reprice_on_plan(records, tariff, plan)
-  Answer { text: report.plan_comparison(records, own, other, plan, tariff.settings), exit_code: 0 }
+  reports = List.filled_by(
+    own.size,
+    i => report.plan_comparison(records, own[i], other[i], plan, tariff.settings),
+  )
+  Answer { reports, exit_code: 0 }
 }
 
-fn check_bill(records: Records, tariff: Tariff) -> Answer {
+fn check_bills(records: Records, tariff: Tariff) -> Answer {
   // The exit code is 0 just when no item differs and the file skips no part of any session.
-  claim if succeeds and repricing.reprice(records, tariff) returns priced {
-    is_right = every item in priced.items { item.billed == item.repriced }
+  claim if succeeds and repricing.reprice(records, tariff) returns months {
+    is_right = every priced in months {
+      every item in priced.items { item.billed == item.repriced }
+    }
+
     result.exit_code == if is_right and not sessions.skips_a_part(records.usage) { 0 } else { 1 }
   }
 
-  month = repricing.reprice(records, tariff)
+  months = repricing.reprice(records, tariff)
   Answer {
-    text: report.bill_check(records, month, tariff.settings),
-    exit_code: if month.verdict() == :confirmed { 0 } else { 1 },
+    reports: months.map(month => report.bill_check(records, month, tariff.settings)),
+    exit_code: if months.all(month => month.verdict() == :confirmed) { 0 } else { 1 },
   }
 }
 
@@ -75,7 +83,12 @@ fn main() -> u8 {
     return io.report(2, "billcheck: {system.unquoted_line(message)}")
   }
 
-  io.with_stdout(add => add(answer.text)) catch e {
+  io.with_stdout(
+    add => for i, text in answer.reports {
+      if i > 0 { add("\n") }
+      add(text)
+    }
+  ) catch e {
     return io.report(3, "billcheck: the output is incomplete: {e}")
   }
 

@@ -7,7 +7,7 @@ import ./units { Service }
 const march_records: [u8] = embed "../example/march.csv"
 const march_report: [u8] = embed "../example/march.out"
 
-// Each case is a month, NAME.csv, and its whole report on this small tariff, NAME.out.
+// Each case is a file of records, NAME.csv, and its whole report on this small tariff, NAME.out.
 const case_files: [(Str, [u8])] = embed "../test/cases/"
 const case_tariff: [(Str, [u8])] = embed "../test/tariff/"
 
@@ -85,6 +85,28 @@ test "a difference is reported as usual when parts are missing too" with scenari
 
 test "--plan gives exit code 0 even if parts are missing" with scenarios {
   check_case("parts_missing_on_plan", exit_code: 0, options: "--plan plus")
+}
+
+test "a session that spans months is rounded once, and has an item in each" with scenarios {
+  check_case("session_spans_months", exit_code: 1)
+}
+
+test "a gap between months is refused, and no report is printed" with scenarios {
+  with_example(() => {
+    write_file(
+      "months.csv",
+      """
+        bill,ann,2026-01-01,2026-01-31
+        bill,ann,2026-03-01,2026-03-31
+        plan,2026-01-01 00:00,basic
+        fee,2026-01-01,basic,9.30
+        fee,2026-03-01,basic,9.30
+        """,
+    )
+    expect run_command("months.csv --tariff tariff") == refusal(
+      `months.csv:2: FIRST_DAY is "2026-03-01", but has to be the day after 2026-01-31, when the month on line 1 ends`
+    )
+  })
 }
 
 test "--help says what exit code 1 means" with scenarios {

@@ -489,8 +489,8 @@ fn actual(case: Case) -> Outcome {
   tariff = Tariff.load(file => case.file(file))
   records = Records.parse(case.records(), tariff.settings.zone)
   month = match case.other_plan {
-    some(plan) => repricing.reprice_on_plan(records, tariff, plan.name)
-    none => repricing.reprice(records, tariff)
+    some(plan) => repricing.reprice_on_plan(records, tariff, plan.name)[0]
+    none => repricing.reprice(records, tariff)[0]
   }
 
   var outcome = Outcome { repriced: month.repriced.units, billed: month.billed.units }

@@ -1,8 +1,9 @@
 // Gives each month its own piece of a call or a session, once the whole of it has been rated.
 import ./allowances { Split }
+import ./calendar { Calendar, Month }
 import ./money { Amount }
 import ./rating { Part, Rated }
-import ./records { Month, Record }
+import ./records { Record }
 import ./tariff { Settings }
 
 // The parts of a call or a session that began in one month. `earlier` is what the whole cost up to
@@ -46,3 +47,22 @@ fn Piece.count_before(self, at: Moment) -> Int {
 }
 
 pub spec fn Piece.splits(self) -> [Split] { @whole.splits_in(@month) }
+
+// Returns each month's pieces.
+pub fn by_month(
+  take rated: List<Rated>,
+  calendar: Calendar,
+  settings: Settings,
+) -> List<List<Piece>> {
+  var found = calendar.months.map(_ => List<Piece>())
+  for one in take rated {
+    whole = Frozen.of(one)
+    parts = whole.usage.parts
+    for i in calendar.place_of(parts[0].at)..calendar.place_of(parts[parts.size - 1].at) + 1 {
+      month = calendar.months[i]
+      if whole.has_part_in(month) { found[i].push(Piece(whole, month, settings)) }
+    }
+  }
+
+  found
+}

@@ -1,30 +1,28 @@
 import ./repricing
-import ./samples { days_of_march, example_tariff, march }
+import ./samples { example_tariff, spring }
 
-// Nothing is free after the first part. The other three each cost 0.025, and the last of them also
-// has 0.005 of rounding.
+// Each month has a part that costs 0.025 once 620 MB are free, and the last has 0.005 of rounding
+// too.
 const session = """
   plan,2026-01-01 00:00,basic
-  data,2026-03-01 00:00,s1,1,620000000,0.01
-  data,2026-03-10 23:59:59.999999,s1,2,1250000,0.02
-  data,2026-03-11 00:00,s1,3,1250000,0.04
-  data,2026-03-11 00:00,s1,3,1250000,0.08
-  data,2026-03-25 00:00,s1,4,1250000,0.16
+  data,2026-02-01 00:00,s1,1,620000000,0.01
+  data,2026-02-28 23:59:59.999999,s1,2,1250000,0.02
+  data,2026-03-01 00:00,s1,3,621250000,0.04
+  data,2026-03-01 00:00,s1,3,621250000,0.08
+  data,2026-04-25 00:00,s1,4,621250000,0.16
   """
 
 fn thirds() -> List<Piece> {
-  tariff = example_tariff()
-  :usage(piece) =
-    repricing.reprice(march(session), tariff).items[1].subject else panic("it follows the fee")
-  [(1, 10), (11, 20), (21, 28)].map(
-    ((first, last)) => Piece(piece.whole, days_of_march(first, last), tariff.settings)
-  )
+  repricing.reprice(spring(session), example_tariff()).map(month => {
+    :usage(piece) = month.items[1].subject else panic("it follows the fee")
+    piece
+  })
 }
 
 test "a piece has the parts that began in its month, and what their lines billed" {
   expect thirds().map(piece => piece.parts().map(part => part.split.demand.record.part))
     == [[1, 2], [3], [4]]
-  expect thirds().map(piece => piece.first().line) == [3, 5, 7]
+  expect thirds().map(piece => piece.first().line) == [5, 7, 9]
   expect thirds().map(piece => piece.whole.usage.billed_in(piece.month)) == [0.03, 0.12, 0.16]
 }
 

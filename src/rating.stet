@@ -2,13 +2,14 @@
 part proofs/rating
 
 import ./allowances { Demand, Ledger, Split }
+import ./calendar { Calendar, Month }
 import ./money { Amount, Portion, Price }
 import ./prefixes { Match }
 import ./problems
-import ./records { Month, Record }
+import ./records { Record }
 import ./rounding { Rounding }
 import ./sessions { Usage }
-import ./subscription { Stint }
+import ./subscription { Bought, Stint }
 import ./tariff { Rate, Settings, Tariff }
 
 // One record of a call or a session, with the plan and the price that were in force at its start.
@@ -139,49 +140,36 @@ spec fn waits_until(record: Record, line: Int, records: [Record]) -> Bool {
   }
 }
 
-// Returns one Rated for each Usage, and takes what's free from the ledger.
-pub fn rate_all(
-  usages: [Usage],
-  stints: [Stint],
-  tariff: Tariff,
-  edit ledger: Ledger,
-) -> List<Rated> {
-  proved require ledger.history.is_empty() and sessions.are_distinct(usages)
+// Returns one Rated for each Usage, with all of it charged. The stints are in order.
+pub fn rate_all(usages: [Usage], stints: [Stint], tariff: Tariff) -> List<Rated> {
   claim if succeeds {
     result.size == usages.size
       and every i, one in result { one.usage == usages[i] and one.is_priced_by(stints, tariff) }
   }
 
-  // Each record is put to the allowances once, and in order of time.
-  claim if succeeds {
-    is_permutation(ledger.history, result.flat_map(one => one.splits()))
-  }
-
-  claim if succeeds {
-    is_in_time_order(ledger.history.map(split => split.demand.record))
-  }
-
-  claim ledger.grants() == (old ledger).grants()
-
   var rated = List<Rated>()
   for usage in usages { rated.push(rate_as_charged(usage, stints, tariff)) }
-  spec uncovered = rated
-  places = parts_by_time(rated)
-  for turn, (item, part) in places {
-    invariant ledger.history.size == turn and every done in 0..turn {
-      identical(ledger.history[done], split_at(rated, places[done]))
-    }
-
-    rated[item].cover_part(part, edit ledger)
-  }
-
-  prove identical(ledger.history, places.map(place => split_at(rated, place)))
-  proof places_have_every_split(rated, places)
-  prove every turn, place in places {
-    ledger.history[turn].demand.record == split_at(uncovered, place).demand.record
-  }
-
   rated
+}
+
+// Takes what's free from each month's allowances, and returns a ledger for each month. `held` has
+// each month's stints.
+pub fn cover_all(
+  edit rated: List<Rated>,
+  calendar: Calendar,
+  held: [List<Stint>],
+  addons: [Bought],
+) -> List<Ledger> {
+  places = parts_by_time(rated)
+    .group_by(((item, part)) => calendar.place_of(rated[item].usage.parts[part].at))
+  var ledgers = List<Ledger>()
+  for i, month in calendar.months {
+    var ledger = Ledger(held[i], subscription.bought_in(month, addons))
+    for (item, part) in places.get(i) else [] { rated[item].cover_part(part, edit ledger) }
+    ledgers.push(ledger)
+  }
+
+  ledgers
 }
 
 // Sessions overlap, so allowances go to records in order of time, and not to one session at a time.
@@ -266,13 +254,12 @@ fn match_number(record: Record, tariff: Tariff) -> Match? {
 data Terms { plan: Text, band: Text, rate: Rate }
 
 fn terms_for(record: Record, destination: Text?, stints: [Stint], tariff: Tariff) -> Terms {
-  stint = stints.first_where(held => held.from <= record.at < held.until)
-    else fail problems.in_records(
-      record.line,
-      "{record.name()} is from before the first plan began",
-    )
+  place = stints.partition_point(held => held.until <= record.at)
+  if not (stints.get(place) is some(held) and held.from <= record.at < held.until) {
+    fail problems.in_records(record.line, "{record.name()} is from before the first plan began")
+  }
 
-  plan = stint.plan.name
+  plan = stints[place].plan.name
   band = tariff.bands.at(tariff.settings.zone.to_local(record.at))
   rate = tariff.rate(plan, record.service, destination, band) else {
     wanted = "{plan},{record.service.name},{destination else ""},{band}"

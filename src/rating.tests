@@ -5,13 +5,14 @@ import ./samples { example_tariff, march }
 fn rated_on_basic(lines: Str) -> List<Rated> {
   records = march("plan,2026-01-01 00:00,basic\n{lines}")
   tariff = example_tariff()
-  stints = subscription.stints(records.plan_changes, records.month, tariff)
-  var ledger = Ledger(stints, subscription.addons(records, tariff))
-  rate_all(sessions.join(records.usage), stints, tariff, edit ledger)
+  stints = subscription.stints(records.plan_changes, records.calendar.last(), tariff)
+  var rated = rate_all(sessions.join(records.usage), stints, tariff)
+  _ = cover_all(edit rated, records.calendar, [stints], subscription.addons(records, tariff))
+  rated
 }
 
 fn cost(rated: Rated) -> Amount {
-  rated.cost_before(march("").month.end, example_tariff().settings)
+  rated.cost_before(march("").calendar.last().end, example_tariff().settings)
 }
 
 fn costs(lines: Str) -> List<Amount> { rated_on_basic(lines).map(rated => cost(rated)) }

@@ -2,6 +2,7 @@
 import csv
 import time
 import zone
+import ./calendar { Calendar, Month }
 import ./money { Amount }
 import ./prefixes
 import ./problems { Problem }
@@ -9,16 +10,11 @@ import ./units { Service, Units }
 
 const digits = ascii_set("0123456789")
 
-// The days that a bill is for. `end` is the first moment after them.
-pub data Month { first_day: time.Date, last_day: time.Date, start: Moment, end: Moment }
-
-pub fn Month.has(self, at: Moment) -> Bool { @start <= at < @end }
-
-pub fn Month.has_day(self, day: time.Date) -> Bool { @first_day <= day <= @last_day }
-
 pub data PlanChange { line: Int, at: Moment, plan: Text }
-pub data Fee { line: Int, plan: Text, billed: Amount }
 pub data Purchase { line: Int, at: Moment, id: Text, addon: Text, billed: Amount }
+
+// `at` is the start of the fee's month.
+pub data Fee { line: Int, at: Moment, plan: Text, billed: Amount }
 
 pub type PartNumber = Int where it >= 1
 
@@ -40,13 +36,25 @@ pub fn Record.name(self) -> Text {
 }
 
 // Each list is in the file's order.
-pub data Records {
-  subscriber: Text,
-  month: Month,
-  plan_changes: List<PlanChange> = [],
-  fees: List<Fee> = [],
-  purchases: List<Purchase> = [],
-  usage: List<Record> = [],
+pub type Records {
+  pub readonly subscriber: Text,
+  pub readonly calendar: Calendar,
+  pub readonly plan_changes: List<PlanChange> = [],
+  pub readonly fees: List<Fee> = [],
+  pub readonly purchases: List<Purchase> = [],
+  pub readonly usage: List<Record> = [],
+}
+  // Each line that bills something is in one of the months.
+  claim every line in @fees { @calendar.has(line.at) }
+  claim every line in @purchases { @calendar.has(line.at) }
+  claim every line in @usage { @calendar.has(line.at) }
+
+// Returns the records that the file would give if each plan line named this plan.
+pub fn Records.on_plan(self, plan: Str) -> Records {
+  spec renamed = @plan_changes.map(change => PlanChange { line: change.line, at: change.at, plan })
+  claim identical(result, Records { ..self, plan_changes: renamed })
+
+  Records { ..self, plan_changes: @plan_changes.map(change => PlanChange { ..change, plan }) }
 }
 
 // A line starts with its kind's `word`. A fee has two forms, which differ in their number of cells.
@@ -70,44 +78,64 @@ data Line { number: Int, kind: Kind, cells: List<Cell> }
 
 pub fn Records.parse(text: Str, local: zone.Zone) -> Records {
   lines = typed_lines(text)
-  header = lines.first_where(line => line.kind == :bill)
+  var records = read_bills(lines.filter(line => line.kind == :bill), local)
+  for line in lines { records.add(line, local) }
+  records
+}
+
+// Returns the subscriber and the months, with no other lines yet.
+fn read_bills(lines: [Line], local: zone.Zone) -> Records {
+  bills = lines.map(line => (line, line.month(local))).sorted_by(((_, month)) => month.start)
+  (first, first_month) = bills.first()
     else fail problems.in_file(:records, "there's no line like bill,{Kind.bill.columns}")
 
-  var records = Records { subscriber: header.cells[0], month: header.month(local) }
-  for line in lines {
-    if line.number != header.number { records.add(line, local) }
+  subscriber = first.cells[0]
+  var calendar = Calendar(first_month)
+  for i in 1..bills.size {
+    (line, month) = bills[i]
+    if line.cells[0] != subscriber {
+      fail line.misfit(0, "\"{subscriber}\", as on line {first.number}")
+    }
+
+    before = calendar.last()
+    if month.start != before.end {
+      fail line.misfit(
+        1,
+        "the day after {before.last_day}, when the month on line {bills[i - 1].0.number} ends",
+      )
+    }
+
+    calendar.add(month)
   }
 
-  records
+  Records { subscriber, calendar }
 }
 
 fn Records.add(edit self, line: Line, local: zone.Zone) {
   match line.kind {
-    :bill => fail line.problem("a file holds only one bill")
+    :bill => {}  // These were read first.
     :plan => @plan_changes.push(PlanChange {
       line: line.number,
       at: line.time(local),
       plan: line.cells[1],
     })
-    :fee => @fees.push(Fee { line: line.number, plan: line.cells[0], billed: line.billed() })
-    :dated_fee => {
-      day = time.Date.parse(line.cells[0]) else fail line.misfit(0, "like 2026-03-01")
-      if not @month.has_day(day) {
-        fail line.misfit(0, "in the bill's month, {@month.first_day} to {@month.last_day}")
-      }
-
-      @fees.push(Fee { line: line.number, plan: line.cells[1], billed: line.billed() })
+    :fee => {
+      [month] = @calendar.months
+        else fail line.problem("there are several bills, so write fee,{Kind.dated_fee.columns}")
+      @fees.push(line.fee(month, line.cells[0]))
     }
+    :dated_fee => @fees.push(line.fee(line.month_in(@calendar), line.cells[1]))
     :addon => @purchases.push(Purchase {
       line: line.number,
-      at: line.time_in(@month, local),
+      at: line.time_in(@calendar, local),
       id: line.cells[1],
       addon: line.cells[2],
       billed: line.billed(),
     })
-    :call => @usage.push(Record { ..line.usage(:call, @month, local), number: line.dialed() })
-    :message => @usage.push(Record { ..line.usage(:message, @month, local), number: line.dialed() })
-    :data => @usage.push(Record { ..line.usage(:data, @month, local), part: line.part() })
+    :call => @usage.push(Record { ..line.usage(:call, @calendar, local), number: line.dialed() })
+    :message =>
+      @usage.push(Record { ..line.usage(:message, @calendar, local), number: line.dialed() })
+    :data => @usage.push(Record { ..line.usage(:data, @calendar, local), part: line.part() })
   }
 }
 
@@ -220,17 +248,23 @@ fn parse_clock(text: Str) -> zone.LocalTime? {
   zone.LocalTime { date: try time.Date.parse(day), time: try time.TimeOfDay.parse(try time_of_day) }
 }
 
-fn Line.time_in(self, month: Month, local: zone.Zone) -> Moment {
+fn Line.time_in(self, calendar: Calendar, local: zone.Zone) -> Moment {
   at = @time(local)
-  if not month.has(at) {
-    fail @misfit(0, "in the bill's month, {month.first_day} to {month.last_day}")
-  }
-
+  if not calendar.has(at) { fail @misfit(0, "in {calendar.describe()}") }
   at
 }
 
-fn Line.usage(self, service: Service, month: Month, local: zone.Zone) -> Record {
-  at = @time_in(month, local)
+fn Line.month_in(self, calendar: Calendar) -> Month {
+  day = time.Date.parse(@cells[0]) else fail @misfit(0, "like 2026-03-01")
+  calendar.months[calendar.find_day(day) else fail @misfit(0, "in {calendar.describe()}")]
+}
+
+fn Line.fee(self, month: Month, plan: Str) -> Fee {
+  Fee { line: @number, at: month.start, plan, billed: @billed() }
+}
+
+fn Line.usage(self, service: Service, calendar: Calendar, local: zone.Zone) -> Record {
+  at = @time_in(calendar, local)
   count = @cells[3].parse_digits(10) else fail @misfit(3, "a whole number")
   used = Units.of(count) else fail @misfit(3, "at most 10^18")
   Record { line: @number, service, at, id: @cells[1], used, billed: @billed() }

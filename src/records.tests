@@ -1,4 +1,4 @@
-import ./samples { march, utc }
+import ./samples { in_london, march, spring, utc }
 
 test "each type of line is read" {
   records = march("""
@@ -15,7 +15,8 @@ test "each type of line is read" {
   expect records.subscriber == "ann"
   expect records.plan_changes
     == [PlanChange { line: 2, at: utc("2026-01-15 12:00:00"), plan: "basic" }]
-  expect records.fees == [Fee { line: 4, plan: "basic", billed: 9.30 }]
+  expect records.fees
+    == [Fee { line: 4, at: utc("2026-03-01 00:00:00"), plan: "basic", billed: 9.30 }]
   expect records.purchases == [
     Purchase { line: 6, at: utc("2026-03-02 08:00:00"), id: "a1", addon: "day-pass", billed: 1.50 },
   ]
@@ -136,8 +137,50 @@ test "however lines end, each is read or the file is refused" (lines: List<(Samp
   expect records.fees.size == lines.count(((line, _)) => line == :fee)
 }
 
-test "a file has one bill, which is for a month" {
-  expect refusal("bill,bob,2026-03-01,2026-03-31") == "a file holds only one bill"
+test "bills may be in any order, and of any length that's a month" {
+  records = in_london(
+    "bill,ann,2026-03-29,2026-04-28\nbill,ann,2026-01-29,2026-02-28\nbill,ann,2026-03-01,2026-03-28"
+  )
+  expect records.calendar.months.map(month => "{month.first_day}")
+    == ["2026-01-29", "2026-03-01", "2026-03-29"]
+}
+
+test "another subscriber, a gap or an overlap is refused on the later month's line" {
+  march_bill = "bill,ann,2026-03-01,2026-03-31"
+  later = each(
+    "bill,bob,2026-04-01,2026-04-30",
+    "bill,ann,2026-04-02,2026-04-30",
+    "bill,ann,2026-03-31,2026-04-30",
+  )
+  expect in_london("{march_bill}\n{later}") fails Problem { line: 2, .. }
+  expect in_london("{later}\n{march_bill}") fails Problem { line: 1, .. }
+  expect refusal("bill,bob,2026-03-01,2026-03-31")
+    == `SUBSCRIBER is "bob", but has to be "ann", as on line 1`
+  expect refusal(march_bill)
+    == `FIRST_DAY is "2026-03-01", but has to be the day after 2026-03-31, when the month on line 1 ends`
+}
+
+test "with several bills, a fee needs its day, and each line has to be in one of them" {
+  expect spring("fee,basic,9.30") fails Problem {
+    line: 4,
+    message: "there are several bills, so write fee,DAY,PLAN,BILLED",
+    ..,
+  }
+
+  expect spring("fee,2026-05-01,basic,9.30") fails Problem {
+    line: 4,
+    message: `DAY is "2026-05-01", but has to be in the bills' months, 2026-02-01 to 2026-04-30`,
+    ..,
+  }
+
+  at = each("2026-01-31 23:59:59", "2026-05-01 00:00")
+  expect spring(each("data,{at},s1,1,1,0", "addon,{at},a1,day-pass,0")) fails Problem {
+    line: 4,
+    ..,
+  }
+}
+
+test "a file has a bill, which is for a month" {
   expect Records.parse("", zone.Zone.new_utc()) fails Problem { line: none, .. }
   days = each("2026-03-01,2026-03-27", "2026-03-01,2026-04-01", "9999-12-01,9999-12-31", "x,y")
   expect Records.parse("bill,ann,{days}", zone.Zone.new_utc()) fails Problem { line: 1, .. }

@@ -1,6 +1,7 @@
-// Lays out the whole explanation: the verdict, the differences, the allowances and then every item.
+// Lays out a month's explanation: the verdict, the differences, the allowances and then every item.
 import printf
 import unicode
+import ./calendar { Month }
 import ./itemize
 import ./money { Money }
 import ./records { Records }
@@ -10,7 +11,7 @@ import ./tariff { Settings }
 pub fn bill_check(records: Records, month: Repricing, settings: Settings) -> Text {
   differences = month.differences()
   var sections: List<Text> = [
-    heading(records, settings),
+    heading(records, month.month, settings),
     bill_summary(month, differences.size) + gap_warnings(month),
   ]
   if not differences.is_empty() { sections.push(difference_table(differences)) }
@@ -28,7 +29,7 @@ pub fn plan_comparison(
   settings: Settings,
 ) -> Text {
   sections: List<Text> = [
-    heading(records, settings),
+    heading(records, own.month, settings),
     plan_summary(own, other, plan) + gap_warnings(other),
     allowance_list(other, settings),
     item_list(other, settings, item => "would cost {item.repriced}, billed {item.billed}"),
@@ -37,8 +38,8 @@ pub fn plan_comparison(
   sections.join("\n")
 }
 
-fn heading(records: Records, settings: Settings) -> Text {
-  days = "{records.month.first_day} to {records.month.last_day}"
+fn heading(records: Records, month: Month, settings: Settings) -> Text {
+  days = "{month.first_day} to {month.last_day}"
   paragraph(["Bill for {records.subscriber}, {days} (times are {settings.zone_name})"])
 }
 

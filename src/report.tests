@@ -3,7 +3,7 @@ import ./samples { example_tariff, march, tariff_set_to, tariff_with }
 fn report_on(lines: Str) -> Text {
   records = march("plan,2026-01-01 00:00,basic\nfee,basic,9.30\n{lines}")
   tariff = example_tariff()
-  bill_check(records, repricing.reprice(records, tariff), tariff.settings)
+  bill_check(records, repricing.reprice(records, tariff)[0], tariff.settings)
 }
 
 test "a bill that's right has no marks" {
@@ -40,7 +40,7 @@ test "each session with parts missing is warned of, however many it lacks" {
 test "amounts of data are shown by the tariff's kilobyte" {
   tariff = tariff_set_to(1024, :nearest)
   records = march("plan,2026-01-01 00:00,basic\ndata,2026-03-02 09:00:07,s1,1,2048,0")
-  text = bill_check(records, repricing.reprice(records, tariff), tariff.settings)
+  text = bill_check(records, repricing.reprice(records, tariff)[0], tariff.settings)
   expect text.contains("""
     basic data: 620 MB, from 2026-03-01 00:00:00 until 2026-04-01 00:00:00
         used 1 MB, leaving 619 MB
@@ -59,7 +59,7 @@ test "a share of a fee is shown as it's rounded" {
     "bill,ann,2026-02-01,2026-02-28\nplan,2026-02-16 12:00,basic",
     tariff.settings.zone,
   )
-  expect bill_check(records, repricing.reprice(records, tariff), tariff.settings)
+  expect bill_check(records, repricing.reprice(records, tariff)[0], tariff.settings)
     .contains("13 of 28 days at 9.30 a month: 4.31\n    repriced 4.31,")
 }
 
@@ -73,7 +73,7 @@ test "a session from before an add-on isn't shown as after it when the clocks go
     """
 
   records = Records.parse(lines, tariff.settings.zone)
-  text = bill_check(records, repricing.reprice(records, tariff), tariff.settings)
+  text = bill_check(records, repricing.reprice(records, tariff)[0], tariff.settings)
   expect text.contains("\n2026-10-25 01:30:00+01:00  data session s1")
   expect text.contains("unlimited, from 2026-10-25 01:10:00+00:00 until 2026-10-26 01:10:00\n")
 }
@@ -81,6 +81,6 @@ test "a session from before an add-on isn't shown as after it when the clocks go
 test "a plan with no allowances says so" {
   tariff = tariff_with(:plans, "bare,1")
   records = march("plan,2026-01-01 00:00,bare")
-  expect bill_check(records, repricing.reprice(records, tariff), tariff.settings)
+  expect bill_check(records, repricing.reprice(records, tariff)[0], tariff.settings)
     .contains("ALLOWANCES\nnone\n")
 }

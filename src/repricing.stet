@@ -1,12 +1,13 @@
-// Reprices a whole month, and sets each item beside what was billed for it.
+// Reprices each month, and sets each item beside what was billed for it.
 part proofs/repricing
 
 import ./allowances { Ledger, Split }
+import ./calendar { Month }
 import ./money { Amount, CentRounding, Money }
 import ./pieces { Piece }
 import ./problems
 import ./rating { Rated }
-import ./records { Fee, Month, PlanChange, Records }
+import ./records { Fee, Records }
 import ./subscription { Bought, Stint }
 import ./tariff { Settings, Tariff }
 import ./sessions
@@ -26,8 +27,9 @@ pub fn Item.has_parts_missing(self) -> Bool {
   @subject is :usage(piece) and piece.whole.usage.missing_parts() > 0
 }
 
-// The fees come first in `items`, and then the rest in order of time.
+// One month. The fees come first in `items`, and then the rest in order of time.
 pub type Repricing {
+  pub readonly month: Month,
   pub readonly items: List<Item>,
   pub readonly ledger: Ledger,
   pub readonly repriced: Amount,
@@ -81,14 +83,18 @@ spec fn Item.topic(self) -> Topic {
   }
 }
 
-// Says that the item is made of the file's lines, and was billed what they add up to.
-spec fn Item.comes_from(self, records: Records) -> Bool {
+// Says that the item is made of the file's lines in this month, and was billed what they add up to.
+spec fn Item.comes_from(self, records: Records, month: Month) -> Bool {
   match @subject {
-    :fee(fee) => @billed.units
-      == records.fees.filter(line => line.plan == fee.plan).sum(line => line.billed.units)
-    :addon(bought) => bought.comes_from(records.purchases) and @billed == bought.billed
-    :usage(piece) => piece.whole.usage.comes_from(records.usage)
-      and @billed.units == sessions.cents_in(piece.month, piece.whole.usage.lines())
+    :fee(fee) => @billed.units == fees_in(month, records)
+      .filter(line => line.plan == fee.plan)
+      .sum(line => line.billed.units)
+    :addon(bought) => month.has(bought.purchase.at)
+      and bought.comes_from(records.purchases)
+      and @billed == bought.billed
+    :usage(piece) => piece.month == month
+      and piece.whole.usage.comes_from(records.usage)
+      and @billed.units == sessions.cents_in(month, piece.whole.usage.lines())
   }
 }
 
@@ -111,98 +117,116 @@ spec fn has_fee_for(items: [Item], plan: Str) -> Bool {
   any item in items { item.subject is :fee(fee) and fee.plan == plan }
 }
 
-spec fn has_every_line(items: [Item], records: Records) -> Bool {
-  (every line in records.fees { has_fee_for(items, line.plan) })
+spec fn has_every_line(items: [Item], records: Records, month: Month) -> Bool {
+  (every line in records.fees {
+    if month.has(line.at) { has_fee_for(items, line.plan) }
+  })
     and (every line in records.purchases {
-      any item in items { item.subject is :addon(bought) and bought.includes(line) }
+      if month.has(line.at) {
+        any item in items { item.subject is :addon(bought) and bought.includes(line) }
+      }
     })
     and every line in records.usage {
-      any item in items {
-        item.subject is :usage(piece) and piece.whole.usage.includes(line)
+      if month.has(line.at) {
+        any item in items {
+          item.subject is :usage(piece) and piece.whole.usage.includes(line)
+        }
       }
     }
 }
 
-spec fn billed_cents(records: Records) -> Int {
-  records.fees.sum(line => line.billed.units)
-    + records.purchases.sum(line => line.billed.units)
-    + records.usage.sum(line => line.billed.units)
+spec fn billed_cents(records: Records, month: Month) -> Int {
+  fees_in(month, records).sum(line => line.billed.units)
+    + records.purchases.sum(line => if month.has(line.at) { line.billed.units } else { 0 })
+    + sessions.cents_in(month, records.usage)
 }
 
-pub fn reprice(records: Records, tariff: Tariff) -> Repricing {
-  // Each billed line is in one item, and the billed total is the sum of them all.
-  claim if succeeds { has_every_line(result.items, records) }
-  claim if succeeds { result.items.all_distinct(item => item.topic()) }
+// Says that each of the month's billed lines is in one item, and that the billed total is their
+// sum.
+spec fn Repricing.accounts_for(self, records: Records) -> Bool {
+  has_every_line(@items, records, @month)
+    and @items.all_distinct(item => item.topic())
+    and (every item in @items { item.comes_from(records, @month) })
+    and @billed.units == billed_cents(records, @month)
+}
+
+// Returns a Repricing for each month, oldest first.
+pub fn reprice(records: Records, tariff: Tariff) -> List<Repricing> {
   claim if succeeds {
-    every item in result.items { item.comes_from(records) }
+    result.map(priced => priced.month) == records.calendar.months
   }
 
-  claim if succeeds { result.billed.units == billed_cents(records) }
-
-  // An item has parts missing just when the file skips a part.
   claim if succeeds {
-    (any item in result.items { item.skips_a_part() }) == sessions.skips_a_part(records.usage)
+    every priced in result { priced.accounts_for(records) }
+  }
+
+  // A month has an item with parts missing just when it has a line of a session that skips a part.
+  claim if succeeds {
+    every priced in result {
+      (any item in priced.items { item.skips_a_part() })
+        == sessions.has_a_gap_in(priced.month, records.usage)
+    }
   }
 
   // Each item has the tariff's price, and each plan that was held has its fee.
-  claim if succeeds
-      and subscription.stints(records.plan_changes, records.month, tariff) returns held {
-    (every item in result.items { item.is_priced_by(held, tariff) })
-      and every stint in held { has_fee_for(result.items, stint.plan.name) }
+  claim if succeeds {
+    every priced in result {
+      if subscription.stints(records.plan_changes, priced.month, tariff) returns held {
+        (every item in priced.items { item.is_priced_by(held, tariff) })
+          and every stint in held { has_fee_for(priced.items, stint.plan.name) }
+      }
+    }
   }
 
   // The allowances are just those of the plans that were held and the add-ons that were bought.
-  claim if succeeds
-      and subscription.stints(records.plan_changes, records.month, tariff) returns held
-      and subscription.addons(records, tariff) returns bought {
-    allowances.are_granted(result.ledger.grants(), held, bought)
+  claim if succeeds and subscription.addons(records, tariff) returns bought {
+    every priced in result {
+      if subscription.stints(records.plan_changes, priced.month, tariff) returns held {
+        allowances.are_granted(
+          priced.ledger.grants(),
+          held,
+          subscription.bought_in(priced.month, bought),
+        )
+      }
+    }
   }
 
-  stints = subscription.stints(records.plan_changes, records.month, tariff)
+  calendar = records.calendar
+  held = calendar.months.map(month => subscription.stints(records.plan_changes, month, tariff))
   addons = subscription.addons(records, tariff)
-  var ledger = Ledger(stints, addons)
-  usages = sessions.join(records.usage)
-  rated = rating.rate_all(usages, stints, tariff, edit ledger)
 
-  fees = fee_items(stints, records.fees, tariff.settings.cent_rounding)
-  purchases = addon_items(addons)
-  var pieces = List<Piece>()
-  for one in take rated {
-    pieces.push(Piece(Frozen.of(one), records.month, tariff.settings))
+  // A session may span months, so it's joined, rounded and covered before it's cut into pieces.
+  var rated = rating.rate_all(sessions.join(records.usage), held.flat_map(stints => stints), tariff)
+  ledgers = rating.cover_all(edit rated, calendar, held, addons)
+  usage = pieces.by_month(rated, calendar, tariff.settings)
+
+  var months = List<Repricing>()
+  for i, month in calendar.months {
+    var items = fee_items(held[i], fees_in(month, records), tariff.settings.cent_rounding)
+      + addon_items(subscription.bought_in(month, addons))
+      + usage_items(usage[i])
+    items.sort_by(item => item.subject.order(month.start))
+    months.push(with_totals(month, items, ledgers[i]))
   }
 
-  usage = usage_items(pieces)
-  proof addon_items_match(purchases, addons, records)
-  prove fees.flat_map(item => item.splits()).is_empty()
-
-  var items = fees + purchases + usage
-  prove has_every_line(items, records)
-    and items.sum(item => item.billed.units) == billed_cents(records)
-
-  prove every stint in stints { has_fee_for(items, stint.plan.name) }
-  spec unsorted = items
-  items.sort_by(item => item.subject.order(records.month.start))
-  proof reordering_keeps_splits(items, unsorted)
-  proof gaps_are_the_files(items, records)
-  with_totals(items, ledger)
+  months
 }
 
-// Reprices the month as if the subscriber had only ever had this plan, and bought the same add-ons.
-pub fn reprice_on_plan(records: Records, tariff: Tariff, plan: Str) -> Repricing {
-  // It's the month that the file would give if each plan line named this plan.
-  spec renamed =
-    records.plan_changes.map(change => PlanChange { line: change.line, at: change.at, plan })
-  claim if succeeds
-      and reprice(Records { ..records, plan_changes: renamed }, tariff) returns month {
-    identical(result, month)
+// Reprices each month as if the subscriber had only ever had this plan, and bought the same
+// add-ons.
+pub fn reprice_on_plan(records: Records, tariff: Tariff, plan: Str) -> List<Repricing> {
+  // They're the months that the file would give if each plan line named this plan.
+  claim if succeeds and reprice(records.on_plan(plan), tariff) returns months {
+    identical(result, months)
   }
 
-  // Another plan changes no line, and nothing that was billed.
+  // Another plan changes no month, no line, and nothing that was billed.
   claim if succeeds {
-    has_every_line(result.items, records)
-      and result.items.all_distinct(item => item.topic())
-      and (every item in result.items { item.comes_from(records) })
-      and result.billed.units == billed_cents(records)
+    result.map(priced => priced.month) == records.calendar.months
+  }
+
+  claim if succeeds {
+    every priced in result { priced.accounts_for(records) }
   }
 
   if not tariff.plans.has(plan) {
@@ -212,8 +236,11 @@ pub fn reprice_on_plan(records: Records, tariff: Tariff, plan: Str) -> Repricing
     )
   }
 
-  plan_changes = records.plan_changes.map(change => PlanChange { ..change, plan })
-  reprice(Records { ..records, plan_changes }, tariff)
+  reprice(records.on_plan(plan), tariff)
+}
+
+fn fees_in(month: Month, records: Records) -> List<Fee> {
+  records.fees.filter(fee => month.has(fee.at))
 }
 
 fn Subject.order(self, month_start: Moment) -> (Moment, Int) {
@@ -284,11 +311,11 @@ fn usage_items(pieces: [Piece]) -> List<Item> {
   })
 }
 
-fn with_totals(take items: List<Item>, take ledger: Ledger) -> Repricing {
+fn with_totals(month: Month, take items: List<Item>, take ledger: Ledger) -> Repricing {
   proved require is_permutation(ledger.history, items.flat_map(item => item.splits()))
   proved require rating.is_in_time_order(ledger.history.map(split => split.demand.record))
   claim if succeeds {
-    identical(result.items, items) and identical(result.ledger, ledger)
+    result.month == month and identical(result.items, items) and identical(result.ledger, ledger)
   }
 
   prove every i in 0..ledger.balances.size {
@@ -299,5 +326,5 @@ fn with_totals(take items: List<Item>, take ledger: Ledger) -> Repricing {
 
   repriced = money.total(items.map(item => item.repriced))
   billed = money.total(items.map(item => item.billed))
-  Repricing { items, ledger, repriced, billed }
+  Repricing { month, items, ledger, repriced, billed }
 }

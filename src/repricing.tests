@@ -1,6 +1,6 @@
-import ./samples { example_tariff, march, tariff_set_to }
+import ./samples { example_tariff, march, spring, tariff_set_to }
 
-fn repriced(lines: Str) -> Repricing { reprice(march(lines), example_tariff()) }
+fn repriced(lines: Str) -> Repricing { reprice(march(lines), example_tariff())[0] }
 
 fn amounts(items: [Item]) -> List<(Amount, Amount)> {
   items.map(item => (item.repriced, item.billed))
@@ -80,7 +80,7 @@ test "each plan's fee is compared, even if it wasn't billed or the plan wasn't h
 }
 
 fn prices(records: Records, tariff: Tariff) -> List<Amount> {
-  reprice(records, tariff).items.map(item => item.repriced)
+  reprice(records, tariff)[0].items.map(item => item.repriced)
 }
 
 test "a MB is as large as the tariff's kilobyte makes it" {
@@ -127,6 +127,45 @@ test "under another plan, the month starts at the same time and keeps its add-on
     call,2026-03-13 09:00,c1,+33142685300,40,0.60
     """)
 
-  expect amounts(reprice_on_plan(records, example_tariff(), "plus").items)
+  expect amounts(reprice_on_plan(records, example_tariff(), "plus")[0].items)
     == [(10.50, 0.00), (1.50, 1.50), (0.20, 0.60)]
+}
+
+fn spring_on_basic(lines: Str) -> List<Repricing> {
+  reprice(spring("plan,2026-01-01 00:00,basic\n{lines}"), example_tariff())
+}
+
+test "each line counts in the month that it begins in" {
+  months = spring_on_basic("""
+    fee,2026-04-30,basic,9.31
+    fee,2026-02-01,basic,9.32
+    call,2026-02-28 23:59:59,c1,+33142685300,120,0.01
+    addon,2026-04-01 00:00,a1,data-boost,0.02
+    """)
+
+  expect months.map(month => amounts(month.items))
+    == [[(9.30, 9.32), (1.20, 0.01)], [(9.30, 0.00)], [(9.30, 9.31), (4.00, 0.02)]]
+}
+
+test "ids count across the whole file" {
+  (kind, rest) = each(("call", "+331,1,0"), ("data", "1,1,0"), ("addon", "day-pass,0"))
+  expect spring_on_basic(
+    "{kind},2026-02-02 09:00,x,{rest}\n{kind},2026-03-02 09:00,x,{rest}"
+  ) fails problems.Problem { line: 6, .. }
+}
+
+test "a gap counts in just the months that have a part of its session" {
+  fees = "fee,2026-02-01,basic,9.30\nfee,2026-03-01,basic,9.30\nfee,2026-04-01,basic,9.30"
+  last = each(2, 3)
+  months =
+    spring_on_basic("{fees}\ndata,2026-02-28 09:00,s1,1,1,0\ndata,2026-04-01 09:00,s1,{last},1,0")
+  verdict: Verdict = if last == 2 { :confirmed } else { :parts_missing }
+  expect months.map(month => month.verdict()) == [verdict, :confirmed, verdict]
+}
+
+test "each month needs a plan" {
+  expect reprice(spring("plan,2026-03-01 00:00,basic"), example_tariff()) fails problems.Problem {
+    message: "no plan line gives a plan for this month, 2026-02-01 to 2026-02-28",
+    ..,
+  }
 }

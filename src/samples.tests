@@ -1,9 +1,9 @@
-// The example's tariff and a month on it, for the other modules' tests.
+// The example's tariff and some months on it, for the other modules' tests.
 import time
 import tzdata
 import ./money { CentRounding }
 import ./problems { File }
-import ./records { Month, Records }
+import ./records { Records }
 import ./tariff { Tariff }
 import ./units { Kilobyte }
 
@@ -29,16 +29,20 @@ pub fn tariff_set_to(kilobyte: Kilobyte, rounding: CentRounding) -> Tariff {
 }
 
 // Reads these lines as a bill for March 2026. The first of them is line 2.
-pub fn march(lines: Str) -> Records {
-  london = tzdata.load("Europe/London") else panic("that's the example's zone")
-  Records.parse("bill,ann,2026-03-01,2026-03-31\n{lines}", london)
+pub fn march(lines: Str) -> Records { in_london("bill,ann,2026-03-01,2026-03-31\n{lines}") }
+
+// Reads these lines as bills for February to April 2026. The first of them is line 4.
+pub fn spring(lines: Str) -> Records {
+  in_london("""
+    bill,ann,2026-02-01,2026-02-28
+    bill,ann,2026-03-01,2026-03-31
+    bill,ann,2026-04-01,2026-04-30
+    {lines}
+    """)
 }
 
-// Returns some days from before the clocks change, as if they were a month.
-pub fn days_of_march(first: Int, last: Int) -> Month {
-  first_day = time.Date.of(2026, 3, first) else panic("that's a day")
-  last_day = time.Date.of(2026, 3, last) else panic("that's a day")
-  Month { first_day, last_day, start: first_day.start_of_day(), end: last_day.start_of_day() + 24h }
+pub fn in_london(text: Str) -> Records {
+  Records.parse(text, tzdata.load("Europe/London") else panic("that's the example's zone"))
 }
 
 pub fn utc(text: Str) -> Moment { time.parse("{text}Z") else panic("that's a time") }

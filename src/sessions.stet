@@ -1,9 +1,10 @@
 // Joins the records that belong to one call, message or data session.
 part proofs/sessions
 
+import ./calendar { Month }
 import ./money { Amount }
 import ./problems
-import ./records { Month, Record }
+import ./records { Record }
 import ./units { Units }
 
 // A whole call, message or session. Its parts are in order of time, and then of number. `repeats`
@@ -55,6 +56,15 @@ pub fn Usage.missing_parts(self) -> Int {
 
 pub spec fn skips_a_part(records: [Record]) -> Bool {
   any record in records { follows_a_gap(record, records) }
+}
+
+// Says that one of the month's records is of a session that skips a part, in any month.
+pub spec fn has_a_gap_in(month: Month, records: [Record]) -> Bool {
+  any line in records {
+    month.has(line.at) and any other in records {
+      is_same_session(other, line) and follows_a_gap(other, records)
+    }
+  }
 }
 
 // Says that some earlier part of the record's session isn't among the records.

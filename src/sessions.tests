@@ -1,7 +1,7 @@
 import ./problems { Problem }
 import ./samples { march }
 
-fn billed(usage: Usage) -> Amount { usage.billed_in(march("").month) }
+fn billed(usage: Usage) -> Amount { usage.billed_in(march("").calendar.last()) }
 
 fn joined(lines: Str) -> List<Usage> { join(march(lines).usage) }
 

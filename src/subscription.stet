@@ -1,8 +1,9 @@
 // Works out which plans and add-ons the subscriber had, and when.
 import zone
+import ./calendar { Calendar, Month }
 import ./money { Amount, CentRounding }
 import ./problems
-import ./records { Month, PlanChange, Purchase, Records }
+import ./records { PlanChange, Purchase, Records }
 import ./tariff { AddOn, Plan, Tariff }
 import ./units { Units }
 
@@ -70,7 +71,10 @@ pub fn stints(changes: [PlanChange], month: Month, tariff: Tariff) -> List<Stint
   ends = day_ends(month, tariff.settings.zone)
   effective = effective_changes(changes, month)
   if effective.is_empty() {
-    fail problems.in_file(:records, "no plan line gives a plan for this month")
+    fail problems.in_file(
+      :records,
+      "no plan line gives a plan for this month, {month.first_day} to {month.last_day}",
+    )
   }
 
   var found = List<Stint>()
@@ -161,8 +165,9 @@ pub spec fn Bought.includes(self, line: Purchase) -> Bool {
   (line.id, line.at, line.addon) == (@purchase.id, @purchase.at, @purchase.addon)
 }
 
-// Says that it lasts for just its days, unless the month ends first.
-spec fn Bought.lasts_its_days(self, month: Month) -> Bool {
+// Says that it lasts for just its days, unless its month ends first.
+spec fn Bought.lasts_its_days(self, calendar: Calendar) -> Bool {
+  month = calendar.months.first_where(month => month.has(@purchase.at)) else return false
   if @addon.days is some(days) {
     lasted = @until.micros() - @purchase.at.micros()
     full = days * 24h.micros()
@@ -183,7 +188,7 @@ pub fn addons(records: Records, tariff: Tariff) -> List<Bought> {
   }
 
   claim if succeeds {
-    every bought in result { bought.lasts_its_days(records.month) }
+    every bought in result { bought.lasts_its_days(records.calendar) }
   }
 
   claim if succeeds {
@@ -203,7 +208,7 @@ pub fn addons(records: Records, tariff: Tariff) -> List<Bought> {
     invariant every id, bought in by_id {
       bought.purchase.id == id
         and bought.comes_from(done)
-        and bought.lasts_its_days(records.month)
+        and bought.lasts_its_days(records.calendar)
         and tariff.addons.get(bought.purchase.addon) == bought.addon
     }
 
@@ -214,18 +219,23 @@ pub fn addons(records: Records, tariff: Tariff) -> List<Bought> {
     if edit by_id.get(purchase.id) is some(bought) {
       bought.add_repeat(purchase)
     } else {
-      by_id[purchase.id] = buy(purchase, records.month, tariff)
+      by_id[purchase.id] = buy(purchase, records.calendar, tariff)
     }
   }
 
   by_id.values()
 }
 
-fn buy(purchase: Purchase, month: Month, tariff: Tariff) -> Bought {
+pub fn bought_in(month: Month, addons: [Bought]) -> List<Bought> {
+  addons.filter(bought => month.has(bought.purchase.at))
+}
+
+fn buy(purchase: Purchase, calendar: Calendar, tariff: Tariff) -> Bought {
   addon = tariff.addons.get(purchase.addon) else fail problems.in_records(
     purchase.line,
     "there's no add-on named {purchase.addon} in addons.csv",
   )
+  month = calendar.months[calendar.place_of(purchase.at)]
   until = if addon.days is some(days) {
     min(purchase.at + 24h * days, month.end)
   } else {

@@ -3,7 +3,7 @@ import ./samples { example_tariff, march, tariff_with, utc }
 
 fn stints_of(lines: Str) -> List<Stint> {
   records = march(lines)
-  stints(records.plan_changes, records.month, example_tariff())
+  stints(records.plan_changes, records.calendar.last(), example_tariff())
 }
 
 fn days_of(lines: Str) -> List<(Text, Int)> {

@@ -50,19 +50,3 @@ proof fn given_by_items(history: [Split], items: [Item], balance: Int) {
 
   sum_by_items(items, balance)
 }
-
-proof fn gaps_are_the_files(items: [Item], records: Records) {
-  require has_every_line(items, records), items.all_distinct(item => item.topic())
-  require every item in items { item.comes_from(records) }
-  claim (any item in items { item.skips_a_part() }) == sessions.skips_a_part(records.usage)
-
-  prove every item in items {
-    if item.subject is :usage(piece) { piece.whole.usage.has_all_its_lines(records.usage) }
-  }
-
-  prove every item in items {
-    if item.skips_a_part() { sessions.skips_a_part(records.usage) }
-  } by {
-    if item.subject is :usage(piece) { sessions.gaps_match(piece.whole.usage, records.usage) }
-  }
-}

@@ -3,3 +3,4 @@ basic,call,landline,,0.05,1min,1min
 basic,data,,,0.02,,1MB
 plus,call,landline,,0.10,30s,1s
 plus,data,,,0.01,,100kB
+lite,data,,,0.02,,1MB
