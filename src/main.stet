@@ -1,7 +1,9 @@
-// billcheck RECORDS --tariff FOLDER [--plan NAME]
+// billcheck RECORDS --tariff FOLDER [--plan NAME] [--month DAY]
 import cli
 import io
 import system
+import time
+import ./calendar { Calendar }
 import ./money
 import ./problems { File, Problem }
 import ./records { Records }
@@ -17,43 +19,55 @@ data Options {
   records: cli.File,  // the subscriber's file of typed lines
   tariff: cli.File,   // the folder with the carrier's tables
   plan: Text?,        // price each month under this plan instead
+  month: time.Date?,  // print just the month with this day, and exit with its code
 }
 
 Options is cli.Cli {
-  records as "RECORDS", tariff as "-t --tariff FOLDER", plan as "-p --plan NAME"
+  records as "RECORDS",
+  tariff as "-t --tariff FOLDER",
+  plan as "-p --plan NAME",
+  month as "-m --month DAY"
 }
 
-// There's a report for each month.
+// There's a report for each month that's shown.
 data Answer { reports: List<Text>, exit_code: u8 }
 
 fn run(options: Options) -> Answer {
   tariff = Tariff.load(file => io.read_text("{options.tariff.path()}/{file.name}.csv"))
   records = Records.parse(io.read_text(options.records.path()), tariff.settings.zone)
-  plan = options.plan else return check_bills(records, tariff)
+  shown = months_to_show(records.calendar, options.month)
+  plan = options.plan else return check_bills(records, tariff, shown)
 
   own = repricing.reprice(records, tariff)
   other = repricing.reprice_on_plan(records, tariff, plan)
-  reports = List.filled_by(
-    own.size,
-    i => report.plan_comparison(records, own[i], other[i], plan, tariff.settings),
-  )
+  reports = shown.map(i => report.plan_comparison(records, own[i], other[i], plan, tariff.settings))
   Answer { reports, exit_code: 0 }
 }
 
-fn check_bills(records: Records, tariff: Tariff) -> Answer {
-  // The exit code is 0 just when no item differs and the file skips no part of any session.
+// Returns the months' positions. The others are still priced, since they may change these.
+fn months_to_show(calendar: Calendar, chosen: time.Date?) -> List<Int> {
+  day = chosen else return List.filled_by(calendar.months.size, i => i)
+  place = calendar.find_day(day)
+    else fail problems.in_file(:records, "--month is {day}, but has to be in {calendar.describe()}")
+  [place]
+}
+
+fn check_bills(records: Records, tariff: Tariff, shown: [Int]) -> Answer {
+  // The exit code is 0 just when no month that's shown has an item that differs, or a line of a
+  // session that skips a part.
   claim if succeeds and repricing.reprice(records, tariff) returns months {
-    is_right = every priced in months {
-      every item in priced.items { item.billed == item.repriced }
+    is_right = every i in shown {
+      (every item in months[i].items { item.billed == item.repriced })
+        and not sessions.has_a_gap_in(records.calendar.months[i], records.usage)
     }
 
-    result.exit_code == if is_right and not sessions.skips_a_part(records.usage) { 0 } else { 1 }
+    result.exit_code == if is_right { 0 } else { 1 }
   }
 
   months = repricing.reprice(records, tariff)
   Answer {
-    reports: months.map(month => report.bill_check(records, month, tariff.settings)),
-    exit_code: if months.all(month => month.verdict() == :confirmed) { 0 } else { 1 },
+    reports: shown.map(i => report.bill_check(records, months[i], tariff.settings)),
+    exit_code: if shown.all(i => months[i].verdict() == :confirmed) { 0 } else { 1 },
   }
 }
 

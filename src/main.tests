@@ -109,6 +109,42 @@ test "a gap between months is refused, and no report is printed" with scenarios 
   })
 }
 
+// Only February's fee is billed right.
+const two_months = """
+  bill,ann,2026-02-01,2026-02-28
+  bill,ann,2026-03-01,2026-03-31
+  plan,2026-01-01 00:00,basic
+  fee,2026-02-01,basic,9.30
+  data,2026-02-28 23:00,s1,1,1,0
+  data,2026-03-01 01:00,s1,2,1,0
+  """
+
+test "--month prints just that month's report, and gives its exit code" with scenarios {
+  with_example(() => {
+    write_file("two.csv", two_months)
+    (option, exit_code) = each(("", 1), ("--plan plus", 0))
+    february = run_command("two.csv -t tariff {option} --month 2026-02-{each("01", "28")}")
+    march = run_command("two.csv -t tariff {option} --month 2026-03-31")
+    expect (february.exit_code, march.exit_code) == (0, exit_code)
+    expect run_command("two.csv -t tariff {option}")
+      == CommandResult { exit_code, stdout: "{february.stdout}\n{march.stdout}" }
+  })
+}
+
+test "--month still refuses bad input in another month, and a day that's in none" with scenarios {
+  with_example(() => {
+    write_file("two.csv", "{two_months}\ncall,2026-03-02 09:00,c1,999,60,0")
+    expect run_command("two.csv -t tariff --month 2026-02-01")
+      == refusal("two.csv:7: no prefix in prefixes.csv matches 999")
+
+    day = each("2026-02-28", "2026-04-01")
+    expect run_command("march.csv -t tariff --month {day}") == refusal(
+      "march.csv: --month is {day}, but has to be in the bill's month, 2026-03-01 to 2026-03-31"
+    )
+    expect run_command("march.csv -t tariff --month 2026-03").exit_code == 2
+  })
+}
+
 test "--help says what exit code 1 means" with scenarios {
   with_example(() => {
     expect run_command("--help").stdout
