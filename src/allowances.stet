@@ -1,23 +1,36 @@
 // Decides which usage is free, and keeps count of what's left of each allowance.
+import ./calendar { Month }
 import ./records { Record }
 import ./rounding { Billable }
 import ./subscription { Bought, Stint }
 import ./tariff { Allowance }
 import ./units { Units }
 
-pub type Source = plan(Stint) | addon(Bought)
+// An add-on in a later month than its own. `from` is that month's start.
+pub data Carried { bought: Bought, from: Moment } where bought.purchase.at <= from
+
+pub type Source = plan(Stint) | addon(Bought) | carried_over(Carried)
 
 pub fn Source.starts(self) -> Moment {
   match self {
     :plan(stint) => stint.from
     :addon(bought) => bought.purchase.at
+    :carried_over(carried) => carried.from
   }
 }
 
 pub fn Source.ends(self) -> Moment {
   match self {
     :plan(stint) => stint.until
-    :addon(bought) => bought.until
+    :addon(bought) | :carried_over(Carried { bought, .. }) => bought.until
+  }
+}
+
+// Of allowances that end together, the one with the lowest of these is used first.
+fn Source.rank(self) -> (Int, Moment) {
+  match self {
+    :plan(stint) => (0, stint.from)
+    :addon(bought) | :carried_over(Carried { bought, .. }) => (1, bought.purchase.at)
   }
 }
 
@@ -62,14 +75,16 @@ pub type Split {
   claim every draw in @draws { draw.units > 0 and draw.grant.covers(@demand) }
   // An add-on never covers usage from before it was bought.
   claim every draw in @draws {
-    if draw.grant.source is :addon(bought) { bought.purchase.at <= @demand.record.at }
+    if draw.grant.source is :addon(bought) | :carried_over(Carried { bought, .. }) {
+      bought.purchase.at <= @demand.record.at
+    }
   }
 
   // Nothing is free from a plan that wasn't held at the time, or from an add-on that had ended.
   claim every draw in @draws {
     match draw.grant.source {
       :plan(stint) => stint.from <= @demand.record.at < stint.until
-      :addon(bought) => @demand.record.at < bought.until
+      :addon(bought) | :carried_over(Carried { bought, .. }) => @demand.record.at < bought.until
     }
   }
 
@@ -96,8 +111,9 @@ pub type Ledger {
     }
   }
 
-pub fn Ledger.new(stints: [Stint], addons: [Bought]) -> Ledger {
-  claim result.history.is_empty() and are_granted(result.grants(), stints, addons)
+// `addons` were bought this month, and `passed_on` is from the month before.
+pub fn Ledger.new(stints: [Stint], addons: [Bought], passed_on: [Grant] = []) -> Ledger {
+  claim result.history.is_empty() and are_granted(result.grants(), stints, addons, passed_on)
 
   // However short a time on a plan is, it has at least a day's worth of each allowance.
   claim every stint in stints {
@@ -106,7 +122,7 @@ pub fn Ledger.new(stints: [Stint], addons: [Bought]) -> Ledger {
     }
   }
 
-  Ledger { balances: opening_balances(stints, addons) }
+  Ledger { balances: opening_balances(stints, addons, passed_on) }
 }
 
 pub fn Ledger.cover(edit self, demand: Demand) -> Split {
@@ -118,13 +134,40 @@ pub fn Ledger.cover(edit self, demand: Demand) -> Split {
   split
 }
 
+// Returns what the next month gets from this one.
+pub fn Ledger.pass_on(self, next: Month) -> List<Grant> {
+  @balances.filter_map(balance => balance.pass_on(next))
+}
+
+fn Balance.pass_on(self, next: Month) -> Grant? {
+  if @left == 0 { return none }
+
+  source: Source = match @grant.source {
+    :plan(_) => return none
+    :addon(bought) | :carried_over(Carried { bought, .. }) => {
+      if bought.until <= next.start { return none }
+      :carried_over(Carried { bought, from: next.start })
+    }
+  }
+
+  Grant { source, allowance: @grant.allowance, size: @left }
+}
+
 pub spec fn Ledger.grants(self) -> [Grant] { @balances.map(balance => balance.grant.value) }
 
-// Says that the grants are just the add-ons' allowances, and each plan's share of its own.
-pub spec fn are_granted(grants: [Grant], stints: [Stint], addons: [Bought]) -> Bool {
+// Says that the grants are just each plan's share of its allowances, the add-ons' allowances, and
+// what was passed on.
+pub spec fn are_granted(
+  grants: [Grant],
+  stints: [Stint],
+  addons: [Bought],
+  passed_on: [Grant],
+) -> Bool {
   is_permutation(
     grants,
-    stints.flat_map(stint => plan_grants(stint)) + addons.flat_map(bought => addon_grants(bought)),
+    stints.flat_map(stint => plan_grants(stint))
+      + addons.flat_map(bought => addon_grants(bought))
+      + passed_on,
   )
 }
 
@@ -197,10 +240,10 @@ spec fn Balance.ran_out_in(self, record: Record, draws: [Draw]) -> Bool {
 }
 
 // Returns the month's allowances, in the order that they're used. An unlimited one costs nothing to
-// use, so it goes first. Then comes the one that ends soonest, and of those, a plan's own.
-fn opening_balances(stints: [Stint], addons: [Bought]) -> List<Balance> {
+// use, so it goes first. Then comes the one that ends soonest.
+fn opening_balances(stints: [Stint], addons: [Bought], passed_on: [Grant]) -> List<Balance> {
   claim every balance in result { balance.left == balance.grant.size }
-  claim are_granted(result.map(balance => balance.grant.value), stints, addons)
+  claim are_granted(result.map(balance => balance.grant.value), stints, addons, passed_on)
   claim are_in_order_of_use(result.map(balance => balance.grant.value))
 
   var grants = List<Grant>()
@@ -228,9 +271,8 @@ fn opening_balances(stints: [Stint], addons: [Bought]) -> List<Balance> {
     }
   }
 
-  grants.sort_by(grant => {
-    (grant.size is not none, grant.source.ends(), grant.source is :addon(_), grant.source.starts())
-  })
+  grants.extend(passed_on)
+  grants.sort_by(grant => (grant.size is not none, grant.source.ends(), grant.source.rank()))
 
   balances = grants.map(grant => Balance { grant: Frozen.of(grant), left: grant.size })
   prove identical(balances.map(balance => balance.grant.value), grants)

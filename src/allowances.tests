@@ -7,7 +7,7 @@ fn balances_on(plan: Str, lines: Str = "") -> List<Balance> {
   records = march("plan,2026-01-01 00:00,{plan}\n{lines}")
   tariff = example_tariff()
   stints = subscription.stints(records.plan_changes, records.calendar.last(), tariff)
-  opening_balances(stints, subscription.addons(records, tariff))
+  opening_balances(stints, subscription.addons(records, tariff), [])
 }
 
 fn demand(
@@ -25,7 +25,7 @@ fn demand(
 fn outcome(split: Split) -> Text {
   var parts = split.draws.map(draw => match draw.grant.source {
     :plan(stint) => "{stint.plan.name} {draw.grant.allowance.name} {draw.units}"
-    :addon(bought) => "{bought.addon.name} {draw.units}"
+    :addon(bought) | :carried_over(Carried { bought, .. }) => "{bought.addon.name} {draw.units}"
   })
 
   parts.push("charged {split.charged}")

@@ -1,5 +1,5 @@
 // Explains in words how each item was priced, and what became of each allowance.
-import ./allowances { Balance, Draw, Grant }
+import ./allowances { Balance, Carried, Draw, Grant }
 import ./pieces { Piece }
 import ./rating { Part, Rated }
 import ./records { Record }
@@ -183,6 +183,8 @@ fn grant_name(grant: Grant) -> Text {
   match grant.source {
     :plan(stint) => "{stint.plan.name} {grant.allowance.name}"
     :addon(bought) => "{bought.addon.name} {grant.allowance.name} ({bought.purchase.id})"
+    :carried_over(Carried { bought, .. }) =>
+      "{bought.addon.name} {grant.allowance.name} ({bought.purchase.id}, carried over)"
   }
 }
 

@@ -91,6 +91,10 @@ test "a session that spans months is rounded once, and has an item in each" with
   check_case("session_spans_months", exit_code: 1)
 }
 
+test "a pass is an item in its own month, and what's left is carried to the next" with scenarios {
+  check_case("passes_carried", exit_code: 0)
+}
+
 test "a gap between months is refused, and no report is printed" with scenarios {
   with_example(() => {
     write_file(

@@ -1,6 +1,6 @@
 // Compares the repricing with a slow model, which hands out allowances one unit at a time. The
 // model has the tariff below written into it, and calls none of the program's code.
-import ./allowances { Split }
+import ./allowances { Carried, Split }
 import ./money { CentRounding }
 import ./problems { File }
 import ./records { Records }
@@ -476,6 +476,8 @@ fn shares_in(split: Split) -> List<Share> {
     allowance = match draw.grant.source {
       :plan(stint) => "{stint.plan.name} {name}"
       :addon(bought) => "{bought.addon.name} {name} ({bought.purchase.id})"
+      :carried_over(Carried { bought, .. }) =>
+        "{bought.addon.name} {name} ({bought.purchase.id}, carried over)"
     }
 
     Share { line, allowance, units: draw.units, left: draw.left }

@@ -1,4 +1,6 @@
-import ./samples { example_tariff, march, tariff_set_to, tariff_with }
+import ./samples {
+  example_tariff, march, spring, tariff_set_to, tariff_with, tariff_with_season_pass,
+}
 
 fn report_on(lines: Str) -> Text {
   records = march("plan,2026-01-01 00:00,basic\nfee,basic,9.30\n{lines}")
@@ -83,4 +85,45 @@ test "a plan with no allowances says so" {
   records = march("plan,2026-01-01 00:00,bare")
   expect bill_check(records, repricing.reprice(records, tariff)[0], tariff.settings)
     .contains("ALLOWANCES\nnone\n")
+}
+
+// Returns the allowances that a month got from the one before, in their order of use. The months
+// are from February, which is 0.
+fn passed_to(month: Int, lines: Str) -> List<Text> {
+  tariff = tariff_with_season_pass()
+  months = repricing.reprice(spring("plan,2026-01-01 00:00,basic\n{lines}"), tariff)
+  months[month].ledger.balances
+    .map(balance => itemize.explain_balance(balance, tariff.settings)[0])
+    .filter(line => line.contains(" over)"))
+}
+
+test "an add-on is carried through each month that it reaches, with what's left" {
+  lines = "addon,2026-02-10 00:00,a1,season-pass,5\ndata,2026-03-02 09:00,s1,1,650000000,0"
+  name = "season-pass data (a1, carried over)"
+  expect passed_to(1, lines)
+    == ["{name}: 100 MB, from 2026-03-01 00:00:00 until 2026-05-01 00:00:00"]
+  expect passed_to(2, lines)
+    == ["{name}: 70 MB, from 2026-04-01 00:00:00 until 2026-05-01 00:00:00"]
+}
+
+test "an add-on isn't carried if it's empty, or ends with the month" {
+  lines = each(
+    "addon,2026-02-10 00:00,a1,season-pass,5\ndata,2026-02-11 09:00,s1,1,720000000,0",
+    "addon,2026-02-28 00:00,a1,day-pass,1.50",
+    "addon,2026-02-28 23:59,a1,data-boost,4",
+  )
+
+  expect passed_to(1, lines).is_empty()
+}
+
+test "add-ons that were carried over still go by their purchase in a tie" {
+  lines = """
+    addon,2026-03-01 00:00,last,season-pass,5
+    addon,2026-02-11 00:00,second,season-pass,5
+    addon,2026-02-11 00:00,third,season-pass,5
+    addon,2026-02-10 00:00,first,season-pass,5
+    """
+
+  expect passed_to(2, lines).map(line => Text(line.cut(',').0))
+    == ["first", "second", "third", "last"].map(id => "season-pass data ({id}")
 }

@@ -178,14 +178,17 @@ pub fn reprice(records: Records, tariff: Tariff) -> List<Repricing> {
     }
   }
 
-  // The allowances are just those of the plans that were held and the add-ons that were bought.
+  // The allowances are just those of the plans that were held and the add-ons that were bought, and
+  // what the month before passed on.
   claim if succeeds and subscription.addons(records, tariff) returns bought {
-    every priced in result {
+    every i, priced in result {
       if subscription.stints(records.plan_changes, priced.month, tariff) returns held {
+        passed_on = if i == 0 { [] } else { result[i - 1].ledger.pass_on(priced.month) }
         allowances.are_granted(
           priced.ledger.grants(),
           held,
           subscription.bought_in(priced.month, bought),
+          passed_on,
         )
       }
     }

@@ -22,6 +22,17 @@ pub fn tariff_with(changed: File, rows: Str) -> Tariff {
   Tariff.load(file => if file == changed { table_text(file) + rows } else { table_text(file) })
 }
 
+// Returns the example's tariff, and an add-on of 100 MB for 90 days.
+pub fn tariff_with_season_pass() -> Tariff {
+  Tariff.load(
+    file => table_text(file) + match file {
+      :addons => "season-pass,5,90"
+      :allowances => "season-pass,data,data,100MB,,"
+      else => ""
+    }
+  )
+}
+
 // Returns the example's tariff, with other settings.
 pub fn tariff_set_to(kilobyte: Kilobyte, rounding: CentRounding) -> Tariff {
   settings = "time_zone,kilobyte,cent_rounding\nEurope/London,{kilobyte},{rounding.name}"

@@ -165,15 +165,16 @@ pub spec fn Bought.includes(self, line: Purchase) -> Bool {
   (line.id, line.at, line.addon) == (@purchase.id, @purchase.at, @purchase.addon)
 }
 
-// Says that it lasts for just its days, unless its month ends first.
+// Says that it lasts for just its days, unless the last month ends first. With no days, it ends
+// with its own month.
 spec fn Bought.lasts_its_days(self, calendar: Calendar) -> Bool {
-  month = calendar.months.first_where(month => month.has(@purchase.at)) else return false
   if @addon.days is some(days) {
     lasted = @until.micros() - @purchase.at.micros()
     full = days * 24h.micros()
-    @until <= month.end and lasted <= full and (lasted == full or @until == month.end)
+    end = calendar.last().end
+    @until <= end and lasted <= full and (lasted == full or @until == end)
   } else {
-    @until == month.end
+    any month in calendar.months { month.has(@purchase.at) and @until == month.end }
   }
 }
 
@@ -235,11 +236,10 @@ fn buy(purchase: Purchase, calendar: Calendar, tariff: Tariff) -> Bought {
     purchase.line,
     "there's no add-on named {purchase.addon} in addons.csv",
   )
-  month = calendar.months[calendar.place_of(purchase.at)]
   until = if addon.days is some(days) {
-    min(purchase.at + 24h * days, month.end)
+    min(purchase.at + 24h * days, calendar.last().end)
   } else {
-    month.end
+    calendar.months[calendar.place_of(purchase.at)].end
   }
 
   Bought { purchase, addon, until, repeats: [], billed: purchase.billed }

@@ -1,5 +1,5 @@
 import ./problems { Problem }
-import ./samples { example_tariff, march, tariff_with, utc }
+import ./samples { example_tariff, march, spring, tariff_with, utc }
 
 fn stints_of(lines: Str) -> List<Stint> {
   records = march(lines)
@@ -75,6 +75,25 @@ test "an add-on lasts for its days, but not past the month" {
   month_end = utc("2026-03-31 23:00:00")
   expect bought.map(one => one.until)
     == [utc("2026-03-03 08:00:00"), month_end, month_end, month_end]
+}
+
+test "an add-on runs on until the last month ends, unless it has no days" {
+  bought = addons(
+    spring("""
+      addon,2026-02-28 08:00,a1,day-pass,1.50
+      addon,2026-02-28 08:00,a2,data-boost,4
+      addon,2026-03-01 00:00,a3,data-boost,4
+      addon,2026-02-28 08:00,a4,lifetime,1
+      """),
+    tariff_with(:addons, "lifetime,1,9223372036854775807"),
+  )
+
+  expect bought.map(one => one.until) == [
+    utc("2026-03-01 08:00:00"),
+    utc("2026-03-01 00:00:00"),
+    utc("2026-03-31 23:00:00"),
+    utc("2026-04-30 23:00:00"),
+  ]
 }
 
 test "an add-on's days are 24 hours each, even if the clocks change" {

@@ -20,7 +20,7 @@ pub data Plan { name: Text, monthly_fee: Amount, allowances: List<Allowance> = [
 
 pub type Days = Int where it >= 1
 
-// With no `days`, an add-on lasts until the end of the month.
+// With no `days`, an add-on lasts until the end of the month that it was bought in.
 pub data AddOn { name: Text, price: Amount, days: Days?, allowances: List<Allowance> = [] }
 
 // With no `size` it's unlimited. An empty list of destinations or bands allows them all.
