@@ -9,11 +9,12 @@ import ./units { Units }
 // An add-on in a later month than its own. `from` is that month's start.
 pub data Carried { bought: Bought, from: Moment } where bought.purchase.at <= from
 
-pub type Source = plan(Stint) | addon(Bought) | carried_over(Carried)
+// What rolled over lasts for the stint that its new month starts with.
+pub type Source = plan(Stint) | rolled_over(Stint) | addon(Bought) | carried_over(Carried)
 
 pub fn Source.starts(self) -> Moment {
   match self {
-    :plan(stint) => stint.from
+    :plan(stint) | :rolled_over(stint) => stint.from
     :addon(bought) => bought.purchase.at
     :carried_over(carried) => carried.from
   }
@@ -21,7 +22,7 @@ pub fn Source.starts(self) -> Moment {
 
 pub fn Source.ends(self) -> Moment {
   match self {
-    :plan(stint) => stint.until
+    :plan(stint) | :rolled_over(stint) => stint.until
     :addon(bought) | :carried_over(Carried { bought, .. }) => bought.until
   }
 }
@@ -29,8 +30,9 @@ pub fn Source.ends(self) -> Moment {
 // Of allowances that end together, the one with the lowest of these is used first.
 fn Source.rank(self) -> (Int, Moment) {
   match self {
-    :plan(stint) => (0, stint.from)
-    :addon(bought) | :carried_over(Carried { bought, .. }) => (1, bought.purchase.at)
+    :rolled_over(stint) => (0, stint.from)
+    :plan(stint) => (1, stint.from)
+    :addon(bought) | :carried_over(Carried { bought, .. }) => (2, bought.purchase.at)
   }
 }
 
@@ -83,7 +85,7 @@ pub type Split {
   // Nothing is free from a plan that wasn't held at the time, or from an add-on that had ended.
   claim every draw in @draws {
     match draw.grant.source {
-      :plan(stint) => stint.from <= @demand.record.at < stint.until
+      :plan(stint) | :rolled_over(stint) => stint.from <= @demand.record.at < stint.until
       :addon(bought) | :carried_over(Carried { bought, .. }) => @demand.record.at < bought.until
     }
   }
@@ -134,16 +136,21 @@ pub fn Ledger.cover(edit self, demand: Demand) -> Split {
   split
 }
 
-// Returns what the next month gets from this one.
-pub fn Ledger.pass_on(self, next: Month) -> List<Grant> {
-  @balances.filter_map(balance => balance.pass_on(next))
+// Returns what the next month gets from this one. `first` is the stint that it starts with.
+pub fn Ledger.pass_on(self, next: Month, first: Stint) -> List<Grant> {
+  @balances.filter_map(balance => balance.pass_on(next, first))
 }
 
-fn Balance.pass_on(self, next: Month) -> Grant? {
+fn Balance.pass_on(self, next: Month, first: Stint) -> Grant? {
   if @left == 0 { return none }
 
   source: Source = match @grant.source {
-    :plan(_) => return none
+    :plan(stint) => {
+      is_held_across = stint.until == next.start and stint.plan.name == first.plan.name
+      if not (@grant.allowance.rolls_over and is_held_across) { return none }
+      :rolled_over(first)
+    }
+    :rolled_over(_) => return none
     :addon(bought) | :carried_over(Carried { bought, .. }) => {
       if bought.until <= next.start { return none }
       :carried_over(Carried { bought, from: next.start })

@@ -24,7 +24,8 @@ fn demand(
 // Returns the product that each draw came from and its units, and then what was charged.
 fn outcome(split: Split) -> Text {
   var parts = split.draws.map(draw => match draw.grant.source {
-    :plan(stint) => "{stint.plan.name} {draw.grant.allowance.name} {draw.units}"
+    :plan(stint) | :rolled_over(stint) =>
+      "{stint.plan.name} {draw.grant.allowance.name} {draw.units}"
     :addon(bought) | :carried_over(Carried { bought, .. }) => "{bought.addon.name} {draw.units}"
   })
 

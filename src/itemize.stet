@@ -182,6 +182,7 @@ pub fn explain_balance(balance: Balance, settings: Settings) -> List<Text> {
 fn grant_name(grant: Grant) -> Text {
   match grant.source {
     :plan(stint) => "{stint.plan.name} {grant.allowance.name}"
+    :rolled_over(stint) => "{stint.plan.name} {grant.allowance.name} (rolled over)"
     :addon(bought) => "{bought.addon.name} {grant.allowance.name} ({bought.purchase.id})"
     :carried_over(Carried { bought, .. }) =>
       "{bought.addon.name} {grant.allowance.name} ({bought.purchase.id}, carried over)"

@@ -23,10 +23,10 @@ fn with_example(scene: fn()) {
   })
 }
 
-fn check_case(name: Str, exit_code: Int, options: Str = "") {
+fn check_case(name: Str, exit_code: Int, options: Str = "", records: Str? = none) {
   scenarios.run(main, autostart: false, () => {
     for (file, bytes) in case_tariff { write_file("tariff/{file}", bytes) }
-    write_file("month.csv", case_file("{name}.csv"))
+    write_file("month.csv", case_file("{records else name}.csv"))
     expect run_command("month.csv --tariff tariff {options}")
       == CommandResult { exit_code, stdout: case_file("{name}.out") }
   })
@@ -93,6 +93,36 @@ test "a session that spans months is rounded once, and has an item in each" with
 
 test "a pass is an item in its own month, and what's left is carried to the next" with scenarios {
   check_case("passes_carried", exit_code: 0)
+}
+
+test "what's left of a plan's share rolls over once, and is used first" with scenarios {
+  check_case("rolls_once", exit_code: 1)
+}
+
+test "--month has what rolled over from a month that it doesn't print" with scenarios {
+  check_case(
+    "rolls_once_february",
+    exit_code: 0,
+    options: "--month 2026-02-10",
+    records: "rolls_once",
+  )
+}
+
+test "--plan applies to what rolls over" with scenarios {
+  check_case(
+    "rolls_once_on_plan",
+    exit_code: 0,
+    options: "--plan plus --month 2026-03-31",
+    records: "rolls_once",
+  )
+}
+
+test "a plan change at midnight stops a rollover, and a later one ends it" with scenarios {
+  check_case("rollover_and_changes", exit_code: 1)
+}
+
+test "a part that's missing in an earlier month keeps a bill from being confirmed" with scenarios {
+  check_case("gap_in_earlier_month", exit_code: 1, options: "--month 2026-03-01")
 }
 
 test "a gap between months is refused, and no report is printed" with scenarios {

@@ -475,6 +475,7 @@ fn shares_in(split: Split) -> List<Share> {
     name = draw.grant.allowance.name
     allowance = match draw.grant.source {
       :plan(stint) => "{stint.plan.name} {name}"
+      :rolled_over(stint) => "{stint.plan.name} {name} (rolled over)"
       :addon(bought) => "{bought.addon.name} {name} ({bought.purchase.id})"
       :carried_over(Carried { bought, .. }) =>
         "{bought.addon.name} {name} ({bought.purchase.id}, carried over)"

@@ -164,7 +164,7 @@ pub fn cover_all(
     .group_by(((item, part)) => calendar.place_of(rated[item].usage.parts[part].at))
   var ledgers = List<Ledger>()
   for i, month in calendar.months {
-    passed_on = if i == 0 { [] } else { ledgers[i - 1].pass_on(month) }
+    passed_on = if i == 0 { [] } else { ledgers[i - 1].pass_on(month, held[i][0]) }
     var ledger = Ledger(held[i], subscription.bought_in(month, addons), passed_on)
     for (item, part) in places.get(i) else [] { rated[item].cover_part(part, edit ledger) }
     ledgers.push(ledger)

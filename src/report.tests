@@ -1,6 +1,4 @@
-import ./samples {
-  example_tariff, march, spring, tariff_set_to, tariff_with, tariff_with_season_pass,
-}
+import ./samples { example_tariff, march, spring, tariff_set_to, tariff_with, tariff_allowing }
 
 fn report_on(lines: Str) -> Text {
   records = march("plan,2026-01-01 00:00,basic\nfee,basic,9.30\n{lines}")
@@ -87,10 +85,17 @@ test "a plan with no allowances says so" {
     .contains("ALLOWANCES\nnone\n")
 }
 
+const plain_allowances = """
+  basic,data,data,620MB,,,
+  season-pass,data,data,100MB,,,
+  day-pass,data,data,unlimited,,,
+  data-boost,data,data,500MB,,,
+  """
+
 // Returns the allowances that a month got from the one before, in their order of use. The months
 // are from February, which is 0.
-fn passed_to(month: Int, lines: Str) -> List<Text> {
-  tariff = tariff_with_season_pass()
+fn passed_to(month: Int, lines: Str, allowances: Str = plain_allowances) -> List<Text> {
+  tariff = tariff_allowing(allowances)
   months = repricing.reprice(spring("plan,2026-01-01 00:00,basic\n{lines}"), tariff)
   months[month].ledger.balances
     .map(balance => itemize.explain_balance(balance, tariff.settings)[0])
@@ -126,4 +131,38 @@ test "add-ons that were carried over still go by their purchase in a tie" {
 
   expect passed_to(2, lines).map(line => Text(line.cut(',').0))
     == ["first", "second", "third", "last"].map(id => "season-pass data ({id}")
+}
+
+const rolling_allowances = "basic,data,data,560MB,,,yes\nplus,data,data,2800MB,,,yes"
+
+test "only the share that's held at the month's end rolls over" {
+  lines = "plan,2026-02-08 00:00,plus\nplan,2026-02-22 12:00,basic"
+  expect passed_to(1, lines, rolling_allowances)
+    == ["basic data (rolled over): 140 MB, from 2026-03-01 00:00:00 until 2026-04-01 00:00:00"]
+}
+
+test "what rolls over goes whole, however soon the plan then changes" {
+  lines = "plan,2026-03-01 00:00,basic\nplan,2026-03-01 00:00:01,plus\nplan,2026-03-02 00:00,basic"
+  expect passed_to(1, lines, rolling_allowances)
+    == ["basic data (rolled over): 560 MB, from 2026-03-01 00:00:00 until 2026-03-01 00:00:01"]
+}
+
+test "nothing rolls over if nothing is left, or the plan changes at midnight" {
+  lines = each("data,2026-02-02 09:00,s1,1,560000000,0", "plan,2026-03-01 00:00,plus")
+  expect passed_to(1, lines, rolling_allowances).is_empty()
+}
+
+test "what rolled over covers just the same service, destinations and bands" {
+  tariff = tariff_allowing("basic,texts,message,9,,,\nbasic,evenings,call,1h,landline,offpeak,yes")
+  records = spring("""
+    plan,2026-01-01 00:00,basic
+    call,2026-03-02 09:00,peak,+442079460000,60,0
+    call,2026-03-02 20:00,mobile,+447700900001,60,0
+    message,2026-03-02 20:00,m1,+447700900001,1,0
+    call,2026-03-02 21:00,covered,+442079460000,120,0
+    """)
+
+  text = bill_check(records, repricing.reprice(records, tariff)[1], tariff.settings)
+  expect text.count("free from basic evenings") == 1
+  expect text.contains("2 min free from basic evenings (rolled over), leaving 58 min")
 }

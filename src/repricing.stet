@@ -183,7 +183,7 @@ pub fn reprice(records: Records, tariff: Tariff) -> List<Repricing> {
   claim if succeeds and subscription.addons(records, tariff) returns bought {
     every i, priced in result {
       if subscription.stints(records.plan_changes, priced.month, tariff) returns held {
-        passed_on = if i == 0 { [] } else { result[i - 1].ledger.pass_on(priced.month) }
+        passed_on = if i == 0 { [] } else { result[i - 1].ledger.pass_on(priced.month, held[0]) }
         allowances.are_granted(
           priced.ledger.grants(),
           held,

@@ -22,15 +22,14 @@ pub fn tariff_with(changed: File, rows: Str) -> Tariff {
   Tariff.load(file => if file == changed { table_text(file) + rows } else { table_text(file) })
 }
 
-// Returns the example's tariff, and an add-on of 100 MB for 90 days.
-pub fn tariff_with_season_pass() -> Tariff {
-  Tariff.load(
-    file => table_text(file) + match file {
-      :addons => "season-pass,5,90"
-      :allowances => "season-pass,data,data,100MB,,"
-      else => ""
-    }
-  )
+// Returns the example's tariff with just these allowances, which have a rollover column. It also
+// has an add-on for 90 days.
+pub fn tariff_allowing(rows: Str) -> Tariff {
+  Tariff.load(file => match file {
+    :addons => table_text(file) + "season-pass,5,90"
+    :allowances => "product,allowance,service,amount,destinations,bands,rollover\n{rows}"
+    else => table_text(file)
+  })
 }
 
 // Returns the example's tariff, with other settings.

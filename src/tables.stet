@@ -33,6 +33,9 @@ pub fn Row.cell(self, column: Str) -> Str {
   @cells.get(column) else panic("only the columns that were given to `rows` are read")
 }
 
+// A table may leave this column out, which is as if it were blank.
+pub fn Row.optional_cell(self, column: Str) -> Str { @cells.get(column) else "" }
+
 pub fn Row.problem(self, message: Str) -> Problem { Problem { file: @file, line: @line, message } }
 
 // The problem that a cell isn't what its column needs.

@@ -30,6 +30,7 @@ pub data Allowance {
   size: Units?,
   destinations: List<Text> = [],
   bands: List<Text> = [],
+  rolls_over: Bool = false,
 }
 
 pub data Rate { price: Price, rounding: Rounding }
@@ -160,6 +161,7 @@ fn Tariff.add_allowances(edit self, text: Str) {
     if edit @plans.get(product) is some(plan) {
       include(edit plan.allowances, allowance, row)
     } else if edit @addons.get(product) is some(addon) {
+      if allowance.rolls_over { fail row.misfit("rollover", "blank for an add-on") }
       include(edit addon.allowances, allowance, row)
     } else {
       fail row.misfit("product", "in plans.csv or addons.csv")
@@ -183,6 +185,17 @@ fn Tariff.allowance_in(self, row: Row) -> Allowance {
     size: if row.cell("amount") == "unlimited" { none } else { @amount_in(row, "amount", service) },
     destinations: @destinations_in(row, "destinations", service),
     bands: @bands_in(row, "bands"),
+    rolls_over: rollover_in(row),
+  }
+}
+
+fn rollover_in(row: Row) -> Bool {
+  match row.optional_cell("rollover") {
+    "" => false
+    "yes" if row.cell("amount") == "unlimited" =>
+      fail row.misfit("rollover", "blank for an unlimited allowance")
+    "yes" => true
+    else => fail row.misfit("rollover", "yes or blank")
   }
 }
 

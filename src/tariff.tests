@@ -1,5 +1,5 @@
 import ./problems { Problem }
-import ./samples { example_tariff, tariff_with }
+import ./samples { example_tariff, tariff_allowing, tariff_with }
 
 test "plans and add-ons come with their allowances" {
   tariff = example_tariff()
@@ -14,6 +14,33 @@ test "plans and add-ons come with their allowances" {
 test "an allowance may list several bands" {
   tariff = tariff_with(:allowances, "basic,extra,data,1MB,,peak offpeak")
   expect tariff.plans["basic"].allowances.last()?.bands == ["peak", "offpeak"]
+}
+
+test "rollover is yes or blank, and the column may be left out" {
+  tariff = tariff_allowing("basic,data,data,1MB,,,yes\nbasic,texts,message,unlimited,,,")
+  expect tariff.plans["basic"].allowances.map(allowance => allowance.rolls_over) == [true, false]
+  expect not example_tariff().plans["basic"].allowances.any(allowance => allowance.rolls_over)
+}
+
+test "any other rollover is refused, and so is one for an add-on or an unlimited allowance" {
+  (product, amount, rollover, expected) = each(
+    ("basic", "1MB", "no", "yes or blank"),
+    ("basic", "1MB", "Yes", "yes or blank"),
+    ("data-boost", "1MB", "yes", "blank for an add-on"),
+    ("basic", "unlimited", "yes", "blank for an unlimited allowance"),
+  )
+
+  _ = tariff_allowing("{product},data,data,{amount},,,{rollover}") catch problem {
+    expect problem == Problem {
+      file: :allowances,
+      line: 2,
+      message: "rollover is \"{rollover}\", but has to be {expected}",
+    }
+
+    return
+  }
+
+  panic("it was accepted")
 }
 
 test "a band's own rate comes before the rate for any band" {
