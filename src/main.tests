@@ -1,6 +1,6 @@
 // These tests run the real main on a simulated machine that has the example's files.
 import server/scenarios { CommandResult, run_command, write_file }
-import ./model { Case, Outcome, Priced, show_cents }
+import ./model { Case, Outcome, Place, Priced, show_cents }
 import ./samples { table_text }
 import ./units { Service }
 
@@ -235,43 +235,69 @@ test "--plan also warns beside its verdict that a session has parts missing" wit
   })
 }
 
-test "a generated month is printed as the model prices it" (case: Case) with scenarios {
+test "generated months are printed as the model prices them" (case: Case, only: Place?)
+    with scenarios {
   scenarios.run(main, autostart: false, () => {
     for file in File.all { write_file("{file.name}.csv", case.file(file)) }
     option = if case.other_plan is some(plan) { " --plan {plan.name}" } else { "" }
-    printed = run_command("records.csv --tariff .{option}")
-    (top, some(items)) = printed.stdout.cut_text("\nITEMS\n") else panic("the items come last")
+    (exit_code, reports) = run_months("records.csv --tariff .{option}", case, only)
 
-    expected = model.model(case)
+    months = model.model(case)
     own = model.model(Case { ..case, other_plan: none })
-    expect has_row(top, "Billed {show_cents(own.billed)}")
-    expect has_row(top, "Repriced {show_cents(own.repriced)}")
-    if case.other_plan is some(plan) {
-      expect has_row(top, "On {plan.name} {show_cents(expected.repriced)}")
-      expect printed.exit_code == 0
-    } else {
-      check_differences(top, printed.exit_code, expected, case.skips_a_part())
+    var is_confirmed = true
+    for month, report in reports {
+      (top, some(items)) = report.cut_text("\nITEMS\n") else panic("the items come last")
+      expected = months[month]
+      expect has_row(top, "Billed {show_cents(own[month].billed)}")
+      expect has_row(top, "Repriced {show_cents(own[month].repriced)}")
+      if case.other_plan is some(plan) {
+        expect has_row(top, "On {plan.name} {show_cents(expected.repriced)}")
+      } else {
+        check_differences(top, expected, case.skips_a_part(month))
+        if case.skips_a_part(month)
+            or expected.items.any((_, item) => item.billed != item.repriced) {
+          is_confirmed = false
+        }
+      }
+
+      check_running_out(top, expected)
+      check_items(items, expected, case.other_plan is none)
     }
 
-    check_running_out(top, expected)
-    check_items(items, expected, case.other_plan is none)
+    expect exit_code == if is_confirmed { 0 } else { 1 }
   })
 }
 
-test "a month that's billed right is confirmed unless a part is skipped" (drawn: Case)
+test "a month that's billed right is confirmed unless a part is skipped" (drawn: Case, only: Place?)
     with scenarios {
   case = Case { ..drawn, other_plan: none }
   scenarios.run(main, autostart: false, () => {
     for file in File.all { write_file("{file.name}.csv", case.file(file)) }
     write_file("right.csv", case.rightly_billed())
-    printed = run_command("right.csv --tariff .")
-    check_verdict(
-      printed.stdout,
-      printed.exit_code,
-      differs: false,
-      skips_a_part: case.skips_a_part(),
-    )
+    (exit_code, reports) = run_months("right.csv --tariff .", case, only)
+    for month, report in reports {
+      check_verdict(report, differs: false, skips_a_part: case.skips_a_part(month))
+    }
+
+    expect exit_code == if reports.any((month, _) => case.skips_a_part(month)) { 1 } else { 0 }
   })
+}
+
+// Returns the exit code, and each report by its month. With `only`, it asks for just one.
+fn run_months(args: Str, case: Case, only: Place?) -> (Int, Map<Int, Text>) {
+  var months = List.filled_by(case.last_month + 1, month => month), option = ""
+  if only is some(month) and months.has(month) {
+    months = [month]
+    option = " --month {case.calendar.date(month, 15)}"
+  }
+
+  printed = run_command("{args}{option}")
+  reports = printed.stdout.trim_prefix("Bill for ann, ")
+    .split_text("\nBill for ann, ")
+    .map(text => Text(text))
+  expect reports.map(report => Text(report.cut(' ').0))
+    == months.map(month => case.calendar.date(month, 1))
+  (printed.exit_code, Map.of(months, month => (month, reports[month - months[0]])))
 }
 
 // The spaces that line up a table's columns don't count.
@@ -292,7 +318,7 @@ fn expected_mark(item: Priced) -> Text {
   "{show_cents((item.billed - item.repriced).abs())} too {direction}"
 }
 
-fn check_differences(top: Str, exit_code: Int, expected: Outcome, skips_a_part: Bool) {
+fn check_differences(top: Str, expected: Outcome, skips_a_part: Bool) {
   var wanted = List<(Text, Text)>()
   for id, item in expected.items {
     if item.billed == item.repriced { continue }
@@ -302,16 +328,15 @@ fn check_differences(top: Str, exit_code: Int, expected: Outcome, skips_a_part: 
   rows = top.lines().filter(line => line.ends_with(" too much") or line.ends_with(" too little"))
   expect rows.map(row => (id_in(row, expected), squeezed(row.cut_last(')').1 else ""))).sorted()
     == wanted.sorted()
-  check_verdict(top, exit_code, differs: not wanted.is_empty(), skips_a_part: skips_a_part)
+  check_verdict(top, differs: not wanted.is_empty(), skips_a_part: skips_a_part)
   if expected.billed != expected.repriced {
     total = Priced { repriced: expected.repriced, billed: expected.billed }
     expect top.contains("In all, {expected_mark(total)} was billed, and {wanted.size} item")
   }
 }
 
-fn check_verdict(report: Str, exit_code: Int, differs: Bool, skips_a_part: Bool) {
+fn check_verdict(report: Str, differs: Bool, skips_a_part: Bool) {
   is_confirmed = not differs and not skips_a_part
-  expect exit_code == if is_confirmed { 0 } else { 1 }
   expect has_row(report, "Every item matches the bill.") == is_confirmed
   expect has_row(report, "No item differs, but parts are missing, so the bill can't be confirmed.")
     == (skips_a_part and not differs)

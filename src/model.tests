@@ -1,17 +1,17 @@
 // Compares the repricing with a slow model, which hands out allowances one unit at a time. The
 // model has the tariff below written into it, and calls none of the program's code.
-import ./allowances { Carried, Split }
+import ./allowances { Carried, Grant, Split }
 import ./money { CentRounding }
 import ./problems { File }
 import ./records { Records }
-import ./repricing
+import ./repricing { Repricing }
 import ./tariff { Tariff }
 import ./units { Kilobyte }
 
 table tiny_tariff(file: File) -> Str {
   :settings   => "time_zone,kilobyte,cent_rounding\n"
   :plans      => "plan,monthly_fee\nsmall,3\nlarge,7"
-  :addons     => "addon,price,days\nboost,2,\npass,1,1"
+  :addons     => "addon,price,days\nboost,2,\npass,1,1\nseason,5,45"
   :prefixes   => "prefix,destination\n12,far\n1,near\n123,near"
   :bands      => "band,days,from,to\nday,mon-sun,08:00,20:00\nnight,mon-sun,20:00,08:00"
   :rates      => rate_rows
@@ -35,25 +35,31 @@ const rate_rows = """
   """
 
 const allowance_rows = """
-  product,allowance,service,amount,destinations,bands
-  small,talk,call,40s,near,
-  small,texts,message,20,near,day
-  small,data,data,50B,,
-  large,talk,call,62s,,
-  large,nights,call,unlimited,near,night
-  large,texts,message,45,,
-  large,data,data,31B,,
-  boost,data,data,25B,,
-  pass,data,data,15B,,
+  product,allowance,service,amount,destinations,bands,rollover
+  small,talk,call,40s,near,,yes
+  small,texts,message,20,near,day,yes
+  small,data,data,50B,,,
+  large,talk,call,62s,,,
+  large,nights,call,unlimited,near,night,
+  large,texts,message,45,,,
+  large,data,data,31B,,,yes
+  boost,data,data,25B,,,
+  pass,data,data,15B,,,
+  season,data,data,35B,,,
   """
 
-// Each month has 31 days. `before` and `after` are the clocks' offsets in hours, around their
-// change early on the 29th.
-pub table Calendar | zone: Str       | month: Str | before: Int | after: Int {
-  steady           | "UTC"           | "2026-03"  | 0           | 0
-  spring           | "Europe/London" | "2026-03"  | 0           | 1
-  autumn           | "Europe/London" | "2028-10"  | 1           | 0
+// `before` and `after` are the clocks' offsets in hours, around their change early on the 29th of
+// the first month.
+pub table Calendar | zone: Str       | year: Int | first_month: Int | before: Int | after: Int {
+  steady           | "UTC"           | 2026      | 3                | 0           | 0
+  spring           | "Europe/London" | 2026      | 3                | 0           | 1
+  autumn           | "Europe/London" | 2028      | 10               | 1           | 0
 }
+
+// A file has up to three months, which are counted from 0.
+pub type Place = Int where 0 <= it <= 2
+
+const month_days: List<Int> = [31, 30, 31]
 
 // There are few times, so that events often fall at the same one. Each is a day and an hour, and
 // `late` is for the months in which the clocks change.
@@ -66,22 +72,27 @@ pub table When | early: (Int, Int) | late: (Int, Int) {
   f            | (21, 12)          | (31, 23)
 }
 
-// A time on the carrier's clock. `elapsed` is the hours that have really passed since the month
-// began.
-data Time { day: Int, hour: Int, offset: Int, elapsed: Int }
+// A time on the carrier's clock. `elapsed` is the hours that have really passed since the first
+// month began.
+data Time { month: Int, day: Int, hour: Int, offset: Int, elapsed: Int }
 
-fn Calendar.at(self, day: Int, hour: Int) -> Time {
-  offset = if (day, hour) > (29, 2) { @after } else { @before }
-  Time { day, hour, offset, elapsed: (day - 1) * 24 + hour - offset + @before }
+fn Calendar.at(self, month: Int, day: Int, hour: Int) -> Time {
+  offset = if (month, day, hour) > (0, 29, 2) { @after } else { @before }
+  days = month_days[..month].sum() + day - 1
+  Time { month, day, hour, offset, elapsed: days * 24 + hour - offset + @before }
 }
 
-fn Calendar.time(self, when: When) -> Time {
+fn Calendar.start_of(self, month: Int) -> Time { @at(month, 1, 0) }
+
+fn Calendar.end_of(self, month: Int) -> Time { @at(month, month_days[month] + 1, 0) }
+
+fn Calendar.time(self, month: Int, when: When) -> Time {
   (day, hour) = if self == :steady { when.early } else { when.late }
-  @at(day, hour)
+  @at(month, min(day, month_days[month]), hour)
 }
 
-fn Calendar.stamp(self, when: When) -> Text {
-  "{@month}-{@time(when).day.zero_pad(2)} {@time(when).hour.zero_pad(2)}:00:00"
+pub fn Calendar.date(self, month: Int, day: Int) -> Text {
+  "{@year}-{(@first_month + month).zero_pad(2)}-{day.zero_pad(2)}"
 }
 
 pub table Number | digits: Str | is_near: Bool {
@@ -92,7 +103,7 @@ pub table Number | digits: Str | is_near: Bool {
 
 pub type Plan = small | large
 pub type Session = x | y
-pub type AddOn = boost | pass
+pub type AddOn = boost | pass | season
 pub type Few = Int where 0 <= it <= 40
 
 // A session's parts are numbered by their rank and then their line, so they come in any order.
@@ -111,12 +122,13 @@ pub type Action =
   | fee(Plan)
 
 // `billed` is in cents. With `billed_again`, the line is repeated at the end of the file, where its
-// time has an offset.
-pub data Event { when: When, action: Action, billed: Few, billed_again: Few? }
+// time has an offset. A `month` that the file doesn't have stands for its last one.
+pub data Event { month: Place, when: When, action: Action, billed: Few, billed_again: Few? }
 
 // `other_plan` is what's given to --plan.
 pub data Case {
   events: List<Event>,
+  last_month: Place,
   kilobyte: Kilobyte,
   rounding: CentRounding,
   calendar: Calendar,
@@ -127,22 +139,32 @@ pub data Case {
 // The event at index 0 is on this line of the file.
 const first_line = 3
 
-fn Case.time_of(self, index: Int) -> Time { @calendar.time(@events[index].when) }
+fn Case.time_of(self, index: Int) -> Time {
+  @calendar.time(min(@events[index].month, @last_month), @events[index].when)
+}
 
-fn Case.month_end(self) -> Time { @calendar.at(32, 0) }
+fn Case.stamp(self, index: Int) -> Text {
+  time = @time_of(index)
+  "{@calendar.date(time.month, time.day)} {time.hour.zero_pad(2)}:00:00"
+}
 
-// The month starts on the small plan, and each of these times switches to the other one.
+// The file starts on the small plan, and each of these times switches to the other one.
 fn Case.switches(self) -> List<Time> {
-  When.all
-    .filter(when => @events.any(event => event.when == when and event.action == :switch_plan))
-    .map(when => @calendar.time(when))
+  var times = List<Time>()
+  for i, event in @events {
+    if event.action == :switch_plan { times.push_unique(@time_of(i)) }
+  }
+
+  times.sorted_by(time => time.elapsed)
 }
 
 fn Case.held_at(self, time: Time) -> Plan {
   if @switches().count(switch => switch.elapsed <= time.elapsed) % 2 == 0 { :small } else { :large }
 }
 
-fn Case.plan_for(self, index: Int) -> Plan { @other_plan else @held_at(@time_of(index)) }
+fn Case.plan_at(self, time: Time) -> Plan { @other_plan else @held_at(time) }
+
+fn Case.plan_for(self, index: Int) -> Plan { @plan_at(@time_of(index)) }
 
 fn id_of(index: Int, action: Action) -> Text {
   match action {
@@ -160,36 +182,45 @@ pub fn Case.file(self, file: File) -> Text {
   }
 }
 
-fn Case.opening_lines(self) -> Text {
-  "bill,ann,{@calendar.month}-01,{@calendar.month}-31\nplan,2026-01-01 00:00,small\n"
+fn Case.bill_line(self, month: Int) -> Text {
+  "bill,ann,{@calendar.date(month, 1)},{@calendar.date(month, month_days[month])}\n"
+}
+
+// The last month's bill is the first line, and any others are the last ones.
+fn Case.with_bills(self, lines: Str) -> Text {
+  earlier = List.filled_by(@last_month, month => @bill_line(month)).join("")
+  "{@bill_line(@last_month)}plan,2026-01-01 00:00,small\n{lines}{earlier}"
 }
 
 fn Case.records(self) -> Text {
-  var text = @opening_lines()
-  for i, event in @events {
-    text.add(@line(i, @calendar.stamp(event.when), event.billed))
-  }
+  var text = ""
+  for i, event in @events { text.add(@line(i, @stamp(i), event.billed)) }
 
   for i, event in @events {
     cents = event.billed_again else continue
-    text.add(@line(i, "{@calendar.stamp(event.when)}+0{@time_of(i).offset}:00", cents))
+    text.add(@line(i, "{@stamp(i)}+0{@time_of(i).offset}:00", cents))
   }
 
-  text
+  @with_bills(text)
 }
 
 // Returns the same lines, with each item billed at the model's price. Generated amounts hardly ever
 // come to that.
 pub fn Case.rightly_billed(self) -> Text {
-  var text = @opening_lines(), unbilled = model(self).items
+  var text = "", unbilled = model(self).map(month => month.items)
   for i, event in @events {
-    cents = unbilled.swap_remove(id_of(i, event.action))?.repriced else 0
-    text.add(@line(i, @calendar.stamp(event.when), cents))
-    if event.billed_again is not none { text.add(@line(i, @calendar.stamp(event.when), 0)) }
+    cents = unbilled[@time_of(i).month].swap_remove(id_of(i, event.action))?.repriced else 0
+    text.add(@line(i, @stamp(i), cents))
+    if event.billed_again is not none { text.add(@line(i, @stamp(i), 0)) }
   }
 
-  for plan, fee in unbilled { text.add("fee,{plan},{show_cents(fee.repriced)}\n") }
-  text
+  for month, fees in unbilled {
+    for plan, fee in fees {
+      text.add("fee,{@calendar.date(month, 1)},{plan},{show_cents(fee.repriced)}\n")
+    }
+  }
+
+  @with_bills(text)
 }
 
 // Returns the indexes of the session's parts, in the order of their numbers.
@@ -210,10 +241,12 @@ fn Case.part_number(self, index: Int) -> Int {
   }
 }
 
-pub fn Case.skips_a_part(self) -> Bool {
+// Says that the month has a part of a session that skips one.
+pub fn Case.skips_a_part(self, month: Int) -> Bool {
   Session.all.any(session => {
     numbers = @parts_of(session).map(i => @part_number(i))
     numbers.any(number => number > 1 and not numbers.has(number - 1))
+      and @parts_of(session).any(i => @time_of(i).month == month)
   })
 }
 
@@ -227,23 +260,23 @@ fn Case.line(self, index: Int, stamp: Str, cents: Int) -> Text {
     :part(_, bytes, _) => "data,{stamp},{id},{@part_number(index)},{bytes},{billed}\n"
     :buy(addon) => "addon,{stamp},{id},{addon.name},{billed}\n"
     :switch_plan => "plan,{stamp},{@held_at(@time_of(index)).name}\n"
-    :fee(plan) => "fee,{plan.name},{billed}\n"
+    :fee(plan) if @last_month == 0 => "fee,{plan.name},{billed}\n"
+    :fee(plan) => "fee,{stamp.cut(' ').0},{plan.name},{billed}\n"
   }
 }
 
 pub fn show_cents(cents: Int) -> Text { "{cents / 100}.{(cents % 100).zero_pad(2)}" }
 
-// An unbroken time on one plan, in hours from the start of the month.
+// An unbroken time on one plan within a month, in hours from the start of the first month.
 data Spell { plan: Plan, from: Int, until: Int, days: Int }
 
-fn Case.spells(self) -> List<Spell> {
-  var spells = List<Spell>(), from = @calendar.at(1, 0)
-  switches = if @other_plan is none { @switches() } else { [] }
-  for until in switches + [@month_end()] {
-    plan = @other_plan else @held_at(from)
+fn Case.spells(self, month: Int) -> List<Spell> {
+  var spells = List<Spell>(), from = @calendar.start_of(month)
+  switches = if @other_plan is none { @switches().filter(time => time.month == month) } else { [] }
+  for until in switches + [@calendar.end_of(month)] {
     if from != until {
       spells.push(Spell {
-        plan,
+        plan: @plan_at(from),
         from: from.elapsed,
         until: until.elapsed,
         days: until.day - from.day,
@@ -257,12 +290,21 @@ fn Case.spells(self) -> List<Spell> {
 }
 
 type Kind = near_calls | any_calls | near_day_messages | any_messages | bytes
-data Pot { name: Text, kind: Kind, from: Int, until: Int, left: Int }
 
-// Returns the limited allowances. The plans' come first, and then the add-ons' as they were bought.
-fn Case.pots(self) -> List<Pot> {
+// In a tie, pots are used in this order.
+type Origin = rollover | share | purchase
+
+// An add-on has one pot for as long as it lasts, so the model carries nothing over.
+data Pot { name: Text, origin: Origin, kind: Kind, from: Int, until: Int, left: Int }
+
+fn Pot.name_in(self, month_start: Int) -> Text {
+  if @from < month_start { @name.replace(")", ", carried over)") } else { @name }
+}
+
+// Returns the plans' limited allowances for a month.
+fn Case.plan_pots(self, month: Int) -> List<Pot> {
   var pots = List<Pot>()
-  for spell in @spells() {
+  for spell in @spells(month) {
     sizes: List<(Text, Kind, Int)> = match spell.plan {
       :small => [("talk", :near_calls, 40), ("texts", :near_day_messages, 20), ("data", :bytes, 50)]
       :large => [("talk", :any_calls, 62), ("texts", :any_messages, 45), ("data", :bytes, 31)]
@@ -271,30 +313,56 @@ fn Case.pots(self) -> List<Pot> {
     for (name, kind, size) in sizes {
       pots.push(Pot {
         name: "{spell.plan.name} {name}",
+        origin: :share,
         kind,
         from: spell.from,
         until: spell.until,
-        left: (size * (if spell.days == 0 { 1 } else { spell.days }) + 30) / 31,
+        left: (size * (if spell.days == 0 { 1 } else { spell.days }) + month_days[month] - 1)
+          / month_days[month],
       })
     }
   }
 
-  end = @month_end().elapsed
+  pots
+}
+
+fn Case.rollover_pots(self, month: Int, earlier: [Pot]) -> List<Pot> {
+  spell = @spells(month)[0]
+  names: List<Text> = if spell.plan == :small {
+    ["small talk", "small texts"]
+  } else {
+    ["large data"]
+  }
+
+  earlier.filter(pot => names.has(pot.name) and pot.until == spell.from).map(pot => Pot {
+    ..pot,
+    name: "{pot.name} (rolled over)",
+    origin: :rollover,
+    from: spell.from,
+    until: spell.until,
+  })
+}
+
+// Returns the add-ons' allowances, as they were bought.
+fn Case.addon_pots(self) -> List<Pot> {
+  var pots = List<Pot>()
   for i in @in_time_order() {
-    at = @time_of(i).elapsed
-    if @events[i].action == :buy(:boost) {
-      pots.push(Pot { name: "boost data (e{i})", kind: :bytes, from: at, until: end, left: 25 })
+    :buy(addon) = @events[i].action else continue
+    time = @time_of(i)
+    (size, end) = match addon {
+      :boost => (25, @calendar.end_of(time.month).elapsed)
+      :pass => (15, time.elapsed + 24)
+      :season => (35, time.elapsed + 45 * 24)
     }
 
-    if @events[i].action == :buy(:pass) {
-      pots.push(Pot {
-        name: "pass data (e{i})",
-        kind: :bytes,
-        from: at,
-        until: min(at + 24, end),
-        left: 15,
-      })
-    }
+    pots.push(Pot {
+      name: "{addon.name} data (e{i})",
+      origin: :purchase,
+      kind: :bytes,
+      from: time.elapsed,
+      until: min(end, @calendar.end_of(@last_month).elapsed),
+      left: size,
+    })
   }
 
   pots
@@ -312,7 +380,7 @@ fn Case.in_time_order(self) -> List<Int> {
 }
 
 fn Case.waits_for(self, index: Int, other: Int) -> Bool {
-  @events[index].when == @events[other].when
+  @time_of(index) == @time_of(other)
     and @events[index].action is :part(session, _, rank)
     and @events[other].action is :part(other_session, _, other_rank)
     and session == other_session
@@ -410,20 +478,46 @@ fn Priced.add_unit(edit self, take unit: Share) {
   }
 }
 
-// `items` are by their id, or for a fee by its plan. `ran_out` has the line, and the unit of that
-// line, at which each allowance ran out.
+// One month. `items` are by their id, or for a fee by its plan. `passed_on` has the name and size
+// of each allowance from the month before. `ran_out` has the line, and the unit of that line, at
+// which each allowance ran out.
 pub data Outcome {
   items: Map<Text, Priced> = Map(),
+  passed_on: List<(Text, Int)> = [],
   ran_out: List<(Int, Int)> = [],
   repriced: Int = 0,
   billed: Int = 0,
 }
 
-pub fn model(case: Case) -> Outcome {
-  var pots = case.pots(), outcome = Outcome {}, exact = Map<Text, Int>()
+pub fn model(case: Case) -> List<Outcome> {
+  var pots = case.addon_pots(), exact = Map<Text, Int>(), months = List<Outcome>()
+  for month in 0..=case.last_month {
+    pots.append(case.rollover_pots(month, pots) + case.plan_pots(month))
+    months.push(model_month(case, months, edit pots, edit exact))
+  }
+
+  months
+}
+
+// `exact` has what each id has been charged so far, before any rounding.
+fn model_month(
+  case: Case,
+  earlier: [Outcome],
+  edit pots: List<Pot>,
+  edit exact: Map<Text, Int>,
+) -> Outcome {
+  month = earlier.size
+  start = case.calendar.start_of(month).elapsed
+  var outcome = Outcome {}
+  outcome.passed_on = pots
+    .filter(
+      pot => pot.left > 0 and start < pot.until and (pot.from < start or pot.origin == :rollover)
+    )
+    .map(pot => (pot.name_in(start), pot.left))
+    .sorted()
   for i in case.in_time_order() {
     event = case.events[i]
-    if event.action == :switch_plan { continue }
+    if event.action == :switch_plan or case.time_of(i).month != month { continue }
     id = id_of(i, event.action)
     line = first_line + i
     plan = case.plan_for(i)
@@ -437,9 +531,9 @@ pub fn model(case: Case) -> Outcome {
         .filter(p => pots[p].suits(event.action, time.elapsed, is_night))
       if plan == :large and is_night and event.action is :call(number, _) and number.is_near {
         item.add_unit(Share { line, allowance: "large nights" })
-      } else if suitable.min_by(p => (pots[p].until, p)) is some(p) {
+      } else if suitable.min_by(p => (pots[p].until, Int(pots[p].origin), p)) is some(p) {
         pots[p].left -= 1
-        item.add_unit(Share { line, allowance: pots[p].name, left: pots[p].left })
+        item.add_unit(Share { line, allowance: pots[p].name_in(start), left: pots[p].left })
         if pots[p].left == 0 { outcome.ran_out.push((line, unit)) }
       } else {
         item.add_unit(Share { line })
@@ -451,15 +545,18 @@ pub fn model(case: Case) -> Outcome {
     item.repriced = match event.action {
       :buy(:boost) => 200
       :buy(:pass) => 100
+      :buy(:season) => 500
+      :fee(_) => 0
       else => case.divide(owed, 10 * case.units_per_price(event.action))
+        - earlier.sum(before => before.items.get(id)?.repriced else 0)
     }
   }
 
-  for spell in case.spells() {
+  for spell in case.spells(month) {
     fee = if spell.plan == :small { 300 } else { 700 }
     outcome.items.get_or_insert(spell.plan.name, Priced {}).repriced += case.divide(
       fee * spell.days,
-      31,
+      month_days[month],
     )
   }
 
@@ -469,33 +566,42 @@ pub fn model(case: Case) -> Outcome {
   outcome
 }
 
+fn name_of(grant: Grant) -> Text {
+  name = grant.allowance.name
+  match grant.source {
+    :plan(stint) => "{stint.plan.name} {name}"
+    :rolled_over(stint) => "{stint.plan.name} {name} (rolled over)"
+    :addon(bought) => "{bought.addon.name} {name} ({bought.purchase.id})"
+    :carried_over(Carried { bought, .. }) =>
+      "{bought.addon.name} {name} ({bought.purchase.id}, carried over)"
+  }
+}
+
 fn shares_in(split: Split) -> List<Share> {
   line = split.demand.record.line
-  var shares = split.draws.map(draw => {
-    name = draw.grant.allowance.name
-    allowance = match draw.grant.source {
-      :plan(stint) => "{stint.plan.name} {name}"
-      :rolled_over(stint) => "{stint.plan.name} {name} (rolled over)"
-      :addon(bought) => "{bought.addon.name} {name} ({bought.purchase.id})"
-      :carried_over(Carried { bought, .. }) =>
-        "{bought.addon.name} {name} ({bought.purchase.id}, carried over)"
-    }
-
-    Share { line, allowance, units: draw.units, left: draw.left }
+  var shares = split.draws.map(draw => Share {
+    line,
+    allowance: name_of(draw.grant),
+    units: draw.units,
+    left: draw.left,
   })
 
   if split.charged > 0 { shares.push(Share { line, units: split.charged }) }
   shares
 }
 
-fn actual(case: Case) -> Outcome {
+fn actual(case: Case) -> List<Outcome> {
   tariff = Tariff.load(file => case.file(file))
   records = Records.parse(case.records(), tariff.settings.zone)
-  month = match case.other_plan {
-    some(plan) => repricing.reprice_on_plan(records, tariff, plan.name)[0]
-    none => repricing.reprice(records, tariff)[0]
+  months = match case.other_plan {
+    some(plan) => repricing.reprice_on_plan(records, tariff, plan.name)
+    none => repricing.reprice(records, tariff)
   }
 
+  months.map(month => outcome_of(month))
+}
+
+fn outcome_of(month: Repricing) -> Outcome {
   var outcome = Outcome { repriced: month.repriced.units, billed: month.billed.units }
   for item in month.items {
     var priced = Priced { repriced: item.repriced.units, billed: item.billed.units }
@@ -512,10 +618,21 @@ fn actual(case: Case) -> Outcome {
     outcome.items[id] = priced
   }
 
+  outcome.passed_on = month.ledger.balances
+    .filter(balance => balance.grant.source is :rolled_over(_) | :carried_over(_))
+    .map(
+      balance => (
+        name_of(balance.grant),
+        Int(balance.grant.size else panic("the unlimited one isn't passed on")),
+      )
+    )
+    .sorted()
   outcome.ran_out = month.ledger.balances
     .filter_map(balance => balance.ran_out.map(out => (out.record.line, out.after)))
     .sorted()
   outcome
 }
 
-test "a month is priced as the model prices it" (case: Case) { expect actual(case) == model(case) }
+test "each month is priced as the model prices it" (case: Case) {
+  expect actual(case) == model(case)
+}
