@@ -1,4 +1,6 @@
 // Decides which usage is free, and keeps count of what's left of each allowance.
+part proofs/allowances
+
 import ./calendar { Month }
 import ./records { Record }
 import ./rounding { Billable }
@@ -94,9 +96,11 @@ pub fn Split.all_charged(take demand: Demand) -> Split {
   Split { charged: demand.billable, demand, draws: [] }
 }
 
-// The month's allowances, and for proofs, each record that has been put to them, in that order.
+// The month's allowances. For proofs, it also has those that came from the month before, and each
+// record that has been put to them, in that order.
 pub type Ledger {
   pub readonly balances: List<Balance>,
+  pub readonly passed_on: ProofOnly<List<Grant>>,
   pub readonly history: ProofOnly<List<Split>> = proof_only([]),
 }
   // An allowance has its size left, less all that it has given.
@@ -116,6 +120,7 @@ pub type Ledger {
 // `addons` were bought this month, and `passed_on` is from the month before.
 pub fn Ledger.new(stints: [Stint], addons: [Bought], passed_on: [Grant] = []) -> Ledger {
   claim result.history.is_empty() and are_granted(result.grants(), stints, addons, passed_on)
+  claim identical(result.passed_on, passed_on)
 
   // However short a time on a plan is, it has at least a day's worth of each allowance.
   claim every stint in stints {
@@ -124,12 +129,12 @@ pub fn Ledger.new(stints: [Stint], addons: [Bought], passed_on: [Grant] = []) ->
     }
   }
 
-  Ledger { balances: opening_balances(stints, addons, passed_on) }
+  Ledger { balances: opening_balances(stints, addons, passed_on), passed_on: proof_only(passed_on) }
 }
 
 pub fn Ledger.cover(edit self, demand: Demand) -> Split {
   claim result.demand == demand and @history == old @history + [result]
-  claim @grants() == (old self).grants()
+  claim @grants() == (old self).grants() and @passed_on == old @passed_on
 
   split = cover(edit @balances, demand)
   @history = proof_only(@history + [split])
@@ -138,10 +143,15 @@ pub fn Ledger.cover(edit self, demand: Demand) -> Split {
 
 // Returns what the next month gets from this one. `first` is the stint that it starts with.
 pub fn Ledger.pass_on(self, next: Month, first: Stint) -> List<Grant> {
+  claim are_passed_on(result, @balances, next, first)
+
   @balances.filter_map(balance => balance.pass_on(next, first))
 }
 
 fn Balance.pass_on(self, next: Month, first: Stint) -> Grant? {
+  claim (result is not none) == @goes_on(next, first)
+  claim if result is some(grant) { grant.is_the_rest_of(self, next, first) }
+
   if @left == 0 { return none }
 
   source: Source = match @grant.source {
@@ -158,6 +168,70 @@ fn Balance.pass_on(self, next: Month, first: Stint) -> Grant? {
   }
 
   Grant { source, allowance: @grant.allowance, size: @left }
+}
+
+// Says that there's one grant for each balance that goes on, with just what that had left.
+pub spec fn are_passed_on(grants: [Grant], balances: [Balance], next: Month, first: Stint) -> Bool {
+  going_on = balances.filter(balance => balance.goes_on(next, first))
+  grants.size == going_on.size
+    and every i, grant in grants { grant.is_the_rest_of(going_on[i], next, first) }
+}
+
+// What's left goes on if it's an add-on that reaches the next month, or the month's last share of
+// an allowance that rolls over, on a plan that's kept. Nothing rolls twice.
+spec fn Balance.goes_on(self, next: Month, first: Stint) -> Bool {
+  @left != 0 and match @grant.source {
+    :plan(stint) => @grant.allowance.rolls_over
+      and stint.until == next.start
+      and stint.plan.name == first.plan.name
+    :rolled_over(_) => false
+    :addon(_) | :carried_over(_) => next.start < @grant.source.ends()
+  }
+}
+
+spec fn Grant.is_the_rest_of(self, before: Balance, next: Month, first: Stint) -> Bool {
+  @size == before.left and @allowance == before.grant.allowance and match before.grant.source {
+    :plan(_) | :rolled_over(_) => @source == :rolled_over(first)
+    :addon(bought) | :carried_over(Carried { bought, .. }) =>
+      @source is :carried_over(carried) and carried.bought == bought and carried.from == next.start
+  }
+}
+
+// Says that the month has its own allowances, and what the month before left it, if there's one.
+pub spec fn Ledger.opens(
+  self,
+  month: Month,
+  stints: [Stint],
+  addons: [Bought],
+  before: Ledger?,
+) -> Bool {
+  opaque
+  are_granted(@grants(), stints, addons, @passed_on)
+    and if before is some(ledger) {
+      stints.size > 0 and are_passed_on(@passed_on, ledger.balances, month, stints[0])
+    } else {
+      @passed_on.is_empty()
+    }
+}
+
+// Returns the units of a limited allowance that the month used, wherever they came from.
+pub spec fn Ledger.used_of(self, allowance: Allowance) -> Int {
+  @balances.sum(balance => if balance.grant.allowance == allowance {
+    (balance.grant.size else 0) - (balance.left else 0)
+  } else {
+    0
+  })
+}
+
+// Returns the units of it that came with the month's own plans and purchases.
+pub spec fn Ledger.new_units_of(self, allowance: Allowance) -> Int {
+  @grants().sum(grant => if grant.is_new() { grant.size_of(allowance) } else { 0 })
+}
+
+spec fn Grant.is_new(self) -> Bool { @source is :plan(_) | :addon(_) }
+
+spec fn Grant.size_of(self, allowance: Allowance) -> Int {
+  if @allowance == allowance { @size else 0 } else { 0 }
 }
 
 pub spec fn Ledger.grants(self) -> [Grant] { @balances.map(balance => balance.grant.value) }

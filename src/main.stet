@@ -46,6 +46,11 @@ fn run(options: Options) -> Answer {
 
 // Returns the months' positions. The others are still priced, since they may change these.
 fn months_to_show(calendar: Calendar, chosen: time.Date?) -> List<Int> {
+  claim if chosen is none { succeeds and result == range_list(0, calendar.months.size) }
+  claim if succeeds and chosen is some(day) {
+    result is [i] and calendar.months[i].first_day <= day <= calendar.months[i].last_day
+  }
+
   day = chosen else return List.filled_by(calendar.months.size, i => i)
   place = calendar.find_day(day)
     else fail problems.in_file(:records, "--month is {day}, but has to be in {calendar.describe()}")
@@ -64,6 +69,14 @@ fn check_bills(records: Records, tariff: Tariff, shown: [Int]) -> Answer {
     result.exit_code == if is_right { 0 } else { 1 }
   }
 
+  // So if every month is shown, no gap in the file goes unnoticed.
+  claim if succeeds
+      and shown == range_list(0, records.calendar.months.size)
+      and sessions.skips_a_part(records.usage) {
+    result.exit_code == 1
+  }
+
+  proof sessions.gap_is_in_a_month(records)
   months = repricing.reprice(records, tariff)
   Answer {
     reports: shown.map(i => report.bill_check(records, months[i], tariff.settings)),

@@ -160,17 +160,102 @@ pub fn cover_all(
   held: [List<Stint>],
   addons: [Bought],
 ) -> List<Ledger> {
-  places = parts_by_time(rated)
-    .group_by(((item, part)) => calendar.place_of(rated[item].usage.parts[part].at))
+  proved require sessions.are_distinct(rated.map(one => one.usage))
+  proved require every one in rated {
+    every record in one.usage.parts { calendar.has(record.at) }
+  }
+
+  claim are_rated_alike(rated, old rated)
+  claim result.size == calendar.months.size
+
+  // Each record is put to its own month's allowances once, and in order of time.
+  claim every i, month in calendar.months { has_covered(result[i], month, rated) }
+  claim every i, month in calendar.months {
+    result[i].opens(month, held[i], subscription.bought_in(month, addons), result.get(i - 1))
+  }
+
+  spec uncovered = rated
+  in_turn = parts_by_time(rated)
+  prove every place in in_turn { calendar.has(uncovered[place.0].usage.parts[place.1].at) }
+  by_month = in_turn.group_by(((item, part)) => calendar.place_of(rated[item].usage.parts[part].at))
   var ledgers = List<Ledger>()
   for i, month in calendar.months {
+    invariant ledgers.size == i and are_rated_alike(rated, uncovered)
+    invariant every j, done in ledgers {
+      has_been_to(done, places_during(calendar.months[j], in_turn, uncovered), rated)
+    }
+
+    invariant every j, done in ledgers {
+      done.opens(
+        calendar.months[j],
+        held[j],
+        subscription.bought_in(calendar.months[j], addons),
+        ledgers.get(j - 1),
+      )
+    }
+
     passed_on = if i == 0 { [] } else { ledgers[i - 1].pass_on(month, held[i][0]) }
     var ledger = Ledger(held[i], subscription.bought_in(month, addons), passed_on)
-    for (item, part) in places.get(i) else [] { rated[item].cover_part(part, edit ledger) }
+    places = by_month.get(i) else []
+    prove identical(places, places_during(month, in_turn, uncovered)) by {
+      filter_same(
+        in_turn,
+        place => calendar.place_of(uncovered[place.0].usage.parts[place.1].at) == i,
+        place => month.has(uncovered[place.0].usage.parts[place.1].at),
+      )
+    }
+
+    spec before = rated
+    cover_places(edit rated, places, edit ledger)
+    prove every j, done in ledgers {
+      has_been_to(done, places_during(calendar.months[j], in_turn, uncovered), rated)
+    } by {
+      other_months_stay(done, calendar.months[j], month, in_turn, uncovered, before, rated)
+    }
+
+    prove ledger.opens(month, held[i], subscription.bought_in(month, addons), ledgers.get(i - 1))
     ledgers.push(ledger)
   }
 
+  prove every i, month in calendar.months { has_covered(ledgers[i], month, rated) } by {
+    month_is_covered(ledgers[i], month, in_turn, uncovered, rated)
+  }
+
   ledgers
+}
+
+pub spec fn has_covered(ledger: Ledger, month: Month, rated: [Rated]) -> Bool {
+  opaque
+  is_permutation(ledger.history, rated.flat_map(one => one.splits_in(month)))
+    and is_in_time_order(ledger.history.map(split => split.demand.record))
+}
+
+// Says that they're the same sessions at the same rates, whatever is free.
+pub spec fn are_rated_alike(now: [Rated], before: [Rated]) -> Bool {
+  now.size == before.size and every i, one in now {
+    one.usage == before[i].usage and every tariff: Tariff {
+      every stints: List<Stint> {
+        if before[i].is_priced_by(stints, tariff) { one.is_priced_by(stints, tariff) }
+      }
+    }
+  }
+}
+
+fn cover_places(edit rated: List<Rated>, places: [(Int, Int)], edit ledger: Ledger) {
+  proved require ledger.history.is_empty() and places.all_distinct(place => place)
+  claim are_rated_alike(rated, old rated) and differ_only_at(places, rated, old rated)
+  claim has_been_to(ledger, places, rated)
+  claim ledger.grants() == (old ledger).grants() and ledger.passed_on == old ledger.passed_on
+
+  for turn, (item, part) in places {
+    invariant are_rated_alike(rated, old rated) and differ_only_at(places, rated, old rated)
+    invariant ledger.history.size == turn and every done in 0..turn {
+      is_place(places[done], rated)
+        and identical(ledger.history[done], split_at(rated, places[done]))
+    }
+
+    rated[item].cover_part(part, edit ledger)
+  }
 }
 
 // Sessions overlap, so allowances go to records in order of time, and not to one session at a time.
@@ -212,7 +297,7 @@ fn parts_by_time(rated: [Rated]) -> List<(Int, Int)> {
 fn Rated.cover_part(edit self, index: Int, edit ledger: Ledger) {
   claim @usage == old @usage
   claim ledger.history == old ledger.history + [@parts[index].split]
-  claim ledger.grants() == (old ledger).grants()
+  claim ledger.grants() == (old ledger).grants() and ledger.passed_on == old ledger.passed_on
   claim every i, part in @parts { i == index or identical(part, (old @parts)[i]) }
   claim every tariff: Tariff {
     every stints: List<Stint> {

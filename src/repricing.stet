@@ -2,14 +2,14 @@
 part proofs/repricing
 
 import ./allowances { Ledger, Split }
-import ./calendar { Month }
+import ./calendar { Calendar, Month }
 import ./money { Amount, CentRounding, Money }
 import ./pieces { Piece }
 import ./problems
 import ./rating { Rated }
-import ./records { Fee, Records }
+import ./records { Fee, Record, Records }
 import ./subscription { Bought, Stint }
-import ./tariff { Settings, Tariff }
+import ./tariff { Allowance, Settings, Tariff }
 import ./sessions
 import ./units { Service }
 
@@ -98,13 +98,15 @@ spec fn Item.comes_from(self, records: Records, month: Month) -> Bool {
   }
 }
 
-// Says that the item costs what the tariff asks of someone who held these plans.
-spec fn Item.is_priced_by(self, stints: [Stint], tariff: Tariff) -> Bool {
+// Says that the item costs what the tariff asks of someone who held `stints` in its month, and
+// `all_stints` over the whole file.
+spec fn Item.is_priced_by(self, stints: [Stint], all_stints: [Stint], tariff: Tariff) -> Bool {
   match @subject {
     :fee(fee) => fee.costs(@repriced, stints, tariff.settings.cent_rounding)
     :addon(bought) => tariff.addons.get(bought.purchase.addon)?.price == @repriced
-    :usage(piece) =>
-      piece.whole.is_priced_by(stints, tariff) and piece.costs(@repriced, tariff.settings)
+    :usage(piece) => piece.whole.is_priced_by(all_stints, tariff)
+      and piece.is_costed(tariff.settings)
+      and @repriced.units == piece.so_far.units - piece.earlier.units
   }
 }
 
@@ -135,19 +137,45 @@ spec fn has_every_line(items: [Item], records: Records, month: Month) -> Bool {
     }
 }
 
-spec fn billed_cents(records: Records, month: Month) -> Int {
+spec fn billed_cents(records: Records) -> Int {
+  records.fees.sum(line => line.billed.units)
+    + records.purchases.sum(line => line.billed.units)
+    + records.usage.sum(line => line.billed.units)
+}
+
+spec fn cents_in(month: Month, records: Records) -> Int {
   fees_in(month, records).sum(line => line.billed.units)
-    + records.purchases.sum(line => if month.has(line.at) { line.billed.units } else { 0 })
+    + subscription.cents_in(month, records.purchases)
     + sessions.cents_in(month, records.usage)
 }
 
 // Says that each of the month's billed lines is in one item, and that the billed total is their
 // sum.
 spec fn Repricing.accounts_for(self, records: Records) -> Bool {
+  opaque
   has_every_line(@items, records, @month)
     and @items.all_distinct(item => item.topic())
     and (every item in @items { item.comes_from(records, @month) })
-    and @billed.units == billed_cents(records, @month)
+    and @billed.units == cents_in(@month, records)
+}
+
+spec fn Repricing.is_priced_by(self, stints: [Stint], all_stints: [Stint], tariff: Tariff) -> Bool {
+  opaque
+  (every item in @items { item.is_priced_by(stints, all_stints, tariff) })
+    and every stint in stints { has_fee_for(@items, stint.plan.name) }
+}
+
+// Returns the month's price for the call or the session that has this record.
+spec fn Repricing.price_of(self, session: Record) -> Int {
+  @items.sum(item => item.price_of(session))
+}
+
+spec fn Item.price_of(self, session: Record) -> Int {
+  if @subject is :usage(piece) and sessions.is_same_session(piece.whole.usage.parts[0], session) {
+    @repriced.units
+  } else {
+    0
+  }
 }
 
 // Returns a Repricing for each month, oldest first.
@@ -156,8 +184,14 @@ pub fn reprice(records: Records, tariff: Tariff) -> List<Repricing> {
     result.map(priced => priced.month) == records.calendar.months
   }
 
+  // Each billed line is in one item of its own month, and the months' totals add up to all the
+  // lines.
   claim if succeeds {
     every priced in result { priced.accounts_for(records) }
+  }
+
+  claim if succeeds {
+    result.sum(priced => priced.billed.units) == billed_cents(records)
   }
 
   // A month has an item with parts missing just when it has a line of a session that skips a part.
@@ -169,50 +203,155 @@ pub fn reprice(records: Records, tariff: Tariff) -> List<Repricing> {
   }
 
   // Each item has the tariff's price, and each plan that was held has its fee.
+  claim if succeeds and subscription.stints_by_month(records, tariff) returns held {
+    every i, priced in result {
+      priced.is_priced_by(held[i], held.flat_map(stints => stints), tariff)
+    }
+  }
+
+  // A session's prices over all months add up to its whole charge, rounded to a cent once.
   claim if succeeds {
     every priced in result {
-      if subscription.stints(records.plan_changes, priced.month, tariff) returns held {
-        (every item in priced.items { item.is_priced_by(held, tariff) })
-          and every stint in held { has_fee_for(priced.items, stint.plan.name) }
+      every item in priced.items {
+        if item.subject is :usage(piece) {
+          piece.whole.costs(
+            result.sum(each => each.price_of(piece.whole.usage.parts[0])),
+            tariff.settings,
+          )
+        }
       }
     }
   }
 
-  // The allowances are just those of the plans that were held and the add-ons that were bought, and
-  // what the month before passed on.
-  claim if succeeds and subscription.addons(records, tariff) returns bought {
+  // A month's allowances are just those of its plans and its add-ons, and what the month before
+  // left.
+  claim if succeeds
+      and subscription.stints_by_month(records, tariff) returns held
+      and subscription.addons(records, tariff) returns bought {
     every i, priced in result {
-      if subscription.stints(records.plan_changes, priced.month, tariff) returns held {
-        passed_on = if i == 0 { [] } else { result[i - 1].ledger.pass_on(priced.month, held[0]) }
-        allowances.are_granted(
-          priced.ledger.grants(),
-          held,
-          subscription.bought_in(priced.month, bought),
-          passed_on,
-        )
-      }
+      priced.ledger.opens(
+        priced.month,
+        held[i],
+        subscription.bought_in(priced.month, bought),
+        result.get(i - 1)?.ledger,
+      )
+    }
+  }
+
+  // No unit is given twice: the months together use no more than came with plans and purchases.
+  claim if succeeds {
+    every allowance: Allowance {
+      result.sum(priced => priced.ledger.used_of(allowance))
+        <= result.sum(priced => priced.ledger.new_units_of(allowance))
     }
   }
 
   calendar = records.calendar
-  held = calendar.months.map(month => subscription.stints(records.plan_changes, month, tariff))
+  held = subscription.stints_by_month(records, tariff)
+  all_stints = held.flat_map(stints => stints)
   addons = subscription.addons(records, tariff)
 
   // A session may span months, so it's joined, rounded and covered before it's cut into pieces.
-  var rated = rating.rate_all(sessions.join(records.usage), held.flat_map(stints => stints), tariff)
+  usages = sessions.join(records.usage)
+  var rated = rating.rate_all(usages, all_stints, tariff)
+  prove identical(rated.map(one => one.usage), usages)
   ledgers = rating.cover_all(edit rated, calendar, held, addons)
+  prove identical(rated.map(one => one.usage), usages)
+  prove every one in rated { one.is_priced_by(all_stints, tariff) }
+  spec covered = rated
   usage = pieces.by_month(rated, calendar, tariff.settings)
 
   var months = List<Repricing>()
   for i, month in calendar.months {
-    var items = fee_items(held[i], fees_in(month, records), tariff.settings.cent_rounding)
-      + addon_items(subscription.bought_in(month, addons))
-      + usage_items(usage[i])
-    items.sort_by(item => item.subject.order(month.start))
-    months.push(with_totals(month, items, ledgers[i]))
+    invariant months.size == i and every j, priced in months {
+      priced.month == calendar.months[j]
+        and identical(priced.ledger, ledgers[j])
+        and priced.accounts_for(records)
+        and priced.is_priced_by(held[j], all_stints, tariff)
+        and priced.has_pieces(usage[j])
+    }
+
+    invariant every priced in months {
+      (any item in priced.items { item.skips_a_part() })
+        == sessions.has_a_gap_in(priced.month, records.usage)
+    }
+
+    proof pieces.pieces_match(usage[i], covered, usages, month, records.usage, tariff.settings)
+    proof pieces.pieces_have_the_splits(usage[i], covered, month, tariff.settings)
+    bought = subscription.bought_in(month, addons)
+    months.push(reprice_month(month, records, tariff, held[i], bought, usage[i], ledgers[i]))
+  }
+
+  proof months_have_every_line(months, records)
+  proof sessions_cost_their_prices(months, usage, covered, calendar, tariff.settings)
+  prove every allowance: Allowance {
+    months.sum(priced => priced.ledger.used_of(allowance))
+      <= months.sum(priced => priced.ledger.new_units_of(allowance))
+  } by {
+    months_make_no_units(months, held, addons, months.size, allowance)
   }
 
   months
+}
+
+fn reprice_month(
+  month: Month,
+  records: Records,
+  tariff: Tariff,
+  stints: [Stint],
+  addons: [Bought],
+  usage: [Piece],
+  ledger: Ledger,
+) -> Repricing {
+  proved require subscription.match_the_file(addons, month, records.purchases)
+  proved require every bought in addons { tariff.addons.get(bought.purchase.addon) == bought.addon }
+  proved require pieces.match_the_file(usage, month, records.usage)
+  proved require every piece in usage { piece.is_costed(tariff.settings) }
+  proved require is_permutation(ledger.history, usage.flat_map(piece => piece.splits()))
+  proved require rating.is_in_time_order(ledger.history.map(split => split.demand.record))
+  claim if succeeds { result.month == month and identical(result.ledger, ledger) }
+  claim if succeeds { result.accounts_for(records) }
+  claim if succeeds { result.has_pieces(usage) }
+  claim if succeeds {
+    (any item in result.items { item.skips_a_part() })
+      == sessions.has_a_gap_in(month, records.usage)
+  }
+
+  claim if succeeds {
+    every all_stints: List<Stint> {
+      if every piece in usage { piece.whole.is_priced_by(all_stints, tariff) } {
+        result.is_priced_by(stints, all_stints, tariff)
+      }
+    }
+  }
+
+  fees = fee_items(stints, fees_in(month, records), tariff.settings.cent_rounding)
+  purchases = addon_items(addons)
+  used = usage_items(usage)
+  proof addon_items_match(purchases, addons, records)
+  proof usage_items_match(used, usage, records)
+  prove fees.flat_map(item => item.splits()).is_empty()
+
+  var items = fees + purchases + used
+  prove has_every_line(items, records, month)
+  prove items.sum(item => item.billed.units) == cents_in(month, records)
+  prove items.all_distinct(item => item.topic())
+  prove every item in items { item.comes_from(records, month) }
+  prove every stint in stints { has_fee_for(items, stint.plan.name) }
+  prove every item in items { item.has_its_price(stints, usage, tariff) }
+  prove every session: Record {
+    items.sum(item => item.price_of(session)) == pieces.price_of(session, usage)
+  }
+
+  prove (any item in items { item.skips_a_part() })
+    == any piece in usage { sessions.skips_a_part(piece.whole.usage.parts) }
+  spec unsorted = items
+  items.sort_by(item => item.subject.order(month.start))
+  proof reordering_keeps_splits(items, unsorted)
+  priced = with_totals(month, items, ledger)
+  proof reordering_keeps_lines(priced, unsorted, records)
+  proof reordering_keeps_prices(priced, unsorted, stints, usage, tariff)
+  priced
 }
 
 // Reprices each month as if the subscriber had only ever had this plan, and bought the same
@@ -230,6 +369,10 @@ pub fn reprice_on_plan(records: Records, tariff: Tariff, plan: Str) -> List<Repr
 
   claim if succeeds {
     every priced in result { priced.accounts_for(records) }
+  }
+
+  claim if succeeds {
+    result.sum(priced => priced.billed.units) == billed_cents(records)
   }
 
   if not tariff.plans.has(plan) {
@@ -282,10 +425,17 @@ fn fee_items(stints: [Stint], fees: [Fee], rounding: CentRounding) -> List<Item>
   var items = List<Item>()
   plans = Set.of(stints.map(stint => stint.plan.name) + fees.map(fee => fee.plan))
   prove every line in fees { plans.has(line.plan) }
+  spec var done = List<Text>()
   for plan in plans {
+    invariant every name: Text { done.has(name) == (plans.has(name) and not _rest.has(name)) }
+    invariant every item in items { item.subject is :fee(fee) and not _rest.has(fee.plan) }
+    invariant items.all_distinct(item => item.topic())
+    invariant every name in plans { _rest.has(name) or has_fee_for(items, name) }
     invariant items.sum(item => item.billed.units)
-      == fees.sum(line => if _rest.has(line.plan) { 0 } else { line.billed.units })
+      == fees.sum(line => if done.has(line.plan) { line.billed.units } else { 0 })
 
+    proof plan_adds_its_fees(fees, done, plan)
+    spec done = done + [plan]
     held = stints.filter(stint => stint.plan.name == plan)
     lines = fees.filter(fee => fee.plan == plan)
     items.push(Item {
@@ -306,8 +456,12 @@ fn addon_items(addons: [Bought]) -> List<Item> {
   })
 }
 
-fn usage_items(pieces: [Piece]) -> List<Item> {
-  pieces.map(piece => Item {
+fn usage_items(usage: [Piece]) -> List<Item> {
+  claim if succeeds {
+    result.size == usage.size and every i, item in result { item.is_for(usage[i]) }
+  }
+
+  usage.map(piece => Item {
     subject: :usage(piece),
     repriced: piece.price(),
     billed: piece.whole.usage.billed_in(piece.month),

@@ -4,7 +4,7 @@ part proofs/sessions
 import ./calendar { Month }
 import ./money { Amount }
 import ./problems
-import ./records { Record }
+import ./records { Record, Records }
 import ./units { Units }
 
 // A whole call, message or session. Its parts are in order of time, and then of number. `repeats`
@@ -60,10 +60,12 @@ pub spec fn skips_a_part(records: [Record]) -> Bool {
 
 // Says that one of the month's records is of a session that skips a part, in any month.
 pub spec fn has_a_gap_in(month: Month, records: [Record]) -> Bool {
+  any line in records { month.has(line.at) and has_a_gap(line, records) }
+}
+
+pub spec fn has_a_gap(session: Record, records: [Record]) -> Bool {
   any line in records {
-    month.has(line.at) and any other in records {
-      is_same_session(other, line) and follows_a_gap(other, records)
-    }
+    is_same_session(line, session) and follows_a_gap(line, records)
   }
 }
 
@@ -129,6 +131,14 @@ pub spec fn Usage.has_all_its_lines(self, records: [Record]) -> Bool {
   }
 }
 
+pub spec fn are_joined(usages: [Usage], records: [Record]) -> Bool {
+  are_distinct(usages)
+    and (every usage in usages { usage.comes_from(records) })
+    and every record in records {
+      any usage in usages { usage.includes(record) }
+    }
+}
+
 pub fn join(records: [Record]) -> List<Usage> {
   // No session comes out as two, which would each be rounded up.
   claim if succeeds { are_distinct(result) }
@@ -144,9 +154,11 @@ pub fn join(records: [Record]) -> List<Usage> {
     every usage in result { usage.comes_from(records) }
   }
 
-  // Each line is a part or a repeat of just one session.
+  // What the sessions were billed in a month is what its lines billed.
   claim if succeeds {
-    is_permutation(result.flat_map(usage => usage.lines()), records)
+    every month: Month {
+      result.sum(usage => cents_in(month, usage.lines())) == cents_in(month, records)
+    }
   }
 
   groups = records.group_by(record => (record.service, record.id))
@@ -157,6 +169,13 @@ pub fn join(records: [Record]) -> List<Usage> {
     usage = join_one(group)
     prove identical(group, records.filter(record => is_same_session(record, usage.parts[0])))
     joined.push(usage)
+  }
+
+  prove are_joined(joined, records)
+  prove every month: Month {
+    joined.sum(usage => cents_in(month, usage.lines())) == cents_in(month, records)
+  } by {
+    billed_by_sessions(joined, records, month)
   }
 
   joined
@@ -180,6 +199,8 @@ fn join_one(group: [Record]) -> Usage {
   var used: Units = 0
   for i, record in group {
     invariant i == 0 or by_part.size > 0
+    invariant used == by_part.values().sum(part => part.used)
+    invariant is_permutation(by_part.values() + repeats, group[..i])
     invariant every number, part in by_part { part.part == number and group.has(part) }
     invariant every done in group[..i] {
       by_part.get(done.part) is some(part) and is_same_part(part, done)

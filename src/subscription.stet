@@ -102,6 +102,16 @@ pub fn stints(changes: [PlanChange], month: Month, tariff: Tariff) -> List<Stint
   found
 }
 
+pub fn stints_by_month(records: Records, tariff: Tariff) -> List<List<Stint>> {
+  claim if succeeds {
+    result.size == records.calendar.months.size and every i, month in records.calendar.months {
+      if stints(records.plan_changes, month, tariff) returns held { identical(result[i], held) }
+    }
+  }
+
+  records.calendar.months.map(month => stints(records.plan_changes, month, tariff))
+}
+
 // Says that these are some of the changes, in order, and that each change from one of them until
 // the next names the same plan as it does.
 spec fn are_effective(effective: [PlanChange], changes: [PlanChange], month: Month) -> Bool {
@@ -178,6 +188,10 @@ spec fn Bought.lasts_its_days(self, calendar: Calendar) -> Bool {
   }
 }
 
+pub spec fn cents_in(month: Month, purchases: [Purchase]) -> Int {
+  purchases.sum(line => if month.has(line.at) { line.billed.units } else { 0 })
+}
+
 // Returns each add-on that was bought, once.
 pub fn addons(records: Records, tariff: Tariff) -> List<Bought> {
   claim if succeeds { result.all_distinct(bought => bought.purchase.id) }
@@ -199,7 +213,9 @@ pub fn addons(records: Records, tariff: Tariff) -> List<Bought> {
   }
 
   claim if succeeds {
-    result.sum(bought => bought.billed.units) == records.purchases.sum(line => line.billed.units)
+    every month: Month {
+      match_the_file(bought_in(month, result), month, records.purchases)
+    }
   }
 
   var by_id = Map<Text, Bought>()
@@ -214,8 +230,11 @@ pub fn addons(records: Records, tariff: Tariff) -> List<Bought> {
     }
 
     invariant every line in done { by_id.get(line.id) is some(bought) and bought.includes(line) }
-    invariant by_id.values().sum(bought => bought.billed.units)
-      == done.sum(line => line.billed.units)
+    invariant every month: Month {
+      by_id.values()
+          .sum(bought => if month.has(bought.purchase.at) { bought.billed.units } else { 0 })
+        == cents_in(month, done)
+    }
 
     if edit by_id.get(purchase.id) is some(bought) {
       bought.add_repeat(purchase)
@@ -225,6 +244,20 @@ pub fn addons(records: Records, tariff: Tariff) -> List<Bought> {
   }
 
   by_id.values()
+}
+
+// Says that these add-ons have just the month's purchases, and what those billed.
+pub spec fn match_the_file(addons: [Bought], month: Month, purchases: [Purchase]) -> Bool {
+  addons.all_distinct(bought => bought.purchase.id)
+    and (every bought in addons {
+      month.has(bought.purchase.at) and bought.comes_from(purchases)
+    })
+    and (every line in purchases {
+      if month.has(line.at) {
+        any bought in addons { bought.includes(line) }
+      }
+    })
+    and addons.sum(bought => bought.billed.units) == cents_in(month, purchases)
 }
 
 pub fn bought_in(month: Month, addons: [Bought]) -> List<Bought> {

@@ -67,3 +67,142 @@ proof fn turn_is_awaited(rated: [Rated], places: [(Int, Int)], turns: [Int], pla
     places_have_every_record(rated, places, place.0, part)
   }
 }
+
+spec fn is_place(place: (Int, Int), rated: [Rated]) -> Bool {
+  0 <= place.0 < rated.size and 0 <= place.1 < rated[place.0].parts.size
+}
+
+spec fn places_during(month: Month, places: [(Int, Int)], rated: [Rated]) -> [(Int, Int)] {
+  places.filter(place => month.has(rated[place.0].usage.parts[place.1].at))
+}
+
+// Says that the ledger has had the records at these places, in this order.
+spec fn has_been_to(ledger: Ledger, places: [(Int, Int)], rated: [Rated]) -> Bool {
+  ledger.history.size == places.size and every turn, place in places {
+    is_place(place, rated) and identical(ledger.history[turn], split_at(rated, place))
+  }
+}
+
+spec fn differ_only_at(places: [(Int, Int)], now: [Rated], before: [Rated]) -> Bool {
+  now.size == before.size and every item, one in now {
+    one.parts.size == before[item].parts.size and every part in 0..one.parts.size {
+      places.has((item, part)) or identical(one.parts[part], before[item].parts[part])
+    }
+  }
+}
+
+proof fn other_months_stay(
+  ledger: Ledger,
+  earlier: Month,
+  later: Month,
+  places: [(Int, Int)],
+  uncovered: [Rated],
+  before: [Rated],
+  now: [Rated],
+) {
+  require earlier.end <= later.start, every place in places { is_place(place, uncovered) }
+  require has_been_to(ledger, places_during(earlier, places, uncovered), before)
+  require differ_only_at(places_during(later, places, uncovered), now, before)
+  claim has_been_to(ledger, places_during(earlier, places, uncovered), now)
+
+  prove every place in places_during(earlier, places, uncovered) {
+    not places_during(later, places, uncovered).has(place)
+  }
+}
+
+spec fn during(month: Month, splits: [Split]) -> [Split] {
+  splits.filter(split => month.has(split.demand.record.at))
+}
+
+proof fn places_then_splits(month: Month, places: [(Int, Int)], rated: [Rated]) {
+  require every place in places { is_place(place, rated) }
+  claim identical(
+    places_during(month, places, rated).map(place => split_at(rated, place)),
+    during(month, places.map(place => split_at(rated, place))),
+  )
+
+  if places.size > 0 { places_then_splits(month, places[..places.size - 1], rated) }
+}
+
+proof fn splits_by_session(month: Month, rated: [Rated]) {
+  claim identical(
+    during(month, rated.flat_map(one => one.splits())),
+    rated.flat_map(one => one.splits_in(month)),
+  )
+
+  if rated.size > 0 { splits_by_session(month, rated[..rated.size - 1]) }
+}
+
+proof fn splits_then_records(month: Month, splits: [Split]) {
+  claim identical(
+    during(month, splits).map(split => split.demand.record),
+    splits.map(split => split.demand.record).filter(record => month.has(record.at)),
+  )
+}
+
+// A record only waits for one with its own time, which is in the same month.
+proof fn month_keeps_the_order(month: Month, records: [Record]) {
+  require is_in_time_order(records)
+  claim is_in_time_order(records.filter(record => month.has(record.at)))
+
+  kept = records.filter(record => month.has(record.at))
+  prove every j, later in kept {
+    every earlier in kept[..j] { may_follow(later, earlier, records) }
+  }
+
+  prove every later in kept {
+    every line: Int {
+      if waits_until(later, line, records) { waits_until(later, line, kept) }
+    }
+  }
+}
+
+proof fn month_is_covered(
+  ledger: Ledger,
+  month: Month,
+  places: [(Int, Int)],
+  uncovered: [Rated],
+  rated: [Rated],
+) {
+  require rated.size == uncovered.size, every i, one in rated { one.usage == uncovered[i].usage }
+  require every place in places { is_place(place, uncovered) }
+  require is_permutation(places, all_places(sizes_of(uncovered), uncovered.size))
+  require is_in_time_order(places.map(place => split_at(uncovered, place).demand.record))
+  require has_been_to(ledger, places_during(month, places, uncovered), rated)
+  claim has_covered(ledger, month, rated)
+
+  prove identical(sizes_of(rated), sizes_of(uncovered))
+  prove every place in places { is_place(place, rated) }
+  prove identical(places_during(month, places, uncovered), places_during(month, places, rated)) by {
+    filter_same(
+      places,
+      place => month.has(uncovered[place.0].usage.parts[place.1].at),
+      place => month.has(rated[place.0].usage.parts[place.1].at),
+    )
+  }
+
+  splits = places.map(place => split_at(rated, place))
+  prove identical(
+    ledger.history,
+    places_during(month, places, rated).map(place => split_at(rated, place)),
+  )
+  places_then_splits(month, places, rated)
+  places_have_every_split(rated, places)
+  splits_by_session(month, rated)
+  permutation_filter(
+    splits,
+    rated.flat_map(one => one.splits()),
+    split => month.has(split.demand.record.at),
+  )
+  prove is_permutation(ledger.history, rated.flat_map(one => one.splits_in(month)))
+
+  records = places.map(place => split_at(uncovered, place).demand.record)
+  prove identical(splits.map(split => split.demand.record), records)
+  splits_then_records(month, splits)
+  month_keeps_the_order(month, records)
+}
+
+pub proof fn has_one_cost(one: Rated, at: Moment, cents: Int, other: Int, settings: Settings) {
+  require one.costs_before(at, cents, settings), one.costs_before(at, other, settings)
+  claim cents == other
+}
