@@ -386,6 +386,8 @@ fn cover(edit balances: List<Balance>, demand: Demand) -> Split {
   var draws = List<Draw>(), wanted = demand.billable
   for i in 0..balances.size {
     invariant every draw in draws { draw.balance < i }
+
+    // An allowance that covers the usage is only passed over once it's empty.
     invariant every j in 0..i {
       if (wanted > 0 or any draw in draws { draw.balance > j })
           and balances[j].grant.covers(demand) {

@@ -72,10 +72,6 @@ pub fn by_month(
 
   var found = calendar.months.map(_ => List<Piece>())
   for count, one in take rated {
-    invariant found.size == calendar.months.size and every i, month in calendar.months {
-      are_pieces(found[i], (old rated)[..count], month, settings)
-    }
-
     add_pieces(edit found, Frozen.of(one), proof_only((old rated)[..count]), calendar, settings)
   }
 

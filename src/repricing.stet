@@ -335,16 +335,10 @@ fn reprice_month(
   var items = fees + purchases + used
   prove has_every_line(items, records, month)
   prove items.sum(item => item.billed.units) == cents_in(month, records)
-  prove items.all_distinct(item => item.topic())
-  prove every item in items { item.comes_from(records, month) }
-  prove every stint in stints { has_fee_for(items, stint.plan.name) }
-  prove every item in items { item.has_its_price(stints, usage, tariff) }
   prove every session: Record {
     items.sum(item => item.price_of(session)) == pieces.price_of(session, usage)
   }
 
-  prove (any item in items { item.skips_a_part() })
-    == any piece in usage { sessions.skips_a_part(piece.whole.usage.parts) }
   spec unsorted = items
   items.sort_by(item => item.subject.order(month.start))
   proof reordering_keeps_splits(items, unsorted)

@@ -26,10 +26,6 @@ proof fn only_the_rest_is_passed(
   claim grants.sum(grant => grant.passed_size(allowance)) <= before.left_of(allowance)
 
   going_on = before.balances.filter(balance => balance.goes_on(next, first))
-  prove identical(
-    grants.map(grant => grant.passed_size(allowance)),
-    going_on.map(balance => balance.left_of(allowance)),
-  )
   prove grants.sum(grant => grant.passed_size(allowance))
     == going_on.sum(balance => balance.left_of(allowance))
 }
@@ -47,8 +43,6 @@ proof fn only_passed_grants_are_old(
   own = stints.flat_map(stint => plan_grants(stint))
     + addons.flat_map(bought => addon_grants(bought))
   prove every grant in own { grant.is_new() }
-  prove own.sum(grant => grant.passed_size(allowance)) == 0
-  permutation_sum(ledger.grants(), own + ledger.passed_on, grant => grant.passed_size(allowance))
 }
 
 pub proof fn month_makes_no_units(

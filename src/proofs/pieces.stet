@@ -26,12 +26,6 @@ proof fn pieces_are_members(pieces: [Piece], rated: [Rated], month: Month, setti
       any piece in pieces { identical(piece.whole.value, one) }
     }
   }
-
-  wholes = pieces.map(piece => piece.whole.value)
-  filter_is(rated, one => one.has_part_in(month))
-  prove every i, piece in pieces {
-    identical(wholes[i], piece.whole.value) and wholes.has(wholes[i])
-  }
 }
 
 proof fn pieces_are_distinct(pieces: [Piece], rated: [Rated], month: Month, settings: Settings) {
@@ -39,20 +33,11 @@ proof fn pieces_are_distinct(pieces: [Piece], rated: [Rated], month: Month, sett
     sessions.are_distinct(rated.map(one => one.usage))
   claim sessions.are_distinct(pieces.map(piece => piece.whole.usage))
 
-  kept = rated.filter(one => one.has_part_in(month))
   prove every i in 0..rated.size {
     every j in 0..i {
       not sessions.is_same_session(rated[i].usage.parts[0], rated[j].usage.parts[0])
     }
   }
-
-  prove every i in 0..kept.size {
-    every j in 0..i {
-      not sessions.is_same_session(kept[i].usage.parts[0], kept[j].usage.parts[0])
-    }
-  }
-
-  prove every i, piece in pieces { identical(piece.whole.value, kept[i]) }
 }
 
 proof fn nothing_without_a_part(one: Rated, month: Month, records: [Record]) {
@@ -60,12 +45,6 @@ proof fn nothing_without_a_part(one: Rated, month: Month, records: [Record]) {
     one.usage.has_all_its_lines(records),
     not one.has_part_in(month)
   claim sessions.cents_in(month, one.usage.lines()) == 0
-
-  prove every line in one.usage.lines() {
-    records.has(line) and sessions.is_same_session(line, one.usage.parts[0])
-  }
-
-  prove every line in one.usage.lines() { not month.has(line.at) }
 }
 
 proof fn pieces_have_the_cents(
@@ -94,10 +73,6 @@ proof fn pieces_have_the_cents(
     one => one.has_part_in(month),
     one => sessions.cents_in(month, one.usage.lines()),
   )
-  prove pieces.sum(piece => sessions.cents_in(month, piece.whole.usage.lines()))
-    == pieces
-      .map(piece => piece.whole.value)
-      .sum(one => sessions.cents_in(month, one.usage.lines()))
 }
 
 proof fn pieces_have_the_gaps(pieces: [Piece], month: Month, records: [Record]) {
@@ -122,20 +97,6 @@ proof fn pieces_have_the_gaps(pieces: [Piece], month: Month, records: [Record]) 
   } by {
     sessions.gaps_match(piece.whole.usage, records)
   }
-
-  prove every piece in pieces {
-    every line in records {
-      if sessions.is_same_session(line, piece.whole.usage.parts[0]) {
-        sessions.has_a_gap(line, records) == sessions.has_a_gap(piece.whole.usage.parts[0], records)
-      }
-    }
-  }
-
-  prove every piece in pieces {
-    any line in records {
-      month.has(line.at) and sessions.is_same_session(line, piece.whole.usage.parts[0])
-    }
-  }
 }
 
 pub proof fn pieces_match(
@@ -152,20 +113,11 @@ pub proof fn pieces_match(
     == sessions.cents_in(month, records)
   claim match_the_file(pieces, month, records)
 
-  sessions.each_has_its_lines(usages, records)
   prove every i, one in rated { identical(one.usage, usages[i]) }
-  prove every one in rated {
-    one.usage.comes_from(records) and one.usage.has_all_its_lines(records)
-  }
 
   pieces_are_members(pieces, rated, month, settings)
   pieces_are_distinct(pieces, rated, month, settings)
   pieces_have_the_cents(pieces, rated, month, records, settings)
-  prove every line in records {
-    if month.has(line.at) {
-      any one in rated { one.usage.includes(line) and one.has_part_in(month) }
-    }
-  }
 
   pieces_have_the_gaps(pieces, month, records)
 }
@@ -183,16 +135,10 @@ pub proof fn pieces_have_the_splits(
   )
   claim every piece in pieces { rated.has(piece.whole.value) }
 
-  pieces_are_members(pieces, rated, month, settings)
   kept = rated.filter(one => one.has_part_in(month))
-  prove every one in rated { one.has_part_in(month) or one.splits_in(month).size == 0 } by {
-    if not one.has_part_in(month) {
-      filter_none(one.splits(), split => month.has(split.demand.record.at))
-    }
-  }
+  prove every one in rated { one.has_part_in(month) or one.splits_in(month).size == 0 }
 
   filter_flat_map(rated, one => one.has_part_in(month), one => one.splits_in(month))
-  prove every i, piece in pieces { identical(piece.whole.value, kept[i]) }
   flat_map_same(pieces, piece => piece.splits(), kept, one => one.splits_in(month))
 }
 
@@ -214,8 +160,6 @@ proof fn price_of_one(pieces: [Piece], place: Int) {
   prove every i, piece in pieces {
     i == place or not sessions.is_same_session(piece.whole.usage.parts[0], session)
   }
-
-  prove price_of(session, pieces[..place]) == 0 and price_of(session, pieces[place + 1..]) == 0
 }
 
 proof fn month_adds_its_price(
@@ -289,7 +233,6 @@ pub proof fn prices_add_up(
   claim one.costs(found.sum(pieces => price_of(one.usage.parts[0], pieces)), settings)
 
   prove every part in one.parts { calendar.has(part.split.demand.record.at) }
-  prove one.charge_before(calendar.months[0].start) == 0
 
   months_add_their_prices(one, found.size, found, rated, calendar, settings)
 }

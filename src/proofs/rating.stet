@@ -104,10 +104,6 @@ proof fn other_months_stay(
   require has_been_to(ledger, places_during(earlier, places, uncovered), before)
   require differ_only_at(places_during(later, places, uncovered), now, before)
   claim has_been_to(ledger, places_during(earlier, places, uncovered), now)
-
-  prove every place in places_during(earlier, places, uncovered) {
-    not places_during(later, places, uncovered).has(place)
-  }
 }
 
 spec fn during(month: Month, splits: [Split]) -> [Split] {
@@ -149,12 +145,6 @@ proof fn month_keeps_the_order(month: Month, records: [Record]) {
   prove every j, later in kept {
     every earlier in kept[..j] { may_follow(later, earlier, records) }
   }
-
-  prove every later in kept {
-    every line: Int {
-      if waits_until(later, line, records) { waits_until(later, line, kept) }
-    }
-  }
 }
 
 proof fn month_is_covered(
@@ -172,7 +162,6 @@ proof fn month_is_covered(
   claim has_covered(ledger, month, rated)
 
   prove identical(sizes_of(rated), sizes_of(uncovered))
-  prove every place in places { is_place(place, rated) }
   prove identical(places_during(month, places, uncovered), places_during(month, places, rated)) by {
     filter_same(
       places,
@@ -189,12 +178,6 @@ proof fn month_is_covered(
   places_then_splits(month, places, rated)
   places_have_every_split(rated, places)
   splits_by_session(month, rated)
-  permutation_filter(
-    splits,
-    rated.flat_map(one => one.splits()),
-    split => month.has(split.demand.record.at),
-  )
-  prove is_permutation(ledger.history, rated.flat_map(one => one.splits_in(month)))
 
   records = places.map(place => split_at(uncovered, place).demand.record)
   prove identical(splits.map(split => split.demand.record), records)

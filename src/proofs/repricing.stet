@@ -109,11 +109,6 @@ proof fn reordering_keeps_lines(priced: Repricing, items: [Item], records: Recor
   require every item in items { item.comes_from(records, priced.month) }
   require items.sum(item => item.billed.units) == cents_in(priced.month, records)
   claim priced.accounts_for(records)
-
-  permutation_has_same_items(priced.items, items)
-  prove has_every_line(priced.items, records, priced.month)
-  prove priced.items.all_distinct(item => item.topic())
-  prove every item in priced.items { item.comes_from(records, priced.month) }
 }
 
 // This is `is_priced_by`, apart from the rates that a call or a session was given.
@@ -146,13 +141,6 @@ proof fn reordering_keeps_prices(
     if every piece in usage { piece.whole.is_priced_by(all_stints, tariff) } {
       priced.is_priced_by(stints, all_stints, tariff)
     }
-  }
-
-  permutation_has_same_items(priced.items, items)
-  prove every item in priced.items { item.has_its_price(stints, usage, tariff) }
-  prove every stint in stints { has_fee_for(priced.items, stint.plan.name) }
-  prove every session: Record { priced.price_of(session) == pieces.price_of(session, usage) } by {
-    permutation_sum(priced.items, items, item => item.price_of(session))
   }
 }
 
@@ -235,11 +223,7 @@ proof fn months_add_their_lines(count: Int, records: Records) {
     == cents_before(records.calendar.months[count - 1].end, records)
 
   month_adds_its_lines(records.calendar.months[count - 1], records)
-  if count > 1 {
-    months_add_their_lines(count - 1, records)
-  } else {
-    prove cents_before(records.calendar.months[0].start, records) == 0
-  }
+  if count > 1 { months_add_their_lines(count - 1, records) }
 }
 
 proof fn months_have_every_line(months: [Repricing], records: Records) {

@@ -35,14 +35,6 @@ pub proof fn each_has_its_lines(usages: [Usage], records: [Record]) {
   claim every usage in usages { usage.has_all_its_lines(records) }
 }
 
-proof fn in_one_session(usages: [Usage], record: Record, cents: Int) {
-  require are_distinct(usages)
-  claim usages.sum(usage => if is_same_session(record, usage.parts[0]) { cents } else { 0 })
-    == if any usage in usages { is_same_session(record, usage.parts[0]) } { cents } else { 0 }
-
-  if usages.size > 0 { in_one_session(usages[..usages.size - 1], record, cents) }
-}
-
 spec fn cents_for(usage: Usage, record: Record, month: Month) -> Int {
   if is_same_session(record, usage.parts[0]) {
     if month.has(record.at) { record.billed.units } else { 0 }
@@ -54,9 +46,6 @@ spec fn cents_for(usage: Usage, record: Record, month: Month) -> Int {
 proof fn billed_by_lines(usage: Usage, records: [Record], month: Month) {
   require usage.comes_from(records)
   claim cents_in(month, usage.lines()) == records.sum(record => cents_for(usage, record, month))
-
-  prove cents_in(month, usage.lines())
-    == cents_in(month, records.filter(record => is_same_session(record, usage.parts[0])))
 }
 
 proof fn billed_by_sessions(usages: [Usage], records: [Record], month: Month) {
@@ -67,13 +56,6 @@ proof fn billed_by_sessions(usages: [Usage], records: [Record], month: Month) {
     cents_in(month, usage.lines()) == records.sum(record => cents_for(usage, record, month))
   } by {
     billed_by_lines(usage, records, month)
-  }
-
-  prove every record in records {
-    usages.sum(usage => cents_for(usage, record, month))
-      == if month.has(record.at) { record.billed.units } else { 0 }
-  } by {
-    in_one_session(usages, record, if month.has(record.at) { record.billed.units } else { 0 })
   }
 
   sum_by_rows_or_columns(
