@@ -17,9 +17,9 @@ basic,call,far,,0.10,1min,1min
 basic,data,,,0.01,,1MB
 END
 cat > tariff/allowances.csv <<END
-product,allowance,service,amount,destinations,bands
-basic,minutes,call,1000min,,
-boost,data,data,1MB,,
+product,allowance,service,amount,destinations,bands,rollover
+basic,minutes,call,1000min,,,yes
+boost,data,data,1MB,,,
 END
 
 # There are 100,000 short calls, 100 add-ons, and one session of 100,000 parts, listed last to first.
@@ -38,6 +38,28 @@ awk 'BEGIN {
 grep -qx 'Repriced  10011.01' out
 grep -q 'RAN OUT in call c1000 ' out
 grep -qx '    in all, 100 MB free + 101 MB charged = 201 MB' out
+
+# There are 120 months, and one session has 800 parts in each. Every second month has 1,900 calls, for
+# which it needs what rolled over. The session's 192.096 MB are rounded up once.
+awk 'BEGIN {
+  print "plan,2000-01-01 00:00,basic"
+  split("31 28 31 30 31 30 31 31 30 31 30 31", days)
+  for (m = 119; m >= 0; m--) {
+    year = 2020 + int(m / 12)
+    month = sprintf("%d-%02d", year, m % 12 + 1)
+    printf "bill,ann,%s-01,%s-%d\n", month, month, days[m % 12 + 1] + (m % 12 == 1 && year % 4 == 0)
+    printf "fee,%s-15,basic,10\n", month
+    for (i = 0; i < 1900 * (m % 2); i++) printf "call,%s-02 09:00,c%d-%d,+100000555,5,0\n", month, m, i
+    for (i = 1; i <= 800; i++) printf "data,%s-03 09:00,s,%d,2001,0\n", month, m * 800 + i
+  }
+}' > months.csv
+
+code=0
+"$PROGRAM" months.csv --tariff tariff > out || code=$?
+[ "$code" = 1 ]
+[ "$(grep -c '^Bill for ' out)" = 120 ]
+[ "$(grep -c 'free from basic minutes (rolled over), which RAN OUT here' out)" = 60 ]
+[ "$(awk '/^Repriced/ { sum += $2 } END { printf "%.2f", sum }' out)" = 1201.93 ]
 
 # Output that can't be written isn't taken for a bill that matches or differs.
 if [ -w /dev/full ]; then
