@@ -1,6 +1,6 @@
 # billcheck
 
-Reprices a subscriber's month of calls, messages and data against their plans and add-ons. It explains
+Reprices a subscriber's months of calls, messages and data against their plans and add-ons. It explains
 every item, shows the call or session in which each allowance ran out, and marks each difference from
 what was billed. Build it with `stet build`, which writes tmp/main, and then:
 
@@ -22,7 +22,7 @@ The second prices the same month under another plan. The first prints
         in all, 140,700 kB free + 35,300 kB charged = 176 MB
         repriced 0.71, billed 0.74  <<< 0.03 too much
 
-It exits with 0 if the bill is confirmed or `--plan` is given, 1 if any item differs or any session has
+It exits with 0 if each bill is confirmed or `--plan` is given, 1 if any item differs or any session has
 parts missing, 2 for bad input, whose file and line it names, and 3 if it couldn't write its output. A
 closed pipe, as after `| head`, ends it quietly with 141.
 
@@ -36,9 +36,9 @@ Lines end with LF or CR LF.
 
 | Line | Meaning |
 |-|-|
-| `bill,SUBSCRIBER,FIRST_DAY,LAST_DAY` | The month, of 28 to 31 days. There's exactly one of these. |
-| `plan,TIME,PLAN` | The subscriber is on this plan from then on. TIME may be before the month. |
-| `fee,PLAN,BILLED` | What was billed as a plan's monthly fee. |
+| `bill,SUBSCRIBER,FIRST_DAY,LAST_DAY` | A month, of 28 to 31 days. There's at least one of these. |
+| `plan,TIME,PLAN` | The subscriber is on this plan from then on. TIME may be before the first month. |
+| `fee,DAY,PLAN,BILLED` | What was billed as a plan's fee for the month with that day. With one bill, `fee,PLAN,BILLED` will do. |
 | `addon,TIME,ID,ADDON,BILLED` | An add-on was bought. |
 | `call,TIME,ID,NUMBER,SECONDS,BILLED` | A call. |
 | `message,TIME,ID,NUMBER,COUNT,BILLED` | A message, which counts as COUNT if it was a long one. |
@@ -57,11 +57,11 @@ a newer Stet if the carrier's country changes them.
 |-|-|-|
 | settings.csv | time_zone, kilobyte, cent_rounding | One row. A kilobyte is 1000 or 1024 bytes, and charges are rounded `nearest`, `up` or `down`. |
 | plans.csv | plan, monthly_fee | |
-| addons.csv | addon, price, days | With blank days, it lasts until the month ends. |
+| addons.csv | addon, price, days | With blank days, it lasts until its own month ends. |
 | prefixes.csv | prefix, destination | A number's destination is that of its longest prefix. |
 | bands.csv | band, days, from, to | Days are like `sat` or `mon-fri`. `19:00,07:00` runs into the next day. Each minute of the week has to be in exactly one band. |
 | rates.csv | plan, service, destination, band, price, minimum, step | The service is `call`, `message` or `data`, priced by the minute, message or MB, to six places. Data has no destination. A blank band means any that has no row of its own. Usage is rounded up to the minimum, and past that in steps. Both may be blank. |
-| allowances.csv | product, allowance, service, amount, destinations, bands | The product is a plan or an add-on, and the amount may be `unlimited`. Put spaces between destinations or bands, or leave them blank for all. |
+| allowances.csv | product, allowance, service, amount, destinations, bands, rollover | The product is a plan or an add-on, and the amount may be `unlimited`. Put spaces between destinations or bands, or leave them blank for all. `rollover` is `yes` or blank, and the column may be left out. It can't be `yes` for an add-on or an unlimited allowance. |
 
 Amounts are whole numbers of `s`, `min` or `h` for calls and of `B`, `kB`, `MB` or `GB` for data, as in
 `100min`. A number of messages has no unit. [NOTES.md](NOTES.md) has the finer rules of pricing.
@@ -75,18 +75,62 @@ Say that a plan has 62 min a month, and is left at noon on 1 March. It counts 0 
 0.00, but has 2 min for calls that begin that morning. What's left is lost at the change, and the new
 plan still has all 31 days. If it's left at noon on the 2nd, it counts one day, and has the same 2 min.
 
+## Several months
+A file may have several bills for one subscriber, in any order, with no gap or overlap. Usage and
+purchases belong to the month in which they begin, and ids count across the whole file.
+
+    tmp/main example/months.csv --tariff example/tariff
+    tmp/main example/months.csv --tariff example/tariff --month 2026-02-10
+
+The first prints each month's report, oldest first, as in [example/months.out](example/months.out), and
+exits with 1 if any month calls for that. The second prints just February's, and gives its exit code.
+The prices are the same, and bad input anywhere is still refused. `--plan` applies to every month,
+including what rolls over. In the example, this session began on 31 January:
+
+    2026-02-01 17:00:00  data session s2 (2 parts from line 12)
+        used 2,050,400 kB, rounded up once to 2,051 MB (in steps of 1 MB)
+        this month has 2 of its 3 parts
+        part 2 at 2026-02-01 17:00:00 (line 12): 900 MB
+            900 MB free from day-pass data (a1, carried over)
+        part 3 at 2026-02-01 19:00:00 (line 13): 850 MB + 600 kB of rounding
+            200 MB free from basic data (rolled over), which RAN OUT here
+            620 MB free from basic data, which RAN OUT here
+            30,600 kB charged at 0.02 a MB (basic, offpeak)
+        in this month, 1,720 MB free + 30,600 kB charged = 1,750,600 kB
+        so far it costs 0.61, less 0.00 in earlier months
+        repriced 0.61, billed 0.61
+
+- An add-on with days runs for all of them, until the last month's end at the latest. It's an item in
+  the month that it was bought, and what's left is *carried over* to each later one that it reaches.
+- With `rollover`, what's left of the share that's held at a month's end is *rolled over*, if the plan
+  is held across that midnight. It ends with the next month or at a plan change, and never rolls again.
+  In a tie, it's used before the plan's own allowances.
+- A session that spans months is rounded up once, and has an item in each month that has a part. That
+  costs the session's charge so far, rounded to a cent, less its prices in earlier months. If the session
+  has parts missing, just those months can't be confirmed.
+
+The command knows only what's in the file, so:
+- Nothing carries into the first month. Start with the month before the one in dispute, or earlier if
+  an add-on that was still running was bought earlier.
+- A session is rounded as if it ended with the file.
+- Parts that are missing in an earlier month may make what's carried or rolled over too large. A later
+  month has no warning of that, unless it has a part of the same session.
+
 ## What's proved
 These hold for any records and tables that the command accepts, as it has read them. They're about the
-month that it works out, and stop before that's turned into text. They hold for `--plan` too, whose
-month is proved to be the one that the file would give if each plan line named that plan.
+months that it works out, and stop before those are turned into text. They hold for `--plan` too, whose
+months are proved to be the ones that the file would give if each plan line named that plan.
 
-**The bill**
-- Every line that bills something is in exactly one item. An item's billed amount is the sum of its
-  lines, repeats included, and the billed total is the sum of every such line.
+**The bills**
+- The months are in order, with no gap or overlap. Every line that bills something is in exactly one
+  item, in the month in which it begins, or for a fee the month that it was read as being for.
+- An item's billed amount is the sum of its lines, repeats included. A month's billed total is the sum
+  of its lines, and those totals add up to the sum of every line.
 - An item is among the differences just when its two amounts differ, and those differences add up to
-  the difference between the totals.
-- Without `--plan`, the exit code that's chosen is 0 if no item differs and no session in the file skips
-  a part, and otherwise 1. Printing the verdict and exiting with that code are only tested.
+  the difference between the month's totals.
+- Without `--plan`, the exit code that's chosen is 0 if no month that's shown has an item that differs,
+  or a part of a session that skips one, and otherwise 1. Every month is shown, or with `--month` just
+  one that has that day. Printing the verdicts and exiting with that code are only tested.
 
 **Usage**
 - Every record's usage is in its own session, a repeated part is counted once, and a session has no
@@ -102,17 +146,27 @@ month is proved to be the one that the file would give if each plan line named t
   plan line by then. Finding a time's band and looking up the row of rates.csv are only tested.
 - A call, a message or a session costs its charged units at their prices, rounded to a cent once, by
   the tariff's kilobyte and cent_rounding. An add-on costs its price in the table.
+- In each month, a session costs its charge up to that month's end less its charge up to that month's
+  start, each rounded to a cent. Its prices over all months add up to its whole charge, rounded once.
 - Each plan that was held costs its share of its fee by days, rounded by cent_rounding. The plans'
   days add up to no more than the month's. Beyond that, counting the days is only tested.
 
 **Allowances**
-- The month's allowances are just those of the add-ons that were bought, and each plan's share of its
-  own by days, rounded up. A time on a plan that counts no days gets one day's share, so none has less.
-- An add-on never covers a record that began before it was bought. It ends after its days, or with the
-  month, and covers none that began later. A plan's allowance covers only those from while it was held.
-- Each record is put to the allowances once, in order of time. If times tie, a session's parts go by
-  their numbers, and a record is behind a later line only if it waits for an earlier part.
-- Over the month, an allowance gives just its size less what it has left, which is never below zero.
+- A month's allowances are just those of the add-ons that were bought in it, each plan's share of its
+  own by days, rounded up, and what the month before passed on. A time on a plan that counts no days
+  gets one day's share, so none has less.
+- A month passes on exactly what it left of an allowance, once, unless that's nothing. It does so just
+  for an add-on that reaches the next month, and for a share with `rollover` that's held at its end, if
+  the next month starts on the same plan. Nothing rolls twice, and the first month gets nothing.
+- No unit is given twice: all the months together use no more of a limited allowance than came with
+  their plans' shares and their purchases.
+- An add-on never covers a record that began before it was bought. It ends after its days or with the
+  last month, or with its own month if it has no days, and covers none that began later. A plan's
+  allowance covers only those from while it was held, and what rolled over only those from the new
+  month's first time on a plan.
+- Each record is put to its own month's allowances once, in order of time. If times tie, a session's
+  parts go by their numbers, and a record is behind a later line only if it waits for an earlier part.
+- Over a month, an allowance gives just its size less what it has left, which is never below zero.
   What a record leaves of it is its size less what that record and the earlier ones took.
 - A record is charged only if every allowance that covers it is empty by then, and it uses one only if
   those that come before it and cover it are. Unlimited ones come first, and then those that end soonest.
@@ -123,18 +177,19 @@ month is proved to be the one that the file would give if each plan line named t
 
 ## What's only tested
 Besides what's named above, these are only tested: reading the files, that good input is accepted and
-bad input refused, the number of missing parts in a warning, the order of the items, the report's text
-and the other exit codes.
+bad input refused, the number of missing parts in a warning, the order of the items, the report's text,
+including which of a session's parts an item lists, and the other exit codes.
 
-The tests compare generated months with a model that hands out allowances one unit at a time, both as
-they're worked out and as the command prints them. Those months have calls, messages, sessions with
-parts in any order, add-ons, plan changes, fees, billed amounts and repeated lines, under either kilobyte
-and each cent_rounding, across both clock changes, and with or without `--plan`. They're also run with
-every amount billed right, with and without parts missing, to check the verdict and the exit code.
+The tests compare generated files of one to three months with a model that hands out allowances one unit
+at a time, both as they're worked out and as the command prints them. Those files have calls, messages,
+sessions with parts in any order and any month, add-ons that carry over, allowances that roll over, plan
+changes, fees, billed amounts and repeated lines, under either kilobyte and each cent_rounding, across
+both clock changes, and with or without `--plan` and `--month`. They're also run with every amount billed
+right, with and without parts missing, to check the verdicts and the exit code.
 
-Scripts run the built command on 200,000 records and 100,000 prefixes, and on cells of 500,000 bytes.
-It's made for a month with few plan lines, fee lines and allowances: thousands of any of those can take
-seconds or a gigabyte.
+Scripts run the built command on 200,000 records and 100,000 prefixes, in one month and in 120, and on
+cells of 500,000 bytes. It's made for a file with few months, plan lines, fee lines and allowances:
+thousands of any of those can take seconds or a gigabyte.
 
 Charges and totals that are too large to hold are checked for as it runs, and refused. It isn't proved
 that the command never panics.

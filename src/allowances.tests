@@ -56,7 +56,7 @@ test "an allowance covers only its own destinations and bands, and an unlimited 
 }
 
 test "an allowance covers each band that it lists" {
-  tariff = tariff_with(:allowances, "basic,abroad,call,1min,france,peak offpeak")
+  tariff = tariff_with(:allowances, "basic,abroad,call,1min,france,peak offpeak,")
   records = march("plan,2026-01-01 00:00,basic")
   var ledger =
     Ledger(subscription.stints(records.plan_changes, records.calendar.last(), tariff), [])

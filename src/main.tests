@@ -6,6 +6,8 @@ import ./units { Service }
 
 const march_records: [u8] = embed "../example/march.csv"
 const march_report: [u8] = embed "../example/march.out"
+const months_records: [u8] = embed "../example/months.csv"
+const months_report: [u8] = embed "../example/months.out"
 
 // Each case is a file of records, NAME.csv, and its whole report on this small tariff, NAME.out.
 const case_files: [(Str, [u8])] = embed "../test/cases/"
@@ -45,6 +47,14 @@ test "the example is explained, and its differences give exit code 1" with scena
   with_example(() => {
     expect run_command("march.csv --tariff tariff")
       == CommandResult { exit_code: 1, stdout: march_report.utf8_lossy() }
+  })
+}
+
+test "the example of two months is explained" with scenarios {
+  with_example(() => {
+    write_file("months.csv", months_records)
+    expect run_command("months.csv --tariff tariff")
+      == CommandResult { exit_code: 0, stdout: months_report.utf8_lossy() }
   })
 }
 

@@ -22,8 +22,7 @@ pub fn tariff_with(changed: File, rows: Str) -> Tariff {
   Tariff.load(file => if file == changed { table_text(file) + rows } else { table_text(file) })
 }
 
-// Returns the example's tariff with just these allowances, which have a rollover column. It also
-// has an add-on for 90 days.
+// Returns the example's tariff with just these allowances, and with an add-on for 90 days.
 pub fn tariff_allowing(rows: Str) -> Tariff {
   Tariff.load(file => match file {
     :addons => table_text(file) + "season-pass,5,90"

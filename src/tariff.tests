@@ -1,5 +1,5 @@
 import ./problems { Problem }
-import ./samples { example_tariff, tariff_allowing, tariff_with }
+import ./samples { example_tariff, table_text, tariff_allowing, tariff_with }
 
 test "plans and add-ons come with their allowances" {
   tariff = example_tariff()
@@ -12,14 +12,17 @@ test "plans and add-ons come with their allowances" {
 }
 
 test "an allowance may list several bands" {
-  tariff = tariff_with(:allowances, "basic,extra,data,1MB,,peak offpeak")
+  tariff = tariff_with(:allowances, "basic,extra,data,1MB,,peak offpeak,")
   expect tariff.plans["basic"].allowances.last()?.bands == ["peak", "offpeak"]
 }
 
 test "rollover is yes or blank, and the column may be left out" {
   tariff = tariff_allowing("basic,data,data,1MB,,,yes\nbasic,texts,message,unlimited,,,")
   expect tariff.plans["basic"].allowances.map(allowance => allowance.rolls_over) == [true, false]
-  expect not example_tariff().plans["basic"].allowances.any(allowance => allowance.rolls_over)
+
+  older = "product,allowance,service,amount,destinations,bands\nbasic,data,data,1MB,,"
+  without = Tariff.load(file => if file == :allowances { older } else { table_text(file) })
+  expect without.plans["basic"].allowances.map(allowance => allowance.rolls_over) == [false]
 }
 
 test "any other rollover is refused, and so is one for an add-on or an unlimited allowance" {
@@ -68,15 +71,15 @@ test "nothing may be defined twice" {
   expect refusal(:addons, "plus,1,") == "there's already a plan or an add-on named plus"
   expect refusal(:addons, "day-pass,1,") == "there's already a plan or an add-on named day-pass"
   expect refusal(:rates, "plus,data,,,1,,") == "an earlier row already sets this rate"
-  expect refusal(:allowances, "plus,data,data,1GB,,") == "plus already has an allowance named data"
+  expect refusal(:allowances, "plus,data,data,1GB,,,") == "plus already has an allowance named data"
 }
 
 test "a name has to be defined" {
   expect refusal(:rates, "max,data,,,1,,") == `plan is "max", but has to be in plans.csv`
   expect refusal(:rates, "plus,data,,night,1,,") == `band is "night", but has to be in bands.csv`
-  expect refusal(:allowances, "plus,x,call,1h,mobile spain,")
+  expect refusal(:allowances, "plus,x,call,1h,mobile spain,,")
     == `destinations is "mobile spain", but has to be in prefixes.csv`
-  expect refusal(:allowances, "max,x,call,1h,,")
+  expect refusal(:allowances, "max,x,call,1h,,,")
     == `product is "max", but has to be in plans.csv or addons.csv`
 }
 
@@ -90,7 +93,7 @@ test "a cell has to fit its column" {
   expect refusal(:rates, "plus,data,,peak offpeak,1,,").starts_with("band is")
   expect refusal(:rates, "plus,data,,peak,free,,").starts_with("price is")
   expect refusal(:rates, "plus,data,,peak,1,,0B").starts_with("step is")
-  expect refusal(:allowances, "plus,x,call,100,,")
+  expect refusal(:allowances, "plus,x,call,100,,,")
     == `amount is "100", but has to be a whole amount like 30s or 100min`
 }
 
