@@ -1,7 +1,9 @@
 # Notes
 
 ## Open questions about the spec
-None.
+- Should the rows of prefixes.csv be put in full too? The ticket only does that to the numbers of calls
+  and messages, so for now they aren't. With the UK's settings a row for `0800` matches nothing, and
+  unless there's one for `+44800`, such a call is priced by `+44` with no warning.
 
 ## Rules that must always hold
 1. A session that's split across records is rounded up only once.
@@ -21,6 +23,8 @@ None.
     unit is given twice.
 11. Every billed line counts in exactly one month, and a session's prices over all months add up to its
     whole charge, rounded to a cent once.
+12. A call or a message costs the same, and uses the same allowances, whether its number is written in
+    full, with the international prefix or with the national one.
 
 ## Other rules
 - The files' formats are those in README.md. A time may be no finer than a microsecond, and a cell of
@@ -69,13 +73,22 @@ None.
 - A plan with no fee line counts as billed 0.00, and a fee for a plan that wasn't held is repriced to 0.00.
 - Lines with the same type and id, and for data the same part, are one record that was billed more than
   once. If their other details disagree, the file is refused, even if they're in different months.
+  Numbers agree if they're the same in full, and the item has the one that's first in the file.
 - A month's parts of a session are compared with its bill together, and not one by one. Parts go by their
   times, even if their numbers disagree.
 - A session that skips a part, including its first, is priced from the parts that are there, with a
   warning below the totals and in its item. A repeated part doesn't fill a gap. If no item differs and
   there's no `--plan`, the report says that the bill can't be confirmed, and the exit code is 1. Gaps
   are judged over the whole file, and count in just the months that have an item for that session.
-- Numbers are matched as they're written, so `+44…`, `0044…` and `0…` each need their own prefixes.
+- A number that starts with the international prefix is `+` and the rest of it. Otherwise, one that
+  starts with the national prefix is `+`, the country code and the rest. Any other is already in full.
+  Only the full form is matched against prefixes.csv, whose rows are taken as they're written.
+- Titles, differences and refusals give a number as it was written. An item also gives its full form, if
+  that's different. The limit of 1,000 bytes is on what was written.
+- The settings are refused if the country code or either prefix has anything but the digits 0 to 9, if
+  just one of the country code and the national prefix is given, or if the national prefix starts with
+  the international one, which includes being the same.
+- A bill's SUBSCRIBER is only a name, so it's compared as it's written, even if it's a number.
 - Nothing is printed if any record has no plan, prefix or rate, even one that an allowance would cover.
 - A local time that the clocks skipped or showed twice is refused, unless it has an offset. The report
   gives the offset of one that they showed twice.
