@@ -2,6 +2,7 @@
 import tzdata
 import zone
 import ./bands { Bands }
+import ./dialing { Dialing }
 import ./money { Amount, CentRounding, Price }
 import ./prefixes { Prefixes }
 import ./problems { File }
@@ -14,6 +15,7 @@ pub data Settings {
   zone: zone.Zone,
   kilobyte: Kilobyte,
   cent_rounding: CentRounding,
+  dialing: Dialing,
 }
 
 pub data Plan { name: Text, monthly_fee: Amount, allowances: List<Allowance> = [] }
@@ -77,6 +79,7 @@ fn parse_settings(text: Str) -> Settings {
     kilobyte: parse_kilobyte(row.cell("kilobyte")) else fail row.misfit("kilobyte", "1000 or 1024"),
     cent_rounding: CentRounding.from_name(row.cell("cent_rounding"))
       else fail row.misfit("cent_rounding", "nearest, up or down"),
+    dialing: Dialing.parse(row),
   }
 }
 
