@@ -1,4 +1,4 @@
-// How numbers are dialed in the carrier's country.
+// Puts a number in full, by how numbers are dialed in the carrier's country.
 import ./tables { Row }
 
 pub type Digits = Text where not it.is_empty() and it.bytes.all(byte => byte.is_digit())
@@ -7,6 +7,23 @@ pub type Digits = Text where not it.is_empty() and it.bytes.all(byte => byte.is_
 pub data National { prefix: Digits, country_code: Digits }
 
 pub data Dialing { international_prefix: Digits? = none, national: National? = none }
+
+// Only `full` may decide anything. `written` is for showing the number as the file has it.
+pub data Number { written: Text, full: Text }
+
+pub fn Dialing.number(self, written: Str) -> Number { Number { written, full: @in_full(written) } }
+
+fn Dialing.in_full(self, number: Str) -> Text {
+  if @international_prefix is some(prefix) and number.strip_prefix(prefix) is some(rest) {
+    return "+{rest}"
+  }
+
+  if @national is some(national) and number.strip_prefix(national.prefix) is some(rest) {
+    return "+{national.country_code}{rest}"
+  }
+
+  number
+}
 
 // Reads the row of settings.csv.
 pub fn Dialing.parse(row: Row) -> Dialing {

@@ -46,3 +46,36 @@ test "the national prefix can't start with the international one" {
   expect refusal("44,0,0") == "national_prefix 0 starts with international_prefix 0"
   expect refusal(each("7,8,810", "1,1,011", "36,06,00", "44,10,0")) == "accepted"
 }
+
+test "a number is put in full by the international prefix, or else the national one" {
+  (cells, written, full) = each(
+    ("44,0,00", "0033142685300", "+33142685300"),
+    ("44,0,00", "00442079460000", "+442079460000"),
+    ("44,0,00", "02079460000", "+442079460000"),
+    ("44,0,00", "000", "+0"),
+    ("44,0,00", "00", "+"),
+    ("44,0,00", "0", "+44"),
+    ("61,0,0011", "001133142685300", "+33142685300"),
+    ("61,0,0011", "0012", "+61012"),
+    ("36,06,00", "0612345678", "+3612345678"),
+    ("44,0,", "0033142685300", "+44033142685300"),
+    (",,00", "00442079460000", "+442079460000"),
+  )
+
+  expect parsed(cells).number(written) == Number { written, full }
+}
+
+test "any other number is already in full" {
+  (cells, written) = each(
+    ("44,0,00", "123"),
+    ("44,0,00", "442079460000"),
+    ("44,0,00", "+4402079460000"),
+    ("44,0,00", "+0033"),
+    ("44,0,00", "*00#"),
+    (",,00", "02079460000"),
+    (",,", "02079460000"),
+    (",,", "0033142685300"),
+  )
+
+  expect parsed(cells).number(written) == Number { written, full: written }
+}

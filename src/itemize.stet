@@ -31,7 +31,7 @@ fn usage_title(piece: Piece) -> Text {
   }
 
   name = if first.number is some(number) {
-    "{first.name()} to {number}"
+    "{first.name()} to {number.written}"
   } else {
     "data session {first.id}"
   }
@@ -65,6 +65,10 @@ fn explain_addon(bought: Bought, settings: Settings) -> List<Text> {
 fn explain_usage(piece: Piece, settings: Settings) -> List<Text> {
   rated = piece.whole
   var lines = List<Text>()
+  if piece.first().number is some(number) and number.full != number.written {
+    lines.push("in full, the number is {number.full}")
+  }
+
   if rated.matched is some(found) {
     lines.push("its longest prefix is {found.prefix.utf8_lossy()}: {found.destination}")
   }

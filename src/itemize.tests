@@ -21,6 +21,15 @@ test "a call shows its prefix, its rounding and where its allowance ran out" {
     """
 }
 
+test "a number is shown as it was written, and then in full" {
+  written = each("07700900001", "00447700900001")
+  expect last_item("message,2026-03-02 09:00,m1,{written},1,0").lines()[..3] == [
+    "2026-03-02 09:00:00  message m1 to {written} (line 3)",
+    "    in full, the number is +447700900001",
+    "    its longest prefix is +447: mobile",
+  ]
+}
+
 test "a session shows each part, and any that are repeated or missing" {
   expect last_item("""
     data,2026-03-02 09:00,s1,1,400000,0

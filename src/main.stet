@@ -34,7 +34,8 @@ data Answer { reports: List<Text>, exit_code: u8 }
 
 fn run(options: Options) -> Answer {
   tariff = Tariff.load(file => io.read_text("{options.tariff.path()}/{file.name}.csv"))
-  records = Records.parse(io.read_text(options.records.path()), tariff.settings.zone)
+  text = io.read_text(options.records.path())
+  records = Records.parse(text, tariff.settings.zone, tariff.settings.dialing)
   shown = months_to_show(records.calendar, options.month)
   plan = options.plan else return check_bills(records, tariff, shown)
 

@@ -592,7 +592,7 @@ fn shares_in(split: Split) -> List<Share> {
 
 fn actual(case: Case) -> List<Outcome> {
   tariff = Tariff.load(file => case.file(file))
-  records = Records.parse(case.records(), tariff.settings.zone)
+  records = Records.parse(case.records(), tariff.settings.zone, tariff.settings.dialing)
   months = match case.other_plan {
     some(plan) => repricing.reprice_on_plan(records, tariff, plan.name)
     none => repricing.reprice(records, tariff)

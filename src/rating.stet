@@ -85,11 +85,11 @@ spec fn Rated.rounds_to(self, exact: Int, cents: Int, settings: Settings) -> Boo
   settings.cent_rounding.gives(exact, per * 10_000, cents)
 }
 
-// Says that the number's longest prefix gave the destination, and that each part has the table's
-// price for that destination. The first part's row also gives the minimum and the step.
+// Says that the full number's longest prefix gave the destination, and that each part has the
+// table's price for that destination. The first part's row also gives the minimum and the step.
 pub spec fn Rated.is_priced_by(self, stints: [Stint], tariff: Tariff) -> Bool {
   (if @usage.parts[0].number is some(number) {
-    @matched is some(found) and prefixes.is_longest(tariff.prefixes, number, found)
+    @matched is some(found) and prefixes.is_longest(tariff.prefixes, number.full, found)
   } else {
     @matched is none
   })
@@ -333,8 +333,8 @@ fn rate_as_charged(usage: Usage, stints: [Stint], tariff: Tariff) -> Rated {
 
 fn match_number(record: Record, tariff: Tariff) -> Match? {
   number = try record.number
-  prefixes.longest_match(tariff.prefixes, number)
-    else fail problems.in_records(record.line, "no prefix in prefixes.csv matches {number}")
+  prefixes.longest_match(tariff.prefixes, number.full)
+    else fail problems.in_records(record.line, "no prefix in prefixes.csv matches {number.written}")
 }
 
 data Terms { plan: Text, band: Text, rate: Rate }

@@ -29,6 +29,24 @@ test "the longest prefix sets the rate, and whether minutes cover the call" {
     == [0.00, 1.80, 0.00, 0.00]
 }
 
+test "a number has the same rate and allowances, however it was dialed" {
+  start = each("+44", "0044", "0")
+  expect costs("""
+    call,2026-03-02 09:00,mobile,{start}7700900001,3721,0
+    call,2026-03-02 08:00,premium,{start}7010000000,61,0
+    message,2026-03-02 09:20,text,{start}7700900001,1,0
+    """)
+    == [0.25, 1.80, 0.00]
+}
+
+test "a number with no prefix is refused as it was written" {
+  expect rated_on_basic("call,2026-03-02 09:00,c1,0015550100,1,0") fails Problem {
+    line: 3,
+    message: "no prefix in prefixes.csv matches 0015550100",
+    ..,
+  }
+}
+
 test "a call is in the band that it starts in, by the local clock" {
   expect costs("""
     call,2026-03-02 09:00,all-minutes,+442079460000,3720,0

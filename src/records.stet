@@ -3,6 +3,7 @@ import csv
 import time
 import zone
 import ./calendar { Calendar, Month }
+import ./dialing { Dialing, Number }
 import ./money { Amount }
 import ./prefixes
 import ./problems { Problem }
@@ -25,7 +26,7 @@ pub data Record {
   service: Service,
   at: Moment,
   id: Text,
-  number: Text? = none,
+  number: Number? = none,
   part: PartNumber = 1,
   used: Units,
   billed: Amount,
@@ -76,10 +77,10 @@ type Cell = Text where it.size <= 1000
 // `cells` has one cell for each of the kind's columns, and none of them is blank.
 data Line { number: Int, kind: Kind, cells: List<Cell> }
 
-pub fn Records.parse(text: Str, local: zone.Zone) -> Records {
+pub fn Records.parse(text: Str, local: zone.Zone, dialing: Dialing) -> Records {
   lines = typed_lines(text)
   var records = read_bills(lines.filter(line => line.kind == :bill), local)
-  for line in lines { records.add(line, local) }
+  for line in lines { records.add(line, local, dialing) }
   records
 }
 
@@ -111,7 +112,7 @@ fn read_bills(lines: [Line], local: zone.Zone) -> Records {
   Records { subscriber, calendar }
 }
 
-fn Records.add(edit self, line: Line, local: zone.Zone) {
+fn Records.add(edit self, line: Line, local: zone.Zone, dialing: Dialing) {
   match line.kind {
     :bill => {}  // These were read first.
     :plan => @plan_changes.push(PlanChange {
@@ -132,9 +133,10 @@ fn Records.add(edit self, line: Line, local: zone.Zone) {
       addon: line.cells[2],
       billed: line.billed(),
     })
-    :call => @usage.push(Record { ..line.usage(:call, @calendar, local), number: line.dialed() })
+    :call =>
+      @usage.push(Record { ..line.usage(:call, @calendar, local), number: line.dialed(dialing) })
     :message =>
-      @usage.push(Record { ..line.usage(:message, @calendar, local), number: line.dialed() })
+      @usage.push(Record { ..line.usage(:message, @calendar, local), number: line.dialed(dialing) })
     :data => @usage.push(Record { ..line.usage(:data, @calendar, local), part: line.part() })
   }
 }
@@ -270,9 +272,9 @@ fn Line.usage(self, service: Service, calendar: Calendar, local: zone.Zone) -> R
   Record { line: @number, service, at, id: @cells[1], used, billed: @billed() }
 }
 
-fn Line.dialed(self) -> Text {
+fn Line.dialed(self, dialing: Dialing) -> Number {
   if not prefixes.is_number(@cells[2]) { fail @misfit(2, "like +442079460000") }
-  @cells[2]
+  dialing.number(@cells[2])
 }
 
 fn Line.part(self) -> PartNumber {

@@ -20,8 +20,9 @@ test "each type of line is read" {
   expect records.purchases == [
     Purchase { line: 6, at: utc("2026-03-02 08:00:00"), id: "a1", addon: "day-pass", billed: 1.50 },
   ]
-  expect records.usage.map(record => (record.service, record.number, record.part, record.used))
-    == [(:call, "+442079460000", 1, 125), (:message, "+447700900001", 1, 2), (:data, none, 3, 1500)]
+  expect records.usage.map(
+    record => (record.service, record.number?.written, record.part, record.used)
+  ) == [(:call, "+442079460000", 1, 125), (:message, "+447700900001", 1, 2), (:data, none, 3, 1500)]
 }
 
 fn time_of(text: Str) -> Moment { march("plan,{text},basic").plan_changes[0].at }
@@ -181,7 +182,10 @@ test "with several bills, a fee needs its day, and each line has to be in one of
 }
 
 test "a file has a bill, which is for a month" {
-  expect Records.parse("", zone.Zone.new_utc()) fails Problem { line: none, .. }
+  expect Records.parse("", zone.Zone.new_utc(), Dialing {}) fails Problem { line: none, .. }
   days = each("2026-03-01,2026-03-27", "2026-03-01,2026-04-01", "9999-12-01,9999-12-31", "x,y")
-  expect Records.parse("bill,ann,{days}", zone.Zone.new_utc()) fails Problem { line: 1, .. }
+  expect Records.parse("bill,ann,{days}", zone.Zone.new_utc(), Dialing {}) fails Problem {
+    line: 1,
+    ..,
+  }
 }

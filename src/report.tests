@@ -58,6 +58,7 @@ test "a share of a fee is shown as it's rounded" {
   records = Records.parse(
     "bill,ann,2026-02-01,2026-02-28\nplan,2026-02-16 12:00,basic",
     tariff.settings.zone,
+    tariff.settings.dialing,
   )
   expect bill_check(records, repricing.reprice(records, tariff)[0], tariff.settings)
     .contains("13 of 28 days at 9.30 a month: 4.31\n    repriced 4.31,")
@@ -72,7 +73,7 @@ test "a session from before an add-on isn't shown as after it when the clocks go
     addon,2026-10-25 01:10:00+00:00,a1,day-pass,1.50
     """
 
-  records = Records.parse(lines, tariff.settings.zone)
+  records = Records.parse(lines, tariff.settings.zone, tariff.settings.dialing)
   text = bill_check(records, repricing.reprice(records, tariff)[0], tariff.settings)
   expect text.contains("\n2026-10-25 01:30:00+01:00  data session s1")
   expect text.contains("unlimited, from 2026-10-25 01:10:00+00:00 until 2026-10-26 01:10:00\n")

@@ -108,6 +108,7 @@ test "a share of a fee is rounded to a cent as the tariff says" {
   records = Records.parse(
     "bill,ann,2026-02-01,2026-02-28\nplan,2026-01-01 00:00,basic\nplan,2026-02-14 12:00,plus",
     example_tariff().settings.zone,
+    example_tariff().settings.dialing,
   )
 
   expect prices(records, tariff_set_to(1000, :nearest)) == [4.32, 8.30]

@@ -1,6 +1,7 @@
 // The example's tariff and some months on it, for the other modules' tests.
 import time
 import tzdata
+import ./dialing { Dialing, National }
 import ./money { CentRounding }
 import ./problems { File }
 import ./records { Records }
@@ -8,6 +9,11 @@ import ./tariff { Tariff }
 import ./units { Kilobyte }
 
 pub const tariff_files: [(Str, [u8])] = embed "../example/tariff/"
+
+pub const uk_dialing = Dialing {
+  international_prefix: "00",
+  national: National { prefix: "0", country_code: "44" },
+}
 
 pub fn table_text(file: File) -> Text {
   (_, bytes) = tariff_files.first_where(((name, _)) => name == "{file.name}.csv")
@@ -51,7 +57,8 @@ pub fn spring(lines: Str) -> Records {
 }
 
 pub fn in_london(text: Str) -> Records {
-  Records.parse(text, tzdata.load("Europe/London") else panic("that's the example's zone"))
+  london = tzdata.load("Europe/London") else panic("that's the example's zone")
+  Records.parse(text, london, uk_dialing)
 }
 
 pub fn utc(text: Str) -> Moment { time.parse("{text}Z") else panic("that's a time") }

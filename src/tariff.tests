@@ -66,7 +66,7 @@ fn refusal(file: File, row: Str) -> Text {
 }
 
 test "nothing may be defined twice" {
-  expect refusal(:settings, "UTC,1000,up") == "there has to be exactly one row below the header"
+  expect refusal(:settings, "UTC,1000,up,,,") == "there has to be exactly one row below the header"
   expect refusal(:prefixes, "+447,premium") == "+447 is listed twice"
   expect refusal(:addons, "plus,1,") == "there's already a plan or an add-on named plus"
   expect refusal(:addons, "day-pass,1,") == "there's already a plan or an add-on named day-pass"
