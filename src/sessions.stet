@@ -110,9 +110,11 @@ pub spec fn is_same_session(a: Record, b: Record) -> Bool {
   a.service == b.service and a.id == b.id
 }
 
-// Says that the two are one record, whatever line each is on and whatever each was billed.
+// Says that the two are one record, whatever line each is on, however each writes the number, and
+// whatever each was billed.
 spec fn is_same_part(a: Record, b: Record) -> Bool {
-  is_same_session(a, b) and (a.part, a.at, a.number, a.used) == (b.part, b.at, b.number, b.used)
+  is_same_session(a, b)
+    and (a.part, a.at, a.number?.full, a.used) == (b.part, b.at, b.number?.full, b.used)
 }
 
 pub spec fn Usage.includes(self, record: Record) -> Bool {
@@ -223,7 +225,8 @@ fn join_one(group: [Record]) -> Usage {
 
 // There's no telling which of two records is right, if they have one id and disagree.
 fn check_repeat(record: Record, earlier: Record) {
-  if (record.at, record.number, record.used) != (earlier.at, earlier.number, earlier.used) {
+  if (record.at, record.number?.full, record.used)
+      != (earlier.at, earlier.number?.full, earlier.used) {
     fail problems.in_records(
       record.line,
       "{record.name()} is also on line {earlier.line}, with other details",

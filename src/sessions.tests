@@ -36,6 +36,23 @@ test "a repeated record is used once, though it was billed twice" {
     == (1, [3], 60, 0.50)
 }
 
+test "lines that write one number in two ways are one record, as the first has it" {
+  ways: List<Text> = ["+442079460000", "00442079460000", "02079460000"]
+  (first, second) = (each(ways), each(ways))
+  [call] = joined(
+    "call,2026-03-02 10:40,c1,{first},60,0.25\ncall,2026-03-02 10:40,c1,{second},60,0.10"
+  ) else panic("they have one id")
+  expect call.parts.map(record => record.number?.written) == [first]
+  expect (call.repeats.map(record => record.line), call.used, billed(call)) == ([3], 60, 0.35)
+}
+
+test "numbers that differ in full are refused, however alike they're written" {
+  other = each("002079460000", "+2079460000", "2079460000", "+4402079460000")
+  expect joined(
+    "call,2026-03-02 10:40,c1,02079460000,60,0\ncall,2026-03-02 10:40,c1,{other},60,0"
+  ) fails Problem { line: 3, .. }
+}
+
 test "records that have one id and disagree are refused" {
   other = each("10:41,c1,999,60", "10:40,c1,112,60", "10:40,c1,999,61")
   expect joined("call,2026-03-02 10:40,c1,999,60,0\ncall,2026-03-02 {other},0") fails Problem {
