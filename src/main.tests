@@ -13,6 +13,9 @@ const months_report: [u8] = embed "../example/months.out"
 const case_files: [(Str, [u8])] = embed "../test/cases/"
 const case_tariff: [(Str, [u8])] = embed "../test/tariff/"
 
+// The cases named dialed_… are on this one, which has the UK's ways to dial.
+const dialing_tariff: [(Str, [u8])] = embed "../test/dialing_tariff/"
+
 const quiet_month = "bill,ann,2026-03-01,2026-03-31\nplan,2026-01-01 00:00,basic\nfee,basic,9.30\n"
 
 fn with_example(scene: fn()) {
@@ -28,10 +31,26 @@ fn with_example(scene: fn()) {
 fn check_case(name: Str, exit_code: Int, options: Str = "", records: Str? = none) {
   scenarios.run(main, autostart: false, () => {
     for (file, bytes) in case_tariff { write_file("tariff/{file}", bytes) }
-    write_file("month.csv", case_file("{records else name}.csv"))
-    expect run_command("month.csv --tariff tariff {options}")
-      == CommandResult { exit_code, stdout: case_file("{name}.out") }
+    check_report(name, exit_code, options, records)
   })
+}
+
+fn check_report(name: Str, exit_code: Int, options: Str = "", records: Str? = none) {
+  write_file("month.csv", case_file("{records else name}.csv"))
+  expect run_command("month.csv --tariff tariff {options}")
+    == CommandResult { exit_code, stdout: case_file("{name}.out") }
+}
+
+fn with_dialing_tariff(scene: fn()) {
+  scenarios.run(main, autostart: false, () => {
+    for (file, bytes) in dialing_tariff { write_file("tariff/{file}", bytes) }
+    scene()
+  })
+}
+
+fn write_settings(zone: Str, dialing: Str) {
+  columns = "time_zone,kilobyte,cent_rounding,country_code,national_prefix,international_prefix"
+  write_file("tariff/settings.csv", "{columns}\n{zone},1000,nearest,{dialing}\n")
 }
 
 fn case_file(name: Str) -> Text {
@@ -133,6 +152,66 @@ test "a plan change at midnight stops a rollover, and a later one ends it" with 
 
 test "a part that's missing in an earlier month keeps a bill from being confirmed" with scenarios {
   check_case("gap_in_earlier_month", exit_code: 1, options: "--month 2026-03-01")
+}
+
+test "numbers are priced in full, and shown as they were dialed" with scenarios {
+  with_dialing_tariff(() => check_report("dialed_each_way", exit_code: 0))
+}
+
+test "a number that's written in two ways is one record, billed twice" with scenarios {
+  with_dialing_tariff(() => check_report("dialed_twice", exit_code: 1))
+}
+
+test "--plan prices numbers in full too" with scenarios {
+  with_dialing_tariff(() => check_report("dialed_on_plan", exit_code: 0, options: "--plan plus"))
+}
+
+test "another country has its own code and prefixes" with scenarios {
+  with_dialing_tariff(() => {
+    write_settings("Australia/Sydney", dialing: "61,0,0011")
+    write_file(
+      "tariff/prefixes.csv",
+      "prefix,destination\n+61,landline\n+614,mobile\n+6119,premium\n+33,france\n1194,clock\n",
+    )
+    check_report("dialed_in_australia", exit_code: 1)
+  })
+}
+
+test "the international prefix may be the only one" with scenarios {
+  with_dialing_tariff(() => {
+    write_file(
+      "tariff/settings.csv",
+      "time_zone,kilobyte,cent_rounding,international_prefix\nEurope/London,1000,nearest,00\n",
+    )
+    check_report("dialed_abroad_only", exit_code: 0)
+  })
+}
+
+test "a refusal gives the number as it was written" with scenarios {
+  with_dialing_tariff(() => {
+    write_file("month.csv", quiet_month + "call,2026-03-02 09:00,c1,00493023125000,60,0.60\n")
+    expect run_command("month.csv --tariff tariff")
+      == refusal("month.csv:4: no prefix in prefixes.csv matches 00493023125000")
+  })
+}
+
+test "with blank settings, a number is matched as it's written" with scenarios {
+  with_dialing_tariff(() => {
+    write_settings("Europe/London", dialing: ",,")
+    write_file("month.csv", quiet_month + "call,2026-03-02 09:00,c1,02079460000,60,0.00\n")
+    expect run_command("month.csv --tariff tariff")
+      == refusal("month.csv:4: no prefix in prefixes.csv matches 02079460000")
+  })
+}
+
+test "a national prefix with no country code is refused on the settings' line" with scenarios {
+  with_dialing_tariff(() => {
+    write_settings("Europe/London", dialing: ",0,00")
+    write_file("month.csv", quiet_month)
+    expect run_command("month.csv --tariff tariff") == refusal(
+      "tariff/settings.csv:2: country_code and national_prefix have to be given together"
+    )
+  })
 }
 
 test "a gap between months is refused, and no report is printed" with scenarios {

@@ -1,0 +1,1 @@
+addon,price,days

@@ -1,0 +1,3 @@
+plan,monthly_fee
+basic,9.30
+plus,15.50
