@@ -350,7 +350,7 @@ test "generated months are printed as the model prices them" (case: Case, only: 
       }
 
       check_running_out(top, expected)
-      check_items(items, expected, case.other_plan is none)
+      check_items(items, expected, case)
     }
 
     expect exit_code == if is_confirmed { 0 } else { 1 }
@@ -446,19 +446,33 @@ fn check_running_out(top: Str, expected: Outcome) {
   expect rows.is_empty()
 }
 
-fn check_items(text: Str, expected: Outcome, has_marks: Bool) {
+fn check_items(text: Str, expected: Outcome, case: Case) {
   entries = text.split_text("\n\n").map(entry => entry.lines().map(line => Text(line.trim())))
   expect entries.map(lines => id_in(lines[0], expected)).sorted() == expected.items.keys().sorted()
   for lines in entries {
-    item = expected.items[id_in(lines[0], expected)]
+    id = id_in(lines[0], expected)
+    check_number(lines, case.number_of(id))
+    item = expected.items[id]
     amounts = "{show_cents(item.repriced)}, billed {show_cents(item.billed)}"
     mark = if item.billed == item.repriced { "" } else { "  <<< {expected_mark(item)}" }
     expect lines.last()
-      == if has_marks { "repriced {amounts}{mark}" } else { "would cost {amounts}" }
+      == if case.other_plan is none { "repriced {amounts}{mark}" } else { "would cost {amounts}" }
 
     shares = lines.filter(line => line.contains(" free from ") or line.contains(" charged at "))
     expect shares.map(line => Text(line.cut_text(" at ").0))
       == item.shares.map(share => describe_share(share, service_in(lines[0])))
+  }
+}
+
+// `number` is as it was written, and in full.
+fn check_number(lines: [Text], number: (Text, Text)?) {
+  notes = lines.filter(line => line.starts_with("in full"))
+  if number is some((written, full)) {
+    expect lines[0].contains(" to {written} (")
+    expect notes == if written == full { [] } else { ["in full, the number is {full}"] }
+    expect lines[1 + notes.size].starts_with("its longest prefix is ")
+  } else {
+    expect notes.is_empty()
   }
 }
 

@@ -8,11 +8,12 @@ import ./repricing { Repricing }
 import ./tariff { Tariff }
 import ./units { Kilobyte }
 
+// Each @ stands for what the country's full numbers start with.
 table tiny_tariff(file: File) -> Str {
-  :settings   => "time_zone,kilobyte,cent_rounding\n"
+  :settings   => "time_zone,kilobyte,cent_rounding"
   :plans      => "plan,monthly_fee\nsmall,3\nlarge,7"
   :addons     => "addon,price,days\nboost,2,\npass,1,1\nseason,5,45"
-  :prefixes   => "prefix,destination\n12,far\n1,near\n123,near"
+  :prefixes   => "prefix,destination\n@12,far\n@1,near\n@123,near"
   :bands      => "band,days,from,to\nday,mon-sun,08:00,20:00\nnight,mon-sun,20:00,08:00"
   :rates      => rate_rows
   :allowances => allowance_rows
@@ -101,6 +102,28 @@ pub table Number | digits: Str | is_near: Bool {
   long           | "1239"      | true
 }
 
+// The model prices a Number without looking at its country, or the way that it's written.
+pub type Way = in_full | international | national
+
+// An `unset` country's settings have none of the three columns, so there's one way to write a
+// number.
+pub table Country | code: Str | national: Str | international: Str {
+  unset           | ""        | ""            | ""
+  uk              | "44"      | "0"           | "00"
+  australia       | "61"      | "0"           | "0011"
+  us              | "1"       | "1"           | "011"
+}
+
+// Returns what's written before a Number's digits.
+fn Country.start(self, way: Way) -> Text {
+  if self == :unset { return "" }
+  match way {
+    :in_full => "+{@code}"
+    :international => "{@international}{@code}"
+    :national => @national
+  }
+}
+
 pub type Plan = small | large
 pub type Session = x | y
 pub type AddOn = boost | pass | season
@@ -122,8 +145,17 @@ pub type Action =
   | fee(Plan)
 
 // `billed` is in cents. With `billed_again`, the line is repeated at the end of the file, where its
-// time has an offset. A `month` that the file doesn't have stands for its last one.
-pub data Event { month: Place, when: When, action: Action, billed: Few, billed_again: Few? }
+// time has an offset and its number is written in `way_again`. A `month` that the file doesn't have
+// stands for its last one.
+pub data Event {
+  month: Place,
+  when: When,
+  action: Action,
+  way: Way,
+  billed: Few,
+  way_again: Way,
+  billed_again: Few?,
+}
 
 // `other_plan` is what's given to --plan.
 pub data Case {
@@ -134,6 +166,7 @@ pub data Case {
   calendar: Calendar,
   other_plan: Plan?,
   numbering: Numbering,
+  country: Country,
 }
 
 // The event at index 0 is on this line of the file.
@@ -176,11 +209,35 @@ fn id_of(index: Int, action: Action) -> Text {
 
 pub fn Case.file(self, file: File) -> Text {
   match file {
-    :settings => "{tiny_tariff(file)}{@calendar.zone},{@kilobyte},{@rounding.name}"
+    :settings => @settings()
+    :prefixes => tiny_tariff(file).replace("@", @country.start(:in_full))
     :records => @records()
     else => tiny_tariff(file)
   }
 }
+
+fn Case.settings(self) -> Text {
+  var header = Text(tiny_tariff(:settings)), row = "{@calendar.zone},{@kilobyte},{@rounding.name}"
+  if @country != :unset {
+    header.add(",country_code,national_prefix,international_prefix")
+    row.add(",{@country.code},{@country.national},{@country.international}")
+  }
+
+  "{header}\n{row}"
+}
+
+// Returns the number of the call or the message with this id, as it's first written and in full.
+pub fn Case.number_of(self, id: Str) -> (Text, Text)? {
+  for i, event in @events {
+    if id_of(i, event.action) == id and event.action is :call(number, _) | :message(number, _) {
+      return (@written(number, event.way), @written(number, :in_full))
+    }
+  }
+
+  none
+}
+
+fn Case.written(self, number: Number, way: Way) -> Text { @country.start(way) + number.digits }
 
 fn Case.bill_line(self, month: Int) -> Text {
   "bill,ann,{@calendar.date(month, 1)},{@calendar.date(month, month_days[month])}\n"
@@ -194,11 +251,11 @@ fn Case.with_bills(self, lines: Str) -> Text {
 
 fn Case.records(self) -> Text {
   var text = ""
-  for i, event in @events { text.add(@line(i, @stamp(i), event.billed)) }
+  for i, event in @events { text.add(@line(i, @stamp(i), event.way, event.billed)) }
 
   for i, event in @events {
     cents = event.billed_again else continue
-    text.add(@line(i, "{@stamp(i)}+0{@time_of(i).offset}:00", cents))
+    text.add(@line(i, "{@stamp(i)}+0{@time_of(i).offset}:00", event.way_again, cents))
   }
 
   @with_bills(text)
@@ -210,8 +267,8 @@ pub fn Case.rightly_billed(self) -> Text {
   var text = "", unbilled = model(self).map(month => month.items)
   for i, event in @events {
     cents = unbilled[@time_of(i).month].swap_remove(id_of(i, event.action))?.repriced else 0
-    text.add(@line(i, @stamp(i), cents))
-    if event.billed_again is not none { text.add(@line(i, @stamp(i), 0)) }
+    text.add(@line(i, @stamp(i), event.way, cents))
+    if event.billed_again is not none { text.add(@line(i, @stamp(i), event.way_again, 0)) }
   }
 
   for month, fees in unbilled {
@@ -250,13 +307,13 @@ pub fn Case.skips_a_part(self, month: Int) -> Bool {
   })
 }
 
-fn Case.line(self, index: Int, stamp: Str, cents: Int) -> Text {
+fn Case.line(self, index: Int, stamp: Str, way: Way, cents: Int) -> Text {
   event = @events[index]
   id = id_of(index, event.action)
   billed = show_cents(cents)
   match event.action {
-    :call(number, seconds) => "call,{stamp},{id},{number.digits},{seconds},{billed}\n"
-    :message(number, count) => "message,{stamp},{id},{number.digits},{count},{billed}\n"
+    :call(number, seconds) => "call,{stamp},{id},{@written(number, way)},{seconds},{billed}\n"
+    :message(number, count) => "message,{stamp},{id},{@written(number, way)},{count},{billed}\n"
     :part(_, bytes, _) => "data,{stamp},{id},{@part_number(index)},{bytes},{billed}\n"
     :buy(addon) => "addon,{stamp},{id},{addon.name},{billed}\n"
     :switch_plan => "plan,{stamp},{@held_at(@time_of(index)).name}\n"
