@@ -39,6 +39,18 @@ grep -qx 'Repriced  10011.01' out
 grep -q 'RAN OUT in call c1000 ' out
 grep -qx '    in all, 100 MB free + 101 MB charged = 201 MB' out
 
+# The same calls are written as they're dialled, in turn at home and from abroad. Only their titles
+# and the lines with their full numbers change.
+cp -r tariff dialing
+cat > dialing/settings.csv <<END
+time_zone,kilobyte,cent_rounding,country_code,national_prefix,international_prefix
+UTC,1000,nearest,1,1,011
+END
+awk -F, -v OFS=, '$1 == "call" { sub(/^\+/, calls++ % 2 ? "011" : "", $4) } 1' records.csv > dialed.csv
+"$PROGRAM" dialed.csv --tariff dialing > dialed.out
+[ "$(grep -c '^    in full, the number is +1' dialed.out)" = 100000 ]
+sed -e '/^    in full, /d' -e 's/ to 011/ to /' -e 's/ to \(1[0-9]* (line\)/ to +\1/' dialed.out | cmp - out
+
 # There are 120 months, and one session has 800 parts in each. Every second month has 1,900 calls, for
 # which it needs what rolled over. The session's 192.096 MB are rounded up once.
 awk 'BEGIN {
