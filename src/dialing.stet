@@ -11,7 +11,45 @@ pub data Dialing { international_prefix: Digits? = none, national: National? = n
 // Only `full` may decide anything. `written` is for showing the number as the file has it.
 pub data Number { written: Text, full: Text }
 
-pub fn Dialing.number(self, written: Str) -> Number { Number { written, full: @in_full(written) } }
+pub fn Dialing.number(self, written: Str) -> Number {
+  claim result.written == written and @reads(result)
+
+  Number { written, full: @in_full(written) }
+}
+
+// Says that the number's full form is the one that these settings give for what was written.
+pub spec fn Dialing.reads(self, number: Number) -> Bool {
+  written = number.written.bytes
+  number.full.bytes
+    == if @international_prefix is some(prefix) and written.starts_with(prefix) {
+      ['+'] + written[prefix.size..]
+    } else if @national is some(national) and written.starts_with(national.prefix) {
+      ['+'] + national.country_code.bytes + written[national.prefix.size..]
+    } else {
+      written
+    }
+}
+
+// A number has one full form, whether it's written with +, as from abroad or as at home.
+pub proof fn each_way_is_one_number(dialing: Dialing, number: Number, rest: [u8]) {
+  require dialing.reads(number)
+
+  spec written = number.written.bytes
+  spec full = number.full.bytes
+  claim if written == ['+'] + rest { full == ['+'] + rest }
+  claim if dialing.international_prefix is some(prefix) and written == prefix.bytes + rest {
+    full == ['+'] + rest
+  }
+
+  claim if dialing.national is some(national)
+      and written == national.prefix.bytes + rest
+      and not (dialing.international_prefix is some(prefix) and written.starts_with(prefix)) {
+    full == ['+'] + national.country_code.bytes + rest
+  }
+
+  // With no settings, no number changes.
+  claim if dialing == Dialing {} { full == written }
+}
 
 fn Dialing.in_full(self, number: Str) -> Text {
   if @international_prefix is some(prefix) and number.strip_prefix(prefix) is some(rest) {

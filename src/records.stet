@@ -78,10 +78,19 @@ type Cell = Text where it.size <= 1000
 data Line { number: Int, kind: Kind, cells: List<Cell> }
 
 pub fn Records.parse(text: Str, local: zone.Zone, dialing: Dialing) -> Records {
+  claim if succeeds { result.is_dialed_by(dialing) }
+
   lines = typed_lines(text)
   var records = read_bills(lines.filter(line => line.kind == :bill), local)
   for line in lines { records.add(line, local, dialing) }
   records
+}
+
+// Says that each call and each message has a number, and that it's been put in full.
+spec fn Records.is_dialed_by(self, dialing: Dialing) -> Bool {
+  every record in @usage {
+    record.service == :data or (record.number is some(number) and dialing.reads(number))
+  }
 }
 
 // Returns the subscriber and the months, with no other lines yet.
