@@ -44,6 +44,10 @@ pub data Grant { source: Source, allowance: Allowance, size: Units? }
 // One record's billable usage, and what decides which allowances it may use.
 pub data Demand { record: Record, destination: Text?, band: Text, billable: Billable }
 
+pub spec fn Demand.is_respelling_of(self, other: Demand) -> Bool {
+  @record.is_respelling_of(other.record) and self == Demand { ..other, record: @record }
+}
+
 pub fn Grant.covers(self, demand: Demand) -> Bool {
   allowance = @allowance
   @source.starts() <= demand.record.at < @source.ends()
@@ -135,6 +139,7 @@ pub fn Ledger.new(stints: [Stint], addons: [Bought], passed_on: [Grant] = []) ->
 pub fn Ledger.cover(edit self, demand: Demand) -> Split {
   claim result.demand == demand and @history == old @history + [result]
   claim @grants() == (old self).grants() and @passed_on == old @passed_on
+  claim result.takes_from(old @balances, @balances)
 
   split = cover(edit @balances, demand)
   @history = proof_only(@history + [split])
@@ -362,7 +367,7 @@ fn opening_balances(stints: [Stint], addons: [Bought], passed_on: [Grant]) -> Li
 
 // Takes as much of the demand as it can from the allowances, in order, and charges the rest.
 fn cover(edit balances: List<Balance>, demand: Demand) -> Split {
-  claim result.demand == demand
+  claim result.demand == demand and result.takes_from(old balances, balances)
   claim balances.size == (old balances).size
   claim every i in 0..balances.size {
     balances[i].follows((old balances)[i], drawn_from(i, result.draws), demand.record)
@@ -386,6 +391,8 @@ fn cover(edit balances: List<Balance>, demand: Demand) -> Split {
   var draws = List<Draw>(), wanted = demand.billable
   for i in 0..balances.size {
     invariant every draw in draws { draw.balance < i }
+    invariant wanted == unmet(demand, old balances, i)
+    invariant every j in 0..i { drawn_from(j, draws) == due_from(j, demand, old balances) }
 
     // An allowance that covers the usage is only passed over once it's empty.
     invariant every j in 0..i {
@@ -416,6 +423,28 @@ fn Balance.give(edit self, wanted: Billable, demand: Demand) -> Billable {
   }
 
   units
+}
+
+// Says just what the split takes from each allowance, what each then has, and what's charged.
+pub spec fn Split.takes_from(self, before: [Balance], after: [Balance]) -> Bool {
+  @charged == unmet(@demand, before, before.size)
+    and after.size == before.size
+    and every i, balance in after {
+      drawn_from(i, @draws) == due_from(i, @demand, before)
+        and balance.follows(before[i], drawn_from(i, @draws), @demand.record)
+    }
+}
+
+// Returns the units that the first `count` allowances leave uncovered.
+spec fn unmet(demand: Demand, balances: [Balance], count: Int) -> Int {
+  if count <= 0 or count > balances.size { return demand.billable }
+  wanted = unmet(demand, balances, count - 1)
+  balance = balances[count - 1]
+  if balance.grant.covers(demand) { max(wanted - (balance.left else wanted), 0) } else { wanted }
+}
+
+spec fn due_from(balance: Int, demand: Demand, balances: [Balance]) -> Int {
+  unmet(demand, balances, balance) - unmet(demand, balances, balance + 1)
 }
 
 spec fn drawn_from(balance: Int, draws: [Draw]) -> Int {

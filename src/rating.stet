@@ -110,6 +110,23 @@ spec fn Part.is_as_of_its_start(self, stints: [Stint], tariff: Tariff) -> Bool {
     and any stint in stints { stint.from <= at < stint.until and stint.plan.name == @plan }
 }
 
+// However its number is written, a call or a message on one plan has the same price, and asks the
+// same of the allowances. So if as many of its units are charged, it costs the same.
+pub proof fn spelling_changes_no_price(a: Rated, b: Rated, stints: [Stint], tariff: Tariff) {
+  require a.parts.size == 1, b.parts.size == 1, a.usage.parts[0].is_respelling_of(b.usage.parts[0])
+  require a.is_priced_by(stints, tariff), b.is_priced_by(stints, tariff)
+  require a.parts[0].plan == b.parts[0].plan
+  claim a.matched == b.matched and a.parts[0].price == b.parts[0].price
+  claim a.parts[0].split.demand.is_respelling_of(b.parts[0].split.demand)
+  claim if a.parts[0].split.charged == b.parts[0].split.charged {
+    every cents: Int {
+      every others: Int {
+        if a.costs(cents, tariff.settings) and b.costs(others, tariff.settings) { cents == others }
+      }
+    }
+  }
+}
+
 pub spec fn Rated.splits(self) -> [Split] { @parts.map(part => part.split) }
 
 pub spec fn Rated.splits_in(self, month: Month) -> [Split] {

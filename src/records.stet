@@ -36,6 +36,11 @@ pub fn Record.name(self) -> Text {
   if @service == :data { "data session {@id} part {@part}" } else { "{@service.name} {@id}" }
 }
 
+// Says that the two differ at most in how the number is written.
+pub spec fn Record.is_respelling_of(self, other: Record) -> Bool {
+  @number?.full == other.number?.full and self == Record { ..other, number: @number }
+}
+
 // Each list is in the file's order.
 pub type Records {
   pub readonly subscriber: Text,

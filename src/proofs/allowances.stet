@@ -1,4 +1,4 @@
-// Why passing on what's left makes no new units.
+// Why passing on what's left makes no new units, and why it doesn't matter how a number is written.
 part of allowances
 
 pub spec fn Ledger.left_of(self, allowance: Allowance) -> Int {
@@ -65,4 +65,39 @@ pub proof fn month_makes_no_units(
 
   prove ledger.used_of(allowance) + ledger.left_of(allowance)
     == ledger.new_units_of(allowance) + ledger.grants().sum(grant => grant.passed_size(allowance))
+}
+
+// Says that they're the same allowances, with the same left of each.
+pub spec fn have_the_same_left(a: [Balance], b: [Balance]) -> Bool {
+  a.size == b.size
+    and every i, balance in a { balance.grant == b[i].grant and balance.left == b[i].left }
+}
+
+// However its number is written, a record takes as much from each allowance, is charged for as many
+// units, and leaves the same for the next record.
+pub proof fn spelling_changes_no_allowance(
+  a: Split,
+  before_a: [Balance],
+  after_a: [Balance],
+  b: Split,
+  before_b: [Balance],
+  after_b: [Balance],
+) {
+  require a.demand.is_respelling_of(b.demand), have_the_same_left(before_a, before_b)
+  require a.takes_from(before_a, after_a), b.takes_from(before_b, after_b)
+  claim every i in 0..before_a.size { drawn_from(i, a.draws) == drawn_from(i, b.draws) }
+  claim a.charged == b.charged and have_the_same_left(after_a, after_b)
+
+  prove every count in 0..before_a.size + 1 {
+    unmet(a.demand, before_a, count) == unmet(b.demand, before_b, count)
+  } by {
+    same_is_unmet(a.demand, before_a, b.demand, before_b, count)
+  }
+}
+
+proof fn same_is_unmet(a: Demand, for_a: [Balance], b: Demand, for_b: [Balance], count: Int) {
+  require a.is_respelling_of(b), have_the_same_left(for_a, for_b)
+  claim unmet(a, for_a, count) == unmet(b, for_b, count)
+
+  if count > 0 { same_is_unmet(a, for_a, b, for_b, count - 1) }
 }
