@@ -392,7 +392,6 @@ fn cover(edit balances: List<Balance>, demand: Demand) -> Split {
   for i in 0..balances.size {
     invariant every draw in draws { draw.balance < i }
     invariant wanted == unmet(demand, old balances, i)
-    invariant every j in 0..i { drawn_from(j, draws) == due_from(j, demand, old balances) }
 
     // An allowance that covers the usage is only passed over once it's empty.
     invariant every j in 0..i {

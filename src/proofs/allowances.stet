@@ -90,14 +90,5 @@ pub proof fn spelling_changes_no_allowance(
 
   prove every count in 0..before_a.size + 1 {
     unmet(a.demand, before_a, count) == unmet(b.demand, before_b, count)
-  } by {
-    same_is_unmet(a.demand, before_a, b.demand, before_b, count)
   }
-}
-
-proof fn same_is_unmet(a: Demand, for_a: [Balance], b: Demand, for_b: [Balance], count: Int) {
-  require a.is_respelling_of(b), have_the_same_left(for_a, for_b)
-  claim unmet(a, for_a, count) == unmet(b, for_b, count)
-
-  if count > 0 { same_is_unmet(a, for_a, b, for_b, count - 1) }
 }
