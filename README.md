@@ -55,16 +55,45 @@ a newer Stet if the carrier's country changes them.
 
 | File | Columns | Notes |
 |-|-|-|
-| settings.csv | time_zone, kilobyte, cent_rounding | One row. A kilobyte is 1000 or 1024 bytes, and charges are rounded `nearest`, `up` or `down`. |
+| settings.csv | time_zone, kilobyte, cent_rounding, country_code, national_prefix, international_prefix | One row. A kilobyte is 1000 or 1024 bytes, and charges are rounded `nearest`, `up` or `down`. The last three are for [numbers as they were dialled](#numbers-as-they-were-dialled), and each may be blank or left out. |
 | plans.csv | plan, monthly_fee | |
 | addons.csv | addon, price, days | With blank days, it lasts until its own month ends. |
-| prefixes.csv | prefix, destination | A number's destination is that of its longest prefix. |
+| prefixes.csv | prefix, destination | A number's destination is that of the longest prefix of its full form. |
 | bands.csv | band, days, from, to | Days are like `sat` or `mon-fri`. `19:00,07:00` runs into the next day. Each minute of the week has to be in exactly one band. |
 | rates.csv | plan, service, destination, band, price, minimum, step | The service is `call`, `message` or `data`, priced by the minute, message or MB, to six places. Data has no destination. A blank band means any that has no row of its own. Usage is rounded up to the minimum, and past that in steps. Both may be blank. |
 | allowances.csv | product, allowance, service, amount, destinations, bands, rollover | The product is a plan or an add-on, and the amount may be `unlimited`. Put spaces between destinations or bands, or leave them blank for all. `rollover` is `yes` or blank, and the column may be left out. It can't be `yes` for an add-on or an unlimited allowance. |
 
 Amounts are whole numbers of `s`, `min` or `h` for calls and of `B`, `kB`, `MB` or `GB` for data, as in
 `100min`. A number of messages has no unit. [NOTES.md](NOTES.md) has the finer rules of pricing.
+
+## Numbers as they were dialled
+Three columns of settings.csv say how the number of a call or a message is put in full. With none of
+them, every number is matched as it's written.
+
+| Column | For the UK | Meaning |
+|-|-|-|
+| international_prefix | `00` | A number that starts with it is `+` and the rest, so `0033142685300` is `+33142685300`. |
+| national_prefix | `0` | Otherwise, one that starts with this is `+`, the country code and the rest, so `02079460000` is `+442079460000`. |
+| country_code | `44` | It's given just when national_prefix is. |
+
+Any other number, such as `123` or one that starts with `+`, is already in full. The settings are refused
+if one of the three has anything but digits, if just one of country_code and national_prefix is given, or
+if the national prefix starts with the international one. A spreadsheet may turn `00` into `0`, so keep
+those cells as text.
+
+Titles, differences and refusals give a number as it was written, and an item adds its full form if
+that's different:
+
+    2026-03-03 09:00:00  call c2 to 02079460000 (line 5)
+        in full, the number is +442079460000
+        its longest prefix is +44: landline
+
+Two lines that differ only in how the number is written, and perhaps in what they billed, are one record
+that was billed twice. Its item has the number from the first of them.
+
+**Write prefixes.csv in full.** Its rows aren't converted, so with the UK's settings a row for `0800` or
+`0033` matches nothing. Make those `+44800` and `+33` when you add the settings to a tariff, or a call to
+`0800…` will be priced by `+44`.
 
 ## Plan changes
 Each unbroken time on a plan gets a share of the plan's fee and allowances by days, and the day of a
@@ -140,10 +169,18 @@ months are proved to be the ones that the file would give if each plan line name
   for nothing. The extra goes to the last part that used anything.
 - Each record's free and charged units add up to its billable usage exactly.
 
+**Numbers**
+- Each call and message that's read has a number, whose full form is the one that the rules above give.
+  Reading the three settings, and handing them to the code that reads the records, are only tested.
+- Take two calls or messages that differ only in how one full number is written. On the same plan, they
+  get the same prefix, price and billable usage. If the allowances have the same left, they take as much
+  from each, leave the same, and cost the same. That's proved for one record at a time. That a whole file
+  is priced the same however its numbers are written, repeated lines included, is only tested.
+
 **Prices**
-- A call or a message gets the destination of its longest matching prefix. Each record gets the price
-  for its destination, and for the plan and the band at its start. That plan is the one on the latest
-  plan line by then. Finding a time's band and looking up the row of rates.csv are only tested.
+- A call or a message gets the destination of its full number's longest matching prefix. Each record gets
+  the price for its destination, and for the plan and the band at its start. That plan is the one on the
+  latest plan line by then. Finding a time's band and looking up the row of rates.csv are only tested.
 - A call, a message or a session costs its charged units at their prices, rounded to a cent once, by
   the tariff's kilobyte and cent_rounding. An add-on costs its price in the table.
 - In each month, a session costs its charge up to that month's end less its charge up to that month's
@@ -184,12 +221,14 @@ The tests compare generated files of one to three months with a model that hands
 at a time, both as they're worked out and as the command prints them. Those files have calls, messages,
 sessions with parts in any order and any month, add-ons that carry over, allowances that roll over, plan
 changes, fees, billed amounts and repeated lines, under either kilobyte and each cent_rounding, across
-both clock changes, and with or without `--plan` and `--month`. They're also run with every amount billed
-right, with and without parts missing, to check the verdicts and the exit code.
+both clock changes, and with or without `--plan` and `--month`. Their numbers are written in each way for
+three countries, or with no such settings. They're also run with every amount billed right, with and
+without parts missing, to check the verdicts and the exit code.
 
-Scripts run the built command on 200,000 records and 100,000 prefixes, in one month and in 120, and on
-cells of 500,000 bytes. It's made for a file with few months, plan lines, fee lines and allowances:
-thousands of any of those can take seconds or a gigabyte.
+Scripts run the built command on 200,000 records and 100,000 prefixes, in one month and in 120, with
+numbers in full and as they were dialled, and on cells of 500,000 bytes in the records. It's made for a
+file with few months, plan lines, fee lines and allowances: thousands of any of those can take seconds or
+a gigabyte.
 
 Charges and totals that are too large to hold are checked for as it runs, and refused. It isn't proved
 that the command never panics.
