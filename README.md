@@ -146,76 +146,79 @@ The command knows only what's in the file, so:
   month has no warning of that, unless it has a part of the same session.
 
 ## What's proved
-These hold for any records and tables that the command accepts, as it has read them. They're about the
-months that it works out, and stop before those are turned into text. They hold for `--plan` too, whose
-months are proved to be the ones that the file would give if each plan line named that plan.
+These rules hold for any records and tables that the command accepts. They hold for `--plan` too, which
+is proved to price the file as if each plan line named that plan. The proofs leave out three jobs, which
+are only tested:
+- Reading the files. That includes the settings, local times, and the midnights at which a month begins
+  and ends.
+- Counting the days of a month and of each time on a plan, which set the shares of fees and allowances.
+- Printing the report, including what `--plan` would have saved, and exiting with the code that's chosen.
 
 **The bills**
 - The months are in order, with no gap or overlap. Every line that bills something is in exactly one
-  item, in the month in which it begins, or for a fee the month that it was read as being for.
+  item, in the month in which it begins. A fee is in the month that it's for.
 - An item's billed amount is the sum of its lines, repeats included. A month's billed total is the sum
   of its lines, and those totals add up to the sum of every line.
 - An item is among the differences just when its two amounts differ, and those differences add up to
   the difference between the month's totals.
-- Without `--plan`, the exit code that's chosen is 0 if no month that's shown has an item that differs,
-  or a part of a session that skips one, and otherwise 1. Every month is shown, or with `--month` just
-  one that has that day. Printing the verdicts and exiting with that code are only tested.
+- Without `--plan`, the exit code is 1 if a month that's shown has an item that differs, or a session
+  with parts missing. Otherwise it's 0. Every month is shown, or with `--month` just the one with that day.
 
 **Usage**
 - Every record's usage is in its own session, a repeated part is counted once, and a session has no
   part that isn't in the file. No session is treated as two.
-- A session's billable usage is its total rounded up once, by no more than the minimum and step of the
-  rate that it began under require. Each part is billed for at least what it used, and an empty one
-  for nothing. The extra goes to the last part that used anything.
+- A call, a message or a whole session is rounded up once, by the minimum and step of the rate that it
+  began under, and no further. Each part is billed for at least what it used, and an empty one for
+  nothing. The extra goes to the last part that used anything.
 - Each record's free and charged units add up to its billable usage exactly.
 
 **Numbers**
-- Each call and message that's read has a number, whose full form is the one that the rules above give.
-  Reading the three settings, and handing them to the code that reads the records, are only tested.
-- Take two calls or messages that differ only in how one full number is written. On the same plan, they
-  get the same prefix, price and billable usage. If the allowances have the same left, they take as much
-  from each, leave the same, and cost the same. That's proved for one record at a time. That a whole file
-  is priced the same however its numbers are written, repeated lines included, is only tested.
+- Each call's and message's number is put in full by [the rules above](#numbers-as-they-were-dialled).
+- However its number is written, a call or a message gets the same prefix, uses the same allowances and
+  costs the same. That's proved for one record, given its plan and what the allowances have left. For a
+  whole file, with its repeated lines, it's only tested.
 
 **Prices**
-- A call or a message gets the destination of its full number's longest matching prefix. Each record gets
-  the price for its destination, and for the plan and the band at its start. That plan is the one on the
-  latest plan line by then. Finding a time's band and looking up the row of rates.csv are only tested.
+- A call or a message gets the destination of its full number's longest matching prefix. The rows of
+  prefixes.csv count as they're written, so one that isn't in full may never match.
+- Each record gets the price for its destination, and for the plan and the band at its start. That plan
+  is the one on the latest plan line by then. Finding a time's band and looking up the row of rates.csv
+  are only tested.
 - A call, a message or a session costs its charged units at their prices, rounded to a cent once, by
   the tariff's kilobyte and cent_rounding. An add-on costs its price in the table.
 - In each month, a session costs its charge up to that month's end less its charge up to that month's
   start, each rounded to a cent. Its prices over all months add up to its whole charge, rounded once.
-- Each plan that was held costs its share of its fee by days, rounded by cent_rounding. The plans'
-  days add up to no more than the month's. Beyond that, counting the days is only tested.
+- Each unbroken time on a plan costs its share of the fee by days, rounded by itself to a cent. Before
+  rounding, the shares add up to no more than one whole month.
 
 **Allowances**
-- A month's allowances are just those of the add-ons that were bought in it, each plan's share of its
-  own by days, rounded up, and what the month before passed on. A time on a plan that counts no days
-  gets one day's share, so none has less.
-- A month passes on exactly what it left of an allowance, once, unless that's nothing. It does so just
-  for an add-on that reaches the next month, and for a share with `rollover` that's held at its end, if
-  the next month starts on the same plan. Nothing rolls twice, and the first month gets nothing.
+- A month's allowances come only from its plans, the add-ons that were bought in it, and the month
+  before. Each time on a plan gets its share by days, rounded up, and never less than one day's.
+- The next month gets exactly what's left of two things: an add-on that reaches it, and the month's last
+  share of an allowance with `rollover`, if the plan is kept. Nothing else is passed on, nothing rolls
+  twice, and the first month gets nothing.
 - No unit is given twice: all the months together use no more of a limited allowance than came with
   their plans' shares and their purchases.
-- An add-on never covers a record that began before it was bought. It ends after its days or with the
-  last month, or with its own month if it has no days, and covers none that began later. A plan's
-  allowance covers only those from while it was held, and what rolled over only those from the new
-  month's first time on a plan.
-- Each record is put to its own month's allowances once, in order of time. If times tie, a session's
-  parts go by their numbers, and a record is behind a later line only if it waits for an earlier part.
-- Over a month, an allowance gives just its size less what it has left, which is never below zero.
-  What a record leaves of it is its size less what that record and the earlier ones took.
-- A record is charged only if every allowance that covers it is empty by then, and it uses one only if
-  those that come before it and cover it are. Unlimited ones come first, and then those that end soonest.
-  How ties are broken is only tested. So is that an allowance covers just its own service, destinations
-  and bands, and all of those while it lasts.
+- An add-on never covers a record that began before it was bought, or after it ended. It ends after its
+  days, or with the file's last month if that's sooner. With blank days, it ends with its own month.
+- A plan's allowance covers only records that began while the plan was held. What rolled over covers
+  none after the new month ends or the plan changes.
+- Each record draws on its own month's allowances once, in order of time. Records with the same time go
+  in the file's order, except that a part of a session waits for its lower-numbered parts with that time.
+- After each record, what's left of an allowance is its size less all that's been taken, and is never
+  below zero.
+- A record is charged only once every allowance that covers it is empty. That an allowance covers just
+  its own service, destinations and bands, and all of those while it lasts, is only tested.
+- Unlimited allowances are used first, and then the limited one that ends soonest. How ties are broken
+  is only tested. **Add-ons that outlast the file all count as ending with it,** so the last month may
+  use them in the wrong order, and be priced wrongly. [REVIEWS.md](REVIEWS.md) has an example.
 - An allowance has run out just when a record took the last of it. It names that record, and how many
   of the record's units were free by then.
 
 ## What's only tested
-Besides what's named above, these are only tested: reading the files, that good input is accepted and
-bad input refused, the number of missing parts in a warning, the order of the items, the report's text,
-including which of a session's parts an item lists, and the other exit codes.
+Besides what's named above, these are only tested: that good input is accepted and bad input refused,
+the number of missing parts in a warning, the order of the items, which of a session's parts an item
+lists, and the other exit codes.
 
 The tests compare generated files of one to three months with a model that hands out allowances one unit
 at a time, both as they're worked out and as the command prints them. Those files have calls, messages,
