@@ -71,3 +71,82 @@ or NOTES.md.
   file, a file given twice over, a report as input, pipes, links, and a full or closed output.
 - 200,000 calls that all differ, repeats or tied parts, and 120 months of daily passes, each took under
   2 s. 3,000 plan changes with 100,000 calls took 13 s.
+
+## 2027-01-09, a second look, of 232b64f
+One new bug was found, and the one above is still open. The cases use example/tariff, with any changes
+that they name.
+
+### Bug: a file that starts where README.md says to start gets an overcharge confirmed
+README.md says "Start with the month before the one in dispute, or earlier if an add-on that was still
+running was bought earlier." This subscriber disputes March and has no add-ons, so the agent checks:
+
+    bill,me,2026-02-01,2026-02-28
+    bill,me,2026-03-01,2026-03-31
+    plan,2026-01-01 00:00,basic
+    fee,2026-02-01,basic,9.30
+    fee,2026-03-01,basic,9.30
+    data,2026-02-10 12:00,s2,1,600000000,0.00
+    data,2026-03-10 12:00,s3,1,1200000000,11.20
+
+Their January, which that advice leaves out, was:
+
+    bill,me,2026-01-01,2026-01-31
+    fee,2026-01-01,basic,9.30
+    data,2026-01-10 12:00,s1,1,20000000,0.00
+
+- **The right answer** for March is 9.30, so 11.20 too much was billed. January rolls 600 MB into
+  February, where it's used first. So all of February's own 620 MB rolls into March, and s3 is free. The
+  program says just that once January is in the file.
+- **The program,** on February and March, prices March at 20.50. It says "Every item matches the bill."
+  for both months, with no warning, and exits with 0. If s3 is billed rightly, at 0.00, it says "11.20 too
+  little was billed".
+- No fixed number of earlier months is enough. Take a subscriber who joins in January and uses 20 MB, then
+  620 MB in each month, and 1,200 MB in December. Their right December is "11.60 too little" in a file that
+  starts in any month from February to November, though each earlier month in it is confirmed.
+
+The prices follow NOTES.md, where nothing carries into the first month (6 above). It's counted as a bug
+since README.md gives a way round that limit, and an agent who follows it closes a just dispute.
+
+### More on the first review's bug
+It needs only one add-on that outlasts the file. Leave mobile-week's days blank, so that it ends with
+March, and the same records are still "20.00 too little" alone, and confirmed with an empty April. The
+warning in README.md could be read as being about two such add-ons only.
+
+### For the owner to decide
+These go on from the list above. None brings a warning. 11 and 13 to 15 follow rules in NOTES.md.
+
+9. **A call that's billed twice under two ids is confirmed.** Take c1 and c2, both to `+33142685300` at
+   12:00 on 10 March, for 600 s and 6.00. The report says "Every item matches the bill." Should calls with
+   the same time, number and length be pointed out?
+10. **An earlier month with no usage lines counts as unused, and `--month` hides that.** A pass that was
+    bought on 28 February needs February's `bill` line. Add only that line and the pass, and all 620 MB
+    roll over, though February really used them. `--month 2026-03-01` then calls a right charge for
+    1,220 MB "12.00 too much". February's missing fee, the one sign of this, isn't printed.
+11. **A share that would roll over is used before an add-on that's about to be lost.** Buy data-boost in
+    January and use 500 MB. It's all taken from basic data, the boost ends unused, and 120 MB roll over in
+    place of 620. If the carrier uses the boost first, its February with 1,240 MB free is "10.00 too little".
+12. **A misspelt band is taken as a new band.** With `off-peak` in the weekend's row of bands.csv, plus's
+    unlimited evenings don't cover weekends. Once its 310 minutes are gone, a free hour on a Saturday is
+    "6.00 too little". Should a band whose name is so close to another's be refused?
+13. **`--plan` can favour the dearer plan, since it keeps add-ons that wouldn't have been needed.** With
+    1,620 MB on basic and two data-boosts, at 17.30, plus "would have cost 6.20 more". Its allowances show
+    both boosts unused, and without them it costs 1.80 less.
+14. **A free call uses up an allowance.** With the destinations of basic minutes left blank, 62 minutes to
+    `0800123456` take them all, and a later hour to a mobile that was billed as free is "15.00 too little".
+15. **A plan change that's undone at once splits the month's allowance.** After a minute on plus at noon on
+    16 March, basic has 300 MB before it and the rest after. So 600 MB on 10 March is "6.00 too little".
+16. **A plan line after the last month is ignored,** even if its plan doesn't exist. So a change whose year
+    is mistyped as 2027 is left out, where a call with that year would be refused.
+
+### What was tried, and found right
+- 1,500 random three-month files, whose printed reports were added up by a separate script. Units times
+  prices gave each item's price, over all its months. Free and charged units, each allowance's use, the
+  marks and the totals agreed. Shuffling the lines changed only line numbers, and the three `--month`
+  reports together were the whole output. A third of the files were run with `--plan`.
+- Each table, and example/march.csv, cut short at every byte. Nothing panicked, and each table was refused
+  unless what was left was still a valid one.
+- Tables with lone CRs, semicolons, a decimal comma, short rows, padded cells, blank columns, a byte-order
+  mark, or their content twice. Each was read rightly or refused.
+- Odd paths for the tariff, empty and repeated options (the last one counts), and another TZ and LANG.
+- A million rows of rates, an allowance with 20,000 destinations, 3,000 add-ons, and 200,000 sessions with
+  gaps each took under 2 s. A session of a million parts, with `--plan`, took 4.4 s and 1.5 GB.
