@@ -16,6 +16,9 @@ const case_tariff: [(Str, [u8])] = embed "../test/tariff/"
 // The cases named dialed_… are on this one, which has the UK's ways to dial.
 const dialing_tariff: [(Str, [u8])] = embed "../test/dialing_tariff/"
 
+// This one has rollover, and add-ons that outlast their month.
+const verdict_tariff: [(Str, [u8])] = embed "../test/verdict_tariff/"
+
 const quiet_month = "bill,ann,2026-03-01,2026-03-31\nplan,2026-01-01 00:00,basic\nfee,basic,9.30\n"
 
 fn with_example(scene: fn()) {
@@ -41,9 +44,9 @@ fn check_report(name: Str, exit_code: Int, options: Str = "", records: Str? = no
     == CommandResult { exit_code, stdout: case_file("{name}.out") }
 }
 
-fn with_dialing_tariff(scene: fn()) {
+fn with_tariff(files: [(Str, [u8])], scene: fn()) {
   scenarios.run(main, autostart: false, () => {
-    for (file, bytes) in dialing_tariff { write_file("tariff/{file}", bytes) }
+    for (file, bytes) in files { write_file("tariff/{file}", bytes) }
     scene()
   })
 }
@@ -155,19 +158,22 @@ test "a part that's missing in an earlier month keeps a bill from being confirme
 }
 
 test "numbers are priced in full, and shown as they were dialed" with scenarios {
-  with_dialing_tariff(() => check_report("dialed_each_way", exit_code: 0))
+  with_tariff(dialing_tariff, () => check_report("dialed_each_way", exit_code: 0))
 }
 
 test "a number that's written in two ways is one record, billed twice" with scenarios {
-  with_dialing_tariff(() => check_report("dialed_twice", exit_code: 1))
+  with_tariff(dialing_tariff, () => check_report("dialed_twice", exit_code: 1))
 }
 
 test "--plan prices numbers in full too" with scenarios {
-  with_dialing_tariff(() => check_report("dialed_on_plan", exit_code: 0, options: "--plan plus"))
+  with_tariff(
+    dialing_tariff,
+    () => check_report("dialed_on_plan", exit_code: 0, options: "--plan plus"),
+  )
 }
 
 test "another country has its own code and prefixes" with scenarios {
-  with_dialing_tariff(() => {
+  with_tariff(dialing_tariff, () => {
     write_settings("Australia/Sydney", dialing: "61,0,0011")
     write_file(
       "tariff/prefixes.csv",
@@ -178,7 +184,7 @@ test "another country has its own code and prefixes" with scenarios {
 }
 
 test "the international prefix may be the only one" with scenarios {
-  with_dialing_tariff(() => {
+  with_tariff(dialing_tariff, () => {
     write_file(
       "tariff/settings.csv",
       "time_zone,kilobyte,cent_rounding,international_prefix\nEurope/London,1000,nearest,00\n",
@@ -188,7 +194,7 @@ test "the international prefix may be the only one" with scenarios {
 }
 
 test "a refusal gives the number as it was written" with scenarios {
-  with_dialing_tariff(() => {
+  with_tariff(dialing_tariff, () => {
     write_file("month.csv", quiet_month + "call,2026-03-02 09:00,c1,00493023125000,60,0.60\n")
     expect run_command("month.csv --tariff tariff")
       == refusal("month.csv:4: no prefix in prefixes.csv matches 00493023125000")
@@ -196,7 +202,7 @@ test "a refusal gives the number as it was written" with scenarios {
 }
 
 test "with blank settings, a number is matched as it's written" with scenarios {
-  with_dialing_tariff(() => {
+  with_tariff(dialing_tariff, () => {
     write_settings("Europe/London", dialing: ",,")
     write_file("month.csv", quiet_month + "call,2026-03-02 09:00,c1,02079460000,60,0.00\n")
     expect run_command("month.csv --tariff tariff")
@@ -205,11 +211,30 @@ test "with blank settings, a number is matched as it's written" with scenarios {
 }
 
 test "a national prefix with no country code is refused on the settings' line" with scenarios {
-  with_dialing_tariff(() => {
+  with_tariff(dialing_tariff, () => {
     write_settings("Europe/London", dialing: ",0,00")
     write_file("month.csv", quiet_month)
     expect run_command("month.csv --tariff tariff") == refusal(
       "tariff/settings.csv:2: country_code and national_prefix have to be given together"
+    )
+  })
+}
+
+test "a prefix that's written as it's dialed is matched and shown in full" with scenarios {
+  with_tariff(verdict_tariff, () => {
+    rows = "0044,landline\n+447,mobile\n09,premium\n0800,freephone\n+44800,freephone\n00,abroad"
+    write_file("tariff/prefixes.csv", "prefix,destination\n{rows}\n")
+    check_report("rows_as_dialed", exit_code: 0)
+  })
+}
+
+test "a prefix that's written in two ways can't have two destinations" with scenarios {
+  with_tariff(verdict_tariff, () => {
+    rows = "+44,landline\n+447,mobile\n+4470,premium\n+44800,freephone\n+33,abroad\n0800,premium"
+    write_file("tariff/prefixes.csv", "prefix,destination\n{rows}\n")
+    write_file("month.csv", quiet_month)
+    expect run_command("month.csv --tariff tariff") == refusal(
+      "tariff/prefixes.csv:7: 0800 is +44800 in full, which an earlier row gives to freephone"
     )
   })
 }

@@ -1,0 +1,3 @@
+addon,price,days
+talk-30,3.00,30
+mobile-week,1.00,7

@@ -1,0 +1,2 @@
+band,days,from,to
+all,mon-sun,00:00,24:00

@@ -1,0 +1,2 @@
+plan,monthly_fee
+basic,9.30
