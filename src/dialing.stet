@@ -19,15 +19,17 @@ pub fn Dialing.number(self, written: Str) -> Number {
 
 // Says that the number's full form is the one that these settings give for what was written.
 pub spec fn Dialing.reads(self, number: Number) -> Bool {
-  written = number.written.bytes
-  number.full.bytes
-    == if @international_prefix is some(prefix) and written.starts_with(prefix) {
-      ['+'] + written[prefix.size..]
-    } else if @national is some(national) and written.starts_with(national.prefix) {
-      ['+'] + national.country_code.bytes + written[national.prefix.size..]
-    } else {
-      written
-    }
+  number.full.bytes == @full_form(number.written)
+}
+
+pub spec fn Dialing.full_form(self, written: [u8]) -> [u8] {
+  if @international_prefix is some(prefix) and written.starts_with(prefix) {
+    ['+'] + written[prefix.size..]
+  } else if @national is some(national) and written.starts_with(national.prefix) {
+    ['+'] + national.country_code.bytes + written[national.prefix.size..]
+  } else {
+    written
+  }
 }
 
 // A number has one full form, whether it's written with +, as from abroad or as at home.

@@ -8,17 +8,19 @@ import ./repricing { Repricing }
 import ./tariff { Tariff }
 import ./units { Kilobyte }
 
-// Each @ stands for what the country's full numbers start with.
 table tiny_tariff(file: File) -> Str {
   :settings   => "time_zone,kilobyte,cent_rounding"
   :plans      => "plan,monthly_fee\nsmall,3\nlarge,7"
   :addons     => "addon,price,days\nboost,2,\npass,1,1\nseason,5,45"
-  :prefixes   => "prefix,destination\n@12,far\n@1,near\n@123,near"
+  :prefixes   => "prefix,destination"
   :bands      => "band,days,from,to\nday,mon-sun,08:00,20:00\nnight,mon-sun,20:00,08:00"
   :rates      => rate_rows
   :allowances => allowance_rows
   :records    => ""
 }
+
+// Each prefix is without what the country's numbers start with.
+const prefix_rows: [(Str, Str); 3] = [("12", "far"), ("1", "near"), ("123", "near")]
 
 const rate_rows = """
   plan,service,destination,band,price,minimum,step
@@ -102,7 +104,8 @@ pub table Number | digits: Str | is_near: Bool {
   long           | "1239"      | true
 }
 
-// The model prices a Number without looking at its country, or the way that it's written.
+// The model prices a Number without looking at its country, or the way that it or a prefix is
+// written.
 pub type Way = in_full | international | national
 
 // An `unset` country's settings have none of the three columns, so there's one way to write a
@@ -157,7 +160,8 @@ pub data Event {
   billed_again: Few?,
 }
 
-// `other_plan` is what's given to --plan.
+// `other_plan` is what's given to --plan. Each prefix has a row for each of its two `prefix_ways`,
+// if they write it differently.
 pub data Case {
   events: List<Event>,
   last_month: Place,
@@ -167,6 +171,7 @@ pub data Case {
   other_plan: Plan?,
   numbering: Numbering,
   country: Country,
+  prefix_ways: [(Way, Way); 3],
 }
 
 // The event at index 0 is on this line of the file.
@@ -210,7 +215,7 @@ fn id_of(index: Int, action: Action) -> Text {
 pub fn Case.file(self, file: File) -> Text {
   match file {
     :settings => @settings()
-    :prefixes => tiny_tariff(file).replace("@", @country.start(:in_full))
+    :prefixes => @prefixes()
     :records => @records()
     else => tiny_tariff(file)
   }
@@ -224,6 +229,17 @@ fn Case.settings(self) -> Text {
   }
 
   "{header}\n{row}"
+}
+
+fn Case.prefixes(self) -> Text {
+  var lines: List<Text> = [tiny_tariff(:prefixes)]
+  for i, (digits, destination) in prefix_rows {
+    for way in [@prefix_ways[i].0, @prefix_ways[i].1] {
+      lines.push_unique("{@country.start(way)}{digits},{destination}")
+    }
+  }
+
+  lines.join("\n")
 }
 
 // Returns the number of the call or the message with this id, as it's first written and in full.

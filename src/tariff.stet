@@ -53,7 +53,10 @@ pub type Tariff {
 // Reads the tables, and checks that each name in one is defined in another.
 pub fn Tariff.load<E>(text_of: fn(File) -> Text fails E) -> Tariff {
   settings = parse_settings(text_of(:settings))
-  known = parse_prefixes(text_of(:prefixes))
+  known = parse_prefixes(
+    tables.rows(:prefixes, text_of(:prefixes), ["prefix", "destination"]),
+    settings.dialing,
+  )
   bands = Bands.parse(text_of(:bands))
   var tariff = Tariff { settings, prefixes: known, bands, destinations: Set.of(known.values()) }
   tariff.add_plans(text_of(:plans))
@@ -85,9 +88,23 @@ fn parse_settings(text: Str) -> Settings {
 
 fn parse_kilobyte(text: Str) -> Kilobyte? { Kilobyte.of(try text.to_int()) }
 
-fn parse_prefixes(text: Str) -> Prefixes {
+fn parse_prefixes(rows: [Row], dialing: Dialing) -> Prefixes {
+  // The table has just the rows' prefixes, in the form that numbers are matched in, and gives each
+  // its row's destination.
+  claim if succeeds {
+    every row in rows {
+      result.get(dialing.full_form(row.cell("prefix"))) == row.cell("destination")
+    }
+  }
+
+  claim if succeeds {
+    every prefix, _ in result {
+      any row in rows { prefix == dialing.full_form(row.cell("prefix")) }
+    }
+  }
+
   var found: Prefixes = Map()
-  for row in tables.rows(:prefixes, text, ["prefix", "destination"]) {
+  for row in rows {
     prefix = row.cell("prefix")
     if not prefixes.is_number(prefix) { fail row.misfit("prefix", "the start of a number") }
     if found.has(prefix.bytes) { fail row.problem("{prefix} is listed twice") }
