@@ -1,13 +1,11 @@
 # Notes
 
 ## Open questions about the spec
-- Should the rows of prefixes.csv be put in full too? The ticket only does that to the numbers of calls
-  and messages, so for now they aren't. With the UK's settings a row for `0800` matches nothing, and
-  unless there's one for `+44800`, such a call is priced by `+44` with no warning.
+There are none.
 
 ## Rules that must always hold
 1. A session that's split across records is rounded up only once.
-2. The longest matching prefix sets the rate.
+2. The longest matching prefix sets the rate, however the number and the row are written.
 3. An add-on never covers usage from before it was bought.
 4. Free and charged units add up to the billable usage exactly.
 5. No allowance gives more than it holds, and nobody is charged for usage while an allowance that
@@ -82,7 +80,8 @@
   are judged over the whole file, and count in just the months that have an item for that session.
 - A number that starts with the international prefix is `+` and the rest of it. Otherwise, one that
   starts with the national prefix is `+`, the country code and the rest. Any other is already in full.
-  Only the full form is matched against prefixes.csv, whose rows are taken as they're written.
+  The rows of prefixes.csv are put in full in the same way, and only full forms are matched.
+- Two rows of prefixes.csv that are written alike are refused, even if their destinations agree.
 - Titles, differences and refusals give a number as it was written. An item also gives its full form, if
   that's different. The limit of 1,000 bytes is on what was written.
 - The settings are refused if the country code or either prefix has anything but the digits 0 to 9, if

@@ -58,7 +58,7 @@ a newer Stet if the carrier's country changes them.
 | settings.csv | time_zone, kilobyte, cent_rounding, country_code, national_prefix, international_prefix | One row. A kilobyte is 1000 or 1024 bytes, and charges are rounded `nearest`, `up` or `down`. The last three are for [numbers as they were dialled](#numbers-as-they-were-dialled), and each may be blank or left out. |
 | plans.csv | plan, monthly_fee | |
 | addons.csv | addon, price, days | With blank days, it lasts until its own month ends. |
-| prefixes.csv | prefix, destination | A number's destination is that of the longest prefix of its full form. |
+| prefixes.csv | prefix, destination | A number's destination is that of its longest prefix, with both [in full](#numbers-as-they-were-dialled). |
 | bands.csv | band, days, from, to | Days are like `sat` or `mon-fri`. `19:00,07:00` runs into the next day. Each minute of the week has to be in exactly one band. |
 | rates.csv | plan, service, destination, band, price, minimum, step | The service is `call`, `message` or `data`, priced by the minute, message or MB, to six places. Data has no destination. A blank band means any that has no row of its own. Usage is rounded up to the minimum, and past that in steps. Both may be blank. |
 | allowances.csv | product, allowance, service, amount, destinations, bands, rollover | The product is a plan or an add-on, and the amount may be `unlimited`. Put spaces between destinations or bands, or leave them blank for all. `rollover` is `yes` or blank, and the column may be left out. It can't be `yes` for an add-on or an unlimited allowance. |
@@ -67,8 +67,8 @@ Amounts are whole numbers of `s`, `min` or `h` for calls and of `B`, `kB`, `MB` 
 `100min`. A number of messages has no unit. [NOTES.md](NOTES.md) has the finer rules of pricing.
 
 ## Numbers as they were dialled
-Three columns of settings.csv say how the number of a call or a message is put in full. With none of
-them, every number is matched as it's written.
+Three columns of settings.csv say how the number of a call or a message, and each row of prefixes.csv, is
+put in full. With none of them, both are matched as they're written.
 
 | Column | For the UK | Meaning |
 |-|-|-|
@@ -91,9 +91,9 @@ that's different:
 Two lines that differ only in how the number is written, and perhaps in what they billed, are one record
 that was billed twice. Its item has the number from the first of them.
 
-**Write prefixes.csv in full.** Its rows aren't converted, so with the UK's settings a row for `0800` or
-`0033` matches nothing. Make those `+44800` and `+33` when you add the settings to a tariff, or a call to
-`0800…` will be priced by `+44`.
+With the UK's settings, a row for `09` is `+449`, one for `0` is `+44`, and one for `00` is `+`. The longest
+prefix is judged and shown in full. Rows that are written differently but are the same in full, such as
+`0800` and `+44800`, count as one if their destinations agree. Otherwise the later one is refused.
 
 ## Plan changes
 Each unbroken time on a plan gets a share of the plan's fee and allowances by days, and the day of a
@@ -174,13 +174,14 @@ are only tested:
 
 **Numbers**
 - Each call's and message's number is put in full by [the rules above](#numbers-as-they-were-dialled).
+- The table of prefixes has just the rows of prefixes.csv, put in full by the same rules, each with its
+  row's destination.
 - However its number is written, a call or a message gets the same prefix, uses the same allowances and
   costs the same. That's proved for one record, given its plan and what the allowances have left. For a
   whole file, with its repeated lines, it's only tested.
 
 **Prices**
-- A call or a message gets the destination of its full number's longest matching prefix. The rows of
-  prefixes.csv count as they're written, so one that isn't in full may never match.
+- A call or a message gets the destination of its full number's longest prefix in that table.
 - Each record gets the price for its destination, and for the plan and the band at its start. That plan
   is the one on the latest plan line by then. Finding a time's band and looking up the row of rates.csv
   are only tested.
@@ -224,9 +225,9 @@ The tests compare generated files of one to three months with a model that hands
 at a time, both as they're worked out and as the command prints them. Those files have calls, messages,
 sessions with parts in any order and any month, add-ons that carry over, allowances that roll over, plan
 changes, fees, billed amounts and repeated lines, under either kilobyte and each cent_rounding, across
-both clock changes, and with or without `--plan` and `--month`. Their numbers are written in each way for
-three countries, or with no such settings. They're also run with every amount billed right, with and
-without parts missing, to check the verdicts and the exit code.
+both clock changes, and with or without `--plan` and `--month`. Their numbers and prefixes are written in
+each way for three countries, or with no such settings. They're also run with every amount billed right,
+with and without parts missing, to check the verdicts and the exit code.
 
 Scripts run the built command on 200,000 records and 100,000 prefixes, in one month and in 120, with
 numbers in full and as they were dialled, and on cells of 500,000 bytes in the records. It's made for a

@@ -234,7 +234,7 @@ test "a prefix that's written in two ways can't have two destinations" with scen
     write_file("tariff/prefixes.csv", "prefix,destination\n{rows}\n")
     write_file("month.csv", quiet_month)
     expect run_command("month.csv --tariff tariff") == refusal(
-      "tariff/prefixes.csv:7: 0800 is +44800 in full, which an earlier row gives to freephone"
+      "tariff/prefixes.csv:7: 0800 leads to premium, but an earlier row for +44800 leads to freephone"
     )
   })
 }

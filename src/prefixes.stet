@@ -1,6 +1,6 @@
 // Finds where a number leads, by its longest prefix in the tariff's table.
 
-// Each prefix, and the name of its destination.
+// Each prefix in full, and the name of its destination.
 pub type Prefixes = Map<List<u8>, Text>
 
 pub data Match { prefix: List<u8>, destination: Text }

@@ -103,12 +103,22 @@ fn parse_prefixes(rows: [Row], dialing: Dialing) -> Prefixes {
     }
   }
 
-  var found: Prefixes = Map()
+  var found: Prefixes = Map(), written = Set<Text>()
   for row in rows {
     prefix = row.cell("prefix")
     if not prefixes.is_number(prefix) { fail row.misfit("prefix", "the start of a number") }
-    if found.has(prefix.bytes) { fail row.problem("{prefix} is listed twice") }
-    found[copy prefix.bytes] = row.name("destination")
+    if written.has(prefix) { fail row.problem("{prefix} is listed twice") }
+    written.add(prefix)
+
+    full = dialing.number(prefix).full
+    destination = row.name("destination")
+    if found.get(full.bytes) is some(earlier) and earlier != destination {
+      fail row.problem(
+        "{prefix} leads to {destination}, but an earlier row for {full} leads to {earlier}"
+      )
+    }
+
+    found[copy full.bytes] = destination
   }
 
   found
