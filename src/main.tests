@@ -239,6 +239,10 @@ test "a prefix that's written in two ways can't have two destinations" with scen
   })
 }
 
+test "add-ons that outlast the file are used in the order that they really end" with scenarios {
+  with_tariff(verdict_tariff, () => check_report("passes_outlast_the_file", exit_code: 0))
+}
+
 test "a gap between months is refused, and no report is printed" with scenarios {
   with_example(() => {
     write_file(
