@@ -401,6 +401,19 @@ test "a month that's billed right is confirmed unless a part is skipped" (drawn:
   })
 }
 
+test "a later month with no usage changes nothing in the earlier reports" (case: Case)
+    with scenarios {
+  scenarios.run(main, autostart: false, () => {
+    for file in File.all { write_file("{file.name}.csv", case.file(file)) }
+    write_file("longer.csv", case.with_next_month())
+    option = if case.other_plan is some(plan) { " --plan {plan.name}" } else { "" }
+    reports = run_command("records.csv --tariff .{option}").stdout
+    longer = run_command("longer.csv --tariff .{option}").stdout
+    expect longer.count("Bill for ann, ") == case.last_month + 2
+    expect longer.first_bytes(reports.size + 1) == "{reports}\n"
+  })
+}
+
 // Returns the exit code, and each report by its month. With `only`, it asks for just one.
 fn run_months(args: Str, case: Case, only: Place?) -> (Int, Map<Int, Text>) {
   var months = List.filled_by(case.last_month + 1, month => month), option = ""

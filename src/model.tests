@@ -259,6 +259,18 @@ fn Case.bill_line(self, month: Int) -> Text {
   "bill,ann,{@calendar.date(month, 1)},{@calendar.date(month, month_days[month])}\n"
 }
 
+// Returns the records with a bill for one more month. Each fee then needs a day.
+pub fn Case.with_next_month(self) -> Text {
+  var text = @records()
+  for plan in Plan.all {
+    text = text.replace("fee,{plan.name}", "fee,{@calendar.date(0, 1)},{plan.name}")
+  }
+
+  next = @calendar.first_month + @last_month
+  month = "{@calendar.year + next / 12}-{(next % 12 + 1).zero_pad(2)}"
+  "{text}bill,ann,{month}-01,{month}-28\n"
+}
+
 // The last month's bill is the first line, and any others are the last ones.
 fn Case.with_bills(self, lines: Str) -> Text {
   earlier = List.filled_by(@last_month, month => @bill_line(month)).join("")
@@ -433,7 +445,7 @@ fn Case.addon_pots(self) -> List<Pot> {
       origin: :purchase,
       kind: :bytes,
       from: time.elapsed,
-      until: min(end, @calendar.end_of(@last_month).elapsed),
+      until: end,
       left: size,
     })
   }

@@ -175,14 +175,10 @@ pub spec fn Bought.includes(self, line: Purchase) -> Bool {
   (line.id, line.at, line.addon) == (@purchase.id, @purchase.at, @purchase.addon)
 }
 
-// Says that it lasts for just its days, unless the last month ends first. With no days, it ends
-// with its own month.
+// Says that it lasts for just its days. With no days, it ends with its own month.
 spec fn Bought.lasts_its_days(self, calendar: Calendar) -> Bool {
   if @addon.days is some(days) {
-    lasted = @until.micros() - @purchase.at.micros()
-    full = days * 24h.micros()
-    end = calendar.last().end
-    @until <= end and lasted <= full and (lasted == full or @until == end)
+    @until.micros() - @purchase.at.micros() == days * 24h.micros()
   } else {
     any month in calendar.months { month.has(@purchase.at) and @until == month.end }
   }
