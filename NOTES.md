@@ -23,6 +23,7 @@ There are none.
     whole charge, rounded to a cent once.
 12. A call or a message costs the same, and uses the same allowances, whether its number is written in
     full, with the international prefix or with the national one.
+13. Adding a later month with no usage changes nothing in an earlier month's report.
 
 ## Other rules
 - The files' formats are those in README.md. A time may be no finer than a microsecond, and a cell of
@@ -52,8 +53,9 @@ There are none.
   in each month in which a part begins. That costs its charge up to the month's end, rounded to a cent,
   less its prices in earlier months.
 - An add-on covers a record that begins at the very time that it was bought. Its days are 24 hours
-  each, it outlasts a plan change, and it ends with the file's last month at the latest. With blank days
-  it ends with its own month.
+  each, and it outlasts a plan change and the file. With blank days it ends with its own month.
+- An end that's past the year 9999 on the carrier's clock is shown as `after 9999`, but the exact end
+  still sets the order of use.
 - An add-on is an item only in the month that it was bought. Each later month that it reaches gets what's
   left of its allowances, unless that's nothing.
 - Plans share fees and allowances by days. Rates and allowances change at the time of a plan change, but

@@ -129,8 +129,9 @@ including what rolls over. In the example, this session began on 31 January:
         so far it costs 0.61, less 0.00 in earlier months
         repriced 0.61, billed 0.61
 
-- An add-on with days runs for all of them, until the last month's end at the latest. It's an item in
-  the month that it was bought, and what's left is *carried over* to each later one that it reaches.
+- An add-on with days runs for all of them, wherever the file ends. Reports show that end, or
+  `after 9999`. It's an item in the month that it was bought, and what's left is *carried over* to each
+  later one that it reaches.
 - With `rollover`, what's left of the share that's held at a month's end is *rolled over*, if the plan
   is held across that midnight. It ends with the next month or at a plan change, and never rolls again.
   In a tie, it's used before the plan's own allowances.
@@ -200,8 +201,8 @@ are only tested:
   twice, and the first month gets nothing.
 - No unit is given twice: all the months together use no more of a limited allowance than came with
   their plans' shares and their purchases.
-- An add-on never covers a record that began before it was bought, or after it ended. It ends after its
-  days, or with the file's last month if that's sooner. With blank days, it ends with its own month.
+- An add-on never covers a record that began before it was bought, or after it ended. It ends after just
+  its days, wherever the file ends. With blank days, it ends with its own month.
 - A plan's allowance covers only records that began while the plan was held. What rolled over covers
   none after the new month ends or the plan changes.
 - Each record draws on its own month's allowances once, in order of time. Records with the same time go
@@ -211,8 +212,7 @@ are only tested:
 - A record is charged only once every allowance that covers it is empty. That an allowance covers just
   its own service, destinations and bands, and all of those while it lasts, is only tested.
 - Unlimited allowances are used first, and then the limited one that ends soonest. How ties are broken
-  is only tested. **Add-ons that outlast the file all count as ending with it,** so the last month may
-  use them in the wrong order, and be priced wrongly. [REVIEWS.md](REVIEWS.md) has an example.
+  is only tested.
 - An allowance has run out just when a record took the last of it. It names that record, and how many
   of the record's units were free by then.
 
@@ -227,7 +227,8 @@ sessions with parts in any order and any month, add-ons that carry over, allowan
 changes, fees, billed amounts and repeated lines, under either kilobyte and each cent_rounding, across
 both clock changes, and with or without `--plan` and `--month`. Their numbers and prefixes are written in
 each way for three countries, or with no such settings. They're also run with every amount billed right,
-with and without parts missing, to check the verdicts and the exit code.
+with and without parts missing, to check the verdicts and the exit code, and with an empty month added at
+the end, which has to change no earlier report.
 
 Scripts run the built command on 200,000 records and 100,000 prefixes, in one month and in 120, with
 numbers in full and as they were dialled, and on cells of 500,000 bytes in the records. It's made for a

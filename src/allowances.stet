@@ -1,7 +1,7 @@
 // Decides which usage is free, and keeps count of what's left of each allowance.
 part proofs/allowances
 
-import ./calendar { Month }
+import ./calendar { End, Month }
 import ./records { Record }
 import ./rounding { Billable }
 import ./subscription { Bought, Stint }
@@ -22,9 +22,9 @@ pub fn Source.starts(self) -> Moment {
   }
 }
 
-pub fn Source.ends(self) -> Moment {
+pub fn Source.ends(self) -> End {
   match self {
-    :plan(stint) | :rolled_over(stint) => stint.until
+    :plan(stint) | :rolled_over(stint) => End.at(stint.until)
     :addon(bought) | :carried_over(Carried { bought, .. }) => bought.until
   }
 }
@@ -50,7 +50,8 @@ pub spec fn Demand.is_respelling_of(self, other: Demand) -> Bool {
 
 pub fn Grant.covers(self, demand: Demand) -> Bool {
   allowance = @allowance
-  @source.starts() <= demand.record.at < @source.ends()
+  @source.starts() <= demand.record.at
+    and @source.ends().is_after(demand.record.at)
     and allowance.service == demand.record.service
     and (allowance.bands.is_empty() or allowance.bands.has(demand.band))
     and (allowance.destinations.is_empty()
@@ -92,7 +93,8 @@ pub type Split {
   claim every draw in @draws {
     match draw.grant.source {
       :plan(stint) | :rolled_over(stint) => stint.from <= @demand.record.at < stint.until
-      :addon(bought) | :carried_over(Carried { bought, .. }) => @demand.record.at < bought.until
+      :addon(bought) | :carried_over(Carried { bought, .. }) =>
+        @demand.record.at.micros() < bought.until.micros
     }
   }
 
@@ -167,7 +169,7 @@ fn Balance.pass_on(self, next: Month, first: Stint) -> Grant? {
     }
     :rolled_over(_) => return none
     :addon(bought) | :carried_over(Carried { bought, .. }) => {
-      if bought.until <= next.start { return none }
+      if not bought.until.is_after(next.start) { return none }
       :carried_over(Carried { bought, from: next.start })
     }
   }
@@ -190,7 +192,7 @@ spec fn Balance.goes_on(self, next: Month, first: Stint) -> Bool {
       and stint.until == next.start
       and stint.plan.name == first.plan.name
     :rolled_over(_) => false
-    :addon(_) | :carried_over(_) => next.start < @grant.source.ends()
+    :addon(_) | :carried_over(_) => next.start.micros() < @grant.source.ends().micros
   }
 }
 
@@ -271,7 +273,7 @@ spec fn are_in_order_of_use(grants: [Grant]) -> Bool {
   every j, later in grants {
     every earlier in grants[..j] {
       earlier.size is none
-        or (later.size is not none and earlier.source.ends() <= later.source.ends())
+        or (later.size is not none and earlier.source.ends().micros <= later.source.ends().micros)
     }
   }
 }
@@ -358,7 +360,7 @@ fn opening_balances(stints: [Stint], addons: [Bought], passed_on: [Grant]) -> Li
   }
 
   grants.extend(passed_on)
-  grants.sort_by(grant => (grant.size is not none, grant.source.ends(), grant.source.rank()))
+  grants.sort_by(grant => (grant.size is not none, grant.source.ends().micros, grant.source.rank()))
 
   balances = grants.map(grant => Balance { grant: Frozen.of(grant), left: grant.size })
   prove identical(balances.map(balance => balance.grant.value), grants)

@@ -1,5 +1,7 @@
 // Explains in words how each item was priced, and what became of each allowance.
+import zone
 import ./allowances { Balance, Carried, Draw, Grant }
+import ./calendar { End }
 import ./pieces { Piece }
 import ./rating { Part, Rated }
 import ./records { Record }
@@ -7,6 +9,8 @@ import ./repricing { PlanFee, Subject }
 import ./subscription { Bought }
 import ./tariff { Settings }
 import ./money
+
+const year_10000 = Moment.from_seconds(253_402_300_800)
 
 pub fn title(subject: Subject) -> Text {
   match subject {
@@ -59,7 +63,7 @@ fn explain_fee(fee: PlanFee, settings: Settings) -> List<Text> {
 }
 
 fn explain_addon(bought: Bought, settings: Settings) -> List<Text> {
-  ["covers usage from then until {show_time(bought.until, settings)}"] + repeat_note(bought.repeats)
+  ["covers usage from then until {show_end(bought.until, settings)}"] + repeat_note(bought.repeats)
 }
 
 fn explain_usage(piece: Piece, settings: Settings) -> List<Text> {
@@ -167,7 +171,7 @@ fn explain_sum(piece: Piece, settings: Settings) -> Text {
 pub fn explain_balance(balance: Balance, settings: Settings) -> List<Text> {
   grant = balance.grant
   starts = show_time(grant.source.starts(), settings)
-  period = "from {starts} until {show_time(grant.source.ends(), settings)}"
+  period = "from {starts} until {show_end(grant.source.ends(), settings)}"
   (some(size), some(left)) =
     (grant.size, balance.left) else return ["{grant_name(grant)}: unlimited, {period}"]
 
@@ -205,6 +209,15 @@ fn show_time(at: Moment, settings: Settings) -> Text {
   local = settings.zone
   is_repeated = local.to_moment(local.to_local(at)) is :ambiguous(_, _)
   local.format(if is_repeated { "%F %T%.f%:z" } else { "%F %T%.f" }, at)
+}
+
+fn show_end(end: End, settings: Settings) -> Text {
+  at = end.moment() else return "after 9999"
+  clock = at + 1s * settings.zone.offset_at(at).seconds
+  if clock >= year_10000 { return "after 9999" }
+
+  // A Zone stops when 9999 ends in UTC, though the carrier's clock may have hours of it left.
+  if at >= year_10000 { zone.format("%F %T%.f", clock) } else { show_time(at, settings) }
 }
 
 fn show_units(record: Record, amount: Int, settings: Settings) -> Text {

@@ -1,3 +1,5 @@
+import time
+import tzdata
 import ./repricing { Repricing }
 import ./samples { example_tariff, march, spring, utc }
 
@@ -98,6 +100,20 @@ test "an add-on shows when it ends, and any line that repeats it" {
         covers usage from then until 2026-03-06 09:00:00
         repeated on line 4, but counted once
     """
+}
+
+test "an end that's past the year 9999 on the carrier's clock is shown as after it" {
+  (zone_name, offset) = each(("UTC", "Z"), ("Asia/Tokyo", "+09:00"), ("America/Lima", "-05:00"))
+  settings = Settings {
+    ..example_tariff().settings,
+    zone: tzdata.load(zone_name) else panic("that's a zone"),
+  }
+
+  last = time.parse("9999-12-31T12:00:00{offset}") else panic("that's a time")
+  expect show_end(End.at(last + 12h - 1s), settings) == "9999-12-31 23:59:59"
+  expect show_end(End.at(last + 12h), settings) == "after 9999"
+  expect show_end(End.days_after(last, each(1, 100_000_000, Int.max_value())), settings)
+    == "after 9999"
 }
 
 test "an allowance shows what's left, or where it ran out" {

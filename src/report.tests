@@ -1,4 +1,7 @@
-import ./samples { example_tariff, march, spring, tariff_set_to, tariff_with, tariff_allowing }
+import ./samples {
+  example_tariff, march, spring, table_text, tariff_set_to, tariff_with, tariff_allowing,
+}
+import ./tariff { Tariff }
 
 fn report_on(lines: Str) -> Text {
   records = march("plan,2026-01-01 00:00,basic\nfee,basic,9.30\n{lines}")
@@ -107,9 +110,9 @@ test "an add-on is carried through each month that it reaches, with what's left"
   lines = "addon,2026-02-10 00:00,a1,season-pass,5\ndata,2026-03-02 09:00,s1,1,650000000,0"
   name = "season-pass data (a1, carried over)"
   expect passed_to(1, lines)
-    == ["{name}: 100 MB, from 2026-03-01 00:00:00 until 2026-05-01 00:00:00"]
+    == ["{name}: 100 MB, from 2026-03-01 00:00:00 until 2026-05-11 01:00:00"]
   expect passed_to(2, lines)
-    == ["{name}: 70 MB, from 2026-04-01 00:00:00 until 2026-05-01 00:00:00"]
+    == ["{name}: 70 MB, from 2026-04-01 00:00:00 until 2026-05-11 01:00:00"]
 }
 
 test "an add-on isn't carried if it's empty, or ends with the month" {
@@ -123,15 +126,17 @@ test "an add-on isn't carried if it's empty, or ends with the month" {
 }
 
 test "add-ons that were carried over still go by their purchase in a tie" {
+  // They all end on 11 May.
   lines = """
-    addon,2026-03-01 00:00,last,season-pass,5
-    addon,2026-02-11 00:00,second,season-pass,5
-    addon,2026-02-11 00:00,third,season-pass,5
+    addon,2026-03-01 00:00,last,71-days,5
+    addon,2026-02-11 00:00,second,89-days,5
+    addon,2026-02-11 00:00,third,89-days,5
     addon,2026-02-10 00:00,first,season-pass,5
     """
 
-  expect passed_to(2, lines).map(line => Text(line.cut(',').0))
-    == ["first", "second", "third", "last"].map(id => "season-pass data ({id}")
+  allowances = "{plain_allowances}\n71-days,data,data,1MB,,,\n89-days,data,data,1MB,,,"
+  expect passed_to(2, lines, allowances).map(line => Text(line.cut('(').1?.cut(',').0 else ""))
+    == ["first", "second", "third", "last"]
 }
 
 const rolling_allowances = "basic,data,data,560MB,,,yes\nplus,data,data,2800MB,,,yes"
@@ -166,4 +171,27 @@ test "what rolled over covers just the same service, destinations and bands" {
   text = bill_check(records, repricing.reprice(records, tariff)[1], tariff.settings)
   expect text.count("free from basic evenings") == 1
   expect text.contains("2 min free from basic evenings (rolled over), leaving 58 min")
+}
+
+test "add-ons that end after 9999 are still used in the order that they end" {
+  days = each(3_000_000, 100_000_000, Int.max_value() - 2)
+  tariff = Tariff.load(
+    file => table_text(file) + match file {
+      :addons => "longer,1,{days + 2}\nshorter,1,{days}"
+      :allowances => "longer,abroad,call,1h,france,,\nshorter,abroad,call,1h,france,,"
+      else => ""
+    }
+  )
+
+  records = march("""
+    plan,2026-01-01 00:00,basic
+    addon,2026-03-02 09:00,a1,longer,1
+    addon,2026-03-03 09:00,a2,shorter,1
+    call,2026-03-04 09:00,c1,+331,60,0
+    """)
+
+  text = bill_check(records, repricing.reprice(records, tariff)[0], tariff.settings)
+  expect text.contains("1 min free from shorter abroad (a2), leaving 59 min\n")
+  expect text.contains("(a1): 60 min, from 2026-03-02 09:00:00 until after 9999\n")
+  expect text.count("    covers usage from then until after 9999\n") == 2
 }

@@ -28,10 +28,10 @@ pub fn tariff_with(changed: File, rows: Str) -> Tariff {
   Tariff.load(file => if file == changed { table_text(file) + rows } else { table_text(file) })
 }
 
-// Returns the example's tariff with just these allowances, and with an add-on for 90 days.
+// Returns the example's tariff with just these allowances, and with add-ons for 90, 89 and 71 days.
 pub fn tariff_allowing(rows: Str) -> Tariff {
   Tariff.load(file => match file {
-    :addons => table_text(file) + "season-pass,5,90"
+    :addons => table_text(file) + "season-pass,5,90\n89-days,5,89\n71-days,5,71"
     :allowances => "product,allowance,service,amount,destinations,bands,rollover\n{rows}"
     else => table_text(file)
   })

@@ -1,6 +1,6 @@
 // Works out which plans and add-ons the subscriber had, and when.
 import zone
-import ./calendar { Calendar, Month }
+import ./calendar { Calendar, End, Month }
 import ./money { Amount, CentRounding }
 import ./problems
 import ./records { PlanChange, Purchase, Records }
@@ -13,13 +13,7 @@ pub data Stint { plan: Plan, from: Moment, until: Moment, days: Int, month_days:
   where 0 <= days <= month_days and month_days >= 1
 
 // `repeats` has the lines that only repeat the purchase, and `billed` includes theirs.
-pub data Bought {
-  purchase: Purchase,
-  addon: AddOn,
-  until: Moment,
-  repeats: List<Int>,
-  billed: Amount,
-}
+pub data Bought { purchase: Purchase, addon: AddOn, until: End, repeats: List<Int>, billed: Amount }
 
 pub fn Stint.fee(self, rounding: CentRounding) -> Amount {
   claim rounding.gives(@plan.monthly_fee.units * @days, @month_days, result.units)
@@ -178,9 +172,11 @@ pub spec fn Bought.includes(self, line: Purchase) -> Bool {
 // Says that it lasts for just its days. With no days, it ends with its own month.
 spec fn Bought.lasts_its_days(self, calendar: Calendar) -> Bool {
   if @addon.days is some(days) {
-    @until.micros() - @purchase.at.micros() == days * 24h.micros()
+    @until.micros - @purchase.at.micros() == days * 24h.micros()
   } else {
-    any month in calendar.months { month.has(@purchase.at) and @until == month.end }
+    any month in calendar.months {
+      month.has(@purchase.at) and @until.micros == month.end.micros()
+    }
   }
 }
 
@@ -266,9 +262,9 @@ fn buy(purchase: Purchase, calendar: Calendar, tariff: Tariff) -> Bought {
     "there's no add-on named {purchase.addon} in addons.csv",
   )
   until = if addon.days is some(days) {
-    min(purchase.at + 24h * days, calendar.last().end)
+    End.days_after(purchase.at, days)
   } else {
-    calendar.months[calendar.place_of(purchase.at)].end
+    End.at(calendar.months[calendar.place_of(purchase.at)].end)
   }
 
   Bought { purchase, addon, until, repeats: [], billed: purchase.billed }

@@ -60,7 +60,7 @@ test "the plan has to be known" {
   }
 }
 
-test "an add-on lasts for its days, but not past the month" {
+test "an add-on lasts for its days, even past the month" {
   tariff = tariff_with(:addons, "lifetime,1,9223372036854775807")
   bought = addons(
     march("""
@@ -72,12 +72,11 @@ test "an add-on lasts for its days, but not past the month" {
     tariff,
   )
 
-  month_end = utc("2026-03-31 23:00:00")
-  expect bought.map(one => one.until)
-    == [utc("2026-03-03 08:00:00"), month_end, month_end, month_end]
+  expect bought.map(one => one.until.moment())
+    == [utc("2026-03-03 08:00:00"), utc("2026-04-01 07:00:00"), utc("2026-03-31 23:00:00"), none]
 }
 
-test "an add-on runs on until the last month ends, unless it has no days" {
+test "an add-on runs on into later months, unless it has no days" {
   bought = addons(
     spring("""
       addon,2026-02-28 08:00,a1,day-pass,1.50
@@ -88,17 +87,13 @@ test "an add-on runs on until the last month ends, unless it has no days" {
     tariff_with(:addons, "lifetime,1,9223372036854775807"),
   )
 
-  expect bought.map(one => one.until) == [
-    utc("2026-03-01 08:00:00"),
-    utc("2026-03-01 00:00:00"),
-    utc("2026-03-31 23:00:00"),
-    utc("2026-04-30 23:00:00"),
-  ]
+  expect bought.map(one => one.until.moment())
+    == [utc("2026-03-01 08:00:00"), utc("2026-03-01 00:00:00"), utc("2026-03-31 23:00:00"), none]
 }
 
 test "an add-on's days are 24 hours each, even if the clocks change" {
   bought = addons(march("addon,2026-03-23 08:00,a1,week,1"), tariff_with(:addons, "week,1,7"))
-  expect bought[0].until == utc("2026-03-30 08:00:00")
+  expect bought[0].until.moment() == utc("2026-03-30 08:00:00")
 }
 
 test "a repeated purchase is one add-on, and has to agree with the first" {
