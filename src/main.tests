@@ -1,5 +1,5 @@
 // These tests run the real main on a simulated machine that has the example's files.
-import server/scenarios { CommandResult, run_command, write_file }
+import server/scenarios { CommandResult, read_file, run_command, write_file }
 import ./model { Case, Outcome, Place, Priced, show_cents }
 import ./samples { table_text }
 import ./units { Service }
@@ -241,6 +241,22 @@ test "a prefix that's written in two ways can't have two destinations" with scen
 
 test "add-ons that outlast the file are used in the order that they really end" with scenarios {
   with_tariff(verdict_tariff, () => check_report("passes_outlast_the_file", exit_code: 0))
+}
+
+test "a misspelt optional column is refused" with scenarios {
+  (file, column, misspelt) = each(
+    ("allowances.csv", "rollover", "Rollover"),
+    ("settings.csv", "international_prefix", "International_prefix"),
+  )
+
+  with_tariff(verdict_tariff, () => {
+    text = read_file("tariff/{file}") else panic("the tariff has it")
+    write_file("tariff/{file}", text.replace(column, misspelt))
+    write_file("month.csv", quiet_month)
+    expect run_command("month.csv --tariff tariff") == refusal(
+      "tariff/{file}: there's no column named \"{column}\", and the column \"{misspelt}\" is unknown"
+    )
+  })
 }
 
 test "a gap between months is refused, and no report is printed" with scenarios {
