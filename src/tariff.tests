@@ -111,3 +111,30 @@ test "the settings have to be known ones" {
   row = each("Mars/Olympus,1000,up", "UTC,512,up", "UTC,1024,even")
   expect parse_settings("time_zone,kilobyte,cent_rounding\n{row}") fails Problem { line: 2, .. }
 }
+
+type Slip = capital | letter_lost | letter_added | name_lost
+
+fn Slip.made_in(self, name: Str) -> Text {
+  match self {
+    :capital => name[..1].upper_ascii() + name[1..]
+    :letter_lost => name[1..]
+    :letter_added => "{name}x"
+    :name_lost => ""
+  }
+}
+
+// The example uses every column, so this covers any that's added later.
+test "a table is refused if any one of its columns is misspelt" {
+  changed = each(File.all.filter(file => file != :records))
+  (header, some(body)) = table_text(changed).cut('\n') else panic("it has rows")
+  var names = header.split(',').map(name => Text(name))
+  at = each(0..names.size)
+  names[at] = each(Slip.all).made_in(names[at])
+  text = "{names.join(",")}\n{body}"
+  _ = Tariff.load(file => if file == changed { text } else { table_text(file) }) catch problem {
+    expect problem.file == changed
+    return
+  }
+
+  panic("it was accepted")
+}
