@@ -28,6 +28,7 @@ There are none.
 ## Other rules
 - The files' formats are those in README.md. A time may be no finer than a microsecond, and a cell of
   the records, such as an id or a number, may have at most 1,000 bytes.
+- A column that has no name but has something in it is an unknown one, and a refusal gives its position.
 - Any 28 to 31 days are a whole month, with the full fee and allowances, since some carriers bill every
   four weeks.
 - A file's bills are for one subscriber, with no gap or overlap. Otherwise the later month's line is

@@ -63,6 +63,10 @@ a newer Stet if the carrier's country changes them.
 | rates.csv | plan, service, destination, band, price, minimum, step | The service is `call`, `message` or `data`, priced by the minute, message or MB, to six places. Data has no destination. A blank band means any that has no row of its own. Usage is rounded up to the minimum, and past that in steps. Both may be blank. |
 | allowances.csv | product, allowance, service, amount, destinations, bands, rollover | The product is a plan or an add-on, and the amount may be `unlimited`. Put spaces between destinations or bands, or leave them blank for all. `rollover` is `yes` or blank, and the column may be left out. It can't be `yes` for an add-on or an unlimited allowance. |
 
+Other columns are ignored, unless the table also leaves out a column that it may. Then it's refused, and
+the first unknown column is named, since that could be a misspelling. To keep it, add the columns that were
+left out, even blank. A column with no name and nothing in it doesn't count.
+
 Amounts are whole numbers of `s`, `min` or `h` for calls and of `B`, `kB`, `MB` or `GB` for data, as in
 `100min`. A number of messages has no unit. [NOTES.md](NOTES.md) has the finer rules of pricing.
 

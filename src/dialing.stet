@@ -65,6 +65,9 @@ fn Dialing.in_full(self, number: Str) -> Text {
   number
 }
 
+// A tariff may leave any of these out of settings.csv.
+pub const setting_names: [Str] = ["country_code", "national_prefix", "international_prefix"]
+
 // Reads the row of settings.csv.
 pub fn Dialing.parse(row: Row) -> Dialing {
   country_code = digits_in(row, "country_code")
@@ -84,7 +87,7 @@ pub fn Dialing.parse(row: Row) -> Dialing {
 }
 
 fn digits_in(row: Row, column: Str) -> Digits? {
-  cell = row.optional_cell(column)
+  cell = row.cell(column)
   if cell == "" { return none }
   Digits.of(cell) else fail row.misfit(column, "only digits, or blank")
 }

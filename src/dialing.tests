@@ -1,7 +1,9 @@
 const all_columns = "country_code,national_prefix,international_prefix"
 
 fn parsed(cells: Str, columns: Str = all_columns) -> Dialing {
-  Dialing.parse(tables.rows(:settings, "time_zone,{columns}\nUTC,{cells}", [])[0])
+  header = "time_zone,{columns}"
+  rows = tables.rows(:settings, "{header}\nUTC,{cells}", header.split(',').list(), setting_names)
+  Dialing.parse(rows[0])
 }
 
 fn refusal(cells: Str, columns: Str = all_columns) -> Text {

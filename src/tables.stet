@@ -4,37 +4,59 @@ import ./problems { File, Problem }
 
 pub type Row { file: File, pub readonly line: Int, cells: Map<Text, Text> }
 
-// Returns the rows that aren't blank. Columns are found by name, and any others are ignored.
-pub fn rows(file: File, text: Str, columns: [Str]) -> List<Row> {
-  read_rows(file, text, columns) catch csv.ParseError(e) {
+// Returns the rows that aren't blank. Columns are found by name, and an optional one that's left
+// out is blank. Any others are ignored, unless one could be a misspelling of one that's left out.
+pub fn rows(file: File, text: Str, columns: [Str], optional: [Str] = []) -> List<Row> {
+  read_rows(file, text, columns, optional) catch csv.ParseError(e) {
     fail Problem { file, line: e.line, message: "{e.kind.message()}" }
   }
 }
 
-fn read_rows(file: File, text: Str, columns: [Str]) -> List<Row> {
+fn read_rows(file: File, text: Str, columns: [Str], optional: [Str]) -> List<Row> {
   var reader = csv.named_reader(text, ',')
   reader.rename_columns(name => name.trim())
   if columns.first_where(column => not reader.names.has(column)) is some(missing) {
     fail problems.in_file(file, "there's no column named \"{missing}\"")
   }
 
+  left_out = optional.filter(column => not reader.names.has(column))
+
+  // A spreadsheet may add columns that have no name and nothing in them.
+  var is_unknown =
+    reader.names.map(name => name != "" and not columns.has(name) and not optional.has(name))
   var found = List<Row>()
   while reader.next() {
     if reader.row.all(cell => cell.is_blank()) { continue }
-    var cells = Map<Text, Text>()
-    for i, name in reader.names { cells[name] = reader.row[i].trim() }
+    var cells = Map.of(left_out, column => (Text(column), Text("")))
+    for i, name in reader.names {
+      cells[name] = reader.row[i].trim()
+      if name == "" and not reader.row[i].is_blank() { is_unknown[i] = true }
+    }
+
     found.push(Row { file, line: reader.line, cells })
+  }
+
+  if not left_out.is_empty() and is_unknown.find(true) is some(at) {
+    fail problems.in_file(file, describe_unknown(at, reader.names[at], left_out))
   }
 
   found
 }
 
+fn describe_unknown(at: Int, name: Str, left_out: [Str]) -> Text {
+  wanted = left_out.map(column => "\"{column}\"").join(" or ")
+  unknown = if name == "" {
+    "column {at + 1} has no name"
+  } else {
+    "the column \"{name}\" is unknown"
+  }
+
+  "there's no column named {wanted}, and {unknown}"
+}
+
 pub fn Row.cell(self, column: Str) -> Str {
   @cells.get(column) else panic("only the columns that were given to `rows` are read")
 }
-
-// A table may leave this column out, which is as if it were blank.
-pub fn Row.optional_cell(self, column: Str) -> Str { @cells.get(column) else "" }
 
 pub fn Row.problem(self, message: Str) -> Problem { Problem { file: @file, line: @line, message } }
 

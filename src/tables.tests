@@ -18,3 +18,28 @@ test "a problem says where it is" {
     ..,
   }
 }
+
+fn outcome(text: Str) -> Text {
+  found = rows(:plans, text, ["plan"], optional: ["fee", "term"]) catch problem {
+    expect (problem.file, problem.line) == (:plans, none)
+    return problem.message
+  }
+
+  found.map(row => "{row.cell("plan")}/{row.cell("fee")}/{row.cell("term")}").join(" ")
+}
+
+test "unknown columns are ignored if no optional one is left out" {
+  expect outcome("note,plan,Fee,fee,term,\nx,a,9,1,,y") == "a/1/"
+}
+
+test "a column with no name and nothing in it doesn't count" {
+  expect outcome(" ,plan,,fee,\n,a, ,1,\n,b,,2,\"\"") == "a/1/ b/2/"
+}
+
+test "the first unknown column is named if an optional one is left out" {
+  no_term = `there's no column named "term", and`
+  expect outcome(",plan,fee,Term,note\n,a,1,,x") == no_term + ` the column "Term" is unknown`
+  expect outcome("plan,,fee,,note\na,,1,,\nb,,2,x,") == no_term + " column 4 has no name"
+  expect outcome("plan,note\n")
+    == `there's no column named "fee" or "term", and the column "note" is unknown`
+}

@@ -72,7 +72,8 @@ pub fn Tariff.rate(self, plan: Str, service: Service, destination: Text?, band: 
 }
 
 fn parse_settings(text: Str) -> Settings {
-  [row] = tables.rows(:settings, text, ["time_zone", "kilobyte", "cent_rounding"])
+  columns: [Str] = ["time_zone", "kilobyte", "cent_rounding"]
+  [row] = tables.rows(:settings, text, columns, optional: dialing.setting_names)
     else fail problems.in_file(:settings, "there has to be exactly one row below the header")
 
   Settings {
@@ -185,7 +186,7 @@ fn Tariff.rounding_in(self, row: Row, service: Service) -> Rounding {
 
 fn Tariff.add_allowances(edit self, text: Str) {
   columns: [Str] = ["product", "allowance", "service", "amount", "destinations", "bands"]
-  for row in tables.rows(:allowances, text, columns) {
+  for row in tables.rows(:allowances, text, columns, optional: ["rollover"]) {
     allowance = @allowance_in(row)
     product = row.cell("product")
     if edit @plans.get(product) is some(plan) {
@@ -220,7 +221,7 @@ fn Tariff.allowance_in(self, row: Row) -> Allowance {
 }
 
 fn rollover_in(row: Row) -> Bool {
-  match row.optional_cell("rollover") {
+  match row.cell("rollover") {
     "" => false
     "yes" if row.cell("amount") == "unlimited" =>
       fail row.misfit("rollover", "blank for an unlimited allowance")
