@@ -259,6 +259,10 @@ test "a misspelt optional column is refused" with scenarios {
   })
 }
 
+test "a call that may repeat another under a new id isn't confirmed" with scenarios {
+  with_tariff(verdict_tariff, () => check_report("calls_under_two_ids", exit_code: 1))
+}
+
 test "a gap between months is refused, and no report is printed" with scenarios {
   with_example(() => {
     write_file(
