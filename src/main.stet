@@ -59,12 +59,13 @@ fn months_to_show(calendar: Calendar, chosen: time.Date?) -> List<Int> {
 }
 
 fn check_bills(records: Records, tariff: Tariff, shown: [Int]) -> Answer {
-  // The exit code is 0 just when no month that's shown has an item that differs, or a line of a
-  // session that skips a part.
+  // The exit code is 0 just when no month that's shown has an item that differs, a line of a
+  // session that skips a part, or one call under two ids.
   claim if succeeds and repricing.reprice(records, tariff) returns months {
     is_right = every i in shown {
       (every item in months[i].items { item.billed == item.repriced })
         and not sessions.has_a_gap_in(records.calendar.months[i], records.usage)
+        and not sessions.has_twin_calls_in(records.calendar.months[i], records.usage)
     }
 
     result.exit_code == if is_right { 0 } else { 1 }

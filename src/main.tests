@@ -390,9 +390,10 @@ test "generated months are printed as the model prices them" (case: Case, only: 
       expect has_row(top, "Repriced {show_cents(own[month].repriced)}")
       if case.other_plan is some(plan) {
         expect has_row(top, "On {plan.name} {show_cents(expected.repriced)}")
+        expect other_warnings(top).is_empty()
       } else {
-        check_differences(top, expected, case.skips_a_part(month))
-        if case.skips_a_part(month)
+        check_differences(top, expected, case.skips_a_part(month), case.warnings(month))
+        if case.has_a_warning(month)
             or expected.items.any((_, item) => item.billed != item.repriced) {
           is_confirmed = false
         }
@@ -406,7 +407,7 @@ test "generated months are printed as the model prices them" (case: Case, only: 
   })
 }
 
-test "a month that's billed right is confirmed unless a part is skipped" (drawn: Case, only: Place?)
+test "a month that's billed right is confirmed unless it has a warning" (drawn: Case, only: Place?)
     with scenarios {
   case = Case { ..drawn, other_plan: none }
   scenarios.run(main, autostart: false, () => {
@@ -414,10 +415,15 @@ test "a month that's billed right is confirmed unless a part is skipped" (drawn:
     write_file("right.csv", case.rightly_billed())
     (exit_code, reports) = run_months("right.csv --tariff .", case, only)
     for month, report in reports {
-      check_verdict(report, differs: false, skips_a_part: case.skips_a_part(month))
+      check_verdict(
+        report,
+        differs: false,
+        skips_a_part: case.skips_a_part(month),
+        warnings: case.warnings(month),
+      )
     }
 
-    expect exit_code == if reports.any((month, _) => case.skips_a_part(month)) { 1 } else { 0 }
+    expect exit_code == if reports.any((month, _) => case.has_a_warning(month)) { 1 } else { 0 }
   })
 }
 
@@ -469,7 +475,7 @@ fn expected_mark(item: Priced) -> Text {
   "{show_cents((item.billed - item.repriced).abs())} too {direction}"
 }
 
-fn check_differences(top: Str, expected: Outcome, skips_a_part: Bool) {
+fn check_differences(top: Str, expected: Outcome, skips_a_part: Bool, warnings: [Text]) {
   var wanted = List<(Text, Text)>()
   for id, item in expected.items {
     if item.billed == item.repriced { continue }
@@ -479,20 +485,31 @@ fn check_differences(top: Str, expected: Outcome, skips_a_part: Bool) {
   rows = top.lines().filter(line => line.ends_with(" too much") or line.ends_with(" too little"))
   expect rows.map(row => (id_in(row, expected), squeezed(row.cut_last(')').1 else ""))).sorted()
     == wanted.sorted()
-  check_verdict(top, differs: not wanted.is_empty(), skips_a_part: skips_a_part)
+  check_verdict(top, differs: not wanted.is_empty(), skips_a_part: skips_a_part, warnings: warnings)
   if expected.billed != expected.repriced {
     total = Priced { repriced: expected.repriced, billed: expected.billed }
     expect top.contains("In all, {expected_mark(total)} was billed, and {wanted.size} item")
   }
 }
 
-fn check_verdict(report: Str, differs: Bool, skips_a_part: Bool) {
-  is_confirmed = not differs and not skips_a_part
+fn check_verdict(report: Str, differs: Bool, skips_a_part: Bool, warnings: [Text]) {
+  is_confirmed = not differs and not skips_a_part and warnings.is_empty()
   expect has_row(report, "Every item matches the bill.") == is_confirmed
   expect has_row(report, "No item differs, but parts are missing, so the bill can't be confirmed.")
     == (skips_a_part and not differs)
+  expect has_row(report, "No item differs, but the bill can't be confirmed.")
+    == (not warnings.is_empty() and not skips_a_part and not differs)
   expect report.contains("DIFFERENCES") == differs
-  expect report.contains("WARNING") == skips_a_part
+  expect report.contains("WARNING") == (skips_a_part or not warnings.is_empty())
+  expect report.contains("has parts missing") == skips_a_part
+  expect other_warnings(report) == warnings
+}
+
+// Returns the warnings that follow those for missing parts.
+fn other_warnings(report: Str) -> List<Text> {
+  lines =
+    report.lines().filter_map(line => if line.starts_with("WARNING") { Text(line) } else { none })
+  lines[lines.count(line => line.contains("has parts missing"))..]
 }
 
 fn check_running_out(top: Str, expected: Outcome) {

@@ -335,6 +335,27 @@ pub fn Case.skips_a_part(self, month: Int) -> Bool {
   })
 }
 
+// Returns the month's warnings, apart from those for missing parts.
+pub fn Case.warnings(self, month: Int) -> List<Text> {
+  var warnings = List<Text>()
+  for i in @in_time_order() {
+    :call(number, seconds) = @events[i].action else continue
+    if seconds == 0 or @time_of(i).month != month { continue }
+    for first in 0..i {
+      if (@events[first].action, @time_of(first)) != (@events[i].action, @time_of(i)) { continue }
+      call = "call e{i} to {@written(number, @events[i].way)} (line {first_line + i})"
+      warnings.push("WARNING: {call} may repeat call e{first} (line {first_line + first}).")
+      break
+    }
+  }
+
+  warnings
+}
+
+pub fn Case.has_a_warning(self, month: Int) -> Bool {
+  @skips_a_part(month) or not @warnings(month).is_empty()
+}
+
 fn Case.line(self, index: Int, stamp: Str, way: Way, cents: Int) -> Text {
   event = @events[index]
   id = id_of(index, event.action)
