@@ -15,8 +15,7 @@ There are none.
 8. Every time on a plan has at least one day's share of that plan's allowances, and nobody pays fees
    for more days than the month has.
 9. Without `--plan`, a month's report says "Every item matches the bill." just when none of its items
-   differs or is for a session that skips a part. The command exits with 0 just when each report that
-   it prints says so.
+   differs and it has no warning. The command exits with 0 just when each report that it prints says so.
 10. What's carried or rolled into a month is exactly what the month before left of that allowance, so no
     unit is given twice.
 11. Every billed line counts in exactly one month, and a session's prices over all months add up to its
@@ -81,6 +80,8 @@ There are none.
   warning below the totals and in its item. A repeated part doesn't fill a gap. If no item differs and
   there's no `--plan`, the report says that the bill can't be confirmed, and the exit code is 1. Gaps
   are judged over the whole file, and count in just the months that have an item for that session.
+- A call that may repeat another is warned of once, however many lines have its id, and whatever either
+  was billed. The warning gives its number as its item does, and isn't repeated in the item.
 - A number that starts with the international prefix is `+` and the rest of it. Otherwise, one that
   starts with the national prefix is `+`, the country code and the rest. Any other is already in full.
   The rows of prefixes.csv are put in full in the same way, and only full forms are matched.

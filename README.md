@@ -22,13 +22,20 @@ The second prices the same month under another plan. The first prints
         in all, 140,700 kB free + 35,300 kB charged = 176 MB
         repriced 0.71, billed 0.74  <<< 0.03 too much
 
-It exits with 0 if each bill is confirmed or `--plan` is given, 1 if any item differs or any session has
-parts missing, 2 for bad input, whose file and line it names, and 3 if it couldn't write its output. A
+It exits with 0 if each bill is confirmed or `--plan` is given, 1 if any item differs or any month has
+a warning, 2 for bad input, whose file and line it names, and 3 if it couldn't write its output. A
 closed pipe, as after `| head`, ends it quietly with 141.
 
-A session has parts missing if it skips a number, including 1. Those parts may have used up an
-allowance, so the bill can't be confirmed even if no item differs. A missing last part can't be seen,
-since no line says that a session has ended, and nor can a session that's missing altogether.
+## Warnings
+A month with a warning is never confirmed, even if no item differs. Warnings change no price, and come
+below the verdict in this order. `--plan` prints only the first kind.
+
+- **A session has parts missing** if it skips a number, including 1. Those parts may have used up an
+  allowance. A missing last part can't be seen, since no line says that a session has ended, and nor can
+  a session that's missing altogether.
+- **A call may repeat another** if they have different ids, but the same start, full number and seconds,
+  and those aren't 0. Both are priced. Each but the first in the file gets a warning, which names that
+  first one. Messages and data get none.
 
 ## The records
 Each line starts with its type, and lines may be in any order. One that starts with `#` is a comment.
@@ -166,8 +173,12 @@ are only tested:
   of its lines, and those totals add up to the sum of every line.
 - An item is among the differences just when its two amounts differ, and those differences add up to
   the difference between the month's totals.
-- Without `--plan`, the exit code is 1 if a month that's shown has an item that differs, or a session
-  with parts missing. Otherwise it's 0. Every month is shown, or with `--month` just the one with that day.
+- Without `--plan`, the exit code is 1 if a month that's shown has an item that differs, a session
+  with parts missing, or a call that may repeat another. Otherwise it's 0. Every month is shown, or with
+  `--month` just the one with that day.
+- A month is confirmed just when no item differs and it has no warning.
+- A call is only said to repeat one with another id and the same start, full number and seconds. Of any
+  two such calls, at least one gets a warning. That it's the later in the file is only tested.
 
 **Usage**
 - Every record's usage is in its own session, a repeated part is counted once, and a session has no
@@ -222,7 +233,7 @@ are only tested:
 
 ## What's only tested
 Besides what's named above, these are only tested: that good input is accepted and bad input refused,
-the number of missing parts in a warning, the order of the items, which of a session's parts an item
+the number of missing parts in a warning, the order of the items and warnings, which of a session's parts an item
 lists, and the other exit codes.
 
 The tests compare generated files of one to three months with a model that hands out allowances one unit

@@ -34,13 +34,13 @@ fn usage_title(piece: Piece) -> Text {
     "{piece.parts().size} parts from line {first.line}"
   }
 
-  name = if first.number is some(number) {
-    "{first.name()} to {number.written}"
-  } else {
-    "data session {first.id}"
-  }
+  "{usage_name(first)} ({place})"
+}
 
-  "{name} ({place})"
+// Names the call, the message or the whole session that has this record.
+pub fn usage_name(record: Record) -> Text {
+  number = record.number else return "data session {record.id}"
+  "{record.name()} to {number.written}"
 }
 
 // Returns the title, and below it the lines that lead to the item's price.

@@ -4,6 +4,7 @@ import io
 import system
 import time
 import ./calendar { Calendar }
+import ./checks
 import ./money
 import ./problems { File, Problem }
 import ./records { Records }
@@ -11,10 +12,11 @@ import ./report
 import ./repricing
 import ./sessions
 import ./tariff { Tariff }
+import ./twins
 
 // Reprices a subscriber's months, explains each item, and marks where the bill differs.
-// Exits with 1 if any item differs or a session has parts missing (but not with --plan),
-// and with 2 for bad input.
+// Exits with 1 if any item differs or a session has parts missing, or for any other warning
+// (but not with --plan), and with 2 for bad input.
 data Options {
   records: cli.File,  // the subscriber's file of typed lines
   tariff: cli.File,   // the folder with the carrier's tables
@@ -65,7 +67,7 @@ fn check_bills(records: Records, tariff: Tariff, shown: [Int]) -> Answer {
     is_right = every i in shown {
       (every item in months[i].items { item.billed == item.repriced })
         and not sessions.has_a_gap_in(records.calendar.months[i], records.usage)
-        and not sessions.has_twin_calls_in(records.calendar.months[i], records.usage)
+        and not twins.has_any_in(records.calendar.months[i], records.usage)
     }
 
     result.exit_code == if is_right { 0 } else { 1 }
@@ -79,10 +81,10 @@ fn check_bills(records: Records, tariff: Tariff, shown: [Int]) -> Answer {
   }
 
   proof sessions.gap_is_in_a_month(records)
-  months = repricing.reprice(records, tariff)
+  checked = checks.by_month(records, tariff)
   Answer {
-    reports: shown.map(i => report.bill_check(records, months[i], tariff.settings)),
-    exit_code: if shown.all(i => months[i].verdict() == :confirmed) { 0 } else { 1 },
+    reports: shown.map(i => report.bill_check(records, checked[i], tariff.settings)),
+    exit_code: if shown.all(i => checked[i].verdict() == :confirmed) { 0 } else { 1 },
   }
 }
 

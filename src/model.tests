@@ -292,11 +292,11 @@ fn Case.records(self) -> Text {
 // Returns the same lines, with each item billed at the model's price. Generated amounts hardly ever
 // come to that.
 pub fn Case.rightly_billed(self) -> Text {
-  var text = "", unbilled = model(self).map(month => month.items)
+  var text = "", repeats = "", unbilled = model(self).map(month => month.items)
   for i, event in @events {
     cents = unbilled[@time_of(i).month].swap_remove(id_of(i, event.action))?.repriced else 0
     text.add(@line(i, @stamp(i), event.way, cents))
-    if event.billed_again is not none { text.add(@line(i, @stamp(i), event.way_again, 0)) }
+    if event.billed_again is not none { repeats.add(@line(i, @stamp(i), event.way_again, 0)) }
   }
 
   for month, fees in unbilled {
@@ -305,7 +305,7 @@ pub fn Case.rightly_billed(self) -> Text {
     }
   }
 
-  @with_bills(text)
+  @with_bills(text + repeats)
 }
 
 // Returns the indexes of the session's parts, in the order of their numbers.

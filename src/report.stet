@@ -2,17 +2,20 @@
 import printf
 import unicode
 import ./calendar { Month }
+import ./checks { Check, Warning }
 import ./itemize
 import ./money { Money }
 import ./records { Records }
 import ./repricing { Item, Repricing }
 import ./tariff { Settings }
+import ./twins { Twin }
 
-pub fn bill_check(records: Records, month: Repricing, settings: Settings) -> Text {
+pub fn bill_check(records: Records, check: Check, settings: Settings) -> Text {
+  month = check.priced
   differences = month.differences()
   var sections: List<Text> = [
     heading(records, month.month, settings),
-    bill_summary(month, differences.size) + gap_warnings(month),
+    bill_summary(check, differences.size) + warning_list(check.warnings),
   ]
   if not differences.is_empty() { sections.push(difference_table(differences)) }
   sections.push(allowance_list(month, settings))
@@ -30,7 +33,7 @@ pub fn plan_comparison(
 ) -> Text {
   sections: List<Text> = [
     heading(records, own.month, settings),
-    plan_summary(own, other, plan) + gap_warnings(other),
+    plan_summary(own, other, plan) + warning_list(checks.gap_warnings(other)),
     allowance_list(other, settings),
     item_list(other, settings, item => "would cost {item.repriced}, billed {item.billed}"),
   ]
@@ -43,10 +46,12 @@ fn heading(records: Records, month: Month, settings: Settings) -> Text {
   paragraph(["Bill for {records.subscriber}, {days} (times are {settings.zone_name})"])
 }
 
-fn bill_summary(month: Repricing, differing: Int) -> Text {
+fn bill_summary(check: Check, differing: Int) -> Text {
+  month = check.priced
   excess = Money(month.billed) - month.repriced
-  verdict = match month.verdict() {
+  verdict = match check.verdict() {
     :confirmed => "Every item matches the bill."
+    :in_doubt => "No item differs, but the bill can't be confirmed."
     :parts_missing => "No item differs, but parts are missing, so the bill can't be confirmed."
     :differs => {
       total = if excess == 0 {
@@ -84,14 +89,17 @@ fn plan_summary(own: Repricing, other: Repricing, plan: Str) -> Text {
     + paragraph(["On {plan}, the month would have cost {change}. The rest of this is for {plan}."])
 }
 
-// A missing part would also have used up allowances, so it puts the whole verdict in doubt.
-fn gap_warnings(month: Repricing) -> Text {
-  gaps = month.items.filter(item => item.has_parts_missing())
-  paragraph(
-    gaps.map(
-      item => "WARNING: {itemize.title(item.subject)} has parts missing, so the prices here may be too low."
-    )
-  )
+fn warning_list(warnings: [Warning]) -> Text {
+  paragraph(warnings.map(warning => "WARNING: {describe(warning)}."))
+}
+
+fn describe(warning: Warning) -> Text {
+  match warning {
+    :parts_missing(subject) =>
+      "{itemize.title(subject)} has parts missing, so the prices here may be too low"
+    :twin_call(Twin { call, first }) =>
+      "{itemize.usage_name(call)} (line {call.line}) may repeat {first.name()} (line {first.line})"
+  }
 }
 
 fn difference_table(differences: [Item]) -> Text {

@@ -6,7 +6,7 @@ import ./tariff { Tariff }
 fn report_on(lines: Str) -> Text {
   records = march("plan,2026-01-01 00:00,basic\nfee,basic,9.30\n{lines}")
   tariff = example_tariff()
-  bill_check(records, repricing.reprice(records, tariff)[0], tariff.settings)
+  bill_check(records, checks.by_month(records, tariff)[0], tariff.settings)
 }
 
 test "a bill that's right has no marks" {
@@ -43,7 +43,7 @@ test "each session with parts missing is warned of, however many it lacks" {
 test "amounts of data are shown by the tariff's kilobyte" {
   tariff = tariff_set_to(1024, :nearest)
   records = march("plan,2026-01-01 00:00,basic\ndata,2026-03-02 09:00:07,s1,1,2048,0")
-  text = bill_check(records, repricing.reprice(records, tariff)[0], tariff.settings)
+  text = bill_check(records, checks.by_month(records, tariff)[0], tariff.settings)
   expect text.contains("""
     basic data: 620 MB, from 2026-03-01 00:00:00 until 2026-04-01 00:00:00
         used 1 MB, leaving 619 MB
@@ -63,7 +63,7 @@ test "a share of a fee is shown as it's rounded" {
     tariff.settings.zone,
     tariff.settings.dialing,
   )
-  expect bill_check(records, repricing.reprice(records, tariff)[0], tariff.settings)
+  expect bill_check(records, checks.by_month(records, tariff)[0], tariff.settings)
     .contains("13 of 28 days at 9.30 a month: 4.31\n    repriced 4.31,")
 }
 
@@ -77,7 +77,7 @@ test "a session from before an add-on isn't shown as after it when the clocks go
     """
 
   records = Records.parse(lines, tariff.settings.zone, tariff.settings.dialing)
-  text = bill_check(records, repricing.reprice(records, tariff)[0], tariff.settings)
+  text = bill_check(records, checks.by_month(records, tariff)[0], tariff.settings)
   expect text.contains("\n2026-10-25 01:30:00+01:00  data session s1")
   expect text.contains("unlimited, from 2026-10-25 01:10:00+00:00 until 2026-10-26 01:10:00\n")
 }
@@ -85,7 +85,7 @@ test "a session from before an add-on isn't shown as after it when the clocks go
 test "a plan with no allowances says so" {
   tariff = tariff_with(:plans, "bare,1")
   records = march("plan,2026-01-01 00:00,bare")
-  expect bill_check(records, repricing.reprice(records, tariff)[0], tariff.settings)
+  expect bill_check(records, checks.by_month(records, tariff)[0], tariff.settings)
     .contains("ALLOWANCES\nnone\n")
 }
 
@@ -168,7 +168,7 @@ test "what rolled over covers just the same service, destinations and bands" {
     call,2026-03-02 21:00,covered,+442079460000,120,0
     """)
 
-  text = bill_check(records, repricing.reprice(records, tariff)[1], tariff.settings)
+  text = bill_check(records, checks.by_month(records, tariff)[1], tariff.settings)
   expect text.count("free from basic evenings") == 1
   expect text.contains("2 min free from basic evenings (rolled over), leaving 58 min")
 }
@@ -190,7 +190,7 @@ test "add-ons that end after 9999 are still used in the order that they end" {
     call,2026-03-04 09:00,c1,+331,60,0
     """)
 
-  text = bill_check(records, repricing.reprice(records, tariff)[0], tariff.settings)
+  text = bill_check(records, checks.by_month(records, tariff)[0], tariff.settings)
   expect text.contains("1 min free from shorter abroad (a2), leaving 59 min\n")
   expect text.contains("(a1): 60 min, from 2026-03-02 09:00:00 until after 9999\n")
   expect text.count("    covers usage from then until after 9999\n") == 2

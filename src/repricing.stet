@@ -56,19 +56,7 @@ pub fn Repricing.differences(self) -> List<Item> {
   @items.filter(item => item.difference() != 0)
 }
 
-pub type Verdict = confirmed | parts_missing | differs
-
-// A missing part may have used up an allowance, so without it no price is certain.
-pub fn Repricing.verdict(self) -> Verdict {
-  claim (result == :differs) == any item in @items { item.billed != item.repriced }
-  claim (result == :confirmed)
-    == every item in @items { item.billed == item.repriced and not item.skips_a_part() }
-
-  if @items.any(item => item.difference() != 0) { return :differs }
-  if @items.any(item => item.has_parts_missing()) { :parts_missing } else { :confirmed }
-}
-
-spec fn Item.skips_a_part(self) -> Bool {
+pub spec fn Item.skips_a_part(self) -> Bool {
   @subject is :usage(piece) and sessions.skips_a_part(piece.whole.usage.parts)
 }
 

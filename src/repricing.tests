@@ -49,23 +49,6 @@ test "differences that cancel out are still found" {
   expect month.differences().map(item => item.difference()) == [0.10, -0.10]
 }
 
-const right_fee = "plan,2026-01-01 00:00,basic\nfee,basic,9.30\n"
-
-fn session(id: Str, parts: [Int]) -> Text {
-  parts.map(part => "data,2026-03-02 09:00,{id},{part},1,0\n").join("")
-}
-
-test "whole sessions are confirmed, with their parts in any order or repeated" {
-  lines = right_fee + session("a", [1]) + session("b", [3, 1, 2, 1])
-  expect repriced(lines).verdict() == :confirmed
-}
-
-test "neither a repeated part nor another session's fills a gap" {
-  parts = each<List<Int>>([2], [2, 2], [1, 1, 3], [1, 3, 3], [9223372036854775807])
-  lines = right_fee + session("whole", [1, 2, 3]) + session("gap", parts)
-  expect repriced(lines).verdict() == :parts_missing
-}
-
 test "each plan's fee is compared, even if it wasn't billed or the plan wasn't held" {
   month = repriced("""
     plan,2026-01-01 00:00,basic
@@ -153,15 +136,6 @@ test "ids count across the whole file" {
   expect spring_on_basic(
     "{kind},2026-02-02 09:00,x,{rest}\n{kind},2026-03-02 09:00,x,{rest}"
   ) fails problems.Problem { line: 6, .. }
-}
-
-test "a gap counts in just the months that have a part of its session" {
-  fees = "fee,2026-02-01,basic,9.30\nfee,2026-03-01,basic,9.30\nfee,2026-04-01,basic,9.30"
-  last = each(2, 3)
-  months =
-    spring_on_basic("{fees}\ndata,2026-02-28 09:00,s1,1,1,0\ndata,2026-04-01 09:00,s1,{last},1,0")
-  verdict: Verdict = if last == 2 { :confirmed } else { :parts_missing }
-  expect months.map(month => month.verdict()) == [verdict, :confirmed, verdict]
 }
 
 test "each month needs a plan" {

@@ -78,21 +78,6 @@ spec fn has_part(records: [Record], session: Record, number: Int) -> Bool {
   any other in records { is_same_session(other, session) and other.part == number }
 }
 
-// Says that two of the month's lines may be one call under two ids.
-pub spec fn has_twin_calls_in(month: Month, records: [Record]) -> Bool {
-  any a in records {
-    month.has(a.at) and any b in records { are_twin_calls(a, b) }
-  }
-}
-
-pub spec fn are_twin_calls(a: Record, b: Record) -> Bool {
-  a.service == :call
-    and b.service == :call
-    and a.id != b.id
-    and a.used > 0
-    and (a.at, a.number?.full, a.used) == (b.at, b.number?.full, b.used)
-}
-
 // Returns the line at which each part takes its turn among the records with its time. That's its
 // own, unless it has to wait for an earlier part that's further down the file.
 pub fn Usage.turns(self) -> List<Int> {
