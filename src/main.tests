@@ -263,6 +263,28 @@ test "a call that may repeat another under a new id isn't confirmed" with scenar
   with_tariff(verdict_tariff, () => check_report("calls_under_two_ids", exit_code: 1))
 }
 
+test "a month that earlier rollover could make cheaper isn't confirmed" with scenarios {
+  with_tariff(verdict_tariff, () => check_report("rollover_unseen", exit_code: 1))
+}
+
+test "a month that no earlier rollover could change is confirmed" with scenarios {
+  with_tariff(verdict_tariff, () => {
+    check_report("rollover_settled", exit_code: 0, options: "--month 2026-03-01")
+  })
+}
+
+test "the warnings are for missing parts, then rollover, then calls" with scenarios {
+  with_tariff(verdict_tariff, () => {
+    // A table that has all its columns may have others too.
+    text = read_file("tariff/allowances.csv") else panic("the tariff has it")
+    write_file("tariff/allowances.csv", text.replace("\n", ",notes\n"))
+    check_report("each_warning", exit_code: 1)
+
+    on_plan = run_command("month.csv --tariff tariff --plan basic")
+    expect on_plan.exit_code == 0 and other_warnings(on_plan.stdout).is_empty()
+  })
+}
+
 test "a gap between months is refused, and no report is printed" with scenarios {
   with_example(() => {
     write_file(
