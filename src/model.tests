@@ -338,6 +338,12 @@ pub fn Case.skips_a_part(self, month: Int) -> Bool {
 // Returns the month's warnings, apart from those for missing parts.
 pub fn Case.warnings(self, month: Int) -> List<Text> {
   var warnings = List<Text>()
+  saving = model(self)[month].repriced - model_from(self, @whole_rollover())[month].repriced
+  if saving > 0 {
+    cause = "rollover from before the file's first month"
+    warnings.push("WARNING: {cause} could make this month up to {show_cents(saving)} cheaper.")
+  }
+
   for i in @in_time_order() {
     :call(number, seconds) = @events[i].action else continue
     if seconds == 0 or @time_of(i).month != month { continue }
@@ -446,6 +452,21 @@ fn Case.rollover_pots(self, month: Int, earlier: [Pot]) -> List<Pot> {
     origin: :rollover,
     from: spell.from,
     until: spell.until,
+  })
+}
+
+// Returns the most that could have rolled into the first month. The small plan was held before it.
+fn Case.whole_rollover(self) -> List<Pot> {
+  spell = @spells(0)[0]
+  if spell.plan != :small { return [] }
+  sizes: List<(Text, Kind, Int)> = [("talk", :near_calls, 40), ("texts", :near_day_messages, 20)]
+  sizes.map(((name, kind, left)) => Pot {
+    name: "small {name} (rolled over)",
+    origin: :rollover,
+    kind,
+    from: spell.from,
+    until: spell.until,
+    left,
   })
 }
 
@@ -595,8 +616,10 @@ pub data Outcome {
   billed: Int = 0,
 }
 
-pub fn model(case: Case) -> List<Outcome> {
-  var pots = case.addon_pots(), exact = Map<Text, Int>(), months = List<Outcome>()
+pub fn model(case: Case) -> List<Outcome> { model_from(case, []) }
+
+fn model_from(case: Case, rolled_in: [Pot]) -> List<Outcome> {
+  var pots = case.addon_pots() + rolled_in, exact = Map<Text, Int>(), months = List<Outcome>()
   for month in 0..=case.last_month {
     pots.append(case.rollover_pots(month, pots) + case.plan_pots(month))
     months.push(model_month(case, months, edit pots, edit exact))
