@@ -70,6 +70,10 @@ There are none.
 - With `rollover`, what's left of the share that's held at a month's end goes whole to the next month,
   unless that's nothing, or the plan changes at that very midnight. It ends with that month or at a plan
   change, and never rolls again. Only a plan's limited allowance may have `rollover`.
+- For the warning about earlier rollover, a plan was already held if it was in force both just before the
+  first month's start and at it. What's supposed to roll in is each allowance's whole monthly amount, and
+  not a share. It's used and ends as any rollover does. The warning's amount is the fall in the month's
+  repriced total, and is given even if the month has differences.
 - A plan with no fee line counts as billed 0.00, and a fee for a plan that wasn't held is repriced to 0.00.
 - Lines with the same type and id, and for data the same part, are one record that was billed more than
   once. If their other details disagree, the file is refused, even if they're in different months.

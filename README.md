@@ -33,6 +33,9 @@ below the verdict in this order. `--plan` prints only the first kind.
 - **A session has parts missing** if it skips a number, including 1. Those parts may have used up an
   allowance. A missing last part can't be seen, since no line says that a session has ended, and nor can
   a session that's missing altogether.
+- **Rollover from before the file could make a month cheaper.** If the first month opens on a plan that
+  was already held, the file is priced a second time, as if the whole of each of that plan's `rollover`
+  allowances had rolled into it. Each month that would then cost less gets a warning with the difference.
 - **A call may repeat another** if they have different ids, but the same start, full number and seconds,
   and those aren't 0. Both are priced. Each but the first in the file gets a warning, which names that
   first one. Messages and data get none.
@@ -123,7 +126,7 @@ purchases belong to the month in which they begin, and ids count across the whol
     tmp/main example/months.csv --tariff example/tariff --month 2026-02-10
 
 The first prints each month's report, oldest first, as in [example/months.out](example/months.out), and
-exits with 1 if any month calls for that. The second prints just February's, and gives its exit code.
+exits with 1 if any month calls for that, as February does with its rollover warning. The second prints just February's, and gives its exit code.
 The prices are the same, and bad input anywhere is still refused. `--plan` applies to every month,
 including what rolls over. In the example, this session began on 31 January:
 
@@ -151,9 +154,15 @@ including what rolls over. In the example, this session began on 31 January:
   has parts missing, just those months can't be confirmed.
 
 The command knows only what's in the file, so:
-- Nothing carries into the first month. Start with the month before the one in dispute, or earlier if
-  an add-on that was still running was bought earlier.
-- A session is rounded as if it ended with the file.
+- Nothing carries or rolls into the first month, and that can change a price any number of months later,
+  since what rolls over is used first. So starting one month early isn't always enough. If the month in
+  dispute has the rollover warning, add earlier months, with all their usage, until it goes. It does at
+  the latest when the file starts with the month in which the subscriber joined.
+- Add-ons that were bought before the file, and usage that's missing from it, still can't be seen, and
+  bring no warning. Start early enough to include any add-on that was still running. A month with no
+  usage lines counts as unused, so its whole allowance rolls over.
+- A session is rounded as if it ended with the file. If it spans months, a smaller rollover than the
+  warning supposes could move a cent of its charge from one month to another.
 - Parts that are missing in an earlier month may make what's carried or rolled over too large. A later
   month has no warning of that, unless it has a part of the same session.
 
@@ -174,8 +183,10 @@ are only tested:
 - An item is among the differences just when its two amounts differ, and those differences add up to
   the difference between the month's totals.
 - Without `--plan`, the exit code is 1 if a month that's shown has an item that differs, a session
-  with parts missing, or a call that may repeat another. Otherwise it's 0. Every month is shown, or with
-  `--month` just the one with that day.
+  with parts missing or a call that may repeat another, or costs less in the second pricing. Otherwise
+  it's 0. Every month is shown, or with `--month` just the one with that day.
+- A rollover warning's amount is the difference between the month's two totals, and the second pricing
+  changes no price in the report. Choosing the allowances that it supposes is only tested.
 - A month is confirmed just when no item differs and it has no warning.
 - A call is only said to repeat one with another id and the same start, full number and seconds. Of any
   two such calls, at least one gets a warning. That it's the later in the file is only tested.
@@ -213,7 +224,7 @@ are only tested:
   before. Each time on a plan gets its share by days, rounded up, and never less than one day's.
 - The next month gets exactly what's left of two things: an add-on that reaches it, and the month's last
   share of an allowance with `rollover`, if the plan is kept. Nothing else is passed on, nothing rolls
-  twice, and the first month gets nothing.
+  twice, and the first month gets nothing, except in the second pricing for the warning.
 - No unit is given twice: all the months together use no more of a limited allowance than came with
   their plans' shares and their purchases.
 - An add-on never covers a record that began before it was bought, or after it ended. It ends after just
@@ -244,6 +255,9 @@ both clock changes, and with or without `--plan` and `--month`. Their numbers an
 each way for three countries, or with no such settings. They're also run with every amount billed right,
 with and without parts missing, to check the verdicts and the exit code, and with an empty month added at
 the end, which has to change no earlier report.
+
+Another test draws up to a year of data and plan changes, and leaves the first months out of the file. No
+month may then be priced above its price in the whole history by more than its warning says.
 
 Scripts run the built command on 200,000 records and 100,000 prefixes, in one month and in 120, with
 numbers in full and as they were dialled, and on cells of 500,000 bytes in the records. It's made for a

@@ -3,6 +3,7 @@ Bill for +447700900123, 2026-03-01 to 2026-03-31 (times are Europe/London)
 Billed    19.90
 Repriced  18.79
 In all, 1.11 too much was billed, and 3 items differ.
+WARNING: rollover from before the file's first month could make this month up to 0.71 cheaper.
 
 DIFFERENCES                             billed  repriced
 call c3 to +442079460000 (line 10)        0.80      0.20  0.60 too much

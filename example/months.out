@@ -39,7 +39,8 @@ Bill for +447700900123, 2026-02-01 to 2026-02-28 (times are Europe/London)
 
 Billed    9.91
 Repriced  9.91
-Every item matches the bill.
+No item differs, but the bill can't be confirmed.
+WARNING: rollover from before the file's first month could make this month up to 0.61 cheaper.
 
 ALLOWANCES
 day-pass data (a1, carried over): unlimited, from 2026-02-01 00:00:00 until 2026-02-01 18:00:00

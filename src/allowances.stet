@@ -204,20 +204,29 @@ spec fn Grant.is_the_rest_of(self, before: Balance, next: Month, first: Stint) -
   }
 }
 
-// Says that the month has its own allowances, and what the month before left it, if there's one.
+// Returns the most that could roll over into a month that starts with this stint.
+pub fn whole_rollover(first: Stint) -> List<Grant> {
+  first.plan.allowances
+    .filter(allowance => allowance.rolls_over)
+    .map(allowance => Grant { source: :rolled_over(first), allowance, size: allowance.size })
+}
+
+// Says that the month has its own allowances, and what the month before left it. The first month
+// has `rolled_in` in place of that.
 pub spec fn Ledger.opens(
   self,
   month: Month,
   stints: [Stint],
   addons: [Bought],
   before: Ledger?,
+  rolled_in: [Grant],
 ) -> Bool {
   opaque
   are_granted(@grants(), stints, addons, @passed_on)
     and if before is some(ledger) {
       stints.size > 0 and are_passed_on(@passed_on, ledger.balances, month, stints[0])
     } else {
-      @passed_on.is_empty()
+      identical(@passed_on, rolled_in)
     }
 }
 

@@ -1,13 +1,16 @@
 // Decides whether each month's bill can be confirmed, and what to warn of if it can't.
+import ./allowances { Grant }
 import ./calendar { Month }
+import ./money { Amount }
 import ./records { Records }
 import ./repricing { Repricing, Subject }
 import ./sessions
+import ./subscription
 import ./tariff { Tariff }
 import ./twins { Twin }
 
 // A reason to doubt a bill, even if no item differs.
-pub type Warning = parts_missing(Subject) | twin_call(Twin)
+pub type Warning = parts_missing(Subject) | earlier_rollover(saving: Amount) | twin_call(Twin)
 
 // The verdict and the report both go by `warnings`, so they can't disagree.
 pub type Check { pub readonly priced: Repricing, pub readonly warnings: List<Warning> }
@@ -26,25 +29,72 @@ pub fn Check.verdict(self) -> Verdict {
 
 // Returns a Check for each month, oldest first.
 pub fn by_month(records: Records, tariff: Tariff) -> List<Check> {
+  // The prices are those with nothing rolled in, whatever is warned of.
   claim if succeeds and repricing.reprice(records, tariff) returns months {
-    result.size == records.calendar.months.size and every i, check in result {
-      month = records.calendar.months[i]
-      identical(check.priced, months[i])
-        and check.warnings.is_empty()
-          == not (sessions.has_a_gap_in(month, records.usage)
-            or twins.has_any_in(month, records.usage))
+    result.size == months.size and every i, check in result { identical(check.priced, months[i]) }
+  }
+
+  claim if succeeds
+      and unseen_rollover(records, tariff) returns rolled_in
+      and repricing.reprice(records, tariff, rolled_in) returns supposed {
+    every i, check in result { check.warns_rightly(records, supposed[i].repriced) }
+  }
+
+  claim if succeeds {
+    result.size == records.calendar.months.size and every i, month in records.calendar.months {
+      if sessions.has_a_gap_in(month, records.usage) { not result[i].warnings.is_empty() }
     }
+  }
+
+  // Only the totals are kept, so that two pricings of a large file aren't in memory at once.
+  rolled_in = unseen_rollover(records, tariff)
+  lowest: List<Amount>? = if rolled_in.is_empty() {
+    none
+  } else {
+    repricing.reprice(records, tariff, rolled_in).map(priced => priced.repriced)
   }
 
   months = repricing.reprice(records, tariff)
   all_twins = twins.find(records.usage)
+  spec all = months
   var checks = List<Check>()
-  for priced in take months {
-    warnings = gap_warnings(priced) + twin_warnings(priced.month, all_twins)
+  for i, priced in take months {
+    invariant checks.size == i and every j, check in checks {
+      identical(check.priced, all[j])
+        and check.warns_rightly(
+          records,
+          if lowest is some(totals) { totals[j] } else { all[j].repriced },
+        )
+    }
+
+    warnings = gap_warnings(priced)
+      + (if lowest is some(totals) { rollover_warnings(priced.repriced, totals[i]) } else { [] })
+      + twin_warnings(priced.month, all_twins)
     checks.push(Check { priced, warnings })
   }
 
   checks
+}
+
+// `lowest` is what the month would cost with the most that could have rolled into the file.
+spec fn Check.warns_rightly(self, records: Records, lowest: Amount) -> Bool {
+  is_in_doubt = sessions.has_a_gap_in(@priced.month, records.usage)
+    or lowest < @priced.repriced
+    or twins.has_any_in(@priced.month, records.usage)
+  @warnings.is_empty() == not is_in_doubt and every warning in @warnings {
+    if warning is :earlier_rollover(saving) {
+      saving.units == @priced.repriced.units - lowest.units
+    }
+  }
+}
+
+// Returns the most that could have rolled into the first month, which the file can't show.
+pub fn unseen_rollover(records: Records, tariff: Tariff) -> List<Grant> {
+  month = records.calendar.months[0]
+  first = subscription.stints(records.plan_changes, month, tariff)[0]
+  before = records.plan_changes.filter(change => change.at < month.start)
+  was_held = before.max_by(change => change.at)?.plan == first.plan.name
+  if was_held { allowances.whole_rollover(first) } else { [] }
 }
 
 // A missing part may have used up an allowance, so without it no price is certain.
@@ -54,6 +104,10 @@ pub fn gap_warnings(month: Repricing) -> List<Warning> {
   month.items
     .filter(item => item.has_parts_missing())
     .map(item => Warning.parts_missing(item.subject))
+}
+
+fn rollover_warnings(repriced: Amount, lowest: Amount) -> List<Warning> {
+  if lowest < repriced { [:earlier_rollover(repriced - lowest)] } else { [] }
 }
 
 fn twin_warnings(month: Month, all_twins: [Twin]) -> List<Warning> {

@@ -41,3 +41,50 @@ test "twin calls put just their own month in doubt, and a difference still comes
   calls = "call,2026-03-01 00:00,a,+331,60,0.60\ncall,2026-03-01 00:00,b,+331,60,{billed}"
   expect verdicts(spring("{right_fees}\n{calls}")) == [:confirmed, verdict, :confirmed]
 }
+
+// Returns what each month is said to be able to save.
+fn savings(records: Records) -> List<List<Amount>> {
+  by_month(records, example_tariff()).map(check => {
+    check.warnings.filter_map(warning => if warning is :earlier_rollover(saving) {
+      saving
+    } else {
+      none
+    })
+  })
+}
+
+test "rollover is only supposed for a plan that's held across the first month's start" {
+  (plans, saving) = each<(Text, List<Amount>)>(
+    ("plan,2026-02-28 23:59:59.999999,basic", [12.40]),
+    ("plan,2026-01-01 00:00,basic\nplan,2026-03-01 00:00,basic", [12.40]),
+    ("plan,2026-02-01 00:00,basic\nplan,2026-01-01 00:00,retired", [12.40]),
+    ("plan,2026-03-01 00:00,basic", []),
+    ("plan,2026-03-02 00:00,basic", []),
+    ("plan,2026-01-01 00:00,plus\nplan,2026-03-01 00:00,basic", []),
+    ("plan,2026-02-01 00:00,retired\nplan,2026-01-01 00:00,basic\nplan,2026-03-01 00:00,basic", []),
+  )
+
+  expect savings(march("{plans}\ndata,2026-03-10 12:00,s1,1,2000000000,0")) == [saving]
+}
+
+test "the whole allowance is supposed, however short the first plan's share, until the change" {
+  (day, saving) = each<(Text, List<Amount>)>(("01", [12.40]), ("02", []))
+  plans = "plan,2026-01-01 00:00,basic\nplan,2026-03-02 00:00,plus"
+  expect savings(march("{plans}\ndata,2026-03-{day} 12:00,s1,1,9000000000,0")) == [saving]
+}
+
+test "nothing is supposed for an allowance that doesn't roll over" {
+  expect savings(march("{right_fee}call,2026-03-02 09:00,c1,07700900001,9000,0")) == [[]]
+}
+
+test "the doubt passes through each month that wouldn't have needed its own share" {
+  records = spring("""
+    {right_fees}
+    data,2026-02-10 12:00,s1,1,620000000,0
+    data,2026-03-10 12:00,s2,1,620000000,0
+    data,2026-04-10 12:00,s3,1,1200000000,11.60
+    """)
+
+  expect savings(records) == [[], [], [11.60]]
+  expect verdicts(records) == [:confirmed, :confirmed, :in_doubt]
+}

@@ -62,12 +62,17 @@ fn months_to_show(calendar: Calendar, chosen: time.Date?) -> List<Int> {
 
 fn check_bills(records: Records, tariff: Tariff, shown: [Int]) -> Answer {
   // The exit code is 0 just when no month that's shown has an item that differs, a line of a
-  // session that skips a part, or one call under two ids.
-  claim if succeeds and repricing.reprice(records, tariff) returns months {
+  // session that skips a part, or one call under two ids, and none could be cheaper for rollover
+  // from before the file.
+  claim if succeeds
+      and repricing.reprice(records, tariff) returns months
+      and checks.unseen_rollover(records, tariff) returns rolled_in
+      and repricing.reprice(records, tariff, rolled_in) returns supposed {
     is_right = every i in shown {
       (every item in months[i].items { item.billed == item.repriced })
         and not sessions.has_a_gap_in(records.calendar.months[i], records.usage)
         and not twins.has_any_in(records.calendar.months[i], records.usage)
+        and supposed[i].repriced >= months[i].repriced
     }
 
     result.exit_code == if is_right { 0 } else { 1 }

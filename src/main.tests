@@ -76,7 +76,7 @@ test "the example of two months is explained" with scenarios {
   with_example(() => {
     write_file("months.csv", months_records)
     expect run_command("months.csv --tariff tariff")
-      == CommandResult { exit_code: 0, stdout: months_report.utf8_lossy() }
+      == CommandResult { exit_code: 1, stdout: months_report.utf8_lossy() }
   })
 }
 

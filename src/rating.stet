@@ -1,7 +1,7 @@
 // Prices calls, messages and sessions against the subscriber's plans and allowances.
 part proofs/rating
 
-import ./allowances { Demand, Ledger, Split }
+import ./allowances { Demand, Grant, Ledger, Split }
 import ./calendar { Calendar, Month }
 import ./money { Amount, Portion, Price }
 import ./prefixes { Match }
@@ -170,12 +170,13 @@ pub fn rate_all(usages: [Usage], stints: [Stint], tariff: Tariff) -> List<Rated>
 }
 
 // Takes what's free from each month's allowances, and returns a ledger for each month. `held` has
-// each month's stints.
+// each month's stints, and the first month also gets `rolled_in`.
 pub fn cover_all(
   edit rated: List<Rated>,
   calendar: Calendar,
   held: [List<Stint>],
   addons: [Bought],
+  rolled_in: [Grant],
 ) -> List<Ledger> {
   proved require sessions.are_distinct(rated.map(one => one.usage))
   proved require every one in rated {
@@ -188,7 +189,13 @@ pub fn cover_all(
   // Each record is put to its own month's allowances once, and in order of time.
   claim every i, month in calendar.months { has_covered(result[i], month, rated) }
   claim every i, month in calendar.months {
-    result[i].opens(month, held[i], subscription.bought_in(month, addons), result.get(i - 1))
+    result[i].opens(
+      month,
+      held[i],
+      subscription.bought_in(month, addons),
+      result.get(i - 1),
+      rolled_in,
+    )
   }
 
   spec uncovered = rated
@@ -208,10 +215,11 @@ pub fn cover_all(
         held[j],
         subscription.bought_in(calendar.months[j], addons),
         ledgers.get(j - 1),
+        rolled_in,
       )
     }
 
-    passed_on = if i == 0 { [] } else { ledgers[i - 1].pass_on(month, held[i][0]) }
+    passed_on = if i == 0 { copy rolled_in } else { ledgers[i - 1].pass_on(month, held[i][0]) }
     var ledger = Ledger(held[i], subscription.bought_in(month, addons), passed_on)
     places = by_month.get(i) else []
     prove identical(places, places_during(month, in_turn, uncovered)) by {
@@ -230,7 +238,13 @@ pub fn cover_all(
       other_months_stay(done, calendar.months[j], month, in_turn, uncovered, before, rated)
     }
 
-    prove ledger.opens(month, held[i], subscription.bought_in(month, addons), ledgers.get(i - 1))
+    prove ledger.opens(
+      month,
+      held[i],
+      subscription.bought_in(month, addons),
+      ledgers.get(i - 1),
+      rolled_in,
+    )
     ledgers.push(ledger)
   }
 

@@ -7,7 +7,7 @@ fn rated_on_basic(lines: Str) -> List<Rated> {
   tariff = example_tariff()
   stints = subscription.stints(records.plan_changes, records.calendar.last(), tariff)
   var rated = rate_all(sessions.join(records.usage), stints, tariff)
-  _ = cover_all(edit rated, records.calendar, [stints], subscription.addons(records, tariff))
+  _ = cover_all(edit rated, records.calendar, [stints], subscription.addons(records, tariff), [])
   rated
 }
 

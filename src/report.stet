@@ -97,6 +97,8 @@ fn describe(warning: Warning) -> Text {
   match warning {
     :parts_missing(subject) =>
       "{itemize.title(subject)} has parts missing, so the prices here may be too low"
+    :earlier_rollover(saving) =>
+      "rollover from before the file's first month could make this month up to {saving} cheaper"
     :twin_call(Twin { call, first }) =>
       "{itemize.usage_name(call)} (line {call.line}) may repeat {first.name()} (line {first.line})"
   }

@@ -1,7 +1,7 @@
 // Reprices each month, and sets each item beside what was billed for it.
 part proofs/repricing
 
-import ./allowances { Ledger, Split }
+import ./allowances { Grant, Ledger, Split }
 import ./calendar { Calendar, Month }
 import ./money { Amount, CentRounding, Money }
 import ./pieces { Piece }
@@ -166,8 +166,9 @@ spec fn Item.price_of(self, session: Record) -> Int {
   }
 }
 
-// Returns a Repricing for each month, oldest first.
-pub fn reprice(records: Records, tariff: Tariff) -> List<Repricing> {
+// Returns a Repricing for each month, oldest first. `rolled_in` is only for asking what they'd cost
+// if the first month had been left those allowances.
+pub fn reprice(records: Records, tariff: Tariff, rolled_in: [Grant] = []) -> List<Repricing> {
   claim if succeeds {
     result.map(priced => priced.month) == records.calendar.months
   }
@@ -222,12 +223,13 @@ pub fn reprice(records: Records, tariff: Tariff) -> List<Repricing> {
         held[i],
         subscription.bought_in(priced.month, bought),
         result.get(i - 1)?.ledger,
+        rolled_in,
       )
     }
   }
 
   // No unit is given twice: the months together use no more than came with plans and purchases.
-  claim if succeeds {
+  claim if succeeds and rolled_in.is_empty() {
     every allowance: Allowance {
       result.sum(priced => priced.ledger.used_of(allowance))
         <= result.sum(priced => priced.ledger.new_units_of(allowance))
@@ -243,7 +245,7 @@ pub fn reprice(records: Records, tariff: Tariff) -> List<Repricing> {
   usages = sessions.join(records.usage)
   var rated = rating.rate_all(usages, all_stints, tariff)
   prove identical(rated.map(one => one.usage), usages)
-  ledgers = rating.cover_all(edit rated, calendar, held, addons)
+  ledgers = rating.cover_all(edit rated, calendar, held, addons, rolled_in)
   prove identical(rated.map(one => one.usage), usages)
   prove every one in rated { one.is_priced_by(all_stints, tariff) }
   spec covered = rated
@@ -273,8 +275,10 @@ pub fn reprice(records: Records, tariff: Tariff) -> List<Repricing> {
   proof months_have_every_line(months, records)
   proof sessions_cost_their_prices(months, usage, covered, calendar, tariff.settings)
   prove every allowance: Allowance {
-    months.sum(priced => priced.ledger.used_of(allowance))
-      <= months.sum(priced => priced.ledger.new_units_of(allowance))
+    if rolled_in.is_empty() {
+      months.sum(priced => priced.ledger.used_of(allowance))
+        <= months.sum(priced => priced.ledger.new_units_of(allowance))
+    }
   } by {
     months_make_no_units(months, held, addons, months.size, allowance)
   }

@@ -34,10 +34,20 @@ awk 'BEGIN {
   }
 }' > records.csv
 
-"$PROGRAM" records.csv --tariff tariff > out
+# The plan was already held, so up to 1,000 more minutes could have rolled into the month.
+code=0
+"$PROGRAM" records.csv --tariff tariff > out || code=$?
+[ "$code" = 1 ]
+grep -qx "No item differs, but the bill can't be confirmed." out
+[ "$(grep WARNING out)" = "WARNING: rollover from before the file's first month could make this month up to 100.00 cheaper." ]
 grep -qx 'Repriced  10011.01' out
 grep -q 'RAN OUT in call c1000 ' out
 grep -qx '    in all, 100 MB free + 101 MB charged = 201 MB' out
+
+# For a subscriber who has just joined, that's the whole story.
+sed 's/^plan,2026-01-01/plan,2026-03-01/' records.csv > joined.csv
+"$PROGRAM" joined.csv --tariff tariff > joined.out
+grep -qx 'Every item matches the bill.' joined.out
 
 # The same calls are written as they're dialled, in turn at home and from abroad. Only their titles
 # and the lines with their full numbers change.
@@ -47,12 +57,15 @@ time_zone,kilobyte,cent_rounding,country_code,national_prefix,international_pref
 UTC,1000,nearest,1,1,011
 END
 awk -F, -v OFS=, '$1 == "call" { sub(/^\+/, calls++ % 2 ? "011" : "", $4) } 1' records.csv > dialed.csv
-"$PROGRAM" dialed.csv --tariff dialing > dialed.out
+code=0
+"$PROGRAM" dialed.csv --tariff dialing > dialed.out || code=$?
+[ "$code" = 1 ]
 [ "$(grep -c '^    in full, the number is +1' dialed.out)" = 100000 ]
 sed -e '/^    in full, /d' -e 's/ to 011/ to /' -e 's/ to \(1[0-9]* (line\)/ to +\1/' dialed.out | cmp - out
 
 # There are 120 months, and one session has 800 parts in each. Every second month has 1,900 calls, for
-# which it needs what rolled over. The session's 192.096 MB are rounded up once.
+# which it needs what rolled over. The session's 192.096 MB are rounded up once. A month's calls
+# are all alike, so each but the first may repeat it.
 awk 'BEGIN {
   print "plan,2000-01-01 00:00,basic"
   split("31 28 31 30 31 30 31 31 30 31 30 31", days)
@@ -72,6 +85,7 @@ code=0
 [ "$(grep -c '^Bill for ' out)" = 120 ]
 [ "$(grep -c 'free from basic minutes (rolled over), which RAN OUT here' out)" = 60 ]
 [ "$(awk '/^Repriced/ { sum += $2 } END { printf "%.2f", sum }' out)" = 1201.93 ]
+[ "$(grep -c '^WARNING: call .* may repeat call c[0-9]*-0 ' out)" = $((60 * 1899)) ]
 
 # Output that can't be written isn't taken for a bill that matches or differs.
 if [ -w /dev/full ]; then

@@ -53,7 +53,7 @@ pub proof fn month_makes_no_units(
   before: Ledger?,
   allowance: Allowance,
 ) {
-  require ledger.opens(month, stints, addons, before)
+  require ledger.opens(month, stints, addons, before, [])
   claim ledger.used_of(allowance) + ledger.left_of(allowance)
     <= ledger.new_units_of(allowance)
       + if before is some(last) { last.left_of(allowance) } else { 0 }

@@ -259,6 +259,7 @@ proof fn months_make_no_units(
       held[i],
       subscription.bought_in(priced.month, addons),
       months.get(i - 1)?.ledger,
+      [],
     )
   }
 
