@@ -1,7 +1,8 @@
 # Notes
 
 ## Open questions about the spec
-There are none.
+- Rule 13 is taken to be about files that are accepted. Adding a month to a one-bill file whose fee line
+  has no DAY still gets it refused, until the line has one. Should that fee go to the first month instead?
 
 ## Rules that must always hold
 1. A session that's split across records is rounded up only once.

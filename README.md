@@ -73,9 +73,9 @@ a newer Stet if the carrier's country changes them.
 | rates.csv | plan, service, destination, band, price, minimum, step | The service is `call`, `message` or `data`, priced by the minute, message or MB, to six places. Data has no destination. A blank band means any that has no row of its own. Usage is rounded up to the minimum, and past that in steps. Both may be blank. |
 | allowances.csv | product, allowance, service, amount, destinations, bands, rollover | The product is a plan or an add-on, and the amount may be `unlimited`. Put spaces between destinations or bands, or leave them blank for all. `rollover` is `yes` or blank, and the column may be left out. It can't be `yes` for an add-on or an unlimited allowance. |
 
-Other columns are ignored, unless the table also leaves out a column that it may. Then it's refused, and
-the first unknown column is named, since that could be a misspelling. To keep it, add the columns that were
-left out, even blank. A column with no name and nothing in it doesn't count.
+Unknown columns are ignored, unless the table also leaves out one of its optional ones. Then it's refused,
+and the first unknown column is named, since that could be a misspelling. To keep such a column, add the
+optional ones, even blank. A column with no name and nothing in it doesn't count.
 
 Amounts are whole numbers of `s`, `min` or `h` for calls and of `B`, `kB`, `MB` or `GB` for data, as in
 `100min`. A number of messages has no unit. [NOTES.md](NOTES.md) has the finer rules of pricing.
@@ -126,9 +126,10 @@ purchases belong to the month in which they begin, and ids count across the whol
     tmp/main example/months.csv --tariff example/tariff --month 2026-02-10
 
 The first prints each month's report, oldest first, as in [example/months.out](example/months.out), and
-exits with 1 if any month calls for that, as February does with its rollover warning. The second prints just February's, and gives its exit code.
-The prices are the same, and bad input anywhere is still refused. `--plan` applies to every month,
-including what rolls over. In the example, this session began on 31 January:
+exits with 1 if any month calls for that, as February does with its rollover warning. The second prints
+just February's, and gives its exit code. The prices are the same, and bad input anywhere is still refused.
+`--plan` applies to every month, including what rolls over. In the example, this session began on
+31 January:
 
     2026-02-01 17:00:00  data session s2 (2 parts from line 12)
         used 2,050,400 kB, rounded up once to 2,051 MB (in steps of 1 MB)
@@ -158,9 +159,9 @@ The command knows only what's in the file, so:
   since what rolls over is used first. So starting one month early isn't always enough. If the month in
   dispute has the rollover warning, add earlier months, with all their usage, until it goes. It does at
   the latest when the file starts with the month in which the subscriber joined.
-- Add-ons that were bought before the file, and usage that's missing from it, still can't be seen, and
-  bring no warning. Start early enough to include any add-on that was still running. A month with no
-  usage lines counts as unused, so its whole allowance rolls over.
+- Add-ons that were bought before the file, and usage that's missing from it, still can't be seen.
+  Unless a session skips a part, they bring no warning. Start early enough to include any add-on that was
+  still running. A month with no usage lines counts as unused, so its whole allowance rolls over.
 - A session is rounded as if it ended with the file. If it spans months, a smaller rollover than the
   warning supposes could move a cent of its charge from one month to another.
 - Parts that are missing in an earlier month may make what's carried or rolled over too large. A later
@@ -188,8 +189,9 @@ are only tested:
 - A rollover warning's amount is the difference between the month's two totals, and the second pricing
   changes no price in the report. Choosing the allowances that it supposes is only tested.
 - A month is confirmed just when no item differs and it has no warning.
-- A call is only said to repeat one with another id and the same start, full number and seconds. Of any
-  two such calls, at least one gets a warning. That it's the later in the file is only tested.
+- The search for calls that may repeat another finds only those with different ids and the same start,
+  full number and seconds, and at least one of any two such calls. That each but the first in the file
+  gets its own warning is only tested.
 
 **Usage**
 - Every record's usage is in its own session, a repeated part is counted once, and a session has no
@@ -244,8 +246,8 @@ are only tested:
 
 ## What's only tested
 Besides what's named above, these are only tested: that good input is accepted and bad input refused,
-the number of missing parts in a warning, the order of the items and warnings, which of a session's parts an item
-lists, and the other exit codes.
+the number of missing parts in a warning, the order of the items and warnings, which of a session's parts
+an item lists, and the other exit codes.
 
 The tests compare generated files of one to three months with a model that hands out allowances one unit
 at a time, both as they're worked out and as the command prints them. Those files have calls, messages,

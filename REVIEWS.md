@@ -1,4 +1,6 @@
 # Reviews
+Both bugs below have since been dealt with. Of the owner's list, 1 is fixed, 6 and 9 now bring a warning,
+and the misspelt columns in 2 are refused. The rest are still open.
 
 ## 2027-01-09, of 0955d3c
 One bug was found. The cases below use example/tariff, with the changes that each one names.
