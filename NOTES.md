@@ -1,9 +1,5 @@
 # Notes
 
-## Open questions about the spec
-- Rule 13 is taken to be about files that are accepted. Adding a month to a one-bill file whose fee line
-  has no DAY still gets it refused, until the line has one. Should that fee go to the first month instead?
-
 ## Rules that must always hold
 1. A session that's split across records is rounded up only once.
 2. The longest matching prefix sets the rate, however the number and the row are written.
@@ -23,7 +19,8 @@
     whole charge, rounded to a cent once.
 12. A call or a message costs the same, and uses the same allowances, whether its number is written in
     full, with the international prefix or with the national one.
-13. Adding a later month with no usage changes nothing in an earlier month's report.
+13. Adding a later month with no usage changes nothing in an earlier month's report, if the longer file
+    is accepted. It isn't if a fee has no DAY.
 
 ## Other rules
 - The files' formats are those in README.md. A time may be no finer than a microsecond, and a cell of
