@@ -1,64 +1,62 @@
-// These tests run the real main on a simulated machine that has the example's files.
+// These tests run the real main on a simulated machine.
 import server/scenarios { CommandResult, read_file, run_command, write_file }
 import ./model { Case, Outcome, Place, Priced, show_cents }
-import ./samples { table_text }
 import ./units { Service }
 
-const march_records: [u8] = embed "../example/march.csv"
-const march_report: [u8] = embed "../example/march.out"
-const months_records: [u8] = embed "../example/months.csv"
-const months_report: [u8] = embed "../example/months.out"
-
-// Each case is a file of records, NAME.csv, and its whole report on this small tariff, NAME.out.
-const case_files: [(Str, [u8])] = embed "../test/cases/"
-const case_tariff: [(Str, [u8])] = embed "../test/tariff/"
-
-// The cases named dialed_… are on this one, which has the UK's ways to dial.
-const dialing_tariff: [(Str, [u8])] = embed "../test/dialing_tariff/"
-
-// This one has rollover, and add-ons that outlast their month.
-const verdict_tariff: [(Str, [u8])] = embed "../test/verdict_tariff/"
+// Each of these folders has a tariff/, and the cases that run on it. A case is a file of records,
+// NAME.csv, and its whole report, NAME.out. Any tables in NAME/ take the place of the tariff's.
+const example: [(Str, [u8])] = embed "../example/"
+const standard: [(Str, [u8])] = embed "../test/cases/standard/"
+const no_data: [(Str, [u8])] = embed "../test/cases/no_data/"
 
 const quiet_month = "bill,ann,2026-03-01,2026-03-31\nplan,2026-01-01 00:00,basic\nfee,basic,9.30\n"
 
-fn with_example(scene: fn()) {
-  scenarios.run(main, autostart: false, files: [("march.csv", march_records)], () => {
-    for file in File.all {
-      if file != :records { write_file("tariff/{file.name}.csv", table_text(file)) }
-    }
-
+// Runs the scene on a machine that has the command, and these files by their paths.
+fn with_files(files: Map<Text, Text>, scene: fn()) {
+  scenarios.run(main, autostart: false, () => {
+    for path, text in files { write_file(path, text) }
     scene()
   })
 }
 
-fn check_case(name: Str, exit_code: Int, options: Str = "", records: Str? = none) {
-  scenarios.run(main, autostart: false, () => {
-    for (file, bytes) in case_tariff { write_file("tariff/{file}", bytes) }
-    check_report(name, exit_code, options, records)
-  })
+fn tariff_of(folder: [(Str, [u8])]) -> Map<Text, Text> {
+  tables = folder.filter(((path, _)) => path.starts_with("tariff/"))
+  Map.of(tables, ((path, bytes)) => (Text(path), bytes.utf8_lossy()))
 }
 
-fn check_report(name: Str, exit_code: Int, options: Str = "", records: Str? = none) {
-  write_file("month.csv", case_file("{records else name}.csv"))
-  expect run_command("month.csv --tariff tariff {options}")
-    == CommandResult { exit_code, stdout: case_file("{name}.out") }
+// Returns a case's records and its tariff.
+fn files_of(folder: [(Str, [u8])], name: Str) -> Map<Text, Text> {
+  var files = tariff_of(folder)
+  files["{name}.csv"] = text_in(folder, "{name}.csv")
+  for (path, bytes) in folder {
+    if path.strip_prefix("{name}/") is some(table) { files["tariff/{table}"] = bytes.utf8_lossy() }
+  }
+
+  files
 }
 
-fn with_tariff(files: [(Str, [u8])], scene: fn()) {
-  scenarios.run(main, autostart: false, () => {
-    for (file, bytes) in files { write_file("tariff/{file}", bytes) }
-    scene()
-  })
-}
-
-fn write_settings(zone: Str, dialing: Str) {
-  columns = "time_zone,kilobyte,cent_rounding,country_code,national_prefix,international_prefix"
-  write_file("tariff/settings.csv", "{columns}\n{zone},1000,nearest,{dialing}\n")
-}
-
-fn case_file(name: Str) -> Text {
-  (_, bytes) = case_files.first_where(((file, _)) => file == name) else panic("there's no {name}")
+fn text_in(folder: [(Str, [u8])], path: Str) -> Text {
+  (_, bytes) = folder.first_where(((other, _)) => other == path) else panic("there's no {path}")
   bytes.utf8_lossy()
+}
+
+// A case that's run with several `options` has a `report` for each.
+fn check_case(
+  folder: [(Str, [u8])],
+  name: Str,
+  exit_code: Int,
+  options: Str = "",
+  report: Str? = none,
+) {
+  with_files(files_of(folder, name), () => {
+    expect run_command("{name}.csv --tariff tariff {options}")
+      == CommandResult { exit_code, stdout: text_in(folder, "{report else name}.out") }
+  })
+}
+
+fn write_dialing(cells: Str) {
+  columns = "time_zone,kilobyte,cent_rounding,country_code,national_prefix,international_prefix"
+  write_file("tariff/settings.csv", "{columns}\nEurope/London,1000,nearest,{cells}\n")
 }
 
 fn refusal(message: Str) -> CommandResult {
@@ -66,29 +64,22 @@ fn refusal(message: Str) -> CommandResult {
 }
 
 test "the example is explained, and its differences give exit code 1" with scenarios {
-  with_example(() => {
-    expect run_command("march.csv --tariff tariff")
-      == CommandResult { exit_code: 1, stdout: march_report.utf8_lossy() }
-  })
+  check_case(example, "march", exit_code: 1)
 }
 
 test "the example of two months is explained" with scenarios {
-  with_example(() => {
-    write_file("months.csv", months_records)
-    expect run_command("months.csv --tariff tariff")
-      == CommandResult { exit_code: 1, stdout: months_report.utf8_lossy() }
-  })
+  check_case(example, "months", exit_code: 1)
 }
 
 test "a bill that's right gives exit code 0" with scenarios {
-  with_example(() => {
+  with_files(tariff_of(example), () => {
     write_file("quiet.csv", quiet_month)
     expect run_command("quiet.csv -t tariff").exit_code == 0
   })
 }
 
 test "differences that cancel out still give exit code 1" with scenarios {
-  with_example(() => {
+  with_files(tariff_of(example), () => {
     lines = "message,2026-03-02 09:00,a,+331,1,0.26\nmessage,2026-03-02 09:00,b,+331,1,0.24\n"
     write_file("even.csv", quiet_month + lines)
     expect run_command("even.csv -t tariff").exit_code == 1
@@ -96,105 +87,91 @@ test "differences that cancel out still give exit code 1" with scenarios {
 }
 
 test "a plan that's held for under a day has one day's allowances, and no fee" with scenarios {
-  check_case(each("first_morning", "joined_and_left"), exit_code: 0)
+  check_case(standard, each("first_morning", "joined_and_left"), exit_code: 0)
 }
 
 test "a short time's share can run out, and what's left is lost at the change" with scenarios {
-  check_case("lost_at_change", exit_code: 0)
+  check_case(standard, "lost_at_change", exit_code: 0)
 }
 
 test "a plan that counts one day still has one day's allowances, and not two" with scenarios {
-  check_case("second_morning", exit_code: 0)
+  check_case(standard, "second_morning", exit_code: 0)
 }
 
 test "a bill with parts missing isn't confirmed, and gives exit code 1" with scenarios {
-  check_case(each("middle_parts_missing", "first_part_missing"), exit_code: 1)
+  check_case(standard, each("middle_parts_missing", "first_part_missing"), exit_code: 1)
 }
 
 test "a difference is reported as usual when parts are missing too" with scenarios {
-  check_case("parts_missing_and_differs", exit_code: 1)
+  check_case(standard, "parts_missing_and_differs", exit_code: 1)
 }
 
 test "--plan gives exit code 0 even if parts are missing" with scenarios {
-  check_case("parts_missing_on_plan", exit_code: 0, options: "--plan plus")
+  check_case(standard, "parts_missing_on_plan", exit_code: 0, options: "--plan plus")
 }
 
 test "a session that spans months is rounded once, and has an item in each" with scenarios {
-  check_case("session_spans_months", exit_code: 1)
+  check_case(standard, "session_spans_months", exit_code: 1)
 }
 
 test "a pass is an item in its own month, and what's left is carried to the next" with scenarios {
-  check_case("passes_carried", exit_code: 0)
+  check_case(standard, "passes_carried", exit_code: 0)
 }
 
 test "what's left of a plan's share rolls over once, and is used first" with scenarios {
-  check_case("rolls_once", exit_code: 1)
+  check_case(standard, "rolls_once", exit_code: 1)
 }
 
 test "--month has what rolled over from a month that it doesn't print" with scenarios {
   check_case(
-    "rolls_once_february",
+    standard,
+    "rolls_once",
     exit_code: 0,
     options: "--month 2026-02-10",
-    records: "rolls_once",
+    report: "rolls_once_february",
   )
 }
 
 test "--plan applies to what rolls over" with scenarios {
   check_case(
-    "rolls_once_on_plan",
+    standard,
+    "rolls_once",
     exit_code: 0,
     options: "--plan plus --month 2026-03-31",
-    records: "rolls_once",
+    report: "rolls_once_on_plan",
   )
 }
 
 test "a plan change at midnight stops a rollover, and a later one ends it" with scenarios {
-  check_case("rollover_and_changes", exit_code: 1)
+  check_case(standard, "rollover_and_changes", exit_code: 1)
 }
 
 test "a part that's missing in an earlier month keeps a bill from being confirmed" with scenarios {
-  check_case("gap_in_earlier_month", exit_code: 1, options: "--month 2026-03-01")
+  check_case(standard, "gap_in_earlier_month", exit_code: 1, options: "--month 2026-03-01")
 }
 
 test "numbers are priced in full, and shown as they were dialed" with scenarios {
-  with_tariff(dialing_tariff, () => check_report("dialed_each_way", exit_code: 0))
+  check_case(no_data, "dialed_each_way", exit_code: 0)
 }
 
 test "a number that's written in two ways is one record, billed twice" with scenarios {
-  with_tariff(dialing_tariff, () => check_report("dialed_twice", exit_code: 1))
+  check_case(no_data, "dialed_twice", exit_code: 1)
 }
 
 test "--plan prices numbers in full too" with scenarios {
-  with_tariff(
-    dialing_tariff,
-    () => check_report("dialed_on_plan", exit_code: 0, options: "--plan plus"),
-  )
+  check_case(no_data, "dialed_on_plan", exit_code: 0, options: "--plan plus")
 }
 
 test "another country has its own code and prefixes" with scenarios {
-  with_tariff(dialing_tariff, () => {
-    write_settings("Australia/Sydney", dialing: "61,0,0011")
-    write_file(
-      "tariff/prefixes.csv",
-      "prefix,destination\n+61,landline\n+614,mobile\n+6119,premium\n+33,france\n1194,clock\n",
-    )
-    check_report("dialed_in_australia", exit_code: 1)
-  })
+  check_case(no_data, "dialed_in_australia", exit_code: 1)
 }
 
 test "the international prefix may be the only one" with scenarios {
-  with_tariff(dialing_tariff, () => {
-    write_file(
-      "tariff/settings.csv",
-      "time_zone,kilobyte,cent_rounding,international_prefix\nEurope/London,1000,nearest,00\n",
-    )
-    check_report("dialed_abroad_only", exit_code: 0)
-  })
+  check_case(no_data, "dialed_abroad_only", exit_code: 0)
 }
 
 test "a refusal gives the number as it was written" with scenarios {
-  with_tariff(dialing_tariff, () => {
+  with_files(tariff_of(no_data), () => {
     write_file("month.csv", quiet_month + "call,2026-03-02 09:00,c1,00493023125000,60,0.60\n")
     expect run_command("month.csv --tariff tariff")
       == refusal("month.csv:4: no prefix in prefixes.csv matches 00493023125000")
@@ -202,8 +179,8 @@ test "a refusal gives the number as it was written" with scenarios {
 }
 
 test "with blank settings, a number is matched as it's written" with scenarios {
-  with_tariff(dialing_tariff, () => {
-    write_settings("Europe/London", dialing: ",,")
+  with_files(tariff_of(no_data), () => {
+    write_dialing(",,")
     write_file("month.csv", quiet_month + "call,2026-03-02 09:00,c1,02079460000,60,0.00\n")
     expect run_command("month.csv --tariff tariff")
       == refusal("month.csv:4: no prefix in prefixes.csv matches 02079460000")
@@ -211,8 +188,8 @@ test "with blank settings, a number is matched as it's written" with scenarios {
 }
 
 test "a national prefix with no country code is refused on the settings' line" with scenarios {
-  with_tariff(dialing_tariff, () => {
-    write_settings("Europe/London", dialing: ",0,00")
+  with_files(tariff_of(no_data), () => {
+    write_dialing(",0,00")
     write_file("month.csv", quiet_month)
     expect run_command("month.csv --tariff tariff") == refusal(
       "tariff/settings.csv:2: country_code and national_prefix have to be given together"
@@ -221,15 +198,11 @@ test "a national prefix with no country code is refused on the settings' line" w
 }
 
 test "a prefix that's written as it's dialed is matched and shown in full" with scenarios {
-  with_tariff(verdict_tariff, () => {
-    rows = "0044,landline\n+447,mobile\n09,premium\n0800,freephone\n+44800,freephone\n00,abroad"
-    write_file("tariff/prefixes.csv", "prefix,destination\n{rows}\n")
-    check_report("rows_as_dialed", exit_code: 0)
-  })
+  check_case(standard, "rows_as_dialed", exit_code: 0)
 }
 
 test "a prefix that's written in two ways can't have two destinations" with scenarios {
-  with_tariff(verdict_tariff, () => {
+  with_files(tariff_of(standard), () => {
     rows = "+44,landline\n+447,mobile\n+4470,premium\n+44800,freephone\n+33,abroad\n0800,premium"
     write_file("tariff/prefixes.csv", "prefix,destination\n{rows}\n")
     write_file("month.csv", quiet_month)
@@ -240,7 +213,7 @@ test "a prefix that's written in two ways can't have two destinations" with scen
 }
 
 test "add-ons that outlast the file are used in the order that they really end" with scenarios {
-  with_tariff(verdict_tariff, () => check_report("passes_outlast_the_file", exit_code: 0))
+  check_case(standard, "passes_outlast_the_file", exit_code: 0)
 }
 
 test "a misspelt optional column is refused" with scenarios {
@@ -249,7 +222,7 @@ test "a misspelt optional column is refused" with scenarios {
     ("settings.csv", "international_prefix", "International_prefix"),
   )
 
-  with_tariff(verdict_tariff, () => {
+  with_files(tariff_of(standard), () => {
     text = read_file("tariff/{file}") else panic("the tariff has it")
     write_file("tariff/{file}", text.replace(column, misspelt))
     write_file("month.csv", quiet_month)
@@ -260,33 +233,28 @@ test "a misspelt optional column is refused" with scenarios {
 }
 
 test "a call that may repeat another under a new id isn't confirmed" with scenarios {
-  with_tariff(verdict_tariff, () => check_report("calls_under_two_ids", exit_code: 1))
+  check_case(standard, "calls_under_two_ids", exit_code: 1)
 }
 
 test "a month that earlier rollover could make cheaper isn't confirmed" with scenarios {
-  with_tariff(verdict_tariff, () => check_report("rollover_unseen", exit_code: 1))
+  check_case(standard, "rollover_unseen", exit_code: 1)
 }
 
 test "a month that no earlier rollover could change is confirmed" with scenarios {
-  with_tariff(verdict_tariff, () => {
-    check_report("rollover_settled", exit_code: 0, options: "--month 2026-03-01")
-  })
+  check_case(standard, "rollover_settled", exit_code: 0, options: "--month 2026-03-01")
 }
 
 test "the warnings are for missing parts, then rollover, then calls" with scenarios {
-  with_tariff(verdict_tariff, () => {
-    // A table that has all its columns may have others too.
-    text = read_file("tariff/allowances.csv") else panic("the tariff has it")
-    write_file("tariff/allowances.csv", text.replace("\n", ",notes\n"))
-    check_report("each_warning", exit_code: 1)
-
-    on_plan = run_command("month.csv --tariff tariff --plan basic")
+  // This case's allowances.csv also shows that a table with all its columns may have others too.
+  check_case(standard, "each_warning", exit_code: 1)
+  with_files(files_of(standard, "each_warning"), () => {
+    on_plan = run_command("each_warning.csv --tariff tariff --plan basic")
     expect on_plan.exit_code == 0 and other_warnings(on_plan.stdout).is_empty()
   })
 }
 
 test "a gap between months is refused, and no report is printed" with scenarios {
-  with_example(() => {
+  with_files(tariff_of(example), () => {
     write_file(
       "months.csv",
       """
@@ -314,7 +282,7 @@ const two_months = """
   """
 
 test "--month prints just that month's report, and gives its exit code" with scenarios {
-  with_example(() => {
+  with_files(tariff_of(example), () => {
     write_file("two.csv", two_months)
     (option, exit_code) = each(("", 1), ("--plan plus", 0))
     february = run_command("two.csv -t tariff {option} --month 2026-02-{each("01", "28")}")
@@ -326,7 +294,7 @@ test "--month prints just that month's report, and gives its exit code" with sce
 }
 
 test "--month still refuses bad input in another month, and a day that's in none" with scenarios {
-  with_example(() => {
+  with_files(files_of(example, "march"), () => {
     write_file("two.csv", "{two_months}\ncall,2026-03-02 09:00,c1,999,60,0")
     expect run_command("two.csv -t tariff --month 2026-02-01")
       == refusal("two.csv:7: no prefix in prefixes.csv matches 999")
@@ -340,14 +308,14 @@ test "--month still refuses bad input in another month, and a day that's in none
 }
 
 test "--help says what exit code 1 means" with scenarios {
-  with_example(() => {
+  with_files(tariff_of(example), () => {
     expect run_command("--help").stdout
       .contains("Exits with 1 if any item differs or a session has parts missing")
   })
 }
 
 test "bad input is named by its file and line, and nothing is printed" with scenarios {
-  with_example(() => {
+  with_files(files_of(example, "march"), () => {
     write_file("bad.csv", quiet_month + "call,2026-03-02 09:00,c1,999,60,0\n")
     expect run_command("bad.csv -t tariff")
       == refusal("bad.csv:4: no prefix in prefixes.csv matches 999")
@@ -366,7 +334,7 @@ test "bad input is named by its file and line, and nothing is printed" with scen
 }
 
 test "--plan prices the same month under another plan" with scenarios {
-  with_example(() => {
+  with_files(files_of(example, "march"), () => {
     on_plus = run_command("march.csv -t tariff --plan plus")
     expect on_plus.exit_code == 0
     expect on_plus.stdout.contains("Billed    19.90\nRepriced  18.79\nOn plus   21.03\n")
@@ -386,7 +354,7 @@ test "--plan prices the same month under another plan" with scenarios {
 }
 
 test "--plan also warns beside its verdict that a session has parts missing" with scenarios {
-  with_example(() => {
+  with_files(files_of(example, "march"), () => {
     write_file("gap.csv", quiet_month + "data,2026-03-02 09:00,s1,2,1,0\n")
     warning =
       "WARNING: data session s1 (line 4) has parts missing, so the prices here may be too low."
@@ -397,8 +365,7 @@ test "--plan also warns beside its verdict that a session has parts missing" wit
 
 test "generated months are printed as the model prices them" (case: Case, only: Place?)
     with scenarios {
-  scenarios.run(main, autostart: false, () => {
-    for file in File.all { write_file("{file.name}.csv", case.file(file)) }
+  with_files(case.files(), () => {
     option = if case.other_plan is some(plan) { " --plan {plan.name}" } else { "" }
     (exit_code, reports) = run_months("records.csv --tariff .{option}", case, only)
 
@@ -432,8 +399,7 @@ test "generated months are printed as the model prices them" (case: Case, only: 
 test "a month that's billed right is confirmed unless it has a warning" (drawn: Case, only: Place?)
     with scenarios {
   case = Case { ..drawn, other_plan: none }
-  scenarios.run(main, autostart: false, () => {
-    for file in File.all { write_file("{file.name}.csv", case.file(file)) }
+  with_files(case.files(), () => {
     write_file("right.csv", case.rightly_billed())
     (exit_code, reports) = run_months("right.csv --tariff .", case, only)
     for month, report in reports {
@@ -451,8 +417,7 @@ test "a month that's billed right is confirmed unless it has a warning" (drawn: 
 
 test "a later month with no usage changes nothing in the earlier reports" (case: Case)
     with scenarios {
-  scenarios.run(main, autostart: false, () => {
-    for file in File.all { write_file("{file.name}.csv", case.file(file)) }
+  with_files(case.files(), () => {
     write_file("longer.csv", case.with_next_month())
     option = if case.other_plan is some(plan) { " --plan {plan.name}" } else { "" }
     reports = run_command("records.csv --tariff .{option}").stdout

@@ -212,7 +212,11 @@ fn id_of(index: Int, action: Action) -> Text {
   }
 }
 
-pub fn Case.file(self, file: File) -> Text {
+pub fn Case.files(self) -> Map<Text, Text> {
+  Map.of(File.all, file => ("{file.name}.csv", @file(file)))
+}
+
+fn Case.file(self, file: File) -> Text {
   match file {
     :settings => @settings()
     :prefixes => @prefixes()

@@ -1,2 +1,0 @@
-prefix,destination
-+44,landline

@@ -1,2 +1,0 @@
-time_zone,kilobyte,cent_rounding
-Europe/London,1000,nearest

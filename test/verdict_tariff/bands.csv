@@ -1,2 +1,0 @@
-band,days,from,to
-all,mon-sun,00:00,24:00

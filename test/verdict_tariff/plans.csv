@@ -1,2 +1,0 @@
-plan,monthly_fee
-basic,9.30
