@@ -253,6 +253,61 @@ test "the warnings are for missing parts, then rollover, then calls" with scenar
   })
 }
 
+test "bands and add-ons go by the real time when the clocks go back" with scenarios {
+  check_case(standard, "clocks_go_back", exit_code: 0)
+}
+
+test "a share of a month is worked out in the tariff's kilobytes, from lines with CR LF"
+    with scenarios {
+  check_case(standard, "binary_kilobyte", exit_code: 0)
+}
+
+test "a long message can use up an allowance, and its charge can be rounded down" with scenarios {
+  check_case(standard, "messages_rounded_down", exit_code: 1)
+}
+
+test "of two add-ons that end after 9999, the shorter is used up first" with scenarios {
+  check_case(standard, "passes_end_after_9999", exit_code: 0)
+}
+
+test "--plan with the subscriber's own plan costs the same, and has no warning" with scenarios {
+  check_case(standard, "on_own_plan", exit_code: 0, options: "--plan basic")
+}
+
+test "a fee with no day is refused once a second bill is added" with scenarios {
+  with_files(tariff_of(standard), () => {
+    write_file("months.csv", quiet_month + "bill,ann,2026-04-01,2026-04-30\n")
+    expect run_command("months.csv --tariff tariff")
+      == refusal("months.csv:3: there are several bills, so write fee,DAY,PLAN,BILLED")
+  })
+}
+
+test "a time that the clocks showed twice is refused without an offset" with scenarios {
+  with_files(tariff_of(standard), () => {
+    write_file(
+      "month.csv",
+      """
+        bill,ann,2026-10-01,2026-10-31
+        fee,basic,9.30
+        plan,2026-10-01 00:00,basic
+        call,2026-10-25 01:30,c1,02079460000,60,0.00
+        """,
+    )
+    expect run_command("month.csv --tariff tariff") == refusal(
+      "month.csv:4: the clocks showed 2026-10-25 01:30 twice, so add an offset like +01:00"
+    )
+  })
+}
+
+test "a prefix that's listed twice is refused, even with the same destination" with scenarios {
+  with_files(tariff_of(standard), () => {
+    write_file("tariff/prefixes.csv", text_in(standard, "tariff/prefixes.csv") + "+447,mobile\n")
+    write_file("month.csv", quiet_month)
+    expect run_command("month.csv --tariff tariff")
+      == refusal("tariff/prefixes.csv:7: +447 is listed twice")
+  })
+}
+
 test "a gap between months is refused, and no report is printed" with scenarios {
   with_files(tariff_of(example), () => {
     write_file(

@@ -1,0 +1,2 @@
+product,allowance,service,amount,destinations,bands
+basic,data,data,3584kB,,

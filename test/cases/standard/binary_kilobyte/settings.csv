@@ -1,0 +1,2 @@
+time_zone,kilobyte,cent_rounding,
+Europe/London,1024,up,
