@@ -1,7 +1,6 @@
 // These tests run the real main on a simulated machine.
 import server/scenarios { CommandResult, read_file, run_command, write_file }
-import ./model { Case, Outcome, Place, Priced, show_cents }
-import ./units { Service }
+import ./generated/printed { other_warnings }
 
 // Each of these folders has a tariff/, and the cases that run on it. A case is a file of records,
 // NAME.csv, and its whole report, NAME.out. Any tables in NAME/ take the place of the tariff's.
@@ -12,7 +11,7 @@ const no_data: [(Str, [u8])] = embed "../test/cases/no_data/"
 const quiet_month = "bill,ann,2026-03-01,2026-03-31\nplan,2026-01-01 00:00,basic\nfee,basic,9.30\n"
 
 // Runs the scene on a machine that has the command, and these files by their paths.
-fn with_files(files: Map<Text, Text>, scene: fn()) {
+pub fn with_files(files: Map<Text, Text>, scene: fn()) {
   scenarios.run(main, autostart: false, () => {
     for path, text in files { write_file(path, text) }
     scene()
@@ -416,195 +415,4 @@ test "--plan also warns beside its verdict that a session has parts missing" wit
     expect run_command("gap.csv -t tariff -p plus").stdout.contains("is for plus.\n{warning}\n")
     expect not run_command("march.csv -t tariff -p plus").stdout.contains("WARNING")
   })
-}
-
-test "generated months are printed as the model prices them" (case: Case, only: Place?)
-    with scenarios {
-  with_files(case.files(), () => {
-    option = if case.other_plan is some(plan) { " --plan {plan.name}" } else { "" }
-    (exit_code, reports) = run_months("records.csv --tariff .{option}", case, only)
-
-    months = model.model(case)
-    own = model.model(Case { ..case, other_plan: none })
-    var is_confirmed = true
-    for month, report in reports {
-      (top, some(items)) = report.cut_text("\nITEMS\n") else panic("the items come last")
-      expected = months[month]
-      expect has_row(top, "Billed {show_cents(own[month].billed)}")
-      expect has_row(top, "Repriced {show_cents(own[month].repriced)}")
-      if case.other_plan is some(plan) {
-        expect has_row(top, "On {plan.name} {show_cents(expected.repriced)}")
-        expect other_warnings(top).is_empty()
-      } else {
-        check_differences(top, expected, case.skips_a_part(month), case.warnings(month))
-        if case.has_a_warning(month)
-            or expected.items.any((_, item) => item.billed != item.repriced) {
-          is_confirmed = false
-        }
-      }
-
-      check_running_out(top, expected)
-      check_items(items, expected, case)
-    }
-
-    expect exit_code == if is_confirmed { 0 } else { 1 }
-  })
-}
-
-test "a month that's billed right is confirmed unless it has a warning" (drawn: Case, only: Place?)
-    with scenarios {
-  case = Case { ..drawn, other_plan: none }
-  with_files(case.files(), () => {
-    write_file("right.csv", case.rightly_billed())
-    (exit_code, reports) = run_months("right.csv --tariff .", case, only)
-    for month, report in reports {
-      check_verdict(
-        report,
-        differs: false,
-        skips_a_part: case.skips_a_part(month),
-        warnings: case.warnings(month),
-      )
-    }
-
-    expect exit_code == if reports.any((month, _) => case.has_a_warning(month)) { 1 } else { 0 }
-  })
-}
-
-test "a later month with no usage changes nothing in the earlier reports" (case: Case)
-    with scenarios {
-  with_files(case.files(), () => {
-    write_file("longer.csv", case.with_next_month())
-    option = if case.other_plan is some(plan) { " --plan {plan.name}" } else { "" }
-    reports = run_command("records.csv --tariff .{option}").stdout
-    longer = run_command("longer.csv --tariff .{option}").stdout
-    expect longer.count("Bill for ann, ") == case.last_month + 2
-    expect longer.first_bytes(reports.size + 1) == "{reports}\n"
-  })
-}
-
-// Returns the exit code, and each report by its month. With `only`, it asks for just one.
-fn run_months(args: Str, case: Case, only: Place?) -> (Int, Map<Int, Text>) {
-  var months = List.filled_by(case.last_month + 1, month => month), option = ""
-  if only is some(month) and months.has(month) {
-    months = [month]
-    option = " --month {case.calendar.date(month, 15)}"
-  }
-
-  printed = run_command("{args}{option}")
-  reports = printed.stdout.trim_prefix("Bill for ann, ")
-    .split_text("\nBill for ann, ")
-    .map(text => Text(text))
-  expect reports.map(report => Text(report.cut(' ').0))
-    == months.map(month => case.calendar.date(month, 1))
-  (printed.exit_code, Map.of(months, month => (month, reports[month - months[0]])))
-}
-
-// The spaces that line up a table's columns don't count.
-fn squeezed(line: Str) -> Text { line.words().list().join(" ") }
-
-fn has_row(text: Str, row: Str) -> Bool { text.lines().any(line => squeezed(line) == row) }
-
-fn id_in(title: Str, expected: Outcome) -> Text {
-  title.replace(",", "").words().first_where(word => expected.items.has(word)) else "unknown"
-}
-
-fn service_in(title: Str) -> Service {
-  title.words().filter_map(word => Service.from_name(word)).first() else panic("it's usage")
-}
-
-fn expected_mark(item: Priced) -> Text {
-  direction = if item.billed > item.repriced { "much" } else { "little" }
-  "{show_cents((item.billed - item.repriced).abs())} too {direction}"
-}
-
-fn check_differences(top: Str, expected: Outcome, skips_a_part: Bool, warnings: [Text]) {
-  var wanted = List<(Text, Text)>()
-  for id, item in expected.items {
-    if item.billed == item.repriced { continue }
-    wanted.push((id, "{show_cents(item.billed)} {show_cents(item.repriced)} {expected_mark(item)}"))
-  }
-
-  rows = top.lines().filter(line => line.ends_with(" too much") or line.ends_with(" too little"))
-  expect rows.map(row => (id_in(row, expected), squeezed(row.cut_last(')').1 else ""))).sorted()
-    == wanted.sorted()
-  check_verdict(top, differs: not wanted.is_empty(), skips_a_part: skips_a_part, warnings: warnings)
-  if expected.billed != expected.repriced {
-    total = Priced { repriced: expected.repriced, billed: expected.billed }
-    expect top.contains("In all, {expected_mark(total)} was billed, and {wanted.size} item")
-  }
-}
-
-fn check_verdict(report: Str, differs: Bool, skips_a_part: Bool, warnings: [Text]) {
-  is_confirmed = not differs and not skips_a_part and warnings.is_empty()
-  expect has_row(report, "Every item matches the bill.") == is_confirmed
-  expect has_row(report, "No item differs, but parts are missing, so the bill can't be confirmed.")
-    == (skips_a_part and not differs)
-  expect has_row(report, "No item differs, but the bill can't be confirmed.")
-    == (not warnings.is_empty() and not skips_a_part and not differs)
-  expect report.contains("DIFFERENCES") == differs
-  expect report.contains("WARNING") == (skips_a_part or not warnings.is_empty())
-  expect report.contains("has parts missing") == skips_a_part
-  expect other_warnings(report) == warnings
-}
-
-// Returns the warnings that follow those for missing parts.
-fn other_warnings(report: Str) -> List<Text> {
-  lines =
-    report.lines().filter_map(line => if line.starts_with("WARNING") { Text(line) } else { none })
-  lines[lines.count(line => line.contains("has parts missing"))..]
-}
-
-fn check_running_out(top: Str, expected: Outcome) {
-  var rows = top.lines().filter(line => line.contains("RAN OUT"))
-  for (line, after) in expected.ran_out {
-    at = rows.find_where(row => {
-      row.contains("(line {line})") and row.ends_with(", after {service_in(row).show(after, 1000)}")
-    })
-
-    rows.remove(at else panic("no allowance ran out on line {line}, after {after}"))
-  }
-
-  expect rows.is_empty()
-}
-
-fn check_items(text: Str, expected: Outcome, case: Case) {
-  entries = text.split_text("\n\n").map(entry => entry.lines().map(line => Text(line.trim())))
-  expect entries.map(lines => id_in(lines[0], expected)).sorted() == expected.items.keys().sorted()
-  for lines in entries {
-    id = id_in(lines[0], expected)
-    check_number(lines, case.number_of(id))
-    item = expected.items[id]
-    amounts = "{show_cents(item.repriced)}, billed {show_cents(item.billed)}"
-    mark = if item.billed == item.repriced { "" } else { "  <<< {expected_mark(item)}" }
-    expect lines.last()
-      == if case.other_plan is none { "repriced {amounts}{mark}" } else { "would cost {amounts}" }
-
-    shares = lines.filter(line => line.contains(" free from ") or line.contains(" charged at "))
-    expect shares.map(line => Text(line.cut_text(" at ").0))
-      == item.shares.map(share => describe_share(share, service_in(lines[0])))
-  }
-}
-
-// `number` is as it was written, and in full.
-fn check_number(lines: [Text], number: (Text, Text)?) {
-  notes = lines.filter(line => line.starts_with("in full"))
-  if number is some((written, full)) {
-    expect lines[0].contains(" to {written} (")
-    expect notes == if written == full { [] } else { ["in full, the number is {full}"] }
-    expect lines[1 + notes.size].starts_with("its longest prefix is ")
-  } else {
-    expect notes.is_empty()
-  }
-}
-
-fn describe_share(share: model.Share, service: Service) -> Text {
-  units = service.show(share.units, 1000)
-  allowance = share.allowance else return "{units} charged"
-  rest = match share.left {
-    none => ""
-    some(0) => ", which RAN OUT here"
-    some(left) => ", leaving {service.show(left, 1000)}"
-  }
-
-  "{units} free from {allowance}{rest}"
 }
