@@ -42,7 +42,7 @@ pub fn by_month(records: Records, tariff: Tariff) -> List<Check> {
 
   claim if succeeds {
     result.size == records.calendar.months.size and every i, month in records.calendar.months {
-      if sessions.has_a_gap_in(month, records.usage) { not result[i].warnings.is_empty() }
+      if sessions.month_skips_a_part(month, records.usage) { not result[i].warnings.is_empty() }
     }
   }
 
@@ -67,7 +67,7 @@ pub fn by_month(records: Records, tariff: Tariff) -> List<Check> {
         )
     }
 
-    warnings = gap_warnings(priced)
+    warnings = parts_missing_warnings(priced)
       + (if lowest is some(totals) { rollover_warnings(priced.repriced, totals[i]) } else { [] })
       + twin_warnings(priced.month, all_twins)
     checks.push(Check { priced, warnings })
@@ -78,7 +78,7 @@ pub fn by_month(records: Records, tariff: Tariff) -> List<Check> {
 
 // `lowest` is what the month would cost with the most that could have rolled into the file.
 spec fn Check.warns_rightly(self, records: Records, lowest: Amount) -> Bool {
-  is_in_doubt = sessions.has_a_gap_in(@priced.month, records.usage)
+  is_in_doubt = sessions.month_skips_a_part(@priced.month, records.usage)
     or lowest < @priced.repriced
     or twins.has_any_in(@priced.month, records.usage)
   @warnings.is_empty() == not is_in_doubt and every warning in @warnings {
@@ -98,11 +98,11 @@ pub fn unseen_rollover(records: Records, tariff: Tariff) -> List<Grant> {
 }
 
 // A missing part may have used up an allowance, so without it no price is certain.
-pub fn gap_warnings(month: Repricing) -> List<Warning> {
+pub fn parts_missing_warnings(month: Repricing) -> List<Warning> {
   claim result.is_empty() == not any item in month.items { item.skips_a_part() }
 
   month.items
-    .filter(item => item.has_parts_missing())
+    .filter(item => item.subject is :usage(piece) and piece.whole.usage.parts_missing() > 0)
     .map(item => Warning.parts_missing(item.subject))
 }
 

@@ -22,13 +22,13 @@ test "whole sessions are confirmed, with their parts in any order or repeated" {
   expect verdicts(march(lines)) == [:confirmed]
 }
 
-test "neither a repeated part nor another session's fills a gap" {
+test "neither a repeated part nor another session's stands in for a missing one" {
   parts = each<List<Int>>([2], [2, 2], [1, 1, 3], [1, 3, 3], [9223372036854775807])
-  lines = right_fee + session("whole", [1, 2, 3]) + session("gap", parts)
+  lines = right_fee + session("whole", [1, 2, 3]) + session("skips", parts)
   expect verdicts(march(lines)) == [:parts_missing]
 }
 
-test "a gap counts in just the months that have a part of its session" {
+test "a missing part counts in just the months that have a part of its session" {
   last = each(2, 3)
   records =
     spring("{right_fees}\ndata,2026-02-28 09:00,s1,1,1,0\ndata,2026-04-01 09:00,s1,{last},1,0")

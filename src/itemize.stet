@@ -79,7 +79,7 @@ fn explain_usage(piece: Piece, settings: Settings) -> List<Text> {
 
   repeats = rated.usage.repeats.filter(record => piece.month.has(record.at))
   lines.append(repeat_note(repeats.map(record => record.line)))
-  missing = rated.usage.missing_parts()
+  missing = rated.usage.parts_missing()
   if missing > 0 {
     lines.push("WARNING: the file skips {missing.with_noun("part", "parts")} of this session")
   }

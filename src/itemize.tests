@@ -51,7 +51,7 @@ test "a session shows each part, and any that are repeated or missing" {
       """
 }
 
-test "a month shows its own parts and repeats of a session, and the gaps in the whole" {
+test "a month shows its own parts and repeats of a session, and what the whole skips" {
   records = spring("""
     plan,2026-01-01 00:00,basic
     data,2026-02-28 23:00,s1,1,621250000,0

@@ -70,7 +70,7 @@ fn check_bills(records: Records, tariff: Tariff, shown: [Int]) -> Answer {
       and repricing.reprice(records, tariff, rolled_in) returns supposed {
     is_right = every i in shown {
       (every item in months[i].items { item.billed == item.repriced })
-        and not sessions.has_a_gap_in(records.calendar.months[i], records.usage)
+        and not sessions.month_skips_a_part(records.calendar.months[i], records.usage)
         and not twins.has_any_in(records.calendar.months[i], records.usage)
         and supposed[i].repriced >= months[i].repriced
     }
@@ -78,14 +78,14 @@ fn check_bills(records: Records, tariff: Tariff, shown: [Int]) -> Answer {
     result.exit_code == if is_right { 0 } else { 1 }
   }
 
-  // So if every month is shown, no gap in the file goes unnoticed.
+  // So if every month is shown, no skipped part goes unnoticed.
   claim if succeeds
       and shown == range_list(0, records.calendar.months.size)
-      and sessions.skips_a_part(records.usage) {
+      and sessions.any_session_skips_a_part(records.usage) {
     result.exit_code == 1
   }
 
-  proof sessions.gap_is_in_a_month(records)
+  proof sessions.skipped_part_is_in_a_month(records)
   checked = checks.by_month(records, tariff)
   Answer {
     reports: shown.map(i => report.bill_check(records, checked[i], tariff.settings)),

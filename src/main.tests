@@ -146,7 +146,7 @@ test "a plan change at midnight stops a rollover, and a later one ends it" with 
 }
 
 test "a part that's missing in an earlier month keeps a bill from being confirmed" with scenarios {
-  check_case(standard, "gap_in_earlier_month", exit_code: 1, options: "--month 2026-03-01")
+  check_case(standard, "parts_missing_earlier", exit_code: 1, options: "--month 2026-03-01")
 }
 
 test "numbers are priced in full, and shown as they were dialed" with scenarios {
@@ -409,10 +409,10 @@ test "--plan prices the same month under another plan" with scenarios {
 
 test "--plan also warns beside its verdict that a session has parts missing" with scenarios {
   with_files(files_of(example, "march"), () => {
-    write_file("gap.csv", quiet_month + "data,2026-03-02 09:00,s1,2,1,0\n")
+    write_file("skips.csv", quiet_month + "data,2026-03-02 09:00,s1,2,1,0\n")
     warning =
       "WARNING: data session s1 (line 4) has parts missing, so the prices here may be too low."
-    expect run_command("gap.csv -t tariff -p plus").stdout.contains("is for plus.\n{warning}\n")
+    expect run_command("skips.csv -t tariff -p plus").stdout.contains("is for plus.\n{warning}\n")
     expect not run_command("march.csv -t tariff -p plus").stdout.contains("WARNING")
   })
 }

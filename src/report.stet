@@ -33,7 +33,7 @@ pub fn plan_comparison(
 ) -> Text {
   sections: List<Text> = [
     heading(records, own.month, settings),
-    plan_summary(own, other, plan) + warning_list(checks.gap_warnings(other)),
+    plan_summary(own, other, plan) + warning_list(checks.parts_missing_warnings(other)),
     allowance_list(other, settings),
     item_list(other, settings, item => "would cost {item.repriced}, billed {item.billed}"),
   ]

@@ -23,10 +23,6 @@ pub data Item { subject: Subject, repriced: Amount, billed: Amount }
 // This is above zero if too much was billed.
 pub fn Item.difference(self) -> Money { Money(@billed) - @repriced }
 
-pub fn Item.has_parts_missing(self) -> Bool {
-  @subject is :usage(piece) and piece.whole.usage.missing_parts() > 0
-}
-
 // One month. The fees come first in `items`, and then the rest in order of time.
 pub type Repricing {
   pub readonly month: Month,
@@ -57,7 +53,7 @@ pub fn Repricing.differences(self) -> List<Item> {
 }
 
 pub spec fn Item.skips_a_part(self) -> Bool {
-  @subject is :usage(piece) and sessions.skips_a_part(piece.whole.usage.parts)
+  @subject is :usage(piece) and piece.whole.usage.skips_a_part()
 }
 
 // What the lines of one item have in common.
@@ -187,7 +183,7 @@ pub fn reprice(records: Records, tariff: Tariff, rolled_in: [Grant] = []) -> Lis
   claim if succeeds {
     every priced in result {
       (any item in priced.items { item.skips_a_part() })
-        == sessions.has_a_gap_in(priced.month, records.usage)
+        == sessions.month_skips_a_part(priced.month, records.usage)
     }
   }
 
@@ -263,7 +259,7 @@ pub fn reprice(records: Records, tariff: Tariff, rolled_in: [Grant] = []) -> Lis
 
     invariant every priced in months {
       (any item in priced.items { item.skips_a_part() })
-        == sessions.has_a_gap_in(priced.month, records.usage)
+        == sessions.month_skips_a_part(priced.month, records.usage)
     }
 
     proof pieces.pieces_match(usage[i], covered, usages, month, records.usage, tariff.settings)
@@ -306,7 +302,7 @@ fn reprice_month(
   claim if succeeds { result.has_pieces(usage) }
   claim if succeeds {
     (any item in result.items { item.skips_a_part() })
-      == sessions.has_a_gap_in(month, records.usage)
+      == sessions.month_skips_a_part(month, records.usage)
   }
 
   claim if succeeds {

@@ -42,35 +42,40 @@ pub spec fn cents_in(month: Month, records: [Record]) -> Int {
 pub spec fn Usage.lines(self) -> [Record] { @parts + @repeats }
 
 // Returns how many part numbers are skipped. A missing last part can't be seen.
-pub fn Usage.missing_parts(self) -> Int {
-  claim (result > 0) == skips_a_part(@parts)
+pub fn Usage.parts_missing(self) -> Int {
+  claim (result > 0) == @skips_a_part()
 
   highest = @parts.map(record => record.part).max() else panic("there's at least one part")
   proof pigeonhole_in_range(@parts, record => record.part, 1, highest + 1)
-  prove if not skips_a_part(@parts) { highest <= @parts.size } by {
+  prove if not @skips_a_part() { highest <= @parts.size } by {
     count_parts(@parts, @parts[0], highest)
   }
 
   highest - @parts.size
 }
 
-pub spec fn skips_a_part(records: [Record]) -> Bool {
-  any record in records { follows_a_gap(record, records) }
+// The code counts `parts_missing`. Claims check that count by the spec functions below, each of
+// which says that something `skips_a_part`.
+pub spec fn Usage.skips_a_part(self) -> Bool { any_session_skips_a_part(@parts) }
+
+pub spec fn any_session_skips_a_part(records: [Record]) -> Bool {
+  any record in records { follows_a_skipped_part(record, records) }
 }
 
 // Says that one of the month's records is of a session that skips a part, in any month.
-pub spec fn has_a_gap_in(month: Month, records: [Record]) -> Bool {
-  any line in records { month.has(line.at) and has_a_gap(line, records) }
+pub spec fn month_skips_a_part(month: Month, records: [Record]) -> Bool {
+  any line in records { month.has(line.at) and session_skips_a_part(line, records) }
 }
 
-pub spec fn has_a_gap(session: Record, records: [Record]) -> Bool {
+// `session` is any one of the session's records.
+pub spec fn session_skips_a_part(session: Record, records: [Record]) -> Bool {
   any line in records {
-    is_same_session(line, session) and follows_a_gap(line, records)
+    is_same_session(line, session) and follows_a_skipped_part(line, records)
   }
 }
 
 // Says that some earlier part of the record's session isn't among the records.
-pub spec fn follows_a_gap(record: Record, records: [Record]) -> Bool {
+spec fn follows_a_skipped_part(record: Record, records: [Record]) -> Bool {
   any number in 1..record.part { not has_part(records, record, number) }
 }
 

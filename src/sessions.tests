@@ -15,7 +15,7 @@ test "parts are joined by their session, in any order" {
     else panic("a call is apart from a session with the same id")
 
   expect first.parts.map(record => record.line) == [5, 2]
-  expect (first.used, billed(first), first.missing_parts()) == (30, 0.05, 0)
+  expect (first.used, billed(first), first.parts_missing()) == (30, 0.05, 0)
   expect (second.used, call.used) == (5, 60)
 }
 
@@ -63,7 +63,7 @@ test "records that have one id and disagree are refused" {
 }
 
 test "skipped part numbers are counted" {
-  expect joined("data,2026-03-02 10:00,x,2,1,0\ndata,2026-03-02 11:00,x,5,1,0")[0].missing_parts()
+  expect joined("data,2026-03-02 10:00,x,2,1,0\ndata,2026-03-02 11:00,x,5,1,0")[0].parts_missing()
     == 3
 }
 

@@ -1,7 +1,8 @@
 // Why each month's pieces have just that month's lines, and a session's add up to its whole charge.
 part of pieces
 
-// Says that the pieces have just the month's lines, what those billed, and their sessions' gaps.
+// Says that the pieces have just the month's lines and what those billed, and that one of them
+// skips a part just when the month does.
 pub spec fn match_the_file(pieces: [Piece], month: Month, records: [Record]) -> Bool {
   sessions.are_distinct(pieces.map(piece => piece.whole.usage))
     and (every piece in pieces {
@@ -14,8 +15,8 @@ pub spec fn match_the_file(pieces: [Piece], month: Month, records: [Record]) -> 
     })
     and pieces.sum(piece => sessions.cents_in(month, piece.whole.usage.lines()))
       == sessions.cents_in(month, records)
-    and (any piece in pieces { sessions.skips_a_part(piece.whole.usage.parts) })
-      == sessions.has_a_gap_in(month, records)
+    and (any piece in pieces { piece.whole.usage.skips_a_part() })
+      == sessions.month_skips_a_part(month, records)
 }
 
 proof fn pieces_are_members(pieces: [Piece], rated: [Rated], month: Month, settings: Settings) {
@@ -75,7 +76,7 @@ proof fn pieces_have_the_cents(
   )
 }
 
-proof fn pieces_have_the_gaps(pieces: [Piece], month: Month, records: [Record]) {
+proof fn pieces_skip_the_same_parts(pieces: [Piece], month: Month, records: [Record]) {
   require every piece in pieces {
     piece.month == month
       and piece.whole.usage.comes_from(records)
@@ -88,14 +89,14 @@ proof fn pieces_have_the_gaps(pieces: [Piece], month: Month, records: [Record]) 
     }
   }
 
-  claim (any piece in pieces { sessions.skips_a_part(piece.whole.usage.parts) })
-    == sessions.has_a_gap_in(month, records)
+  claim (any piece in pieces { piece.whole.usage.skips_a_part() })
+    == sessions.month_skips_a_part(month, records)
 
   prove every piece in pieces {
-    sessions.skips_a_part(piece.whole.usage.parts)
-      == sessions.has_a_gap(piece.whole.usage.parts[0], records)
+    piece.whole.usage.skips_a_part()
+      == sessions.session_skips_a_part(piece.whole.usage.parts[0], records)
   } by {
-    sessions.gaps_match(piece.whole.usage, records)
+    sessions.skipped_parts_match(piece.whole.usage, records)
   }
 }
 
@@ -119,7 +120,7 @@ pub proof fn pieces_match(
   pieces_are_distinct(pieces, rated, month, settings)
   pieces_have_the_cents(pieces, rated, month, records, settings)
 
-  pieces_have_the_gaps(pieces, month, records)
+  pieces_skip_the_same_parts(pieces, month, records)
 }
 
 pub proof fn pieces_have_the_splits(

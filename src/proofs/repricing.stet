@@ -50,7 +50,7 @@ proof fn usage_items_match(items: [Item], usage: [Piece], records: Records) {
   }
 
   claim (any item in items { item.skips_a_part() })
-    == any piece in usage { sessions.skips_a_part(piece.whole.usage.parts) }
+    == any piece in usage { piece.whole.usage.skips_a_part() }
   claim every session: Record {
     items.sum(item => item.price_of(session)) == pieces.price_of(session, usage)
   }

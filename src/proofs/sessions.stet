@@ -1,4 +1,4 @@
-// Why counting a session's parts finds just the gaps that the file has.
+// Why counting a session's parts finds just those that the file skips.
 part of sessions
 
 proof fn count_parts(parts: [Record], session: Record, last: Int) {
@@ -8,10 +8,10 @@ proof fn count_parts(parts: [Record], session: Record, last: Int) {
   if last > 0 { count_parts(parts, session, last - 1) }
 }
 
-// A session has the same gaps among its own parts as in the whole file.
-pub proof fn gaps_match(usage: Usage, records: [Record]) {
+// A session skips a part among its own parts just when it does in the whole file.
+pub proof fn skipped_parts_match(usage: Usage, records: [Record]) {
   require usage.comes_from(records), usage.has_all_its_lines(records)
-  claim skips_a_part(usage.parts) == has_a_gap(usage.parts[0], records)
+  claim usage.skips_a_part() == session_skips_a_part(usage.parts[0], records)
 
   prove every part in usage.parts {
     every number: Int {
@@ -20,13 +20,16 @@ pub proof fn gaps_match(usage: Usage, records: [Record]) {
   }
 }
 
-pub proof fn gap_is_in_a_month(records: Records) {
-  claim if skips_a_part(records.usage) {
-    any month in records.calendar.months { has_a_gap_in(month, records.usage) }
+pub proof fn skipped_part_is_in_a_month(records: Records) {
+  claim if any_session_skips_a_part(records.usage) {
+    any month in records.calendar.months { month_skips_a_part(month, records.usage) }
   }
 
-  if records.usage.first_where(line => follows_a_gap(line, records.usage)) is some(line) {
-    prove has_a_gap_in(records.calendar.months[records.calendar.place_of(line.at)], records.usage)
+  if records.usage.first_where(line => follows_a_skipped_part(line, records.usage)) is some(line) {
+    prove month_skips_a_part(
+      records.calendar.months[records.calendar.place_of(line.at)],
+      records.usage,
+    )
   }
 }
 
