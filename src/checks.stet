@@ -40,50 +40,53 @@ pub fn by_month(records: Records, tariff: Tariff) -> List<Check> {
     every i, check in result { check.warns_rightly(records, supposed[i].repriced) }
   }
 
+  // The claims above say nothing if a pricing fails. This one supposes none, so no failure can be
+  // passed over in a way that loses a month or its warning of missing parts.
   claim if succeeds {
     result.size == records.calendar.months.size and every i, month in records.calendar.months {
       if sessions.month_skips_a_part(month, records.usage) { not result[i].warnings.is_empty() }
     }
   }
 
-  // Only the totals are kept, so that two pricings of a large file aren't in memory at once.
+  // Only the totals are kept from this pricing, so that two of a large file aren't in memory at
+  // once. If nothing could have rolled in, it's also the real one.
   rolled_in = unseen_rollover(records, tariff)
-  lowest: List<Amount>? = if rolled_in.is_empty() {
-    none
-  } else {
-    repricing.reprice(records, tariff, rolled_in).map(priced => priced.repriced)
+  var months = repricing.reprice(records, tariff, rolled_in)
+  lowest_totals = months.map(priced => priced.repriced)
+  if not rolled_in.is_empty() {
+    months.clear()
+    months = repricing.reprice(records, tariff)
   }
 
-  months = repricing.reprice(records, tariff)
   all_twins = twins.find(records.usage)
   spec all = months
   var checks = List<Check>()
   for i, priced in take months {
-    invariant checks.size == i and every j, check in checks {
-      identical(check.priced, all[j])
-        and check.warns_rightly(
-          records,
-          if lowest is some(totals) { totals[j] } else { all[j].repriced },
-        )
+    invariant checks.size == i and every j, done in checks {
+      identical(done.priced, all[j]) and done.warns_rightly(records, lowest_totals[j])
     }
 
     warnings = parts_missing_warnings(priced)
-      + (if lowest is some(totals) { rollover_warnings(priced.repriced, totals[i]) } else { [] })
+      + rollover_warnings(priced.repriced, lowest_totals[i])
       + twin_warnings(priced.month, all_twins)
-    checks.push(Check { priced, warnings })
+    prove twin_warnings(priced.month, all_twins).is_empty()
+      == not twins.has_any_in(priced.month, records.usage)
+    check = Check { priced, warnings }
+    prove check.warns_rightly(records, lowest_totals[i])
+    checks.push(check)
   }
 
   checks
 }
 
-// `lowest` is what the month would cost with the most that could have rolled into the file.
-spec fn Check.warns_rightly(self, records: Records, lowest: Amount) -> Bool {
+// `lowest_total` is what the month would cost with the most that could have rolled into the file.
+spec fn Check.warns_rightly(self, records: Records, lowest_total: Amount) -> Bool {
   is_in_doubt = sessions.month_skips_a_part(@priced.month, records.usage)
-    or lowest < @priced.repriced
+    or lowest_total < @priced.repriced
     or twins.has_any_in(@priced.month, records.usage)
   @warnings.is_empty() == not is_in_doubt and every warning in @warnings {
     if warning is :earlier_rollover(saving) {
-      saving.units == @priced.repriced.units - lowest.units
+      saving.units == @priced.repriced.units - lowest_total.units
     }
   }
 }
@@ -106,8 +109,8 @@ pub fn parts_missing_warnings(month: Repricing) -> List<Warning> {
     .map(item => Warning.parts_missing(item.subject))
 }
 
-fn rollover_warnings(repriced: Amount, lowest: Amount) -> List<Warning> {
-  if lowest < repriced { [:earlier_rollover(repriced - lowest)] } else { [] }
+fn rollover_warnings(repriced: Amount, lowest_total: Amount) -> List<Warning> {
+  if lowest_total < repriced { [:earlier_rollover(repriced - lowest_total)] } else { [] }
 }
 
 fn twin_warnings(month: Month, all_twins: [Twin]) -> List<Warning> {

@@ -78,7 +78,8 @@ fn check_bills(records: Records, tariff: Tariff, shown: [Int]) -> Answer {
     result.exit_code == if is_right { 0 } else { 1 }
   }
 
-  // So if every month is shown, no skipped part goes unnoticed.
+  // If every month is shown, no skipped part goes unnoticed. Unlike the claim above, this goes by
+  // the whole file and not by its months, and it doesn't suppose that either pricing succeeds.
   claim if succeeds
       and shown == range_list(0, records.calendar.months.size)
       and sessions.any_session_skips_a_part(records.usage) {
