@@ -1,45 +1,15 @@
 // Decides which usage is free, and keeps count of what's left of each allowance.
 part proofs/allowances
 
-import ./calendar { End, Month }
+import ./calendar { Month }
+import ./grants {
+  Carried, Grant, Source, addon_grants, are_granted, are_in_order_of_use, month_grants, plan_grants,
+}
 import ./records { Record }
 import ./rounding { Billable }
 import ./subscription { Bought, Stint }
 import ./tariff { Allowance }
 import ./units { Units }
-
-// An add-on in a later month than its own. `from` is that month's start.
-pub data Carried { bought: Bought, from: Moment } where bought.purchase.at <= from
-
-// What rolled over lasts for the stint that its new month starts with.
-pub type Source = plan(Stint) | rolled_over(Stint) | addon(Bought) | carried_over(Carried)
-
-pub fn Source.starts(self) -> Moment {
-  match self {
-    :plan(stint) | :rolled_over(stint) => stint.from
-    :addon(bought) => bought.purchase.at
-    :carried_over(carried) => carried.from
-  }
-}
-
-pub fn Source.ends(self) -> End {
-  match self {
-    :plan(stint) | :rolled_over(stint) => End.at(stint.until)
-    :addon(bought) | :carried_over(Carried { bought, .. }) => bought.until
-  }
-}
-
-// Of allowances that end together, the one with the lowest of these is used first.
-fn Source.rank(self) -> (Int, Moment) {
-  match self {
-    :rolled_over(stint) => (0, stint.from)
-    :plan(stint) => (1, stint.from)
-    :addon(bought) | :carried_over(Carried { bought, .. }) => (2, bought.purchase.at)
-  }
-}
-
-// An allowance that the subscriber was given. With no `size` it's unlimited.
-pub data Grant { source: Source, allowance: Allowance, size: Units? }
 
 // One record's billable usage, and what decides which allowances it may use.
 pub data Demand { record: Record, destination: Text?, band: Text, billable: Billable }
@@ -48,14 +18,14 @@ pub spec fn Demand.is_respelling_of(self, other: Demand) -> Bool {
   @record.is_respelling_of(other.record) and self == Demand { ..other, record: @record }
 }
 
-pub fn Grant.covers(self, demand: Demand) -> Bool {
-  allowance = @allowance
-  @source.starts() <= demand.record.at
-    and @source.ends().is_after(demand.record.at)
-    and allowance.service == demand.record.service
-    and (allowance.bands.is_empty() or allowance.bands.has(demand.band))
+pub fn Demand.may_use(self, grant: Grant) -> Bool {
+  allowance = grant.allowance
+  grant.source.starts() <= @record.at
+    and grant.source.ends().is_after(@record.at)
+    and allowance.service == @record.service
+    and (allowance.bands.is_empty() or allowance.bands.has(@band))
     and (allowance.destinations.is_empty()
-      or (demand.destination is some(name) and allowance.destinations.has(name)))
+      or (@destination is some(name) and allowance.destinations.has(name)))
 }
 
 // The record that took the last of an allowance, and how many of its units were free by then.
@@ -81,7 +51,7 @@ pub type Split {
 }
   // Free and charged units add up to the billable usage exactly.
   claim @draws.sum(draw => draw.units) + @charged == @demand.billable
-  claim every draw in @draws { draw.units > 0 and draw.grant.covers(@demand) }
+  claim every draw in @draws { draw.units > 0 and @demand.may_use(draw.grant) }
   // An add-on never covers usage from before it was bought.
   claim every draw in @draws {
     if draw.grant.source is :addon(bought) | :carried_over(Carried { bought, .. }) {
@@ -157,7 +127,7 @@ pub fn Ledger.pass_on(self, next: Month, first: Stint) -> List<Grant> {
 
 fn Balance.pass_on(self, next: Month, first: Stint) -> Grant? {
   claim (result is not none) == @goes_on(next, first)
-  claim if result is some(grant) { grant.is_the_rest_of(self, next, first) }
+  claim if result is some(grant) { is_the_rest(grant, self, next, first) }
 
   if @left == 0 { return none }
 
@@ -181,7 +151,7 @@ fn Balance.pass_on(self, next: Month, first: Stint) -> Grant? {
 pub spec fn are_passed_on(grants: [Grant], balances: [Balance], next: Month, first: Stint) -> Bool {
   going_on = balances.filter(balance => balance.goes_on(next, first))
   grants.size == going_on.size
-    and every i, grant in grants { grant.is_the_rest_of(going_on[i], next, first) }
+    and every i, grant in grants { is_the_rest(grant, going_on[i], next, first) }
 }
 
 // What's left goes on if it's an add-on that reaches the next month, or the month's last share of
@@ -196,19 +166,16 @@ spec fn Balance.goes_on(self, next: Month, first: Stint) -> Bool {
   }
 }
 
-spec fn Grant.is_the_rest_of(self, before: Balance, next: Month, first: Stint) -> Bool {
-  @size == before.left and @allowance == before.grant.allowance and match before.grant.source {
-    :plan(_) | :rolled_over(_) => @source == :rolled_over(first)
-    :addon(bought) | :carried_over(Carried { bought, .. }) =>
-      @source is :carried_over(carried) and carried.bought == bought and carried.from == next.start
-  }
-}
-
-// Returns the most that could roll over into a month that starts with this stint.
-pub fn whole_rollover(first: Stint) -> List<Grant> {
-  first.plan.allowances
-    .filter(allowance => allowance.rolls_over)
-    .map(allowance => Grant { source: :rolled_over(first), allowance, size: allowance.size })
+spec fn is_the_rest(grant: Grant, before: Balance, next: Month, first: Stint) -> Bool {
+  grant.size == before.left
+    and grant.allowance == before.grant.allowance
+    and match before.grant.source {
+      :plan(_) | :rolled_over(_) => grant.source == :rolled_over(first)
+      :addon(bought) | :carried_over(Carried { bought, .. }) => grant.source
+          is :carried_over(carried)
+        and carried.bought == bought
+        and carried.from == next.start
+    }
 }
 
 // Says that the month has its own allowances, and what the month before left it. The first month
@@ -244,72 +211,11 @@ pub spec fn Ledger.new_units_of(self, allowance: Allowance) -> Int {
   @grants().sum(grant => if grant.is_new() { grant.size_of(allowance) } else { 0 })
 }
 
-spec fn Grant.is_new(self) -> Bool { @source is :plan(_) | :addon(_) }
-
-spec fn Grant.size_of(self, allowance: Allowance) -> Int {
-  if @allowance == allowance { @size else 0 } else { 0 }
-}
-
 pub spec fn Ledger.grants(self) -> [Grant] { @balances.map(balance => balance.grant.value) }
-
-// Says that the grants are just each plan's share of its allowances, the add-ons' allowances, and
-// what was passed on.
-pub spec fn are_granted(
-  grants: [Grant],
-  stints: [Stint],
-  addons: [Bought],
-  passed_on: [Grant],
-) -> Bool {
-  is_permutation(
-    grants,
-    stints.flat_map(stint => plan_grants(stint))
-      + addons.flat_map(bought => addon_grants(bought))
-      + passed_on,
-  )
-}
-
-spec fn Grant.has_a_day_of(self, allowance: Allowance, stint: Stint) -> Bool {
-  @source == :plan(stint)
-    and @allowance == allowance
-    and if allowance.size is some(whole) {
-      @size is some(share) and share * stint.month_days >= whole and share <= whole
-    } else {
-      @size is none
-    }
-}
-
-spec fn are_in_order_of_use(grants: [Grant]) -> Bool {
-  every j, later in grants {
-    every earlier in grants[..j] {
-      earlier.size is none
-        or (later.size is not none and earlier.source.ends().micros <= later.source.ends().micros)
-    }
-  }
-}
-
-spec fn plan_grants(stint: Stint) -> [Grant] {
-  stint.plan.allowances.map(allowance => Grant {
-    source: :plan(stint),
-    allowance,
-    size: allowance.size.map(whole => stint.share_of(whole)),
-  })
-}
-
-spec fn addon_grants(bought: Bought) -> [Grant] {
-  bought.addon.allowances.map(allowance => Grant {
-    source: :addon(bought),
-    allowance,
-    size: allowance.size,
-  })
-}
 
 // Returns the units that these records took from the allowance at this position.
 pub spec fn given(balance: Int, splits: [Split]) -> Int {
   splits.sum(split => drawn_from(balance, split.draws))
-}
-
-pub spec fn Grant.leaves(self, units: Int, left: Units?) -> Bool {
-  if @size is some(size) { left is some(rest) and rest == size - units } else { left is none }
 }
 
 // Says that a record drew on just what the earlier ones had left. `so_far` has those, and then it.
@@ -321,7 +227,7 @@ spec fn Split.is_in_turn(self, balances: [Balance], so_far: [Split]) -> Bool {
       and (draw.left != 0 or balances[draw.balance].ran_out_in(@demand.record, @draws[..nth + 1]))
   })
     and every i, balance in balances {
-      if balance.grant.covers(@demand) and @goes_past(i) {
+      if @demand.may_use(balance.grant) and @goes_past(i) {
         balance.grant.leaves(given(i, so_far), 0)
       }
     }
@@ -336,41 +242,12 @@ spec fn Balance.ran_out_in(self, record: Record, draws: [Draw]) -> Bool {
   @ran_out is some(out) and out.record == record and out.after == draws.sum(draw => draw.units)
 }
 
-// Returns the month's allowances, in the order that they're used. An unlimited one costs nothing to
-// use, so it goes first. Then comes the one that ends soonest.
 fn opening_balances(stints: [Stint], addons: [Bought], passed_on: [Grant]) -> List<Balance> {
   claim every balance in result { balance.left == balance.grant.size }
   claim are_granted(result.map(balance => balance.grant.value), stints, addons, passed_on)
   claim are_in_order_of_use(result.map(balance => balance.grant.value))
 
-  var grants = List<Grant>()
-  for i, stint in stints {
-    invariant identical(grants, stints[..i].flat_map(done => plan_grants(done)))
-
-    spec before = grants
-    for j, allowance in stint.plan.allowances {
-      invariant identical(grants, before + plan_grants(stint)[..j])
-
-      size = allowance.size.map(whole => stint.share_of(whole))
-      grants.push(Grant { source: :plan(stint), allowance, size })
-    }
-  }
-
-  spec from_plans = grants
-  for i, bought in addons {
-    invariant identical(grants, from_plans + addons[..i].flat_map(done => addon_grants(done)))
-
-    spec before = grants
-    for j, allowance in bought.addon.allowances {
-      invariant identical(grants, before + addon_grants(bought)[..j])
-
-      grants.push(Grant { source: :addon(bought), allowance, size: allowance.size })
-    }
-  }
-
-  grants.extend(passed_on)
-  grants.sort_by(grant => (grant.size is not none, grant.source.ends().micros, grant.source.rank()))
-
+  grants = month_grants(stints, addons, passed_on)
   balances = grants.map(grant => Balance { grant: Frozen.of(grant), left: grant.size })
   prove identical(balances.map(balance => balance.grant.value), grants)
   balances
@@ -396,7 +273,7 @@ fn cover(edit balances: List<Balance>, demand: Demand) -> Split {
   // Nobody is charged, and no later allowance is used, while one that covers the usage has
   // something left.
   claim every i, balance in balances {
-    if result.goes_past(i) and balance.grant.covers(demand) { balance.left == 0 }
+    if result.goes_past(i) and demand.may_use(balance.grant) { balance.left == 0 }
   }
 
   var draws = List<Draw>(), wanted = demand.billable
@@ -407,13 +284,13 @@ fn cover(edit balances: List<Balance>, demand: Demand) -> Split {
     // An allowance that covers the usage is only passed over once it's empty.
     invariant every j in 0..i {
       if (wanted > 0 or any draw in draws { draw.balance > j })
-          and balances[j].grant.covers(demand) {
+          and demand.may_use(balances[j].grant) {
         balances[j].left == 0
       }
     }
 
     edit balance = balances[i]
-    if wanted == 0 or balance.left == 0 or not balance.grant.covers(demand) { continue }
+    if wanted == 0 or balance.left == 0 or not demand.may_use(balance.grant) { continue }
     units = balance.give(wanted, demand)
     draws.push(Draw { balance: i, grant: balance.grant, units, left: balance.left })
     wanted -= units
@@ -450,7 +327,7 @@ spec fn unmet(demand: Demand, balances: [Balance], count: Int) -> Int {
   if count <= 0 or count > balances.size { return demand.billable }
   wanted = unmet(demand, balances, count - 1)
   balance = balances[count - 1]
-  if balance.grant.covers(demand) { max(wanted - (balance.left else wanted), 0) } else { wanted }
+  if demand.may_use(balance.grant) { max(wanted - (balance.left else wanted), 0) } else { wanted }
 }
 
 spec fn due_from(balance: Int, demand: Demand, balances: [Balance]) -> Int {

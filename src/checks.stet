@@ -1,11 +1,11 @@
 // Decides whether each month's bill can be confirmed, and what to warn of if it can't.
-import ./allowances { Grant }
 import ./calendar { Month }
+import ./grants { Grant }
 import ./money { Amount }
 import ./records { Records }
 import ./repricing { Repricing, Subject }
 import ./sessions
-import ./subscription
+import ./subscription { Stint }
 import ./tariff { Tariff }
 import ./twins { Twin }
 
@@ -97,7 +97,14 @@ pub fn unseen_rollover(records: Records, tariff: Tariff) -> List<Grant> {
   first = subscription.stints(records.plan_changes, month, tariff)[0]
   before = records.plan_changes.filter(change => change.at < month.start)
   was_held = before.max_by(change => change.at)?.plan == first.plan.name
-  if was_held { allowances.whole_rollover(first) } else { [] }
+  if was_held { whole_rollover(first) } else { [] }
+}
+
+// Returns the most that could roll over into a month that starts with this stint.
+fn whole_rollover(first: Stint) -> List<Grant> {
+  first.plan.allowances
+    .filter(allowance => allowance.rolls_over)
+    .map(allowance => Grant { source: :rolled_over(first), allowance, size: allowance.size })
 }
 
 // A missing part may have used up an allowance, so without it no price is certain.

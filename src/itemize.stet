@@ -1,7 +1,8 @@
 // Explains in words how each item was priced, and what became of each allowance.
 import zone
-import ./allowances { Balance, Carried, Draw, Grant }
+import ./allowances { Balance, Draw }
 import ./calendar { End }
+import ./grants { Carried, Grant }
 import ./pieces { Piece }
 import ./rating { Part, Rated }
 import ./records { Record }

@@ -1,6 +1,7 @@
 // Compares the repricing with a slow model, which hands out allowances one unit at a time. The
 // model has the tariff below written into it, and calls none of the program's code.
-import ./allowances { Carried, Grant, Split }
+import ./allowances { Split }
+import ./grants { Carried, Grant }
 import ./money { CentRounding }
 import ./problems { File }
 import ./records { Records }

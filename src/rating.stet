@@ -1,8 +1,9 @@
 // Prices calls, messages and sessions against the subscriber's plans and allowances.
 part proofs/rating
 
-import ./allowances { Demand, Grant, Ledger, Split }
+import ./allowances { Demand, Ledger, Split }
 import ./calendar { Calendar, Month }
+import ./grants { Grant }
 import ./money { Amount, Portion, Price }
 import ./prefixes { Match }
 import ./problems

@@ -1,8 +1,9 @@
 // Reprices each month, and sets each item beside what was billed for it.
 part proofs/repricing
 
-import ./allowances { Grant, Ledger, Split }
+import ./allowances { Ledger, Split }
 import ./calendar { Calendar, Month }
+import ./grants { Grant }
 import ./money { Amount, CentRounding, Money }
 import ./pieces { Piece }
 import ./problems

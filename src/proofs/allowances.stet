@@ -11,8 +11,8 @@ spec fn Balance.left_of(self, allowance: Allowance) -> Int {
   if @grant.allowance == allowance { @left else 0 } else { 0 }
 }
 
-spec fn Grant.passed_size(self, allowance: Allowance) -> Int {
-  if @is_new() { 0 } else { @size_of(allowance) }
+spec fn passed_size(grant: Grant, allowance: Allowance) -> Int {
+  if grant.is_new() { 0 } else { grant.size_of(allowance) }
 }
 
 proof fn only_the_rest_is_passed(
@@ -23,10 +23,10 @@ proof fn only_the_rest_is_passed(
   allowance: Allowance,
 ) {
   require are_passed_on(grants, before.balances, next, first)
-  claim grants.sum(grant => grant.passed_size(allowance)) <= before.left_of(allowance)
+  claim grants.sum(grant => passed_size(grant, allowance)) <= before.left_of(allowance)
 
   going_on = before.balances.filter(balance => balance.goes_on(next, first))
-  prove grants.sum(grant => grant.passed_size(allowance))
+  prove grants.sum(grant => passed_size(grant, allowance))
     == going_on.sum(balance => balance.left_of(allowance))
 }
 
@@ -37,8 +37,8 @@ proof fn only_passed_grants_are_old(
   allowance: Allowance,
 ) {
   require are_granted(ledger.grants(), stints, addons, ledger.passed_on)
-  claim ledger.grants().sum(grant => grant.passed_size(allowance))
-    == ledger.passed_on.sum(grant => grant.passed_size(allowance))
+  claim ledger.grants().sum(grant => passed_size(grant, allowance))
+    == ledger.passed_on.sum(grant => passed_size(grant, allowance))
 
   own = stints.flat_map(stint => plan_grants(stint))
     + addons.flat_map(bought => addon_grants(bought))
@@ -64,7 +64,7 @@ pub proof fn month_makes_no_units(
   }
 
   prove ledger.used_of(allowance) + ledger.left_of(allowance)
-    == ledger.new_units_of(allowance) + ledger.grants().sum(grant => grant.passed_size(allowance))
+    == ledger.new_units_of(allowance) + ledger.grants().sum(grant => passed_size(grant, allowance))
 }
 
 // Says that they're the same allowances, with the same left of each.
