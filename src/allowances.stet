@@ -1,10 +1,7 @@
 // Decides which usage is free, and keeps count of what's left of each allowance.
 part proofs/allowances
 
-import ./calendar { Month }
-import ./grants {
-  Carried, Grant, Source, addon_grants, are_granted, are_in_order_of_use, month_grants, plan_grants,
-}
+import ./grants { Carried, Grant, are_granted, are_in_order_of_use, month_grants }
 import ./records { Record }
 import ./rounding { Billable }
 import ./subscription { Bought, Stint }
@@ -13,10 +10,6 @@ import ./units { Units }
 
 // One record's billable usage, and what decides which allowances it may use.
 pub data Demand { record: Record, destination: Text?, band: Text, billable: Billable }
-
-pub spec fn Demand.is_respelling_of(self, other: Demand) -> Bool {
-  @record.is_respelling_of(other.record) and self == Demand { ..other, record: @record }
-}
 
 pub fn Demand.may_use(self, grant: Grant) -> Bool {
   allowance = grant.allowance
@@ -118,130 +111,6 @@ pub fn Ledger.cover(edit self, demand: Demand) -> Split {
   split
 }
 
-// Returns what the next month gets from this one. `first` is the stint that it starts with.
-pub fn Ledger.pass_on(self, next: Month, first: Stint) -> List<Grant> {
-  claim are_passed_on(result, @balances, next, first)
-
-  @balances.filter_map(balance => balance.pass_on(next, first))
-}
-
-fn Balance.pass_on(self, next: Month, first: Stint) -> Grant? {
-  claim (result is not none) == @goes_on(next, first)
-  claim if result is some(grant) { is_the_rest(grant, self, next, first) }
-
-  if @left == 0 { return none }
-
-  source: Source = match @grant.source {
-    :plan(stint) => {
-      is_held_across = stint.until == next.start and stint.plan.name == first.plan.name
-      if not (@grant.allowance.rolls_over and is_held_across) { return none }
-      :rolled_over(first)
-    }
-    :rolled_over(_) => return none
-    :addon(bought) | :carried_over(Carried { bought, .. }) => {
-      if not bought.until.is_after(next.start) { return none }
-      :carried_over(Carried { bought, from: next.start })
-    }
-  }
-
-  Grant { source, allowance: @grant.allowance, size: @left }
-}
-
-// Says that there's one grant for each balance that goes on, with just what that had left.
-pub spec fn are_passed_on(grants: [Grant], balances: [Balance], next: Month, first: Stint) -> Bool {
-  going_on = balances.filter(balance => balance.goes_on(next, first))
-  grants.size == going_on.size
-    and every i, grant in grants { is_the_rest(grant, going_on[i], next, first) }
-}
-
-// What's left goes on if it's an add-on that reaches the next month, or the month's last share of
-// an allowance that rolls over, on a plan that's kept. Nothing rolls twice.
-spec fn Balance.goes_on(self, next: Month, first: Stint) -> Bool {
-  @left != 0 and match @grant.source {
-    :plan(stint) => @grant.allowance.rolls_over
-      and stint.until == next.start
-      and stint.plan.name == first.plan.name
-    :rolled_over(_) => false
-    :addon(_) | :carried_over(_) => next.start.micros() < @grant.source.ends().micros
-  }
-}
-
-spec fn is_the_rest(grant: Grant, before: Balance, next: Month, first: Stint) -> Bool {
-  grant.size == before.left
-    and grant.allowance == before.grant.allowance
-    and match before.grant.source {
-      :plan(_) | :rolled_over(_) => grant.source == :rolled_over(first)
-      :addon(bought) | :carried_over(Carried { bought, .. }) => grant.source
-          is :carried_over(carried)
-        and carried.bought == bought
-        and carried.from == next.start
-    }
-}
-
-// Says that the month has its own allowances, and what the month before left it. The first month
-// has `rolled_in` in place of that.
-pub spec fn Ledger.opens(
-  self,
-  month: Month,
-  stints: [Stint],
-  addons: [Bought],
-  before: Ledger?,
-  rolled_in: [Grant],
-) -> Bool {
-  opaque
-  are_granted(@grants(), stints, addons, @passed_on)
-    and if before is some(ledger) {
-      stints.size > 0 and are_passed_on(@passed_on, ledger.balances, month, stints[0])
-    } else {
-      identical(@passed_on, rolled_in)
-    }
-}
-
-// Returns the units of a limited allowance that the month used, wherever they came from.
-pub spec fn Ledger.used_of(self, allowance: Allowance) -> Int {
-  @balances.sum(balance => if balance.grant.allowance == allowance {
-    (balance.grant.size else 0) - (balance.left else 0)
-  } else {
-    0
-  })
-}
-
-// Returns the units of it that came with the month's own plans and purchases.
-pub spec fn Ledger.new_units_of(self, allowance: Allowance) -> Int {
-  @grants().sum(grant => if grant.is_new() { grant.size_of(allowance) } else { 0 })
-}
-
-pub spec fn Ledger.grants(self) -> [Grant] { @balances.map(balance => balance.grant.value) }
-
-// Returns the units that these records took from the allowance at this position.
-pub spec fn given(balance: Int, splits: [Split]) -> Int {
-  splits.sum(split => drawn_from(balance, split.draws))
-}
-
-// Says that a record drew on just what the earlier ones had left. `so_far` has those, and then it.
-spec fn Split.is_in_turn(self, balances: [Balance], so_far: [Split]) -> Bool {
-  (every nth, draw in @draws {
-    draw.balance < balances.size
-      and draw.grant == balances[draw.balance].grant
-      and draw.grant.leaves(given(draw.balance, so_far), draw.left)
-      and (draw.left != 0 or balances[draw.balance].ran_out_in(@demand.record, @draws[..nth + 1]))
-  })
-    and every i, balance in balances {
-      if @demand.may_use(balance.grant) and @goes_past(i) {
-        balance.grant.leaves(given(i, so_far), 0)
-      }
-    }
-}
-
-// Says that some units were charged, or came from an allowance that's used after this one.
-spec fn Split.goes_past(self, balance: Int) -> Bool {
-  @charged > 0 or any draw in @draws { draw.balance > balance }
-}
-
-spec fn Balance.ran_out_in(self, record: Record, draws: [Draw]) -> Bool {
-  @ran_out is some(out) and out.record == record and out.after == draws.sum(draw => draw.units)
-}
-
 fn opening_balances(stints: [Stint], addons: [Bought], passed_on: [Grant]) -> List<Balance> {
   claim every balance in result { balance.left == balance.grant.size }
   claim are_granted(result.map(balance => balance.grant.value), stints, addons, passed_on)
@@ -310,6 +179,65 @@ fn Balance.give(edit self, wanted: Billable, demand: Demand) -> Billable {
   }
 
   units
+}
+
+pub spec fn Demand.is_respelling_of(self, other: Demand) -> Bool {
+  @record.is_respelling_of(other.record) and self == Demand { ..other, record: @record }
+}
+
+pub spec fn Ledger.grants(self) -> [Grant] { @balances.map(balance => balance.grant.value) }
+
+// Returns the units of a limited allowance that the month used, wherever they came from.
+pub spec fn Ledger.used_of(self, allowance: Allowance) -> Int {
+  @balances.sum(balance => if balance.grant.allowance == allowance {
+    (balance.grant.size else 0) - (balance.left else 0)
+  } else {
+    0
+  })
+}
+
+// Returns the units of it that came with the month's own plans and purchases.
+pub spec fn Ledger.new_units_of(self, allowance: Allowance) -> Int {
+  @grants().sum(grant => if grant.is_new() { grant.size_of(allowance) } else { 0 })
+}
+
+pub spec fn Ledger.left_of(self, allowance: Allowance) -> Int {
+  claim result >= 0
+
+  @balances.sum(balance => balance.left_of(allowance))
+}
+
+pub spec fn Balance.left_of(self, allowance: Allowance) -> Int {
+  if @grant.allowance == allowance { @left else 0 } else { 0 }
+}
+
+// Returns the units that these records took from the allowance at this position.
+pub spec fn given(balance: Int, splits: [Split]) -> Int {
+  splits.sum(split => drawn_from(balance, split.draws))
+}
+
+// Says that a record drew on just what the earlier ones had left. `so_far` has those, and then it.
+spec fn Split.is_in_turn(self, balances: [Balance], so_far: [Split]) -> Bool {
+  (every nth, draw in @draws {
+    draw.balance < balances.size
+      and draw.grant == balances[draw.balance].grant
+      and draw.grant.leaves(given(draw.balance, so_far), draw.left)
+      and (draw.left != 0 or balances[draw.balance].ran_out_in(@demand.record, @draws[..nth + 1]))
+  })
+    and every i, balance in balances {
+      if @demand.may_use(balance.grant) and @goes_past(i) {
+        balance.grant.leaves(given(i, so_far), 0)
+      }
+    }
+}
+
+// Says that some units were charged, or came from an allowance that's used after this one.
+spec fn Split.goes_past(self, balance: Int) -> Bool {
+  @charged > 0 or any draw in @draws { draw.balance > balance }
+}
+
+spec fn Balance.ran_out_in(self, record: Record, draws: [Draw]) -> Bool {
+  @ran_out is some(out) and out.record == record and out.after == draws.sum(draw => draw.units)
 }
 
 // Says just what the split takes from each allowance, what each then has, and what's charged.

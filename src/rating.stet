@@ -3,6 +3,7 @@ part proofs/rating
 
 import ./allowances { Demand, Ledger, Split }
 import ./calendar { Calendar, Month }
+import ./carryover
 import ./grants { Grant }
 import ./money { Amount, Portion, Price }
 import ./prefixes { Match }
@@ -190,7 +191,8 @@ pub fn cover_all(
   // Each record is put to its own month's allowances once, and in order of time.
   claim every i, month in calendar.months { has_covered(result[i], month, rated) }
   claim every i, month in calendar.months {
-    result[i].opens(
+    carryover.opens(
+      result[i],
       month,
       held[i],
       subscription.bought_in(month, addons),
@@ -211,7 +213,8 @@ pub fn cover_all(
     }
 
     invariant every j, done in ledgers {
-      done.opens(
+      carryover.opens(
+        done,
         calendar.months[j],
         held[j],
         subscription.bought_in(calendar.months[j], addons),
@@ -220,7 +223,12 @@ pub fn cover_all(
       )
     }
 
-    passed_on = if i == 0 { copy rolled_in } else { ledgers[i - 1].pass_on(month, held[i][0]) }
+    passed_on = if i == 0 {
+      copy rolled_in
+    } else {
+      carryover.pass_on(ledgers[i - 1], month, held[i][0])
+    }
+
     var ledger = Ledger(held[i], subscription.bought_in(month, addons), passed_on)
     places = by_month.get(i) else []
     prove identical(places, places_during(month, in_turn, uncovered)) by {
@@ -239,7 +247,8 @@ pub fn cover_all(
       other_months_stay(done, calendar.months[j], month, in_turn, uncovered, before, rated)
     }
 
-    prove ledger.opens(
+    prove carryover.opens(
+      ledger,
       month,
       held[i],
       subscription.bought_in(month, addons),

@@ -3,6 +3,7 @@ part proofs/repricing
 
 import ./allowances { Ledger, Split }
 import ./calendar { Calendar, Month }
+import ./carryover
 import ./grants { Grant }
 import ./money { Amount, CentRounding, Money }
 import ./pieces { Piece }
@@ -215,7 +216,8 @@ pub fn reprice(records: Records, tariff: Tariff, rolled_in: [Grant] = []) -> Lis
       and subscription.stints_by_month(records, tariff) returns held
       and subscription.addons(records, tariff) returns bought {
     every i, priced in result {
-      priced.ledger.opens(
+      carryover.opens(
+        priced.ledger,
         priced.month,
         held[i],
         subscription.bought_in(priced.month, bought),

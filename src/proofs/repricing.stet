@@ -254,7 +254,8 @@ proof fn months_make_no_units(
 ) {
   require 1 <= count <= months.size, held.size == months.size
   require every i, priced in months {
-    priced.ledger.opens(
+    carryover.opens(
+      priced.ledger,
       priced.month,
       held[i],
       subscription.bought_in(priced.month, addons),
@@ -272,7 +273,7 @@ proof fn months_make_no_units(
   }
 
   last = months[count - 1]
-  allowances.month_makes_no_units(
+  carryover.month_makes_no_units(
     last.ledger,
     last.month,
     held[count - 1],
