@@ -55,9 +55,10 @@ pub type Split {
   // Nothing is free from a plan that wasn't held at the time, or from an add-on that had ended.
   claim every draw in @draws {
     match draw.grant.source {
-      :plan(stint) | :rolled_over(stint) => stint.from <= @demand.record.at < stint.until
+      :plan(stint) | :rolled_over(stint) =>
+        stint.from <= @demand.record.at and stint.until.is_after(@demand.record.at)
       :addon(bought) | :carried_over(Carried { bought, .. }) =>
-        @demand.record.at.micros() < bought.until.micros
+        bought.until.is_after(@demand.record.at)
     }
   }
 

@@ -50,17 +50,3 @@ pub fn Calendar.describe(self) -> Text {
   whose = if @months.size == 1 { "the bill's month" } else { "the bills' months" }
   "{whose}, {@months[0].first_day} to {@last().last_day}"
 }
-
-// When an allowance ends, in microseconds as for a Moment. An add-on's days may take it past the
-// last Moment, and it still has to be used before one that lasts longer.
-pub data End { micros: i128 }
-
-pub fn End.at(moment: Moment) -> End { End { micros: moment.micros() } }
-
-pub fn End.days_after(start: Moment, days: Int) -> End {
-  End { micros: start.micros() + i128(days) * 24h.micros() }
-}
-
-pub fn End.is_after(self, moment: Moment) -> Bool { @micros > moment.micros() }
-
-pub fn End.moment(self) -> Moment? { Moment.checked_from_micros(try Int.of(@micros)) }

@@ -4,6 +4,7 @@ part proofs/carryover
 
 import ./allowances { Balance, Ledger }
 import ./calendar { Month }
+import ./ends { End }
 import ./grants { Carried, Grant, Source, addon_grants, are_granted, plan_grants }
 import ./subscription { Bought, Stint }
 import ./tariff { Allowance }
@@ -23,7 +24,7 @@ fn rest_of(balance: Balance, next: Month, first: Stint) -> Grant? {
 
   source: Source = match balance.grant.source {
     :plan(stint) => {
-      is_held_across = stint.until == next.start and stint.plan.name == first.plan.name
+      is_held_across = stint.until == End.at(next.start) and stint.plan.name == first.plan.name
       if not (balance.grant.allowance.rolls_over and is_held_across) { return none }
       :rolled_over(first)
     }
@@ -68,10 +69,10 @@ spec fn are_passed_on(grants: [Grant], balances: [Balance], next: Month, first: 
 spec fn goes_on(balance: Balance, next: Month, first: Stint) -> Bool {
   balance.left != 0 and match balance.grant.source {
     :plan(stint) => balance.grant.allowance.rolls_over
-      and stint.until == next.start
+      and stint.until == End.at(next.start)
       and stint.plan.name == first.plan.name
     :rolled_over(_) => false
-    :addon(_) | :carried_over(_) => next.start.micros() < balance.grant.source.ends().micros
+    :addon(_) | :carried_over(_) => balance.grant.source.ends().is_after(next.start)
   }
 }
 

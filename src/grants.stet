@@ -1,5 +1,5 @@
 // Decides which allowances a month has, and the order that they're used in.
-import ./calendar { End }
+import ./ends { End }
 import ./subscription { Bought, Stint }
 import ./tariff { Allowance }
 import ./units { Units }
@@ -20,7 +20,7 @@ pub fn Source.starts(self) -> Moment {
 
 pub fn Source.ends(self) -> End {
   match self {
-    :plan(stint) | :rolled_over(stint) => End.at(stint.until)
+    :plan(stint) | :rolled_over(stint) => stint.until
     :addon(bought) | :carried_over(Carried { bought, .. }) => bought.until
   }
 }
@@ -69,7 +69,7 @@ pub fn month_grants(stints: [Stint], addons: [Bought], passed_on: [Grant]) -> Li
   }
 
   grants.extend(passed_on)
-  grants.sort_by(grant => (grant.size is not none, grant.source.ends().micros, grant.source.rank()))
+  grants.sort_by(grant => (grant.size is not none, grant.source.ends(), grant.source.rank()))
   grants
 }
 
@@ -119,7 +119,7 @@ pub spec fn are_in_order_of_use(grants: [Grant]) -> Bool {
   every j, later in grants {
     every earlier in grants[..j] {
       earlier.size is none
-        or (later.size is not none and earlier.source.ends().micros <= later.source.ends().micros)
+        or (later.size is not none and earlier.source.ends() <= later.source.ends())
     }
   }
 }

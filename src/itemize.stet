@@ -1,7 +1,7 @@
 // Explains in words how each item was priced, and what became of each allowance.
 import zone
 import ./allowances { Balance, Draw }
-import ./calendar { End }
+import ./ends { End }
 import ./grants { Carried, Grant }
 import ./pieces { Piece }
 import ./rating { Part, Rated }

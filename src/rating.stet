@@ -108,8 +108,9 @@ pub spec fn Rated.is_priced_by(self, stints: [Stint], tariff: Tariff) -> Bool {
 // Says that the part has the plan that was held when it began, and the band of that local time.
 spec fn Part.is_as_of_its_start(self, stints: [Stint], tariff: Tariff) -> Bool {
   at = @split.demand.record.at
-  @split.demand.band == tariff.bands.at(tariff.settings.zone.to_local(at))
-    and any stint in stints { stint.from <= at < stint.until and stint.plan.name == @plan }
+  @split.demand.band == tariff.bands.at(tariff.settings.zone.to_local(at)) and any stint in stints {
+    stint.from <= at and stint.until.is_after(at) and stint.plan.name == @plan
+  }
 }
 
 // However its number is written, a call or a message on one plan has the same price, and asks the
@@ -381,8 +382,10 @@ fn match_number(record: Record, tariff: Tariff) -> Match? {
 data Terms { plan: Text, band: Text, rate: Rate }
 
 fn terms_for(record: Record, destination: Text?, stints: [Stint], tariff: Tariff) -> Terms {
-  place = stints.partition_point(held => held.until <= record.at)
-  if not (stints.get(place) is some(held) and held.from <= record.at < held.until) {
+  place = stints.partition_point(held => not held.until.is_after(record.at))
+  if not (stints.get(place) is some(held)
+      and held.from <= record.at
+      and held.until.is_after(record.at)) {
     fail problems.in_records(record.line, "{record.name()} is from before the first plan began")
   }
 

@@ -1,6 +1,7 @@
 // Works out which plans and add-ons the subscriber had, and when.
 import zone
-import ./calendar { Calendar, End, Month }
+import ./calendar { Calendar, Month }
+import ./ends { End }
 import ./money { Amount, CentRounding }
 import ./problems
 import ./records { PlanChange, Purchase, Records }
@@ -9,7 +10,7 @@ import ./units { Units }
 
 // An unbroken time on one plan. It gets `days` out of `month_days` of the plan's fee and
 // allowances, but never less than one day's allowances.
-pub data Stint { plan: Plan, from: Moment, until: Moment, days: Int, month_days: Int }
+pub data Stint { plan: Plan, from: Moment, until: End, days: Int, month_days: Int }
   where 0 <= days <= month_days and month_days >= 1
 
 // `repeats` has the lines that only repeat the purchase, and `billed` includes theirs.
@@ -42,7 +43,7 @@ pub fn stints(changes: [PlanChange], month: Month, tariff: Tariff) -> List<Stint
     every stint in result {
       every change in changes {
         every at: Moment {
-          if stint.from <= at < stint.until and is_in_force(change, at, changes) {
+          if stint.from <= at and stint.until.is_after(at) and is_in_force(change, at, changes) {
             tariff.plans.get(change.plan) == stint.plan
           }
         }
@@ -52,8 +53,8 @@ pub fn stints(changes: [PlanChange], month: Month, tariff: Tariff) -> List<Stint
 
   // No moment since the first plan line is left out.
   claim if succeeds {
-    result.last()?.until == month.end
-      and (every i in 1..result.size { result[i - 1].until == result[i].from })
+    result.last()?.until == End.at(month.end)
+      and (every i in 1..result.size { result[i - 1].until == End.at(result[i].from) })
       and every change in changes { result[0].from <= max(change.at, month.start) }
   }
 
@@ -62,7 +63,7 @@ pub fn stints(changes: [PlanChange], month: Month, tariff: Tariff) -> List<Stint
     every stint in result { result.sum(each => each.days) <= stint.month_days }
   }
 
-  ends = day_ends(month, tariff.settings.zone)
+  midnights = day_ends(month, tariff.settings.zone)
   effective = effective_changes(changes, month)
   if effective.is_empty() {
     fail problems.in_file(
@@ -76,12 +77,13 @@ pub fn stints(changes: [PlanChange], month: Month, tariff: Tariff) -> List<Stint
     invariant found.size == i and every j, stint in found {
       tariff.plans.get(effective[j].plan) == stint.plan
         and stint.from == max(effective[j].at, month.start)
-        and stint.until == (effective.get(j + 1)?.at else month.end)
-        and stint.month_days == ends.size
+        and stint.until == End.at(effective.get(j + 1)?.at else month.end)
+        and stint.month_days == midnights.size
     }
 
     invariant i == 0
-      or found.sum(stint => stint.days) <= ends.count(end => end <= found[i - 1].until)
+      or found.sum(stint => stint.days)
+        <= midnights.count(midnight => End.at(midnight) <= found[i - 1].until)
 
     plan = tariff.plans.get(change.plan)
       else fail problems.in_records(change.line, "there's no plan named {change.plan} in plans.csv")
@@ -89,8 +91,8 @@ pub fn stints(changes: [PlanChange], month: Month, tariff: Tariff) -> List<Stint
     until = effective.get(i + 1)?.at else month.end
 
     // A day belongs to the plan that it ends on, so each is counted once.
-    days = ends.count(end => from < end <= until)
-    found.push(Stint { plan, from, until, days, month_days: ends.size })
+    days = midnights.count(midnight => from < midnight <= until)
+    found.push(Stint { plan, from, until: End.at(until), days, month_days: midnights.size })
   }
 
   found
@@ -172,11 +174,9 @@ pub spec fn Bought.includes(self, line: Purchase) -> Bool {
 // Says that it lasts for just its days. With no days, it ends with its own month.
 spec fn Bought.lasts_its_days(self, calendar: Calendar) -> Bool {
   if @addon.days is some(days) {
-    @until.micros - @purchase.at.micros() == days * 24h.micros()
+    @until.micros_since(@purchase.at) == days * 24h.micros()
   } else {
-    any month in calendar.months {
-      month.has(@purchase.at) and @until.micros == month.end.micros()
-    }
+    any month in calendar.months { month.has(@purchase.at) and @until == End.at(month.end) }
   }
 }
 

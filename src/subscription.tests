@@ -38,7 +38,8 @@ test "a plan that's left on the day that it's taken gets no days" {
 
 test "a fee and an allowance are shared out by days" {
   stint = stints_of("plan,2026-03-21 12:00,plus")[0]
-  expect (stint.from, stint.until) == (utc("2026-03-21 12:00:00"), utc("2026-03-31 23:00:00"))
+  expect (stint.from, stint.until.moment())
+    == (utc("2026-03-21 12:00:00"), utc("2026-03-31 23:00:00"))
   expect stint.fee(:nearest) == 5.50
   expect [0, 31, 100].map(size => stint.share_of(size)) == [0, 11, 36]
 }
