@@ -1,13 +1,11 @@
-import ./samples { example_tariff, march, tariff_with, utc }
+import ./records { Records }
+import ./samples { example_tariff, last_months_stints, march_on, march_on_basic, tariff_with, utc }
 import ./units { Service }
 
 const megabyte = 1_000_000
 
-fn balances_on(plan: Str, lines: Str = "") -> List<Balance> {
-  records = march("plan,2026-01-01 00:00,{plan}\n{lines}")
-  tariff = example_tariff()
-  stints = subscription.stints(records.plan_changes, records.calendar.last(), tariff)
-  opening_balances(stints, subscription.addons(records, tariff), [])
+fn balances_of(records: Records) -> List<Balance> {
+  opening_balances(last_months_stints(records), subscription.addons(records, example_tariff()), [])
 }
 
 fn demand(
@@ -34,7 +32,7 @@ fn outcome(split: Split) -> Text {
 }
 
 test "the call that takes the last of an allowance is where it ran out" {
-  var balances = balances_on("basic")
+  var balances = balances_of(march_on_basic())
   expect outcome(cover(edit balances, demand(:call, "02 09:00:00", 3600, "mobile")))
     == "basic minutes 3600, charged 0"
   expect balances[0].ran_out is none
@@ -47,7 +45,7 @@ test "the call that takes the last of an allowance is where it ran out" {
 }
 
 test "an allowance covers only its own destinations and bands, and an unlimited one goes first" {
-  var balances = balances_on("plus")
+  var balances = balances_of(march_on("plus"))
   expect outcome(cover(edit balances, demand(:call, "02 20:00:00", 60, "landline", "offpeak")))
     == "plus evenings 60, charged 0"
   expect outcome(cover(edit balances, demand(:call, "03 09:00:00", 60, "landline", "peak")))
@@ -57,15 +55,13 @@ test "an allowance covers only its own destinations and bands, and an unlimited 
 
 test "an allowance covers each band that it lists" {
   tariff = tariff_with(:allowances, "basic,abroad,call,1min,france,peak offpeak,")
-  records = march("plan,2026-01-01 00:00,basic")
-  var ledger =
-    Ledger(subscription.stints(records.plan_changes, records.calendar.last(), tariff), [])
+  var ledger = Ledger(last_months_stints(march_on_basic(), tariff), [])
   call = demand(:call, "02 09:00:00", 60, "france", each("peak", "offpeak"))
   expect outcome(ledger.cover(call)) == "basic abroad 60, charged 0"
 }
 
 test "an add-on covers usage from the second that it's bought until it ends" {
-  var balances = balances_on("basic", "addon,2026-03-10 12:00:00,a1,day-pass,1.50")
+  var balances = balances_of(march_on_basic("addon,2026-03-10 12:00:00,a1,day-pass,1.50"))
   _ = cover(edit balances, demand(:data, "02 09:00:00", 620 * megabyte))
   expect outcome(cover(edit balances, demand(:data, "10 11:59:59", 5))) == "charged 5"
   expect outcome(cover(edit balances, demand(:data, "10 12:00:00", 5))) == "day-pass 5, charged 0"
@@ -74,20 +70,17 @@ test "an add-on covers usage from the second that it's bought until it ends" {
 }
 
 test "one record can use up a plan's allowance and then an add-on's" {
-  var balances = balances_on("basic", "addon,2026-03-01 00:00:00,a1,data-boost,4")
+  var balances = balances_of(march_on_basic("addon,2026-03-01 00:00:00,a1,data-boost,4"))
   expect outcome(cover(edit balances, demand(:data, "02 09:00:00", 1120 * megabyte + 1)))
     == "basic data 620000000, data-boost 500000000, charged 1"
   expect balances.filter_map(balance => balance.ran_out?.after) == [620 * megabyte, 1120 * megabyte]
 }
 
 test "of two add-ons that were bought together, the one on the earlier line goes first" {
-  var balances = balances_on(
-    "basic",
-    """
-      addon,2026-03-01 00:00:00,z,data-boost,4
-      addon,2026-03-01 00:00:00,a,data-boost,4
-      """,
-  )
+  var balances = balances_of(march_on_basic("""
+    addon,2026-03-01 00:00:00,z,data-boost,4
+    addon,2026-03-01 00:00:00,a,data-boost,4
+    """))
 
   draws = cover(edit balances, demand(:data, "02 09:00:00", 1121 * megabyte)).draws
   expect draws.filter_map(draw => if draw.grant.source is :addon(bought) {
@@ -98,20 +91,17 @@ test "of two add-ons that were bought together, the one on the earlier line goes
 }
 
 test "what's left of a plan's allowance ends with the plan" {
-  var balances = balances_on("plus", "plan,2026-03-31 12:00,basic")
+  var balances = balances_of(march_on("plus", "plan,2026-03-31 12:00,basic"))
   expect outcome(cover(edit balances, demand(:message, "31 12:00:00", 3, "mobile")))
     == "basic texts 1, charged 2"
 }
 
 test "each short time on a plan has a day's share of its own" {
-  var balances = balances_on(
-    "basic",
-    """
-      plan,2026-03-01 09:00,plus
-      plan,2026-03-01 10:00,basic
-      plan,2026-03-01 11:00,plus
-      """,
-  )
+  var balances = balances_of(march_on_basic("""
+    plan,2026-03-01 09:00,plus
+    plan,2026-03-01 10:00,basic
+    plan,2026-03-01 11:00,plus
+    """))
 
   expect outcome(cover(edit balances, demand(:call, "01 08:00:00", 60, "mobile")))
     == "basic minutes 60, charged 0"
@@ -120,7 +110,7 @@ test "each short time on a plan has a day's share of its own" {
 }
 
 test "an unlimited allowance stays so for a short time on its plan" {
-  var balances = balances_on("plus", "plan,2026-03-01 12:00,basic")
+  var balances = balances_of(march_on("plus", "plan,2026-03-01 12:00,basic"))
   expect outcome(cover(edit balances, demand(:call, "01 01:00:00", 36_000, "landline", "offpeak")))
     == "plus evenings 36000, charged 0"
 }

@@ -1,6 +1,7 @@
 import ./itemize
-import ./repricing
-import ./samples { spring, tariff_allowing }
+import ./samples { months_of, spring_on_basic, tariff_allowing }
+
+const long_passes = "season-pass,5,90\n89-days,5,89\n71-days,5,71"
 
 const plain_allowances = """
   basic,data,data,620MB,,,
@@ -12,8 +13,8 @@ const plain_allowances = """
 // Returns the allowances that a month got from the one before, in their order of use. The months
 // are from February, which is 0.
 fn passed_to(month: Int, lines: Str, allowances: Str = plain_allowances) -> List<Text> {
-  tariff = tariff_allowing(allowances)
-  months = repricing.reprice(spring("plan,2026-01-01 00:00,basic\n{lines}"), tariff)
+  tariff = tariff_allowing(allowances, addons: long_passes)
+  months = months_of(spring_on_basic(lines), tariff)
   months[month].ledger.balances
     .map(balance => itemize.explain_balance(balance, tariff.settings)[0])
     .filter(line => line.contains(" over)"))

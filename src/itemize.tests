@@ -1,15 +1,10 @@
 import time
 import tzdata
-import ./repricing { Repricing }
-import ./samples { example_tariff, march, spring, utc }
+import ./samples { example_tariff, march, march_on_basic, months_of, spring_on_basic, utc }
 
 // The first of these lines is line 3.
-fn on_basic(lines: Str) -> Repricing {
-  repricing.reprice(march("plan,2026-01-01 00:00,basic\n{lines}"), example_tariff())[0]
-}
-
 fn last_item(lines: Str) -> Text {
-  items = on_basic(lines).items
+  items = months_of(march_on_basic(lines))[0].items
   explain(items[items.size - 1].subject, example_tariff().settings).join("\n")
 }
 
@@ -52,15 +47,14 @@ test "a session shows each part, and any that are repeated or missing" {
 }
 
 test "a month shows its own parts and repeats of a session, and what the whole skips" {
-  records = spring("""
-    plan,2026-01-01 00:00,basic
+  records = spring_on_basic("""
     data,2026-02-28 23:00,s1,1,621250000,0
     data,2026-03-01 00:00,s1,3,1100000,0
     data,2026-03-01 00:00,s1,3,1100000,0
     """)
 
   tariff = example_tariff()
-  months = repricing.reprice(records, tariff)
+  months = months_of(records)
   expect explain(months[0].items[1].subject, tariff.settings).join("\n") == """
     2026-02-28 23:00:00  data session s1 (line 5)
         WARNING: the file skips 1 part of this session
@@ -117,14 +111,15 @@ test "an end that's past the year 9999 on the carrier's clock is shown as after 
 }
 
 test "an allowance shows what's left, or where it ran out" {
-  month = on_basic("""
+  records = march_on_basic("""
     message,2026-03-02 09:00,m1,+447700900001,33,0
     call,2026-03-02 09:00,c1,+447700900001,1,0
     addon,2026-03-05 09:00,a1,day-pass,0
     """)
 
   settings = example_tariff().settings
-  expect month.ledger.balances[..3].flat_map(balance => explain_balance(balance, settings)) == [
+  balances = months_of(records)[0].ledger.balances
+  expect balances[..3].flat_map(balance => explain_balance(balance, settings)) == [
     "day-pass data (a1): unlimited, from 2026-03-05 09:00:00 until 2026-03-06 09:00:00",
     "basic minutes: 62 min, from 2026-03-01 00:00:00 until 2026-04-01 00:00:00",
     "    used 1 min, leaving 61 min",

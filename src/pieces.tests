@@ -1,10 +1,8 @@
-import ./repricing
-import ./samples { example_tariff, spring }
+import ./samples { months_of, spring_on_basic }
 
 // Each month has a part that costs 0.025 once 620 MB are free, and the last has 0.005 of rounding
 // too.
 const session = """
-  plan,2026-01-01 00:00,basic
   data,2026-02-01 00:00,s1,1,620000000,0.01
   data,2026-02-28 23:59:59.999999,s1,2,1250000,0.02
   data,2026-03-01 00:00,s1,3,621250000,0.04
@@ -13,7 +11,7 @@ const session = """
   """
 
 fn thirds() -> List<Piece> {
-  repricing.reprice(spring(session), example_tariff()).map(month => {
+  months_of(spring_on_basic(session)).map(month => {
     :usage(piece) = month.items[1].subject else panic("it follows the fee")
     piece
   })

@@ -1,11 +1,11 @@
 import ./problems { Problem }
-import ./samples { example_tariff, march }
+import ./samples { example_tariff, last_months_stints, march, march_on_basic }
 
-// Rates these lines for someone who starts the month on basic. The first of them is line 3.
+// Rates these lines of March on basic. The first of them is line 3.
 fn rated_on_basic(lines: Str) -> List<Rated> {
-  records = march("plan,2026-01-01 00:00,basic\n{lines}")
+  records = march_on_basic(lines)
   tariff = example_tariff()
-  stints = subscription.stints(records.plan_changes, records.calendar.last(), tariff)
+  stints = last_months_stints(records)
   var rated = rate_all(sessions.join(records.usage), stints, tariff)
   _ = cover_all(edit rated, records.calendar, [stints], subscription.addons(records, tariff), [])
   rated

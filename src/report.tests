@@ -1,22 +1,21 @@
 import ./samples {
-  example_tariff, march, spring, table_text, tariff_set_to, tariff_with, tariff_allowing,
+  example_tariff, in_london, march_on, march_on_basic, report_of, spring_on_basic, table_text,
+  tariff_allowing, tariff_set_to, tariff_with,
 }
 import ./tariff { Tariff }
 
-fn report_on(lines: Str) -> Text {
-  records = march("plan,2026-01-01 00:00,basic\nfee,basic,9.30\n{lines}")
-  tariff = example_tariff()
-  bill_check(records, checks.by_month(records, tariff)[0], tariff.settings)
-}
+fn report_with_fee(lines: Str) -> Text { report_of(march_on_basic("fee,basic,9.30\n{lines}")) }
 
 test "a bill that's right has no marks" {
-  text = report_on("")
+  text = report_with_fee("")
   expect text.contains("Billed    9.30\nRepriced  9.30\nEvery item matches the bill.\n")
   expect not text.contains("DIFFERENCES") and not text.contains("<<<")
 }
 
 test "each difference is marked, even if the totals agree" {
-  text = report_on("message,2026-03-02 09:00,a,+331,1,0.26\nmessage,2026-03-02 09:00,b,+331,1,0.24")
+  text = report_with_fee(
+    "message,2026-03-02 09:00,a,+331,1,0.26\nmessage,2026-03-02 09:00,b,+331,1,0.24"
+  )
   expect text.contains("The totals agree, but 2 items differ.")
   expect text.contains("message b to +331 (line 5)    0.24      0.25  0.01 too little\n")
   expect text.contains("repriced 0.25, billed 0.26  <<< 0.01 too much\n")
@@ -24,26 +23,26 @@ test "each difference is marked, even if the totals agree" {
 }
 
 test "an id can't control the terminal" {
-  expect not report_on("message,2026-03-02 09:00,\u{1b}[2J,+331,1,0").contains("\u{1b}")
+  expect not report_with_fee("message,2026-03-02 09:00,\u{1b}[2J,+331,1,0").contains("\u{1b}")
 }
 
 test "a session with parts missing is named beside the verdict" {
   warning =
     "WARNING: data session s1 (line 4) has parts missing, so the prices here may be too low."
   verdict = "No item differs, but parts are missing, so the bill can't be confirmed."
-  expect report_on("data,2026-03-02 09:00,s1,2,1,0").contains("\n{verdict}\n{warning}\n")
+  expect report_with_fee("data,2026-03-02 09:00,s1,2,1,0").contains("\n{verdict}\n{warning}\n")
 }
 
 test "each session with parts missing is warned of, however many it lacks" {
-  text = report_on("data,2026-03-02 09:00,s1,4,1,0\ndata,2026-03-02 10:00,s2,2,1,0")
+  text = report_with_fee("data,2026-03-02 09:00,s1,4,1,0\ndata,2026-03-02 10:00,s2,2,1,0")
   expect text.count("has parts missing") == 2
   expect text.contains("WARNING: the file skips 3 parts of this session")
 }
 
 test "amounts of data are shown by the tariff's kilobyte" {
   tariff = tariff_set_to(1024, :nearest)
-  records = march("plan,2026-01-01 00:00,basic\ndata,2026-03-02 09:00:07,s1,1,2048,0")
-  text = bill_check(records, checks.by_month(records, tariff)[0], tariff.settings)
+  records = march_on_basic("data,2026-03-02 09:00:07,s1,1,2048,0")
+  text = report_of(records, tariff)
   expect text.contains("""
     basic data: 620 MB, from 2026-03-01 00:00:00 until 2026-04-01 00:00:00
         used 1 MB, leaving 619 MB
@@ -58,17 +57,12 @@ test "amounts of data are shown by the tariff's kilobyte" {
 test "a share of a fee is shown as it's rounded" {
   // 13 of 28 days come to 4.3179.
   tariff = tariff_set_to(1000, :down)
-  records = Records.parse(
-    "bill,ann,2026-02-01,2026-02-28\nplan,2026-02-16 12:00,basic",
-    tariff.settings.zone,
-    tariff.settings.dialing,
-  )
-  expect bill_check(records, checks.by_month(records, tariff)[0], tariff.settings)
+  records = in_london("bill,ann,2026-02-01,2026-02-28\nplan,2026-02-16 12:00,basic")
+  expect report_of(records, tariff)
     .contains("13 of 28 days at 9.30 a month: 4.31\n    repriced 4.31,")
 }
 
 test "a session from before an add-on isn't shown as after it when the clocks go back" {
-  tariff = example_tariff()
   lines = """
     bill,ann,2026-10-01,2026-10-31
     plan,2026-01-01 00:00,basic
@@ -76,30 +70,27 @@ test "a session from before an add-on isn't shown as after it when the clocks go
     addon,2026-10-25 01:10:00+00:00,a1,day-pass,1.50
     """
 
-  records = Records.parse(lines, tariff.settings.zone, tariff.settings.dialing)
-  text = bill_check(records, checks.by_month(records, tariff)[0], tariff.settings)
+  text = report_of(in_london(lines))
   expect text.contains("\n2026-10-25 01:30:00+01:00  data session s1")
   expect text.contains("unlimited, from 2026-10-25 01:10:00+00:00 until 2026-10-26 01:10:00\n")
 }
 
 test "a plan with no allowances says so" {
   tariff = tariff_with(:plans, "bare,1")
-  records = march("plan,2026-01-01 00:00,bare")
-  expect bill_check(records, checks.by_month(records, tariff)[0], tariff.settings)
-    .contains("ALLOWANCES\nnone\n")
+  records = march_on("bare")
+  expect report_of(records, tariff).contains("ALLOWANCES\nnone\n")
 }
 
 test "what rolled over covers just the same service, destinations and bands" {
   tariff = tariff_allowing("basic,texts,message,9,,,\nbasic,evenings,call,1h,landline,offpeak,yes")
-  records = spring("""
-    plan,2026-01-01 00:00,basic
+  records = spring_on_basic("""
     call,2026-03-02 09:00,peak,+442079460000,60,0
     call,2026-03-02 20:00,mobile,+447700900001,60,0
     message,2026-03-02 20:00,m1,+447700900001,1,0
     call,2026-03-02 21:00,covered,+442079460000,120,0
     """)
 
-  text = bill_check(records, checks.by_month(records, tariff)[1], tariff.settings)
+  text = report_of(records, tariff, month: 1)
   expect text.count("free from basic evenings") == 1
   expect text.contains("2 min free from basic evenings (rolled over), leaving 58 min")
 }
@@ -114,14 +105,13 @@ test "add-ons that end after 9999 are still used in the order that they end" {
     }
   )
 
-  records = march("""
-    plan,2026-01-01 00:00,basic
+  records = march_on_basic("""
     addon,2026-03-02 09:00,a1,longer,1
     addon,2026-03-03 09:00,a2,shorter,1
     call,2026-03-04 09:00,c1,+331,60,0
     """)
 
-  text = bill_check(records, checks.by_month(records, tariff)[0], tariff.settings)
+  text = report_of(records, tariff)
   expect text.contains("1 min free from shorter abroad (a2), leaving 59 min\n")
   expect text.contains("(a1): 60 min, from 2026-03-02 09:00:00 until after 9999\n")
   expect text.count("    covers usage from then until after 9999\n") == 2

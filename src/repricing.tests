@@ -1,6 +1,9 @@
-import ./samples { example_tariff, march, spring, tariff_set_to }
+import ./samples {
+  example_tariff, in_london, march, march_on, march_on_basic, months_of, spring, spring_on_basic,
+  tariff_set_to,
+}
 
-fn repriced(lines: Str) -> Repricing { reprice(march(lines), example_tariff())[0] }
+fn repriced(lines: Str) -> Repricing { months_of(march(lines))[0] }
 
 fn amounts(items: [Item]) -> List<(Amount, Amount)> {
   items.map(item => (item.repriced, item.billed))
@@ -68,18 +71,20 @@ fn prices(records: Records, tariff: Tariff) -> List<Amount> {
 
 test "a MB is as large as the tariff's kilobyte makes it" {
   // This is 720 MB of 1024 kB, or nearly 755 MB of 1000 kB. The first 620 MB are free.
-  records = march("plan,2026-01-01 00:00,basic\ndata,2026-03-02 09:00,s1,1,754974720,0")
+  records = march_on_basic("data,2026-03-02 09:00,s1,1,754974720,0")
   expect prices(records, tariff_set_to(1024, :nearest)) == [9.30, 2.00]
   expect prices(records, tariff_set_to(1000, :nearest)) == [9.30, 2.70]
 }
 
 test "a charge is rounded to a cent as the tariff says" {
   // The call comes to 0.475, and the session to 0.001.
-  records = march("""
-    plan,2026-01-01 00:00,plus
-    call,2026-03-02 09:00,c1,+33142685300,95,0
-    data,2026-03-02 10:00,s1,1,3100000001,0
-    """)
+  records = march_on(
+    "plus",
+    """
+      call,2026-03-02 09:00,c1,+33142685300,95,0
+      data,2026-03-02 10:00,s1,1,3100000001,0
+      """,
+  )
 
   expect prices(records, tariff_set_to(1000, :nearest)) == [15.50, 0.48, 0.00]
   expect prices(records, tariff_set_to(1000, :up)) == [15.50, 0.48, 0.01]
@@ -88,10 +93,8 @@ test "a charge is rounded to a cent as the tariff says" {
 
 test "a share of a fee is rounded to a cent as the tariff says" {
   // 13 of 28 days on basic come to 4.3179, and 15 on plus to 8.3036.
-  records = Records.parse(
-    "bill,ann,2026-02-01,2026-02-28\nplan,2026-01-01 00:00,basic\nplan,2026-02-14 12:00,plus",
-    example_tariff().settings.zone,
-    example_tariff().settings.dialing,
+  records = in_london(
+    "bill,ann,2026-02-01,2026-02-28\nplan,2026-01-01 00:00,basic\nplan,2026-02-14 12:00,plus"
   )
 
   expect prices(records, tariff_set_to(1000, :nearest)) == [4.32, 8.30]
@@ -115,27 +118,22 @@ test "under another plan, the month starts at the same time and keeps its add-on
     == [(10.50, 0.00), (1.50, 1.50), (0.20, 0.60)]
 }
 
-fn spring_on_basic(lines: Str) -> List<Repricing> {
-  reprice(spring("plan,2026-01-01 00:00,basic\n{lines}"), example_tariff())
-}
-
 test "each line counts in the month that it begins in" {
-  months = spring_on_basic("""
+  records = spring_on_basic("""
     fee,2026-04-30,basic,9.31
     fee,2026-02-01,basic,9.32
     call,2026-02-28 23:59:59,c1,+33142685300,120,0.01
     addon,2026-04-01 00:00,a1,data-boost,0.02
     """)
 
-  expect months.map(month => amounts(month.items))
+  expect months_of(records).map(month => amounts(month.items))
     == [[(9.30, 9.32), (1.20, 0.01)], [(9.30, 0.00)], [(9.30, 9.31), (4.00, 0.02)]]
 }
 
 test "ids count across the whole file" {
   (kind, rest) = each(("call", "+331,1,0"), ("data", "1,1,0"), ("addon", "day-pass,0"))
-  expect spring_on_basic(
-    "{kind},2026-02-02 09:00,x,{rest}\n{kind},2026-03-02 09:00,x,{rest}"
-  ) fails problems.Problem { line: 6, .. }
+  records = spring_on_basic("{kind},2026-02-02 09:00,x,{rest}\n{kind},2026-03-02 09:00,x,{rest}")
+  expect months_of(records) fails problems.Problem { line: 6, .. }
 }
 
 test "each month needs a plan" {

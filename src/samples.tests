@@ -1,10 +1,14 @@
 // The example's tariff and some months on it, for the other modules' tests.
 import time
 import tzdata
+import ./checks
 import ./dialing { Dialing, National }
 import ./money { CentRounding }
 import ./problems { File }
 import ./records { Records }
+import ./report
+import ./repricing { Repricing }
+import ./subscription { Stint }
 import ./tariff { Tariff }
 import ./units { Kilobyte }
 
@@ -28,10 +32,11 @@ pub fn tariff_with(changed: File, rows: Str) -> Tariff {
   Tariff.load(file => if file == changed { table_text(file) + rows } else { table_text(file) })
 }
 
-// Returns the example's tariff with just these allowances, and with add-ons for 90, 89 and 71 days.
-pub fn tariff_allowing(rows: Str) -> Tariff {
+// Returns the example's tariff with just these allowances, and with any more add-ons that they
+// need.
+pub fn tariff_allowing(rows: Str, addons: Str = "") -> Tariff {
   Tariff.load(file => match file {
-    :addons => table_text(file) + "season-pass,5,90\n89-days,5,89\n71-days,5,71"
+    :addons => table_text(file) + addons
     :allowances => "product,allowance,service,amount,destinations,bands,rollover\n{rows}"
     else => table_text(file)
   })
@@ -56,9 +61,32 @@ pub fn spring(lines: Str) -> Records {
     """)
 }
 
+// The subscriber has had this plan since January. The first of these lines is line 3.
+pub fn march_on(plan: Str, lines: Str = "") -> Records { march(since_january(plan) + lines) }
+
+pub fn march_on_basic(lines: Str = "") -> Records { march_on("basic", lines) }
+
+// The first of these lines is line 5.
+pub fn spring_on_basic(lines: Str) -> Records { spring(since_january("basic") + lines) }
+
+fn since_january(plan: Str) -> Text { "plan,2026-01-01 00:00,{plan}\n" }
+
 pub fn in_london(text: Str) -> Records {
   london = tzdata.load("Europe/London") else panic("that's the example's zone")
   Records.parse(text, london, uk_dialing)
 }
 
 pub fn utc(text: Str) -> Moment { time.parse("{text}Z") else panic("that's a time") }
+
+pub fn last_months_stints(records: Records, tariff: Tariff = example_tariff()) -> List<Stint> {
+  subscription.stints(records.plan_changes, records.calendar.last(), tariff)
+}
+
+pub fn months_of(records: Records, tariff: Tariff = example_tariff()) -> List<Repricing> {
+  repricing.reprice(records, tariff)
+}
+
+// The file's first month is 0.
+pub fn report_of(records: Records, tariff: Tariff = example_tariff(), month: Int = 0) -> Text {
+  report.bill_check(records, checks.by_month(records, tariff)[month], tariff.settings)
+}

@@ -1,10 +1,7 @@
 import ./problems { Problem }
-import ./samples { example_tariff, march, spring, tariff_with, utc }
+import ./samples { example_tariff, last_months_stints, march, spring, tariff_with, utc }
 
-fn stints_of(lines: Str) -> List<Stint> {
-  records = march(lines)
-  stints(records.plan_changes, records.calendar.last(), example_tariff())
-}
+fn stints_of(lines: Str) -> List<Stint> { last_months_stints(march(lines)) }
 
 fn days_of(lines: Str) -> List<(Text, Int)> {
   stints_of(lines).map(stint => (stint.plan.name, stint.days))
