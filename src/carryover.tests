@@ -1,5 +1,5 @@
 import ./itemize
-import ./samples { months_of, spring_on_basic, tariff_allowing }
+import ./samples { months_of, report_of, spring_on_basic, tariff_allowing }
 
 const long_passes = "season-pass,5,90\n89-days,5,89\n71-days,5,71"
 
@@ -70,4 +70,18 @@ test "what rolls over goes whole, however soon the plan then changes" {
 test "nothing rolls over if nothing is left, or the plan changes at midnight" {
   lines = each("data,2026-02-02 09:00,s1,1,560000000,0", "plan,2026-03-01 00:00,plus")
   expect passed_to(1, lines, rolling_allowances).is_empty()
+}
+
+test "what rolled over covers just the same service, destinations and bands" {
+  tariff = tariff_allowing("basic,texts,message,9,,,\nbasic,evenings,call,1h,landline,offpeak,yes")
+  records = spring_on_basic("""
+    call,2026-03-02 09:00,peak,+442079460000,60,0
+    call,2026-03-02 20:00,mobile,+447700900001,60,0
+    message,2026-03-02 20:00,m1,+447700900001,1,0
+    call,2026-03-02 21:00,covered,+442079460000,120,0
+    """)
+
+  text = report_of(records, tariff, month: 1)
+  expect text.count("free from basic evenings") == 1
+  expect text.contains("2 min free from basic evenings (rolled over), leaving 58 min")
 }

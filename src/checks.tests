@@ -1,4 +1,5 @@
-import ./samples { example_tariff, march, spring }
+import ./report
+import ./samples { example_tariff, in_london, march, spring }
 
 fn verdicts(records: Records) -> List<Verdict> {
   by_month(records, example_tariff()).map(check => check.verdict())
@@ -87,4 +88,53 @@ test "the doubt passes through each month that wouldn't have needed its own shar
 
   expect savings(records) == [[], [], [11.60]]
   expect verdicts(records) == [:confirmed, :confirmed, :in_doubt]
+}
+
+type PlanName = basic | plus
+type PlanLine = at_midnight(PlanName) | on_the_15th(PlanName)
+type Hundreds = Int where 0 <= it <= 15
+type Cut = Int where 1 <= it <= 11
+
+// The hundreds of MB that were used before and after the 15th.
+data PastMonth { early: Hundreds, late: Hundreds, plan_line: PlanLine? }
+
+// Returns the checks of a subscriber who joined in January 2026, from a file that starts at
+// `first`.
+fn history_from(first: Int, history: [PastMonth]) -> (Records, List<Check>) {
+  var lines: List<Text> = ["plan,2026-01-01 00:00,basic"]
+  for i, past in history {
+    month = "2026-{(i + 1).zero_pad(2)}"
+    match past.plan_line {
+      some(:at_midnight(plan)) if i > 0 => lines.push("plan,{month}-01 00:00,{plan.name}")
+      some(:on_the_15th(plan)) => lines.push("plan,{month}-15 12:00,{plan.name}")
+      else => {}
+    }
+
+    if i < first { continue }
+    lines.push("bill,ann,{month}-01,{month}-{[31, 28, 31, 30, 31, 30, 31, 31, 30, 31, 30, 31][i]}")
+    lines.push("data,{month}-10 12:00,early{i},1,{past.early * 100_000_000},0")
+    lines.push("data,{month}-20 12:00,late{i},1,{past.late * 100_000_000},0")
+  }
+
+  records = in_london(lines.join("\n"))
+  (records, by_month(records, example_tariff()))
+}
+
+test "a file that starts late never prices a month too high by more than it warns of" (
+  drawn: List<PastMonth>,
+  cut: Cut,
+) {
+  history = drawn.first_items(12)
+  first = min(cut, history.size - 1)
+  if first < 1 { return }
+
+  (_, whole) = history_from(0, history)
+  (records, late) = history_from(first, history)
+  for i, check in late {
+    text = report.bill_check(records, check, example_tariff().settings)
+    amount = text.cut_text("could make this month up to ").1?.cut(' ').0 else "0"
+    warned = money.parse_amount(amount) else panic("that's an amount")
+    right = whole[first + i].priced.repriced
+    expect right <= check.priced.repriced <= right + warned
+  }
 }

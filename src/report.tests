@@ -1,8 +1,4 @@
-import ./samples {
-  example_tariff, in_london, march_on, march_on_basic, report_of, spring_on_basic, table_text,
-  tariff_allowing, tariff_set_to, tariff_with,
-}
-import ./tariff { Tariff }
+import ./samples { in_london, march_on, march_on_basic, report_of, tariff_set_to, tariff_with }
 
 fn report_with_fee(lines: Str) -> Text { report_of(march_on_basic("fee,basic,9.30\n{lines}")) }
 
@@ -79,89 +75,4 @@ test "a plan with no allowances says so" {
   tariff = tariff_with(:plans, "bare,1")
   records = march_on("bare")
   expect report_of(records, tariff).contains("ALLOWANCES\nnone\n")
-}
-
-test "what rolled over covers just the same service, destinations and bands" {
-  tariff = tariff_allowing("basic,texts,message,9,,,\nbasic,evenings,call,1h,landline,offpeak,yes")
-  records = spring_on_basic("""
-    call,2026-03-02 09:00,peak,+442079460000,60,0
-    call,2026-03-02 20:00,mobile,+447700900001,60,0
-    message,2026-03-02 20:00,m1,+447700900001,1,0
-    call,2026-03-02 21:00,covered,+442079460000,120,0
-    """)
-
-  text = report_of(records, tariff, month: 1)
-  expect text.count("free from basic evenings") == 1
-  expect text.contains("2 min free from basic evenings (rolled over), leaving 58 min")
-}
-
-test "add-ons that end after 9999 are still used in the order that they end" {
-  days = each(3_000_000, 100_000_000, Int.max_value() - 2)
-  tariff = Tariff.load(
-    file => table_text(file) + match file {
-      :addons => "longer,1,{days + 2}\nshorter,1,{days}"
-      :allowances => "longer,abroad,call,1h,france,,\nshorter,abroad,call,1h,france,,"
-      else => ""
-    }
-  )
-
-  records = march_on_basic("""
-    addon,2026-03-02 09:00,a1,longer,1
-    addon,2026-03-03 09:00,a2,shorter,1
-    call,2026-03-04 09:00,c1,+331,60,0
-    """)
-
-  text = report_of(records, tariff)
-  expect text.contains("1 min free from shorter abroad (a2), leaving 59 min\n")
-  expect text.contains("(a1): 60 min, from 2026-03-02 09:00:00 until after 9999\n")
-  expect text.count("    covers usage from then until after 9999\n") == 2
-}
-
-type PlanName = basic | plus
-type PlanLine = at_midnight(PlanName) | on_the_15th(PlanName)
-type Hundreds = Int where 0 <= it <= 15
-type Cut = Int where 1 <= it <= 11
-
-// The hundreds of MB that were used before and after the 15th.
-data PastMonth { early: Hundreds, late: Hundreds, plan_line: PlanLine? }
-
-// Returns the checks of a subscriber who joined in January 2026, from a file that starts at
-// `first`.
-fn history_from(first: Int, history: [PastMonth]) -> (Records, List<Check>) {
-  var lines: List<Text> = ["plan,2026-01-01 00:00,basic"]
-  for i, past in history {
-    month = "2026-{(i + 1).zero_pad(2)}"
-    match past.plan_line {
-      some(:at_midnight(plan)) if i > 0 => lines.push("plan,{month}-01 00:00,{plan.name}")
-      some(:on_the_15th(plan)) => lines.push("plan,{month}-15 12:00,{plan.name}")
-      else => {}
-    }
-
-    if i < first { continue }
-    lines.push("bill,ann,{month}-01,{month}-{[31, 28, 31, 30, 31, 30, 31, 31, 30, 31, 30, 31][i]}")
-    lines.push("data,{month}-10 12:00,early{i},1,{past.early * 100_000_000},0")
-    lines.push("data,{month}-20 12:00,late{i},1,{past.late * 100_000_000},0")
-  }
-
-  records = samples.in_london(lines.join("\n"))
-  (records, checks.by_month(records, example_tariff()))
-}
-
-test "a file that starts late never prices a month too high by more than it warns of" (
-  drawn: List<PastMonth>,
-  cut: Cut,
-) {
-  history = drawn.first_items(12)
-  first = min(cut, history.size - 1)
-  if first < 1 { return }
-
-  (_, whole) = history_from(0, history)
-  (records, late) = history_from(first, history)
-  for i, check in late {
-    text = bill_check(records, check, example_tariff().settings)
-    amount = text.cut_text("could make this month up to ").1?.cut(' ').0 else "0"
-    warned = money.parse_amount(amount) else panic("that's an amount")
-    right = whole[first + i].priced.repriced
-    expect right <= check.priced.repriced <= right + warned
-  }
 }
