@@ -1,14 +1,16 @@
 // Runs the real main on generated files, and compares what it prints with the model.
 import server/scenarios { run_command, write_file }
 import ../main { with_files }
-import ../model { Case, Place, show_cents }
+import ./cases { Case, Place, show_cents }
+import ./files { files_for, rightly_billed, with_next_month }
+import ./model
 import ./printed {
   check_differences, check_items, check_running_out, check_verdict, has_row, other_warnings,
 }
 
 test "generated months are printed as the model prices them" (case: Case, only: Place?)
     with scenarios {
-  with_files(case.files(), () => {
+  with_files(files_for(case), () => {
     option = if case.other_plan is some(plan) { " --plan {plan.name}" } else { "" }
     (exit_code, reports) = run_months("records.csv --tariff .{option}", case, only)
 
@@ -24,8 +26,13 @@ test "generated months are printed as the model prices them" (case: Case, only: 
         expect has_row(top, "On {plan.name} {show_cents(expected.repriced)}")
         expect other_warnings(top).is_empty()
       } else {
-        check_differences(top, expected, case.skips_a_part(month), case.warnings(month))
-        if case.has_a_warning(month)
+        check_differences(
+          top,
+          expected,
+          model.skips_a_part(case, month),
+          model.warnings_in(case, month),
+        )
+        if model.has_a_warning(case, month)
             or expected.items.any((_, item) => item.billed != item.repriced) {
           is_confirmed = false
         }
@@ -42,26 +49,27 @@ test "generated months are printed as the model prices them" (case: Case, only: 
 test "a month that's billed right is confirmed unless it has a warning" (drawn: Case, only: Place?)
     with scenarios {
   case = Case { ..drawn, other_plan: none }
-  with_files(case.files(), () => {
-    write_file("right.csv", case.rightly_billed())
+  with_files(files_for(case), () => {
+    write_file("right.csv", rightly_billed(case))
     (exit_code, reports) = run_months("right.csv --tariff .", case, only)
     for month, report in reports {
       check_verdict(
         report,
         differs: false,
-        skips_a_part: case.skips_a_part(month),
-        warnings: case.warnings(month),
+        skips_a_part: model.skips_a_part(case, month),
+        warnings: model.warnings_in(case, month),
       )
     }
 
-    expect exit_code == if reports.any((month, _) => case.has_a_warning(month)) { 1 } else { 0 }
+    expect exit_code
+      == if reports.any((month, _) => model.has_a_warning(case, month)) { 1 } else { 0 }
   })
 }
 
 test "a later month with no usage changes nothing in the earlier reports" (case: Case)
     with scenarios {
-  with_files(case.files(), () => {
-    write_file("longer.csv", case.with_next_month())
+  with_files(files_for(case), () => {
+    write_file("longer.csv", with_next_month(case))
     option = if case.other_plan is some(plan) { " --plan {plan.name}" } else { "" }
     reports = run_command("records.csv --tariff .{option}").stdout
     longer = run_command("longer.csv --tariff .{option}").stdout

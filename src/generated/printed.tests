@@ -1,6 +1,7 @@
 // Reads a printed report, and checks each part of it against what the model expects.
-import ../model { Case, Outcome, Priced, show_cents }
 import ../units { Service }
+import ./cases { Case, show_cents }
+import ./model { Outcome, Priced }
 
 // The spaces that line up a table's columns don't count.
 fn squeezed(line: Str) -> Text { line.words().list().join(" ") }
