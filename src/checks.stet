@@ -108,10 +108,10 @@ fn whole_rollover(first: Stint) -> List<Grant> {
 }
 
 // A missing part may have used up an allowance, so without it no price is certain.
-pub fn parts_missing_warnings(month: Repricing) -> List<Warning> {
-  claim result.is_empty() == not any item in month.items { item.skips_a_part() }
+pub fn parts_missing_warnings(priced: Repricing) -> List<Warning> {
+  claim result.is_empty() == not any item in priced.items { item.skips_a_part() }
 
-  month.items
+  priced.items
     .filter(item => item.subject is :usage(piece) and piece.whole.usage.parts_missing() > 0)
     .map(item => Warning.parts_missing(item.subject))
 }

@@ -11,15 +11,15 @@ import ./tariff { Settings }
 import ./twins { Twin }
 
 pub fn bill_check(records: Records, check: Check, settings: Settings) -> Text {
-  month = check.priced
-  differences = month.differences()
+  priced = check.priced
+  differences = priced.differences()
   var sections: List<Text> = [
-    heading(records, month.month, settings),
+    heading(records, priced.month, settings),
     bill_summary(check, differences.size) + warning_list(check.warnings),
   ]
   if not differences.is_empty() { sections.push(difference_table(differences)) }
-  sections.push(allowance_list(month, settings))
-  sections.push(item_list(month, settings, item => checked_price(item)))
+  sections.push(allowance_list(priced, settings))
+  sections.push(item_list(priced, settings, item => checked_price(item)))
   sections.join("\n")
 }
 
@@ -47,8 +47,8 @@ fn heading(records: Records, month: Month, settings: Settings) -> Text {
 }
 
 fn bill_summary(check: Check, differing: Int) -> Text {
-  month = check.priced
-  excess = Money(month.billed) - month.repriced
+  priced = check.priced
+  excess = Money(priced.billed) - priced.repriced
   verdict = match check.verdict() {
     :confirmed => "Every item matches the bill."
     :in_doubt => "No item differs, but the bill can't be confirmed."
@@ -64,7 +64,7 @@ fn bill_summary(check: Check, differing: Int) -> Text {
     }
   }
 
-  totals: List<List<Text>> = [["Billed", "{month.billed}"], ["Repriced", "{month.repriced}"]]
+  totals: List<List<Text>> = [["Billed", "{priced.billed}"], ["Repriced", "{priced.repriced}"]]
   unicode.format_table(totals, [:left, :right]) + paragraph([verdict])
 }
 
@@ -118,15 +118,15 @@ fn difference_table(differences: [Item]) -> Text {
   unicode.format_table(rows, [:left, :right, :right])
 }
 
-fn allowance_list(month: Repricing, settings: Settings) -> Text {
-  if month.ledger.balances.is_empty() { return paragraph(["ALLOWANCES", "none"]) }
-  in_order = month.ledger.balances.sorted_by(balance => balance.grant.source.starts())
+fn allowance_list(priced: Repricing, settings: Settings) -> Text {
+  if priced.ledger.balances.is_empty() { return paragraph(["ALLOWANCES", "none"]) }
+  in_order = priced.ledger.balances.sorted_by(balance => balance.grant.source.starts())
   "ALLOWANCES\n"
     + paragraph(in_order.flat_map(balance => itemize.explain_balance(balance, settings)))
 }
 
-fn item_list(month: Repricing, settings: Settings, price_line: fn(Item) -> Text) -> Text {
-  entries = month.items.map(item => {
+fn item_list(priced: Repricing, settings: Settings, price_line: fn(Item) -> Text) -> Text {
+  entries = priced.items.map(item => {
     paragraph(itemize.explain(item.subject, settings) + ["    {price_line(item)}"])
   })
 

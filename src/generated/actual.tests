@@ -41,27 +41,27 @@ fn actual(case: Case) -> List<Outcome> {
     none => repricing.reprice(records, tariff)
   }
 
-  months.map(month => outcome_of(month))
+  months.map(priced => outcome_of(priced))
 }
 
-fn outcome_of(month: Repricing) -> Outcome {
-  var outcome = Outcome { repriced: month.repriced.units, billed: month.billed.units }
-  for item in month.items {
-    var priced = Priced { repriced: item.repriced.units, billed: item.billed.units }
+fn outcome_of(priced: Repricing) -> Outcome {
+  var outcome = Outcome { repriced: priced.repriced.units, billed: priced.billed.units }
+  for item in priced.items {
+    var found = Priced { repriced: item.repriced.units, billed: item.billed.units }
     id = match item.subject {
       :fee(fee) => fee.plan
       :addon(bought) => bought.purchase.id
       :usage(piece) => {
-        priced.shares = piece.parts().flat_map(part => shares_in(part.split))
+        found.shares = piece.parts().flat_map(part => shares_in(part.split))
         piece.first().id
       }
     }
 
     expect not outcome.items.has(id)
-    outcome.items[id] = priced
+    outcome.items[id] = found
   }
 
-  outcome.passed_on = month.ledger.balances
+  outcome.passed_on = priced.ledger.balances
     .filter(balance => balance.grant.source is :rolled_over(_) | :carried_over(_))
     .map(
       balance => (
@@ -70,7 +70,7 @@ fn outcome_of(month: Repricing) -> Outcome {
       )
     )
     .sorted()
-  outcome.ran_out = month.ledger.balances
+  outcome.ran_out = priced.ledger.balances
     .filter_map(balance => balance.ran_out.map(out => (out.record.line, out.after)))
     .sorted()
   outcome

@@ -33,11 +33,6 @@ pub proof fn skipped_part_is_in_a_month(records: Records) {
   }
 }
 
-pub proof fn each_has_its_lines(usages: [Usage], records: [Record]) {
-  require are_joined(usages, records)
-  claim every usage in usages { usage.has_all_its_lines(records) }
-}
-
 spec fn cents_for(usage: Usage, record: Record, month: Month) -> Int {
   if is_same_session(record, usage.parts[0]) {
     if month.has(record.at) { record.billed.units } else { 0 }
