@@ -2,7 +2,13 @@
 import csv
 import ./problems { File, Problem }
 
-pub type Row { file: File, pub readonly line: Int, cells: Map<Text, Text> }
+// `places` has the position of each column's cell.
+pub type Row {
+  file: File,
+  pub readonly line: Int,
+  cells: List<Text>,
+  places: Frozen<Map<Text, Int>>,
+}
 
 // Returns the rows that aren't blank. Columns are found by name, and an optional one that's left
 // out is blank. Any others are ignored, unless one could be a misspelling of one that's left out.
@@ -20,27 +26,38 @@ fn read_rows(file: File, text: Str, columns: [Str], optional: [Str]) -> List<Row
   }
 
   left_out = optional.filter(column => not reader.names.has(column))
+  names = reader.names + left_out.map(column => Text(column))
+  places = Frozen.of(Map.of(List.filled_by(names.size, i => i), i => (names[i], i)))
 
-  // A spreadsheet may add columns that have no name and nothing in them.
-  var is_unknown =
-    reader.names.map(name => name != "" and not columns.has(name) and not optional.has(name))
   var found = List<Row>()
   while reader.next() {
     if reader.row.all(cell => cell.is_blank()) { continue }
-    var cells = Map.of(left_out, column => (Text(column), Text("")))
-    for i, name in reader.names {
-      cells[name] = reader.row[i].trim()
-      if name == "" and not reader.row[i].is_blank() { is_unknown[i] = true }
-    }
-
-    found.push(Row { file, line: reader.line, cells })
+    var cells = reader.row.map(cell => Text(cell.trim()))
+    cells.grow_to(names.size, "")
+    found.push(Row { file, line: reader.line, cells, places })
   }
 
-  if not left_out.is_empty() and is_unknown.find(true) is some(at) {
-    fail problems.in_file(file, describe_unknown(at, reader.names[at], left_out))
+  if not left_out.is_empty() and first_unknown(names, columns + optional, found) is some(at) {
+    fail problems.in_file(file, describe_unknown(at, names[at], left_out))
   }
 
   found
+}
+
+// Returns the position of the first column that could be a known one misspelt. A spreadsheet may
+// add columns that have no name and nothing in them, so those don't count.
+fn first_unknown(names: [Text], known: [Str], found: [Row]) -> Int? {
+  for i, name in names {
+    is_unknown = if name == "" {
+      found.any(row => not row.cells[i].is_blank())
+    } else {
+      not known.has(name)
+    }
+
+    if is_unknown { return i }
+  }
+
+  none
 }
 
 fn describe_unknown(at: Int, name: Str, left_out: [Str]) -> Text {
@@ -55,7 +72,7 @@ fn describe_unknown(at: Int, name: Str, left_out: [Str]) -> Text {
 }
 
 pub fn Row.cell(self, column: Str) -> Str {
-  @cells.get(column) else panic("only the columns that were given to `rows` are read")
+  @cells[@places.get(column) else panic("only the columns that were given to `rows` are read")]
 }
 
 pub fn Row.problem(self, message: Str) -> Problem { Problem { file: @file, line: @line, message } }
