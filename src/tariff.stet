@@ -53,10 +53,7 @@ pub type Tariff {
 // Reads the tables, and checks that each name in one is defined in another.
 pub fn Tariff.load<E>(text_of: fn(File) -> Text fails E) -> Tariff {
   settings = parse_settings(text_of(:settings))
-  known = parse_prefixes(
-    tables.rows(:prefixes, text_of(:prefixes), ["prefix", "destination"]),
-    settings.dialing,
-  )
+  known = prefixes.parse(text_of(:prefixes), settings.dialing)
   bands = Bands.parse(text_of(:bands))
   var tariff = Tariff { settings, prefixes: known, bands, destinations: Set.of(known.values()) }
   tariff.add_plans(text_of(:plans))
@@ -88,42 +85,6 @@ fn parse_settings(text: Str) -> Settings {
 }
 
 fn parse_kilobyte(text: Str) -> Kilobyte? { Kilobyte.of(try text.to_int()) }
-
-fn parse_prefixes(rows: [Row], dialing: Dialing) -> Prefixes {
-  // The table has just the rows' prefixes, in the form that numbers are matched in, and gives each
-  // its row's destination.
-  claim if succeeds {
-    every row in rows {
-      result.get(dialing.full_form(row.cell("prefix"))) == row.cell("destination")
-    }
-  }
-
-  claim if succeeds {
-    every prefix, _ in result {
-      any row in rows { prefix == dialing.full_form(row.cell("prefix")) }
-    }
-  }
-
-  var found: Prefixes = Map(), written = Set<Text>()
-  for row in rows {
-    prefix = row.cell("prefix")
-    if not prefixes.is_number(prefix) { fail row.misfit("prefix", "the start of a number") }
-    if written.has(prefix) { fail row.problem("{prefix} is listed twice") }
-    written.add(prefix)
-
-    full = dialing.number(prefix).full
-    destination = row.name("destination")
-    if found.get(full.bytes) is some(earlier) and earlier != destination {
-      fail row.problem(
-        "{prefix} leads to {destination}, but an earlier row for {full} leads to {earlier}"
-      )
-    }
-
-    found[copy full.bytes] = destination
-  }
-
-  found
-}
 
 fn Tariff.add_plans(edit self, text: Str) {
   for row in tables.rows(:plans, text, ["plan", "monthly_fee"]) {

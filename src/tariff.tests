@@ -74,16 +74,6 @@ test "nothing may be defined twice" {
   expect refusal(:allowances, "plus,data,data,1GB,,,") == "plus already has an allowance named data"
 }
 
-test "rows that are the same in full count as one, unless they're also written alike" {
-  expect tariff_with(:prefixes, "07,mobile\n00447,mobile").prefixes == example_tariff().prefixes
-  expect refusal(:prefixes, "07,mobile\n00447,mobile\n07,mobile") == "07 is listed twice"
-  expect refusal(:prefixes, "+447,mobile") == "+447 is listed twice"
-  expect refusal(:prefixes, "0,mobile")
-    == "0 leads to mobile, but an earlier row for +44 leads to landline"
-  expect refusal(:prefixes, "09,premium\n+449,mobile")
-    == "+449 leads to mobile, but an earlier row for +449 leads to premium"
-}
-
 test "a name has to be defined" {
   expect refusal(:rates, "max,data,,,1,,") == `plan is "max", but has to be in plans.csv`
   expect refusal(:rates, "plus,data,,night,1,,") == `band is "night", but has to be in bands.csv`
