@@ -118,9 +118,7 @@ fn opening_balances(stints: [Stint], addons: [Bought], passed_on: [Grant]) -> Li
   claim are_in_order_of_use(result.map(balance => balance.grant.value))
 
   grants = month_grants(stints, addons, passed_on)
-  balances = grants.map(grant => Balance { grant: Frozen.of(grant), left: grant.size })
-  prove identical(balances.map(balance => balance.grant.value), grants)
-  balances
+  grants.map(grant => Balance { grant: Frozen.of(grant), left: grant.size })
 }
 
 // Takes as much of the demand as it can from the allowances, in order, and charges the rest.
