@@ -45,7 +45,8 @@ These are the ones that neither SPEC.md nor README.md gives.
 **Plans and add-ons**
 - Any 28 to 31 days have the full fee and allowances, since some carriers bill every four weeks.
 - A plan line that names the plan already held changes nothing.
-- A share of an allowance of 0 is 0, and a share of an unlimited one is unlimited.
+- A share of a fee is rounded as other charges are. A share of an allowance of 0 is 0, and a share of an
+  unlimited one is unlimited.
 - An add-on covers a record that begins at the very time that it was bought. Its days are 24 hours each,
   and it outlasts a plan change. Its end is shown as `after 9999` if it's past that year on the carrier's
   clock, but the exact end still sets the order of use.
